@@ -1,0 +1,24 @@
+// The hillside is a slice through the ground, divided into square cells. y runs down.
+
+pub const width = 720
+pub const height = 400
+pub const cell_count = width * height
+
+pub type Index = Int where 0 <= it < cell_count
+
+// A cell's column and row. A spot may be off the grid.
+pub data Spot { x: Int, y: Int }
+
+// Where the cell is in a list of all of them, or none if it's off the grid.
+pub fn Spot.index(self) -> Index? {
+  if 0 <= @x < width and 0 <= @y < height { @y * width + @x } else { none }
+}
+
+pub fn Spot.offset(self, across: Int, down: Int) -> Spot { Spot { x: @x + across, y: @y + down } }
+pub fn Spot.above(self) -> Spot { @offset(0, -1) }
+pub fn Spot.below(self) -> Spot { @offset(0, 1) }
+pub fn Spot.beside(self, across: Int) -> Spot { @offset(across, 0) }
+
+pub proof fn no_two_spots_share_a_cell(a: Spot, b: Spot) {
+  claim if a.index() is not none and a.index() == b.index() { a == b }
+}

@@ -1,0 +1,148 @@
+// Every grain of stone in the world, and the only ways in which one can move. Other modules decide
+// where the water goes, but they can't write a Hill's fields, so these rules hold whatever they do.
+import ./cell { Cell, Grains, Seam, full }
+import ./grid { Spot }
+
+pub const most_drops = 6000
+
+// A drop of water can hold this many grains.
+pub const saturation = 10_000
+
+pub type DropId = Int where 0 <= it < most_drops
+pub type Load = Int where 0 <= it <= saturation
+
+// The first row that's under water.
+pub type Level = Int where 0 <= it <= grid.height
+
+// `loads` has the stone that's dissolved in each drop.
+pub type Hill {
+  pub readonly cells: List<Cell>,
+  pub readonly loads: List<Load>,
+  pub readonly carried_out: Int,
+  pub readonly total: Int,
+  pub water_level: Level,
+} where cells.size == grid.cell_count and loads.size == most_drops
+  // Solid stone, dissolved stone and stone carried out at the spring keep a constant total.
+  claim @cells.sum(cell => cell.limestone + cell.dripstone) + @loads.sum() + @carried_out == @total
+
+pub fn Hill.new(take cells: List<Cell>, water_level: Level) -> Hill {
+  require cells.size == grid.cell_count
+
+  total = cells.sum(cell => cell.stone())
+  Hill { cells, loads: List.filled(most_drops, 0), carried_out: 0, total, water_level }
+}
+
+const beyond_the_edge = Cell { seam: :clay }
+
+pub fn Hill.cell(self, spot: Spot) -> Cell {
+  index = spot.index() else return beyond_the_edge
+  @cells[index]
+}
+
+pub fn Hill.is_flooded(self, spot: Spot) -> Bool { spot.y >= @water_level }
+
+pub fn Hill.is_air(self, spot: Spot) -> Bool { not @is_flooded(spot) and @cell(spot).is_open() }
+
+pub fn Hill.is_beside_air(self, spot: Spot) -> Bool {
+  @is_air(spot.below())
+    or @is_air(spot.above())
+    or @is_air(spot.beside(-1))
+    or @is_air(spot.beside(1))
+}
+
+// The claims' own idea of air, which shares no code with `is_air`.
+spec fn Hill.has_air_at(self, x: Int, y: Int) -> Bool {
+  0 <= x < grid.width
+    and 0 <= y < @water_level
+    and @cells[y * grid.width + x].seam != :clay
+    and (@cells[y * grid.width + x].limestone + @cells[y * grid.width + x].dripstone) * 2 < full
+}
+
+spec fn Hill.touches_air(self, x: Int, y: Int) -> Bool {
+  @has_air_at(x - 1, y) or @has_air_at(x + 1, y) or @has_air_at(x, y - 1) or @has_air_at(x, y + 1)
+}
+
+// How much more stone the drop can hold.
+pub fn Hill.room(self, drop: DropId) -> Load { saturation - @loads[drop] }
+
+// Nothing differs between the two hills but this cell and this drop.
+spec fn differ_only_at(before: Hill, after: Hill, spot: Spot, drop: DropId) -> Bool {
+  before.total == after.total
+    and before.carried_out == after.carried_out
+    and before.water_level == after.water_level
+    and (every k in 0..grid.cell_count { spot.index() == k or before.cells[k] == after.cells[k] })
+    and (every k in 0..most_drops { k == drop or before.loads[k] == after.loads[k] })
+}
+
+// Moves up to `wanted` grains from a cell into a drop. Dripstone coats the rock, so it goes first.
+pub fn Hill.dissolve(edit self, drop: DropId, spot: Spot, wanted: Grains) {
+  spec exposed = if old @cell(spot).seam == :clay { 0 } else { old @cell(spot).stone() }
+
+  // Water dissolves rock only while it has room for more.
+  claim old @cell(spot).stone() - @cell(spot).stone() <= saturation - old @loads[drop]
+  claim @loads[drop] == old @loads[drop] + min(wanted, min(exposed, saturation - old @loads[drop]))
+  claim @cell(spot).dripstone <= old @cell(spot).dripstone
+  claim @cell(spot).limestone <= old @cell(spot).limestone
+  claim differ_only_at(old self, self, spot, drop)
+
+  index = spot.index() else return
+  here = @cells[index]
+  if here.seam == :clay { return }
+
+  grains = min(wanted, min(here.stone(), @room(drop)))
+  from_dripstone = min(grains, here.dripstone)
+  @cells[index] = Cell {
+    ..here,
+    limestone: here.limestone - (grains - from_dripstone),
+    dripstone: here.dripstone - from_dripstone,
+  }
+
+  @loads[drop] += grains
+}
+
+// Moves up to `offered` grains from a drop into a cell, as dripstone.
+pub fn Hill.deposit(edit self, drop: DropId, spot: Spot, offered: Grains, year: Int) {
+  spec fits = min(offered, min(old @loads[drop], full - old @cell(spot).stone()))
+  spec can_form =
+    old @touches_air(spot.x, spot.y) and spot.y < old @water_level and old @cell(spot).seam != :clay
+
+  // Dripstone forms only beside air, and never under water or in clay.
+  claim @cell(spot).dripstone == old @cell(spot).dripstone + (if can_form { fits } else { 0 })
+  claim @cell(spot).limestone == old @cell(spot).limestone
+  claim differ_only_at(old self, self, spot, drop)
+
+  index = spot.index() else return
+  here = @cells[index]
+  if here.seam == :clay or @is_flooded(spot) or not @is_beside_air(spot) { return }
+
+  grains = min(offered, min(@loads[drop], full - here.stone()))
+  if grains == 0 { return }
+
+  dripstone = here.dripstone + grains
+  laid_in = (here.laid_in * here.dripstone + year * grains) / dripstone
+  @cells[index] = Cell { ..here, dripstone, laid_in }
+  @loads[drop] -= grains
+}
+
+// The drop leaves at the spring, with all that it holds.
+pub fn Hill.carry_out(edit self, drop: DropId) {
+  claim @loads[drop] == 0 and @carried_out == old @carried_out + old @loads[drop]
+  claim every k in 0..most_drops { k == drop or @loads[k] == (old @loads)[k] }
+  claim @cells == old @cells and @total == old @total
+
+  @carried_out += @loads[drop]
+  @loads[drop] = 0
+}
+
+// Cracks a cell or packs it with clay. Its stone stays where it is.
+pub fn Hill.set_seam(edit self, spot: Spot, seam: Seam) {
+  claim every k in 0..grid.cell_count {
+    @cells[k]
+      == (if spot.index() == k { Cell { ..(old @cells)[k], seam } } else { (old @cells)[k] })
+  }
+
+  claim @loads == old @loads and @total == old @total
+
+  index = spot.index() else return
+  @cells[index].seam = seam
+}

@@ -1,0 +1,51 @@
+const roof = Spot { x: 10, y: 99 }
+
+// Rock down to row 100, then air, and water from row 200.
+fn roofed_lake() -> Hill {
+  Hill(
+    List.filled_by(grid.cell_count, k => Cell {
+      limestone: if k / grid.width < 100 { full } else { 0 },
+    }),
+    200,
+  )
+}
+
+test "a drop takes up stone until it can hold no more" {
+  var hill = roofed_lake()
+  hill.dissolve(0, roof, 7000)
+  hill.dissolve(0, roof.beside(1), 7000)
+  hill.dissolve(0, roof.beside(2), 7000)
+  expect [0, 1, 2].map(k => hill.cell(roof.beside(k)).limestone) == [3000, 7000, 10_000]
+  expect hill.room(0) == 0
+}
+
+test "clay shields the stone that it covers" {
+  var hill = roofed_lake()
+  hill.set_seam(roof, :clay)
+  hill.dissolve(0, roof, 500)
+  expect hill.cell(roof).limestone == full
+}
+
+test "dripstone forms under the roof, but not inside the rock or under water" {
+  var hill = roofed_lake()
+  (buried, sunken) = (Spot { x: 10, y: 50 }, Spot { x: 10, y: 200 })
+  hill.dissolve(0, buried, 3000)
+  for spot in [buried, sunken, roof.below()] { hill.deposit(0, spot, 1000, 0) }
+  expect [buried, sunken, roof.below()].map(spot => hill.cell(spot).dripstone) == [0, 0, 1000]
+  expect hill.loads[0] == 2000
+}
+
+test "dripstone is dated by when most of it was laid" {
+  var hill = roofed_lake()
+  hill.dissolve(0, roof, 4000)
+  hill.deposit(0, roof.below(), 3000, 1000)
+  hill.deposit(0, roof.below(), 1000, 5000)
+  expect hill.cell(roof.below()).laid_in == 2000
+}
+
+test "the spring counts what a drop carries out" {
+  var hill = roofed_lake()
+  hill.dissolve(7, roof, 1234)
+  hill.carry_out(7)
+  expect (hill.carried_out, hill.loads[7]) == (1234, 0)
+}
