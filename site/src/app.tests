@@ -7,9 +7,18 @@ fn open_cave() -> BrowserTab {
   tab = open_blank_tab()
   tab.add_gpu()
   tab.resize(720, 400)
+  tab.set_gpu_drawing(false)
   tab.visit("/")
-  wait(50ms)
+  watch(tab, 100ms)
   tab
+}
+
+// Drawing in software is slow, so only the last moments are drawn.
+fn watch(tab: BrowserTab, time: Duration) {
+  wait(time)
+  tab.set_gpu_drawing(true)
+  wait(35ms)
+  tab.set_gpu_drawing(false)
 }
 
 fn color(tab: BrowserTab, x: Int, y: Int) -> TestColor {

@@ -1,5 +1,6 @@
 // The hillsides that a story can start from.
-import shading { Vec2, abs, sin, smoothstep }
+import shading { Vec2, abs, sin, smoothstep, vec2 }
+import ./brush { Brush }
 import ./cell { Cell, full }
 import ./grid
 import ./hill { Hill }
@@ -10,9 +11,24 @@ pub type Start = old_gallery | bare
 
 pub const first_water_level = 204
 
+data Mark { brush: Brush, from: Vec2, to: Vec2 }
+
+const old_marks = [
+  Mark { brush: :clay, from: vec2(196, 204), to: vec2(290, 215) },
+  Mark { brush: :crack, from: vec2(148, 60), to: vec2(160, 190) },
+  Mark { brush: :crack, from: vec2(160, 190), to: vec2(134, 240) },
+  Mark { brush: :crack, from: vec2(446, 60), to: vec2(432, 200) },
+  Mark { brush: :crack, from: vec2(432, 200), to: vec2(456, 300) },
+]
+
 pub fn make(start: Start) -> Hill {
   cells = List.filled_by(grid.cell_count, index => first_cell(grid.spot_of(index).center(), start))
-  Hill(cells, first_water_level)
+  var hill = Hill(cells, first_water_level)
+  if start == :old_gallery {
+    for mark in old_marks { mark.brush.stroke(edit hill, mark.from, mark.to) }
+  }
+
+  hill
 }
 
 // A cell at the edge of the rock is only partly full, which lets the edge be drawn smoothly.
@@ -32,6 +48,6 @@ fn depth_underground(at: Vec2) -> F32 {
 // This is negative inside the gallery.
 fn distance_from_gallery(at: Vec2) -> F32 {
   middle = 146 + at.x * 0.03 + sin(at.x * 0.024 + 1) * 5
-  half_height = (9 + land.softness(at) * 31) * smoothstep(0, 110, at.x).sqrt()
-  abs(at.y - middle) - half_height + 6 * smoothstep(60, 0, at.x) + 5 * smoothstep(500, 600, at.x)
+  half_height = (10 + land.softness(at) * 31) * smoothstep(0, 70, at.x).sqrt()
+  abs(at.y - middle) - half_height + 40 * smoothstep(44, 0, at.x) + 9 * smoothstep(520, 610, at.x)
 }

@@ -2,11 +2,13 @@
 // the beds that look soft are the ones that wear away. Distances are in cells.
 import shading { Vec2, mix, noise, sin, smoothstep, vec2 }
 
+pub const cliff_top = 588
+
 // The height of the ground: a rolling top, and then a cliff down to the river.
 pub fn surface(x: F32) -> F32 {
   top = 76 + sin(x * 0.0105 + 2.1) * 9 + sin(x * 0.031) * 2.5 + smoothstep(420, 640, x) * 34
   ledges = sin(x * 0.33) * 2.4 + sin(x * 0.14 + 1) * 1.2
-  mix(top, 384, smoothstep(588, 680, x + ledges))
+  mix(top, 384, smoothstep(cliff_top, 680, x + ledges))
 }
 
 pub fn is_outdoors(at: Vec2) -> Bool { at.y < surface(at.x) }
@@ -25,5 +27,5 @@ pub fn bedding(at: Vec2) -> F32 {
 pub fn softness(at: Vec2) -> F32 {
   region = smoothstep(0.15, 0.8, noise(at * vec2(0.013, 0.011) + vec2(3.3, 7.1)))
   bed = noise(vec2(at.x * 0.02, bedding(at) * 1.3))
-  region * 0.55 + bed * 0.27 + noise(at * 0.07) * 0.18
+  region * 0.52 + bed * 0.22 + noise(at * 0.06) * 0.2 + noise(at * 0.19) * 0.06
 }

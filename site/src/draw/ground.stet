@@ -2,11 +2,12 @@
 import gpu
 import graphics as g
 import shading { Rgba, Vec2, floor, rgba, transparent, vec2 }
-import ../cell { Cell, full }
+import ../cell { Cell, Seam, full }
 import ../grid { Index }
 import ../hill { Hill }
 
-pub type Ground { materials: g.Texture }
+// `words` has each cell packed into 32 bits, ready to send.
+pub type Ground { words: List<u32>, materials: g.Texture }
 
 // How much of each material there is at a place, from 0 to 1. Edges are where it crosses 0.5.
 pub data Mix { limestone: F32, dripstone: F32, clay: F32, crack: F32 }
@@ -14,28 +15,37 @@ pub data Mix { limestone: F32, dripstone: F32, clay: F32, crack: F32 }
 pub fn Mix.rock(self) -> F32 { max(@limestone, @clay) }
 pub fn Mix.solid(self) -> F32 { min(@rock() + @dripstone, 1) }
 
-data Texel { at: Vec2, materials: Rgba }
-
 pub fn Ground.new(hill: Hill) -> Ground {
-  texels = gpu.Buffer.of(List.filled_by(grid.cell_count, index => texel(index, hill.cells[index])))
-  materials = g.create_texture_by_drawing(
-    grid.width,
-    grid.height,
-    transparent,
-    (edit pass) => pass.draw_points(texels, :replace, one => (one.at, one.materials)),
-    sampler: g.Sampler { repeats: false, most_mipmaps: 5 },
-  )
-  Ground { materials }
+  sampler = g.Sampler { repeats: false, most_mipmaps: 5 }
+  ground = Ground {
+    words: hill.cells.map(pack),
+    materials: g.create_writable_texture(grid.width, grid.height, sampler: sampler),
+  }
+
+  ground.send()
+  ground
 }
 
-fn texel(index: Index, here: Cell) -> Texel {
-  materials = rgba(
-    F32(here.limestone) / F32(full),
-    F32(here.dripstone) / F32(full),
-    if here.seam == :clay { 1 } else { 0 },
-    if here.seam == :crack { 1 } else { 0 },
+fn Ground.send(self) {
+  words = gpu.Buffer.of(@words)
+  @materials.fill((x, y) => unpack_materials(words.items()[y * grid.width + x]))
+}
+
+// From the lowest bit, there's a byte of limestone, a byte of dripstone and two bits for the seam.
+fn pack(here: Cell) -> u32 {
+  u32(here.limestone * 255 / full)
+    | (u32(here.dripstone * 255 / full) << 8)
+    | (u32(Int(here.seam)) << 16)
+}
+
+fn unpack_materials(word: u32) -> Rgba {
+  (stone, seam) = (Rgba.from_bytes(word), (word >> 16) & 3)
+  rgba(
+    stone.r,
+    stone.g,
+    if seam == Int(Seam.clay) { 1 } else { 0 },
+    if seam == Int(Seam.crack) { 1 } else { 0 },
   )
-  Texel { at: grid.spot_of(index).center(), materials }
 }
 
 fn mix_of(color: Rgba) -> Mix {

@@ -1,0 +1,105 @@
+// How a drop finds its way down to the water level. Each function takes it one cell further.
+import shading { noise, vec2 }
+import ./cell { Cell }
+import ./dice { Dice }
+import ./drop { Drop }
+import ./erosion
+import ./grid { Spot }
+import ./hill { Hill }
+import ./land
+
+const share_that_soaks_in = 0.1
+const longest_runoff = 170
+
+pub fn rain(edit drop: Drop, hill: Hill, edit dice: Dice) {
+  drop.spot = drop.spot.below()
+  if not land.is_outdoors(drop.spot.center()) {
+    if dice.chance(share_that_soaks_in) { return drop.enter(hill, drop.spot) }
+    drop.begin(:running_off)
+    (drop.heading, drop.range) = (dice.side(), dice.below(longest_runoff))
+  } else if hill.is_flooded(drop.spot) {
+    drop.begin(:gone)
+  }
+}
+
+// Runoff goes down the first crack or shaft that it comes to. If it finds none, the grass drinks
+// it.
+pub fn run_off(edit drop: Drop, hill: Hill) {
+  under_turf = drop.spot.offset(0, 3)
+  if is_channel(hill.cell(under_turf)) { return drop.enter(hill, under_turf) }
+
+  x = drop.spot.beside(drop.heading).center().x
+  if drop.range == 0 or x < 0 or x > land.cliff_top { return drop.begin(:gone) }
+  drop.spot = grid.spot_at(vec2(x, land.surface(x)))
+  drop.range -= 1
+}
+
+pub fn seep(edit drop: Drop, edit hill: Hill, edit dice: Dice) {
+  erosion.leach(drop, edit hill, edit dice)
+  along_vein = drop.spot.offset(vein_lean(drop.spot), 1)
+  if is_porous(hill.cell(drop.spot.below())) and is_porous(hill.cell(along_vein)) {
+    drop.enter(hill, along_vein)
+  } else if way_down(hill, drop.spot, is_porous) is some(next) {
+    drop.enter(hill, next)
+  } else {
+    drop.begin(:spilling)
+  }
+}
+
+// All the drops that seep through a cell leave it the same way. So their paths join up into veins,
+// and a roof drips at a few fixed places and not all over.
+fn vein_lean(spot: Spot) -> Int {
+  lean =
+    noise(vec2(F32(spot.x), F32(spot.y))) * 0.55 + noise(spot.center() * vec2(0.16, 0.06)) * 0.45
+  if lean < 0.39 { -1 } else if lean > 0.61 { 1 } else { 0 }
+}
+
+// Follows a crack or a floor downhill, and soaks into the rock at the bottom.
+pub fn trickle(edit drop: Drop, edit hill: Hill, edit dice: Dice) {
+  erosion.widen_shaft(drop, edit hill, edit dice)
+  if way_down(hill, drop.spot, is_channel) is some(next) { return drop.enter(hill, next) }
+  erosion.deepen_shaft(drop, edit hill, edit dice)
+  seep(edit drop, edit hill, edit dice)
+}
+
+pub fn fall(edit drop: Drop, edit hill: Hill, edit dice: Dice) {
+  erosion.widen_shaft(drop, edit hill, edit dice)
+  drop.enter(hill, drop.spot.below())
+}
+
+// Water that's dammed by clay rises until it can spill over, on the side of the spring.
+pub fn spill(edit drop: Drop, hill: Hill) {
+  ahead = drop.spot.beside(1)
+  if not is_porous(hill.cell(ahead)) {
+    drop.spot = drop.spot.above()
+  } else if is_porous(hill.cell(ahead.below())) or hill.is_flooded(ahead) {
+    drop.enter(hill, ahead)
+  } else {
+    drop.spot = ahead
+  }
+}
+
+fn is_channel(here: Cell) -> Bool { here.seam == :crack or here.is_open() }
+fn is_porous(here: Cell) -> Bool { here.seam != :clay }
+
+const widest_ledge = 30
+
+// The next cell toward the nearest place in this row from which water can go down.
+fn way_down(hill: Hill, from: Spot, can_pass: fn(Cell) -> Bool) -> Spot? {
+  if can_pass(hill.cell(from.below())) { return from.below() }
+
+  var next: Spot? = none, nearest = widest_ledge
+  for side in [1, -1] {
+    var distance = 1
+    while distance < nearest and can_pass(hill.cell(from.beside(side * distance))) {
+      if can_pass(hill.cell(from.offset(side * distance, 1))) {
+        next = from.beside(side)
+        nearest = distance
+      }
+
+      distance += 1
+    }
+  }
+
+  next
+}

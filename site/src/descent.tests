@@ -1,0 +1,49 @@
+import ./brush { Brush }
+import ./cell { full }
+import ./scenes { Scene, cells_in }
+
+test "rain widens a crack into a shaft, and makes no hole in sound rock" {
+  var scene = Scene(:bare)
+  is_cracked = each(true, false)
+  if is_cracked {
+    Brush.crack.stroke(edit scene.hill, vec2(300, 50), vec2(300, 200))
+  }
+
+  scene.rain_near(300, 4000)
+  open_rows = List
+    .filled_by(90, k => cells_in(scene.hill, 280, 90 + k, 320, 91 + k))
+    .count(row => row.any(here => here.is_open()))
+  expect open_rows == (if is_cracked { 90 } else { 0 })
+}
+
+test "a seeping drop fills up, and goes on down" {
+  var scene = Scene(:bare)
+  scene.water.add(Spot { x: 300, y: 90 }, :seeping)
+  scene.wait(400)
+  drop = scene.water.drops[0]
+  expect scene.hill.room(drop.id) == 0 and drop.spot.y > 160
+  expect cells_in(scene.hill, 200, 130, 400, 200).all(here => here.limestone == full)
+}
+
+test "a sloping bed of clay sheds water off its lower end" {
+  var scene = Scene(:bare)
+  side = each(-1, 1)
+  Brush.clay.stroke(
+    edit scene.hill,
+    vec2(F32(300 - side * 60), 110),
+    vec2(F32(300 + side * 60), 130),
+  )
+  scene.water.add(Spot { x: 300, y: 100 }, :seeping)
+  scene.wait(600)
+  spot = scene.water.drops[0].spot
+  expect spot.y > 135 and (spot.x - 300) * side > 45
+}
+
+test "water spills out of a bowl of clay" {
+  var scene = Scene(:bare)
+  Brush.clay.stroke(edit scene.hill, vec2(260, 110), vec2(300, 140))
+  Brush.clay.stroke(edit scene.hill, vec2(300, 140), vec2(340, 110))
+  scene.water.add(Spot { x: 300, y: 100 }, :seeping)
+  scene.wait(3000)
+  expect scene.water.drops.is_empty() and scene.hill.carried_out > 0
+}

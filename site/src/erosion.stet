@@ -1,0 +1,56 @@
+// Where a drop takes its stone from. It only asks, and the Hill gives no more than it has room for.
+import shading { Vec2, smoothstep }
+import ./cell { full }
+import ./dice { Dice }
+import ./drop { Drop }
+import ./grid { Spot }
+import ./hill { Hill }
+import ./land
+
+// Seepage opens pores in the rock, but always leaves this much, so it never makes a hole.
+pub const leached = 7000
+const leach_bite = 420
+
+pub fn leach(drop: Drop, edit hill: Hill, edit dice: Dice) {
+  pore = drop.spot.offset(dice.below(17) - 8, dice.below(5) - 2)
+  hill.dissolve(drop.id, pore, (hill.cell(pore).limestone - leached).clamp(0, leach_bite))
+}
+
+// Water wears the crack that it's in, and splashes the walls of a shaft. It reaches furthest just
+// under the turf, where it opens a funnel.
+pub fn widen_shaft(drop: Drop, edit hill: Hill, edit dice: Dice) {
+  if not dice.chance(0.25) { return }
+  at = drop.spot.center()
+  funnel = smoothstep(26, 0, at.y - land.surface(at.x))
+  etch(drop, edit hill, dice.direction(), 11 + funnel * 10, 0.02)
+}
+
+// Where a channel ends, the water that stands in it eats into the floor.
+pub fn deepen_shaft(drop: Drop, edit hill: Hill, edit dice: Dice) {
+  etch(drop, edit hill, dice.direction(), 7, 0.15)
+}
+
+// Dissolves the first stone in one direction. `reach` is how far that can be in the softest rock,
+// and `appetite` is the largest share of the drop's room that it can fill.
+fn etch(drop: Drop, edit hill: Hill, toward: Vec2, reach: F32, appetite: F32) {
+  from = drop.spot.center()
+  wall = first_stone(hill, from, toward, reach) else return
+  limit = reach * (0.16 + 0.84 * land.softness(wall.center()))
+  strength = smoothstep(limit, limit * 0.6, (wall.center() - from).length())
+  hill.dissolve(
+    drop.id,
+    wall,
+    (F32(hill.room(drop.id)) * appetite * strength).ceil().to_int_clamped(0, full),
+  )
+}
+
+fn first_stone(hill: Hill, from: Vec2, toward: Vec2, reach: F32) -> Spot? {
+  for distance in 0..reach.to_int_clamped(0, 64) {
+    spot = grid.spot_at(from + toward * F32(distance))
+    here = hill.cell(spot)
+    if here.seam == :clay { return none }
+    if here.stone() > 0 { return spot }
+  }
+
+  none
+}
