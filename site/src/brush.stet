@@ -1,13 +1,14 @@
 // The marks that the guide makes on the hillside. None of them adds or removes stone.
 import shading { Vec2, noise, vec2 }
+import ./cell { Seam }
 import ./grid { Spot }
 import ./hill { Hill }
 import ./land
 
-pub table Brush | radius: F32 {
-  crack         | 0.9
-  clay          | 3.6
-  eraser        | 8
+pub table Brush | radius: F32 | leaves: Seam {
+  crack         | 0.9         | :crack
+  clay          | 3.6         | :clay
+  eraser        | 8           | :plain
 }
 
 pub fn Brush.stroke(self, edit hill: Hill, from: Vec2, to: Vec2) {
@@ -36,11 +37,5 @@ fn Brush.dab(self, edit hill: Hill, at: Vec2) {
 
 fn Brush.mark(self, edit hill: Hill, spot: Spot) {
   at = spot.center()
-  if land.is_outdoors(at) or at.y > land.basement(at.x) { return }
-
-  match self {
-    :crack => hill.set_seam(spot, if hill.cell(spot).limestone > 0 { :crack } else { :plain })
-    :clay => hill.set_seam(spot, :clay)
-    :eraser => hill.set_seam(spot, :plain)
-  }
+  if land.surface(at.x) <= at.y <= land.basement(at.x) { hill.set_seam(spot, @leaves) }
 }

@@ -1,4 +1,3 @@
-import ./cell { Seam }
 import ./hillside
 
 fn row_has(hill: Hill, y: Int, seam: Seam) -> Bool {

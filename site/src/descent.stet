@@ -22,11 +22,10 @@ pub fn rain(edit drop: Drop, hill: Hill, edit dice: Dice) {
   }
 }
 
-// Runoff goes down the first crack or shaft that it comes to. If it finds none, the grass drinks
-// it.
+// Runoff goes down the first crack that it comes to. If it finds none, the grass drinks it.
 pub fn run_off(edit drop: Drop, hill: Hill) {
   under_turf = drop.spot.offset(0, 3)
-  if is_channel(hill.cell(under_turf)) { return drop.enter(hill, under_turf) }
+  if hill.cell(under_turf).seam == :crack { return drop.enter(hill, under_turf) }
 
   x = drop.spot.beside(drop.heading).center().x
   if drop.range == 0 or x < 0 or x > land.cliff_top { return drop.begin(:gone) }

@@ -4,6 +4,7 @@ import ./descent
 import ./dice { Dice }
 import ./grid { Spot }
 import ./hill { DropId, Hill }
+import ./river
 
 // A speed is in cells for each step.
 pub table Motion | speed: F32 {
@@ -60,10 +61,7 @@ fn Drop.advance(edit self, edit hill: Hill, edit dice: Dice) {
     :trickling => descent.trickle(edit self, edit hill, edit dice)
     :falling => descent.fall(edit self, edit hill, edit dice)
     :spilling => descent.spill(edit self, hill)
-    :swimming => {
-      hill.carry_out(@id)
-      @begin(:gone)
-    }
+    :swimming => river.swim(edit self, edit hill, edit dice)
     :gone => {}
   }
 }

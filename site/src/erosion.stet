@@ -9,7 +9,7 @@ import ./land
 
 // Seepage opens pores in the rock, but always leaves this much, so it never makes a hole.
 pub const leached = 7000
-const leach_bite = 420
+const leach_bite = 330
 
 pub fn leach(drop: Drop, edit hill: Hill, edit dice: Dice) {
   pore = drop.spot.offset(dice.below(17) - 8, dice.below(5) - 2)
@@ -22,12 +22,20 @@ pub fn widen_shaft(drop: Drop, edit hill: Hill, edit dice: Dice) {
   if not dice.chance(0.25) { return }
   at = drop.spot.center()
   funnel = smoothstep(26, 0, at.y - land.surface(at.x))
-  etch(drop, edit hill, dice.direction(), 11 + funnel * 10, 0.02)
+  etch(drop, edit hill, dice.direction(), 13 + funnel * 14, 0.012)
 }
 
 // Where a channel ends, the water that stands in it eats into the floor.
 pub fn deepen_shaft(drop: Drop, edit hill: Hill, edit dice: Dice) {
-  etch(drop, edit hill, dice.direction(), 7, 0.15)
+  etch(drop, edit hill, dice.direction(), 7, 0.06)
+}
+
+// Under water, a drop's eddies reach the roof as easily as the floor.
+pub fn widen_gallery(drop: Drop, edit hill: Hill, edit dice: Dice) {
+  if not dice.chance(0.1) { return }
+  x = drop.spot.center().x
+  reach = 9 + 34 * smoothstep(0, 90, x) * smoothstep(690, 540, x)
+  etch(drop, edit hill, dice.direction(), reach, 0.11)
 }
 
 // Dissolves the first stone in one direction. `reach` is how far that can be in the softest rock,
@@ -35,8 +43,10 @@ pub fn deepen_shaft(drop: Drop, edit hill: Hill, edit dice: Dice) {
 fn etch(drop: Drop, edit hill: Hill, toward: Vec2, reach: F32, appetite: F32) {
   from = drop.spot.center()
   wall = first_stone(hill, from, toward, reach) else return
-  limit = reach * (0.16 + 0.84 * land.softness(wall.center()))
-  strength = smoothstep(limit, limit * 0.6, (wall.center() - from).length())
+  softness = land.softness(wall.center())
+  limit = reach * (0.14 + 0.86 * softness)
+  strength =
+    (0.12 + softness * softness) * smoothstep(limit, limit * 0.5, (wall.center() - from).length())
   hill.dissolve(
     drop.id,
     wall,

@@ -6,7 +6,7 @@ import ./grid { Spot }
 pub const most_drops = 6000
 
 // A drop of water can hold this many grains.
-pub const saturation = 10_000
+pub const saturation = 25_000
 
 pub type DropId = Int where 0 <= it < most_drops
 pub type Load = Int where 0 <= it <= saturation

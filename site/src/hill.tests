@@ -12,10 +12,8 @@ fn roofed_lake() -> Hill {
 
 test "a drop takes up stone until it can hold no more" {
   var hill = roofed_lake()
-  hill.dissolve(0, roof, 7000)
-  hill.dissolve(0, roof.beside(1), 7000)
-  hill.dissolve(0, roof.beside(2), 7000)
-  expect [0, 1, 2].map(k => hill.cell(roof.beside(k)).limestone) == [3000, 7000, 10_000]
+  for k in 0..4 { hill.dissolve(0, roof.beside(k), 9000) }
+  expect [0, 1, 2, 3].map(k => hill.cell(roof.beside(k)).limestone) == [1000, 1000, 3000, 10_000]
   expect hill.room(0) == 0
 }
 

@@ -25,7 +25,8 @@ pub fn bedding(at: Vec2) -> F32 {
 // How readily the rock dissolves, from 0 to 1. It varies from bed to bed, which leaves ledges, and
 // from place to place, which leaves chambers with narrows between them.
 pub fn softness(at: Vec2) -> F32 {
-  region = smoothstep(0.15, 0.8, noise(at * vec2(0.013, 0.011) + vec2(3.3, 7.1)))
+  swell = sin(at.x * 0.036 + at.y * 0.027 - 1.2) * 0.2
+  region = smoothstep(0.1, 0.85, noise(at * vec2(0.013, 0.011) + vec2(3.3, 7.1)) + swell)
   bed = noise(vec2(at.x * 0.02, bedding(at) * 1.3))
   region * 0.52 + bed * 0.22 + noise(at * 0.06) * 0.2 + noise(at * 0.19) * 0.06
 }

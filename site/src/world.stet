@@ -1,7 +1,55 @@
 // The whole of the simulation. It runs on the CPU, and the modules in draw/ only read it.
+import shading { vec2 }
+import ./climate { Climate }
+import ./dice { Dice }
+import ./grid
 import ./hill { Hill }
 import ./hillside { Start }
+import ./land
+import ./river
+import ./water { Water }
 
-pub type World { pub readonly hill: Hill }
+// At 60 steps a second, a hundred thousand years take four minutes.
+pub const years_per_step = 7
 
-pub fn World.new(start: Start) -> World { World { hill: hillside.make(start) } }
+const heaviest_rain = 9
+const inflow = 2
+
+pub type World {
+  pub readonly hill: Hill,
+  pub readonly water: Water,
+  pub readonly year: Int = 0,
+  dice: Dice,
+}
+
+pub fn World.new(start: Start) -> World {
+  World { hill: hillside.make(start), water: Water(), dice: Dice(1) }
+}
+
+pub fn World.climate(self) -> Climate { climate.in_year(@year) }
+
+pub fn World.step(edit self) {
+  @year += years_per_step
+  @hill.water_level = river.natural_level(@year)
+  @add_rain()
+  @add_inflow()
+  @water.step(edit @hill, edit @dice)
+}
+
+fn World.add_rain(edit self) {
+  rain = @climate().rain
+  for _ in 0..heaviest_rain {
+    x = @dice.between(0, land.cliff_top)
+    if @dice.chance(rain) {
+      @water.add(grid.spot_at(vec2(x, land.surface(x) - 2)), :raining)
+    }
+  }
+}
+
+// Rain that fell on the rest of the hill, behind this slice, joins the current as groundwater.
+fn World.add_inflow(edit self) {
+  for _ in 0..inflow {
+    x = max(@dice.between(-60, 380), 0)
+    @water.add(grid.spot_at(vec2(x, river.course(x, @hill.water_level))), :swimming)
+  }
+}

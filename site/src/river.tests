@@ -1,0 +1,42 @@
+import ./brush { Brush }
+import ./cell
+import ./scenes { Scene, cells_in }
+
+fn flow(edit scene: Scene, steps: Int) {
+  for _ in 0..steps {
+    scene.water.add(Spot { x: 480, y: 215 }, :swimming)
+    scene.wait(1)
+  }
+}
+
+test "water opens a passage under the water level, and carries its stone to the spring" {
+  var scene = Scene(:bare)
+  flow(edit scene, 3000)
+  for x in 500..600 {
+    expect cells_in(scene.hill, x, 204, x + 1, 260).any(here => here.is_open())
+  }
+
+  expect not cells_in(scene.hill, 400, 130, 590, 195).any(here => here.is_open())
+  expect scene.hill.carried_out > 1000 * cell.full
+}
+
+test "a flooded crack draws the passage along it" {
+  var scene = Scene(:bare)
+  is_cracked = each(true, false)
+  if is_cracked {
+    Brush.crack.stroke(edit scene.hill, vec2(470, 205), vec2(620, 305))
+  }
+
+  flow(edit scene, 3000)
+  expect cells_in(scene.hill, 590, 280, 610, 305).any(here => here.is_open()) == is_cracked
+}
+
+test "water gets over a wall of clay" {
+  var scene = Scene(:bare)
+  Brush.clay.stroke(edit scene.hill, vec2(540, each(0, 170)), vec2(540, 390))
+  flow(edit scene, 20)
+  scene.wait(3000)
+  expect scene.water.drops.is_empty() and scene.hill.loads.sum() == 0
+}
+
+expect [0, 50_000, 100_000, 9_000_000].map(natural_level) == [204, 288, 330, 330]
