@@ -19,10 +19,11 @@ test "rain widens a crack into a shaft, and makes no hole in sound rock" {
 test "a seeping drop fills up, and goes on down" {
   var scene = Scene(:bare)
   scene.water.add(Spot { x: 300, y: 90 }, :seeping)
-  scene.wait(520)
+  scene.hill.water_level = 330
+  scene.wait(900)
   drop = scene.water.drops[0]
-  expect scene.hill.room(drop.id) == 0 and drop.spot.y > 190
-  expect cells_in(scene.hill, 200, 180, 400, 200).all(here => here.limestone == full)
+  expect scene.hill.room(drop.id) == 0 and drop.spot.y > 260
+  expect cells_in(scene.hill, 200, 230, 400, 300).all(here => here.limestone == full)
 }
 
 test "a sloping bed of clay sheds water off its lower end" {

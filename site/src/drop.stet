@@ -2,6 +2,7 @@
 import shading { Vec2 }
 import ./descent
 import ./dice { Dice }
+import ./dripstone
 import ./grid { Spot }
 import ./hill { DropId, Hill }
 import ./river
@@ -12,6 +13,9 @@ pub table Motion | speed: F32 {
   running_off    | 1.4
   seeping        | 0.2
   trickling      | 0.8
+  creeping       | 0.3
+  clinging       | 0.4
+  hanging        | 0.05
   falling        | 0.3
   spilling       | 0.5
   swimming       | 1
@@ -20,6 +24,7 @@ pub table Motion | speed: F32 {
 
 // A drop goes from cell to cell, each time `progress` reaches 1. `shown_at` glides after it.
 // `heading` is -1 or 1 for left or right, and `range` is how many more cells it will go that way.
+// A drop that `is_aired` gives stone back, and dissolves none until it soaks into the rock again.
 pub data Drop {
   id: DropId,
   spot: Spot,
@@ -29,6 +34,7 @@ pub data Drop {
   progress: F32 = 0,
   heading: Int = 1,
   range: Int = 0,
+  is_aired: Bool = false,
 }
 
 pub fn Drop.new(id: DropId, spot: Spot, motion: Motion) -> Drop {
@@ -42,23 +48,33 @@ pub fn Drop.begin(edit self, motion: Motion) {
 const gravity = 0.07
 const fastest_fall = 2.6
 
-pub fn Drop.step(edit self, edit hill: Hill, edit dice: Dice) {
+pub fn Drop.step(edit self, edit hill: Hill, edit dice: Dice, year: Int) {
   if @motion == :falling { @speed = min(@speed + gravity, fastest_fall) }
   @progress += @speed
   while @progress >= 1 {
     @progress -= 1
-    @advance(edit hill, edit dice)
+    before = @motion
+    @advance(edit hill, edit dice, year)
+    match (before, @motion) {
+      (:seeping, :falling | :clinging) => dripstone.emerge(edit self, hill, edit dice)
+      (:falling, :trickling) if @is_aired => dripstone.splash(edit self, edit hill, edit dice, year)
+      (:trickling, :trickling) if @is_aired => dripstone.glaze(self, edit hill, year)
+      else => {}
+    }
   }
 
   @shown_at = @shown_at.mix(@spot.center(), 0.25 + min(@speed, 1) * 0.25)
 }
 
-fn Drop.advance(edit self, edit hill: Hill, edit dice: Dice) {
+fn Drop.advance(edit self, edit hill: Hill, edit dice: Dice, year: Int) {
   match @motion {
     :raining => descent.rain(edit self, hill, edit dice)
     :running_off => descent.run_off(edit self, hill)
     :seeping => descent.seep(edit self, edit hill, edit dice)
     :trickling => descent.trickle(edit self, edit hill, edit dice)
+    :creeping => dripstone.creep(edit self, hill, edit dice)
+    :clinging => dripstone.cling(edit self, edit hill, edit dice, year)
+    :hanging => @enter(hill, @spot)
     :falling => descent.fall(edit self, edit hill, edit dice)
     :spilling => descent.spill(edit self, hill)
     :swimming => river.swim(edit self, edit hill, edit dice)
@@ -70,6 +86,7 @@ fn Drop.advance(edit self, edit hill: Hill, edit dice: Dice) {
 pub fn Drop.enter(edit self, hill: Hill, spot: Spot) {
   @spot = spot
   @begin(motion_in(hill, spot))
+  if @motion is :seeping | :swimming { @is_aired = false }
 }
 
 fn motion_in(hill: Hill, spot: Spot) -> Motion {
@@ -77,5 +94,6 @@ fn motion_in(hill: Hill, spot: Spot) -> Motion {
   if here.seam == :clay { return :spilling }
   if hill.is_flooded(spot) { return :swimming }
   if here.is_open() and hill.cell(spot.below()).is_open() { return :falling }
-  if here.is_open() or here.seam == :crack { :trickling } else { :seeping }
+  if here.is_open() or here.seam == :crack { return :trickling }
+  if here.is_bedrock() { :seeping } else { :clinging }
 }

@@ -9,7 +9,7 @@ import ./land
 
 // Seepage opens pores in the rock, but always leaves this much, so it never makes a hole.
 pub const leached = 7000
-const leach_bite = 330
+const leach_bite = 210
 
 pub fn leach(drop: Drop, edit hill: Hill, edit dice: Dice) {
   pore = drop.spot.offset(dice.below(17) - 8, dice.below(5) - 2)
@@ -41,8 +41,13 @@ pub fn widen_gallery(drop: Drop, edit hill: Hill, edit dice: Dice) {
 // Dissolves the first stone in one direction. `reach` is how far that can be in the softest rock,
 // and `appetite` is the largest share of the drop's room that it can fill.
 fn etch(drop: Drop, edit hill: Hill, toward: Vec2, reach: F32, appetite: F32) {
+  if drop.is_aired { return }
   from = drop.spot.center()
   wall = first_stone(hill, from, toward, reach) else return
+  if hill.is_flooded(drop.spot) and not hill.is_flooded(wall) and hill.cell(wall).dripstone > 0 {
+    return
+  }
+
   softness = land.softness(wall.center())
   limit = reach * (0.14 + 0.86 * softness)
   strength =

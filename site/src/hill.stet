@@ -1,6 +1,6 @@
 // Every grain of stone in the world, and the only ways in which one can move. Other modules decide
 // where the water goes, but they can't write a Hill's fields, so these rules hold whatever they do.
-import ./cell { Cell, Grains, Seam, full }
+import ./cell { Cell, Grains, Seam, full, spread }
 import ./grid { Spot }
 
 pub const most_drops = 6000
@@ -55,7 +55,8 @@ spec fn Hill.has_air_at(self, x: Int, y: Int) -> Bool {
   0 <= x < grid.width
     and 0 <= y < @water_level
     and @cells[y * grid.width + x].seam != :clay
-    and (@cells[y * grid.width + x].limestone + @cells[y * grid.width + x].dripstone) * 2 < full
+    and (@cells[y * grid.width + x].limestone + @cells[y * grid.width + x].dripstone * spread) * 2
+      < full
 }
 
 spec fn Hill.touches_air(self, x: Int, y: Int) -> Bool {
@@ -102,7 +103,7 @@ pub fn Hill.dissolve(edit self, drop: DropId, spot: Spot, wanted: Grains) {
 
 // Moves up to `offered` grains from a drop into a cell, as dripstone.
 pub fn Hill.deposit(edit self, drop: DropId, spot: Spot, offered: Grains, year: Int) {
-  spec fits = min(offered, min(old @loads[drop], full - old @cell(spot).stone()))
+  spec fits = min(offered, min(old @loads[drop], old @cell(spot).space()))
   spec can_form =
     old @touches_air(spot.x, spot.y) and spot.y < old @water_level and old @cell(spot).seam != :clay
 
@@ -115,7 +116,7 @@ pub fn Hill.deposit(edit self, drop: DropId, spot: Spot, offered: Grains, year: 
   here = @cells[index]
   if here.seam == :clay or @is_flooded(spot) or not @is_beside_air(spot) { return }
 
-  grains = min(offered, min(@loads[drop], full - here.stone()))
+  grains = min(offered, min(@loads[drop], here.space()))
   if grains == 0 { return }
 
   dripstone = here.dripstone + grains

@@ -36,8 +36,8 @@ test "dripstone forms under the roof, but not inside the rock or under water" {
 test "dripstone is dated by when most of it was laid" {
   var hill = roofed_lake()
   hill.dissolve(0, roof, 4000)
-  hill.deposit(0, roof.below(), 3000, 1000)
-  hill.deposit(0, roof.below(), 1000, 5000)
+  hill.deposit(0, roof.below(), 900, 1000)
+  hill.deposit(0, roof.below(), 300, 5000)
   expect hill.cell(roof.below()).laid_in == 2000
 }
 

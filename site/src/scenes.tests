@@ -13,7 +13,7 @@ pub fn Scene.new(start: Start) -> Scene {
 }
 
 pub fn Scene.wait(edit self, steps: Int) {
-  for _ in 0..steps { @water.step(edit @hill, edit @dice) }
+  for _ in 0..steps { @water.step(edit @hill, edit @dice, 0) }
 }
 
 // A drop falls at each step, within twenty cells of `x`.

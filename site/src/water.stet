@@ -14,9 +14,9 @@ pub fn Water.add(edit self, spot: Spot, motion: Motion) {
   @drops.push(Drop(id, spot, motion))
 }
 
-pub fn Water.step(edit self, edit hill: Hill, edit dice: Dice) {
+pub fn Water.step(edit self, edit hill: Hill, edit dice: Dice, year: Int) {
   for edit drop in @drops {
-    drop.step(edit hill, edit dice)
+    drop.step(edit hill, edit dice, year)
     if drop.motion == :gone { @spare_ids.push(drop.id) }
   }
 

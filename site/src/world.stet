@@ -33,7 +33,7 @@ pub fn World.step(edit self) {
   @hill.water_level = river.natural_level(@year)
   @add_rain()
   @add_inflow()
-  @water.step(edit @hill, edit @dice)
+  @water.step(edit @hill, edit @dice, @year)
 }
 
 fn World.add_rain(edit self) {

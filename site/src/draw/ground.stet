@@ -34,7 +34,7 @@ fn Ground.send(self) {
 // From the lowest bit, there's a byte of limestone, a byte of dripstone and two bits for the seam.
 fn pack(here: Cell) -> u32 {
   u32(here.limestone * 255 / full)
-    | (u32(here.dripstone * 255 / full) << 8)
+    | (u32(here.dripstone * cell.spread * 255 / full) << 8)
     | (u32(Int(here.seam)) << 16)
 }
 

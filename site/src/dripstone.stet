@@ -1,0 +1,107 @@
+// Water that seeps out into the air loses its acid, and gives back some of its stone. It coats what
+// it runs over, lengthens the tip that it hangs from, and builds a mound where it lands.
+import shading { noise, sin, vec2 }
+import ./cell { full }
+import ./dice { Dice }
+import ./drop { Drop }
+import ./grid { Spot }
+import ./hill { Hill }
+
+// Each is the share of a drop's load that's left at one place.
+const flank_share = 0.009
+const tip_share = 0.035
+const hem_share = 0.3
+const splash_share = 0.022
+const floor_share = 0.008
+
+const splashes = 8
+const widest_flank = 8
+
+// The drop has just come out of the roof. Where that slopes, it creeps some way along before it
+// drips, and so many drops together hang a curtain.
+pub fn emerge(edit drop: Drop, hill: Hill, edit dice: Dice) {
+  drop.is_aired = true
+  if roof_slope(hill, drop.spot) is some(downhill) {
+    drop.begin(:creeping)
+    (drop.heading, drop.range) = (downhill, dice.below(10) + dice.below(7))
+  } else {
+    drop.begin(:clinging)
+    drop.heading = 0
+  }
+}
+
+// Which way the roof goes down, unless it's nearly level.
+fn roof_slope(hill: Hill, under_roof: Spot) -> Int? {
+  [-1, 1].first_where(side => {
+    hill.cell(under_roof.offset(side * 9, 2)).is_bedrock()
+      and not hill.cell(under_roof.offset(side * -7, -2)).is_bedrock()
+  })
+}
+
+pub fn creep(edit drop: Drop, hill: Hill, edit dice: Dice) {
+  ahead = drop.spot.beside(drop.heading)
+  next = [ahead, ahead.below()].first_where(spot => not hill.cell(spot).is_bedrock())
+
+  // Drops tend to let go at ripples in the roof, which scallops the hem.
+  lets_go = drop.range == 0 or dice.chance(sin(F32(drop.spot.x) * 1.2) * 0.06)
+  if not lets_go and next is some(spot) and hill.cell(spot.above()).is_bedrock() {
+    drop.spot = spot
+    drop.range -= 1
+  } else {
+    drop.begin(:clinging)
+  }
+}
+
+// Runs down a stalactite, a curtain, a column or a mound. A drop that crept has a heading.
+pub fn cling(edit drop: Drop, edit hill: Hill, edit dice: Dice, year: Int) {
+  coat_flank(drop, edit hill, dice.side(), year)
+  if hill.is_air(drop.spot.below()) {
+    tip = if hill.cell(drop.spot).space() > 0 { drop.spot } else { drop.spot.below() }
+    give_back(drop, edit hill, tip, if drop.heading == 0 { tip_share } else { hem_share }, year)
+    drop.spot = drop.spot.below()
+    drop.begin(:hanging)
+  } else {
+    drop.enter(hill, drop.spot.below())
+  }
+}
+
+// A thick column gains less and less, and unevenly, which gives it knots and waists.
+fn coat_flank(drop: Drop, edit hill: Hill, side: Int, year: Int) {
+  reach = 3 + noise(drop.spot.center() * vec2(0.05, 0.17)) * (widest_flank - 3)
+  flank = first_unfilled(hill, drop.spot, vec2(F32(side), 0), reach) else return
+  give_back(drop, edit hill, flank, flank_share, year)
+}
+
+// The drop has landed. Spray that spreads from a point just inside the mound keeps its top round.
+pub fn splash(edit drop: Drop, edit hill: Hill, edit dice: Dice, year: Int) {
+  core = drop.spot.offset(0, 2)
+  for _ in 0..splashes {
+    upward = shading.direction(dice.between(-3, -0.14))
+    if first_unfilled(hill, core, upward, 6) is some(spot) {
+      give_back(drop, edit hill, spot, splash_share, year)
+    }
+  }
+
+  if not hill.cell(drop.spot.below()).is_bedrock() { drop.enter(hill, drop.spot.below()) }
+}
+
+// What runs away over the floor glazes it with flowstone.
+pub fn glaze(drop: Drop, edit hill: Hill, year: Int) {
+  give_back(drop, edit hill, drop.spot, floor_share, year)
+}
+
+// The first cell in one direction that's beside the air and has room for more stone.
+fn first_unfilled(hill: Hill, from: Spot, toward: shading.Vec2, reach: F32) -> Spot? {
+  for distance in 0..reach.to_int_clamped(0, widest_flank) {
+    spot = grid.spot_at(from.center() + toward * F32(distance))
+    if hill.cell(spot).space() > 0 and hill.cell(spot).seam != :clay and hill.is_beside_air(spot) {
+      return spot
+    }
+  }
+
+  none
+}
+
+fn give_back(drop: Drop, edit hill: Hill, spot: Spot, share: F32, year: Int) {
+  hill.deposit(drop.id, spot, (F32(hill.loads[drop.id]) * share).to_int_clamped(0, full), year)
+}

@@ -1,0 +1,57 @@
+import ./cell { Cell }
+import ./scenes { Scene, cells_in }
+
+// A chamber whose floor is row 180. Its roof is row 140 in the middle, and slopes down to the
+// right.
+fn chamber(slope: F32, water_level: hill.Level) -> Scene {
+  var scene = Scene(:bare)
+  cells = List.filled_by(grid.cell_count, index => {
+    at = grid.spot_of(index).center()
+    Cell { limestone: if 140 + (at.x - 300) * slope < at.y < 180 { 0 } else { full } }
+  })
+
+  scene.hill = Hill(cells, water_level)
+  scene
+}
+
+fn drip(edit scene: Scene, drops: Int) {
+  for _ in 0..drops {
+    scene.water.add(Spot { x: 300, y: 90 }, :seeping)
+    scene.wait(30)
+  }
+
+  scene.wait(500)
+}
+
+fn width_at(scene: Scene, y: Int) -> Int {
+  cells_in(scene.hill, 260, y, 340, y + 1)
+    .count(here => not here.is_open() and not here.is_bedrock())
+}
+
+test "a drip grows a tapering stalactite toward a mound" {
+  var scene = chamber(0, 300)
+  drip(edit scene, 70)
+  expect width_at(scene, 140) > width_at(scene, 147) > 0
+  expect width_at(scene, 162) == 0
+  expect width_at(scene, 178) > width_at(scene, 140)
+}
+
+test "in time they join into a column" {
+  var scene = chamber(0, 300)
+  drip(edit scene, 400)
+  for y in 140..180 { expect 0 < width_at(scene, y) }
+  expect width_at(scene, 160) < 16
+}
+
+test "a sloping roof hangs a curtain, which is far wider than a stalactite" {
+  var scene = chamber(each(-0.5, 0.5), 300)
+  drip(edit scene, 150)
+  columns = List.filled_by(80, k => cells_in(scene.hill, 260 + k, 100, 261 + k, 160))
+  expect columns.count(column => column.count(here => here.dripstone > 1000) >= 3) >= 10
+}
+
+test "nothing grows in a flooded chamber" {
+  var scene = chamber(0, 135)
+  drip(edit scene, 70)
+  expect scene.hill.cells.all(here => here.dripstone == 0)
+}
