@@ -4,7 +4,7 @@ import ./descent
 import ./dice { Dice }
 import ./dripstone
 import ./grid { Spot }
-import ./hill { DropId, Hill }
+import ./hill { DropId, Hill, Level }
 import ./river
 
 // A speed is in cells for each step.
@@ -45,20 +45,24 @@ pub fn Drop.begin(edit self, motion: Motion) {
   if motion != @motion { (@motion, @speed) = (motion, motion.speed) }
 }
 
+// What a drop knows of the times. `base_level` is the level that the river is at, or is making for.
+pub data Era { year: Int, base_level: Level }
+
 const gravity = 0.07
 const fastest_fall = 2.6
 
-pub fn Drop.step(edit self, edit hill: Hill, edit dice: Dice, year: Int) {
+pub fn Drop.step(edit self, edit hill: Hill, edit dice: Dice, era: Era) {
   if @motion == :falling { @speed = min(@speed + gravity, fastest_fall) }
   @progress += @speed
   while @progress >= 1 {
     @progress -= 1
     before = @motion
-    @advance(edit hill, edit dice, year)
+    @advance(edit hill, edit dice, era)
     match (before, @motion) {
       (:seeping, :falling | :clinging) => dripstone.emerge(edit self, hill, edit dice)
-      (:falling, :trickling) if @is_aired => dripstone.splash(edit self, edit hill, edit dice, year)
-      (:trickling, :trickling) if @is_aired => dripstone.glaze(self, edit hill, year)
+      (:falling, :trickling) if @is_aired =>
+        dripstone.splash(edit self, edit hill, edit dice, era.year)
+      (:trickling, :trickling) if @is_aired => dripstone.glaze(self, edit hill, era.year)
       else => {}
     }
   }
@@ -66,18 +70,18 @@ pub fn Drop.step(edit self, edit hill: Hill, edit dice: Dice, year: Int) {
   @shown_at = @shown_at.mix(@spot.center(), 0.25 + min(@speed, 1) * 0.25)
 }
 
-fn Drop.advance(edit self, edit hill: Hill, edit dice: Dice, year: Int) {
+fn Drop.advance(edit self, edit hill: Hill, edit dice: Dice, era: Era) {
   match @motion {
     :raining => descent.rain(edit self, hill, edit dice)
     :running_off => descent.run_off(edit self, hill)
     :seeping => descent.seep(edit self, edit hill, edit dice)
     :trickling => descent.trickle(edit self, edit hill, edit dice)
     :creeping => dripstone.creep(edit self, hill, edit dice)
-    :clinging => dripstone.cling(edit self, edit hill, edit dice, year)
+    :clinging => dripstone.cling(edit self, edit hill, edit dice, era.year)
     :hanging => @enter(hill, @spot)
     :falling => descent.fall(edit self, edit hill, edit dice)
     :spilling => descent.spill(edit self, hill)
-    :swimming => river.swim(edit self, edit hill, edit dice)
+    :swimming => river.swim(edit self, edit hill, edit dice, era.base_level)
     :gone => {}
   }
 }

@@ -49,9 +49,9 @@ fn etch(drop: Drop, edit hill: Hill, toward: Vec2, reach: F32, appetite: F32) {
   }
 
   softness = land.softness(wall.center())
-  limit = reach * (0.14 + 0.86 * softness)
-  strength =
-    (0.12 + softness * softness) * smoothstep(limit, limit * 0.5, (wall.center() - from).length())
+  limit = reach * (0.22 + 0.78 * softness)
+  strength = (0.2 + softness * softness * 0.8)
+    * smoothstep(limit, limit * 0.5, (wall.center() - from).length())
   hill.dissolve(
     drop.id,
     wall,

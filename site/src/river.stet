@@ -10,41 +10,38 @@ import ./land
 
 // Left to itself, the river cuts its valley deeper twice, and each time it drains a gallery.
 pub fn natural_level(year: Int) -> Level {
-  fall = smoothstep(24_000, 28_000, F32(year)) * 84 + smoothstep(62_000, 67_000, F32(year)) * 42
-  (F32(hillside.first_water_level) + fall).to_int_clamped(0, grid.height)
+  if year < 26_000 { hillside.first_water_level } else if year < 70_000 { 288 } else { 332 }
 }
 
-pub fn swim(edit drop: Drop, edit hill: Hill, edit dice: Dice) {
-  if land.is_outdoors(drop.spot.center()) {
+pub fn swim(edit drop: Drop, edit hill: Hill, edit dice: Dice, base_level: Level) {
+  (at, here) = (drop.spot.center(), hill.cell(drop.spot))
+  if at.x > land.cliff_top and land.is_outdoors(at) {
     hill.carry_out(drop.id)
     return drop.begin(:gone)
   }
 
-  erosion.widen_gallery(drop, edit hill, edit dice)
-  next = next_spot(drop, hill, edit dice) else return drop.begin(:spilling)
+  // Each drop weaves about the current in its own way, once there's room to.
+  weave = if here.is_open() { sin(at.x * 0.03 + F32(drop.id)) * F32(drop.id % 8) } else { 0 }
+  off_course = course(at.x, hill, base_level) + weave - at.y
+
+  // A drop that's still soaking down to the current moves too slowly to open a way.
+  if off_course.abs() < 3 or here.seam == :crack or not here.is_bedrock() {
+    erosion.widen_gallery(drop, edit hill, edit dice)
+  }
+
+  next = next_spot(drop, hill, edit dice, off_course) else return drop.begin(:spilling)
   drop.enter(hill, next)
 }
 
-const channel_spacing = 42
-
-// The height of the main current. It wanders along the first of the easier beds that's well under
-// water, so that a falling level leaves a few galleries and doesn't rot all the rock between them.
-pub fn course(x: F32, level: Level) -> F32 {
-  bed = min(((F32(level) + 24) / channel_spacing).ceil() * channel_spacing - 10, 326)
-  wander = (noise(vec2(x * 0.013, bed * 0.37)) - 0.5) * 20 - smoothstep(540, 640, x) * 8
-  max(bed + wander, F32(level) + 4)
+// The height of the main current, which wanders along some way under water. It goes by the level
+// that the river is making for, so that a falling level doesn't rot all the rock on its way down.
+pub fn course(x: F32, hill: Hill, base_level: Level) -> F32 {
+  wander =
+    (noise(vec2(x * 0.013, F32(base_level) * 0.02 + 2)) - 0.5) * 20 - smoothstep(540, 640, x) * 8
+  max(min(F32(base_level) + 40, 324) + wander, F32(hill.water_level) + 4)
 }
 
-fn next_spot(drop: Drop, hill: Hill, edit dice: Dice) -> Spot? {
-  // Each drop weaves about the current in its own way, once there's room to.
-  at = drop.spot.center()
-  weave = if hill.cell(drop.spot).is_open() {
-    sin(at.x * 0.03 + F32(drop.id)) * F32(drop.id % 8)
-  } else {
-    0
-  }
-
-  off_course = course(at.x, hill.water_level) + weave - at.y
+fn next_spot(drop: Drop, hill: Hill, edit dice: Dice, off_course: F32) -> Spot? {
   toward = if off_course > 0 { 1 } else { -1 }
 
   ahead = drop.spot.beside(1)

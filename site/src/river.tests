@@ -39,4 +39,4 @@ test "water gets over a wall of clay" {
   expect scene.water.drops.is_empty() and scene.hill.loads.sum() == 0
 }
 
-expect [0, 50_000, 100_000, 9_000_000].map(natural_level) == [204, 288, 330, 330]
+expect [0, 50_000, 100_000, 9_000_000].map(natural_level) == [204, 288, 332, 332]

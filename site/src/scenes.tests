@@ -1,6 +1,7 @@
 // Small experiments on a hillside, for the other tests.
 import ./cell { Cell }
 import ./dice { Dice }
+import ./drop { Era }
 import ./grid { Spot }
 import ./hill { Hill }
 import ./hillside { Start }
@@ -13,7 +14,9 @@ pub fn Scene.new(start: Start) -> Scene {
 }
 
 pub fn Scene.wait(edit self, steps: Int) {
-  for _ in 0..steps { @water.step(edit @hill, edit @dice, 0) }
+  for _ in 0..steps {
+    @water.step(edit @hill, edit @dice, Era { year: 0, base_level: @hill.water_level })
+  }
 }
 
 // A drop falls at each step, within twenty cells of `x`.

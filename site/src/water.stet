@@ -1,6 +1,6 @@
 // All the drops that are on their way.
 import ./dice { Dice }
-import ./drop { Drop, Motion }
+import ./drop { Drop, Era, Motion }
 import ./grid { Spot }
 import ./hill { DropId, Hill, most_drops }
 
@@ -14,9 +14,9 @@ pub fn Water.add(edit self, spot: Spot, motion: Motion) {
   @drops.push(Drop(id, spot, motion))
 }
 
-pub fn Water.step(edit self, edit hill: Hill, edit dice: Dice, year: Int) {
+pub fn Water.step(edit self, edit hill: Hill, edit dice: Dice, era: Era) {
   for edit drop in @drops {
-    drop.step(edit hill, edit dice, year)
+    drop.step(edit hill, edit dice, era)
     if drop.motion == :gone { @spare_ids.push(drop.id) }
   }
 

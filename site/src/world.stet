@@ -2,8 +2,9 @@
 import shading { vec2 }
 import ./climate { Climate }
 import ./dice { Dice }
+import ./drop { Era }
 import ./grid
-import ./hill { Hill }
+import ./hill { Hill, Level }
 import ./hillside { Start }
 import ./land
 import ./river
@@ -13,12 +14,13 @@ import ./water { Water }
 pub const years_per_step = 7
 
 const heaviest_rain = 9
-const inflow = 2
+const inflow = 3
 
 pub type World {
   pub readonly hill: Hill,
   pub readonly water: Water,
   pub readonly year: Int = 0,
+  pub readonly base_level: Level = hillside.first_water_level,
   dice: Dice,
 }
 
@@ -30,10 +32,20 @@ pub fn World.climate(self) -> Climate { climate.in_year(@year) }
 
 pub fn World.step(edit self) {
   @year += years_per_step
-  @hill.water_level = river.natural_level(@year)
+  @move_river()
   @add_rain()
   @add_inflow()
-  @water.step(edit @hill, edit @dice, @year)
+  @water.step(edit @hill, edit @dice, Era { year: @year, base_level: @base_level })
+}
+
+// The river takes this long to cut down through one cell.
+const years_per_cell = 35
+
+fn World.move_river(edit self) {
+  @base_level = river.natural_level(@year)
+  if @year.floor_mod(years_per_cell) < years_per_step {
+    @hill.water_level += (@base_level - @hill.water_level).clamp(-1, 1)
+  }
 }
 
 fn World.add_rain(edit self) {
@@ -50,6 +62,6 @@ fn World.add_rain(edit self) {
 fn World.add_inflow(edit self) {
   for _ in 0..inflow {
     x = max(@dice.between(-60, 380), 0)
-    @water.add(grid.spot_at(vec2(x, river.course(x, @hill.water_level))), :swimming)
+    @water.add(grid.spot_at(vec2(x, river.course(x, @hill, @base_level))), :swimming)
   }
 }
