@@ -7,20 +7,23 @@ import ./drop { Drop }
 import ./grid { Spot }
 import ./hill { Hill }
 
-// Each is the share of a drop's load that's left at one place.
-const flank_share = 0.009
-const tip_share = 0.035
-const hem_share = 0.3
-const splash_share = 0.022
-const floor_share = 0.008
+const first_surplus = 2600
+
+// Each is the share of a drop's surplus that's left at one place. Less is left by the time that it
+// reaches the tip of a long stalactite, so growth slows with length.
+const flank_share = 0.019
+const tip_share = 0.095
+const hem_share = 0.5
+const splash_share = 0.06
+const floor_share = 0.03
 
 const splashes = 8
-const widest_flank = 8
+const widest_flank = 7
 
 // The drop has just come out of the roof. Where that slopes, it creeps some way along before it
 // drips, and so many drops together hang a curtain.
 pub fn emerge(edit drop: Drop, hill: Hill, edit dice: Dice) {
-  drop.is_aired = true
+  drop.surplus = first_surplus
   if roof_slope(hill, drop.spot) is some(downhill) {
     drop.begin(:creeping)
     (drop.heading, drop.range) = (downhill, dice.below(10) + dice.below(7))
@@ -54,10 +57,16 @@ pub fn creep(edit drop: Drop, hill: Hill, edit dice: Dice) {
 
 // Runs down a stalactite, a curtain, a column or a mound. A drop that crept has a heading.
 pub fn cling(edit drop: Drop, edit hill: Hill, edit dice: Dice, year: Int) {
-  coat_flank(drop, edit hill, dice.side(), year)
+  coat_flank(edit drop, edit hill, dice.side(), year)
   if hill.is_air(drop.spot.below()) {
     tip = if hill.cell(drop.spot).space() > 0 { drop.spot } else { drop.spot.below() }
-    give_back(drop, edit hill, tip, if drop.heading == 0 { tip_share } else { hem_share }, year)
+    give_back(
+      edit drop,
+      edit hill,
+      tip,
+      if drop.heading == 0 { tip_share } else { hem_share },
+      year,
+    )
     drop.spot = drop.spot.below()
     drop.begin(:hanging)
   } else {
@@ -66,10 +75,10 @@ pub fn cling(edit drop: Drop, edit hill: Hill, edit dice: Dice, year: Int) {
 }
 
 // A thick column gains less and less, and unevenly, which gives it knots and waists.
-fn coat_flank(drop: Drop, edit hill: Hill, side: Int, year: Int) {
-  reach = 3 + noise(drop.spot.center() * vec2(0.05, 0.17)) * (widest_flank - 3)
+fn coat_flank(edit drop: Drop, edit hill: Hill, side: Int, year: Int) {
+  reach = 2 + noise(drop.spot.center() * vec2(0.05, 0.11)) * (widest_flank - 2)
   flank = first_unfilled(hill, drop.spot, vec2(F32(side), 0), reach) else return
-  give_back(drop, edit hill, flank, flank_share, year)
+  give_back(edit drop, edit hill, flank, flank_share, year)
 }
 
 // The drop has landed. Spray that spreads from a point just inside the mound keeps its top round.
@@ -78,7 +87,7 @@ pub fn splash(edit drop: Drop, edit hill: Hill, edit dice: Dice, year: Int) {
   for _ in 0..splashes {
     upward = shading.direction(dice.between(-3, -0.14))
     if first_unfilled(hill, core, upward, 6) is some(spot) {
-      give_back(drop, edit hill, spot, splash_share, year)
+      give_back(edit drop, edit hill, spot, splash_share, year)
     }
   }
 
@@ -86,8 +95,8 @@ pub fn splash(edit drop: Drop, edit hill: Hill, edit dice: Dice, year: Int) {
 }
 
 // What runs away over the floor glazes it with flowstone.
-pub fn glaze(drop: Drop, edit hill: Hill, year: Int) {
-  give_back(drop, edit hill, drop.spot, floor_share, year)
+pub fn glaze(edit drop: Drop, edit hill: Hill, year: Int) {
+  give_back(edit drop, edit hill, drop.spot, floor_share, year)
 }
 
 // The first cell in one direction that's beside the air and has room for more stone.
@@ -102,6 +111,7 @@ fn first_unfilled(hill: Hill, from: Spot, toward: shading.Vec2, reach: F32) -> S
   none
 }
 
-fn give_back(drop: Drop, edit hill: Hill, spot: Spot, share: F32, year: Int) {
-  hill.deposit(drop.id, spot, (F32(hill.loads[drop.id]) * share).to_int_clamped(0, full), year)
+fn give_back(edit drop: Drop, edit hill: Hill, spot: Spot, share: F32, year: Int) {
+  hill.deposit(drop.id, spot, (drop.surplus * share).to_int_clamped(0, full), year)
+  drop.surplus *= 1 - share
 }

@@ -24,7 +24,7 @@ pub table Motion | speed: F32 {
 
 // A drop goes from cell to cell, each time `progress` reaches 1. `shown_at` glides after it.
 // `heading` is -1 or 1 for left or right, and `range` is how many more cells it will go that way.
-// A drop that `is_aired` gives stone back, and dissolves none until it soaks into the rock again.
+// `surplus` is how many grains it's ready to give back, if it has them.
 pub data Drop {
   id: DropId,
   spot: Spot,
@@ -34,12 +34,15 @@ pub data Drop {
   progress: F32 = 0,
   heading: Int = 1,
   range: Int = 0,
-  is_aired: Bool = false,
+  surplus: F32 = 0,
 }
 
 pub fn Drop.new(id: DropId, spot: Spot, motion: Motion) -> Drop {
   Drop { id, spot, shown_at: spot.center(), motion, speed: motion.speed }
 }
+
+// A drop that has seeped out into the air dissolves nothing until it's back in rock or water.
+pub fn Drop.is_aired(self) -> Bool { @surplus > 0 }
 
 pub fn Drop.begin(edit self, motion: Motion) {
   if motion != @motion { (@motion, @speed) = (motion, motion.speed) }
@@ -60,9 +63,9 @@ pub fn Drop.step(edit self, edit hill: Hill, edit dice: Dice, era: Era) {
     @advance(edit hill, edit dice, era)
     match (before, @motion) {
       (:seeping, :falling | :clinging) => dripstone.emerge(edit self, hill, edit dice)
-      (:falling, :trickling) if @is_aired =>
+      (:falling, :trickling) if @is_aired() =>
         dripstone.splash(edit self, edit hill, edit dice, era.year)
-      (:trickling, :trickling) if @is_aired => dripstone.glaze(self, edit hill, era.year)
+      (:trickling, :trickling) if @is_aired() => dripstone.glaze(edit self, edit hill, era.year)
       else => {}
     }
   }
@@ -90,7 +93,7 @@ fn Drop.advance(edit self, edit hill: Hill, edit dice: Dice, era: Era) {
 pub fn Drop.enter(edit self, hill: Hill, spot: Spot) {
   @spot = spot
   @begin(motion_in(hill, spot))
-  if @motion is :seeping | :swimming { @is_aired = false }
+  if @motion is :seeping | :swimming { @surplus = 0 }
 }
 
 fn motion_in(hill: Hill, spot: Spot) -> Motion {

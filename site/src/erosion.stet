@@ -41,7 +41,7 @@ pub fn widen_gallery(drop: Drop, edit hill: Hill, edit dice: Dice) {
 // Dissolves the first stone in one direction. `reach` is how far that can be in the softest rock,
 // and `appetite` is the largest share of the drop's room that it can fill.
 fn etch(drop: Drop, edit hill: Hill, toward: Vec2, reach: F32, appetite: F32) {
-  if drop.is_aired { return }
+  if drop.is_aired() { return }
   from = drop.spot.center()
   wall = first_stone(hill, from, toward, reach) else return
   if hill.is_flooded(drop.spot) and not hill.is_flooded(wall) and hill.cell(wall).dripstone > 0 {
