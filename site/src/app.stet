@@ -6,6 +6,8 @@ import ./camera
 import ./draw/painter { Painter }
 import ./world { World }
 
+const step_seconds = 1.0 / 60.0
+
 var screen: HTMLCanvasElement? = none
 var has_gpu: Bool? = none
 
@@ -25,11 +27,29 @@ task find_gpu {
 task play {
   run while @has_gpu == true and @screen is some(canvas)
 
-  painter = Painter(World(:old_gallery))
+  var world = World(:old_gallery)
+  var painter = Painter(world)
+  var last_frame = await Window.next_frame(), unspent = step_seconds / 4.0
   loop {
-    _ = await Window.next_frame()
+    now = await Window.next_frame()
+
+    // Steps are all the same length. A hidden tab gets no frames, so the gap is limited.
+    unspent += min((now - last_frame) / 1000.0, 0.1)
+    last_frame = now
+    while unspent >= step_seconds {
+      world.step()
+      unspent -= step_seconds
+    }
+
+    changed = world.drain_changes()
+    painter.catch_up(world, changed)
     graphics.resize_to_display(canvas)
-    painter.draw(canvas, camera.whole(F32(canvas.width) / F32(max(canvas.height, 1))))
+    painter.draw(
+      canvas,
+      world,
+      camera.whole(F32(canvas.width) / F32(max(canvas.height, 1))),
+      F32(now / 1000.0),
+    )
   }
 }
 

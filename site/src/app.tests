@@ -1,36 +1,32 @@
-import test_tabs { BrowserTab, TestColor, css, open_blank_tab, open_tab, wait }
+import test_tabs { open_tab }
+import ./grid { Spot }
+import ./hill { Hill }
+import ./pictures { color, find_patch, open_cave }
+import ./scenes { cells_in }
 
 with test_tabs
 
-// The window is the size of the grid, so a pixel is a cell.
-fn open_cave() -> BrowserTab {
-  tab = open_blank_tab()
-  tab.add_gpu()
-  tab.resize(720, 400)
-  tab.set_gpu_drawing(false)
-  tab.visit("/")
-  watch(tab, 100ms)
-  tab
-}
-
-// Drawing in software is slow, so only the last moments are drawn.
-fn watch(tab: BrowserTab, time: Duration) {
-  wait(time)
-  tab.set_gpu_drawing(true)
-  wait(35ms)
-  tab.set_gpu_drawing(false)
-}
-
-fn color(tab: BrowserTab, x: Int, y: Int) -> TestColor {
-  tab.color_at(css("canvas"), F64(x), F64(y))
-}
-
-test "the first picture has sky, limestone and a gallery" {
+test "the first picture has each material where the world has it" {
+  set_time_limit(3m)
   tab = open_cave()
-  (sky, rock, gallery) = (color(tab, 300, 10), color(tab, 300, 100), color(tab, 300, 158))
-  expect sky.b > 150 and sky.b > sky.r
-  expect rock.r > 120 and rock.r > rock.b
-  expect gallery.r < 80
+  hill = World(:old_gallery).hill
+
+  (sky, limestone, river) = (color(tab, 300, 10), color(tab, 300, 90), color(tab, 700, 230))
+  expect sky.b > 120 and sky.b > sky.r
+  expect limestone.r > 120 and limestone.r > limestone.b
+  expect river.b > river.r + 50
+
+  (clay, crack) = (find_patch(hill, here => here.seam == :clay), find_crack(hill, 290))
+  expect color(tab, clay.x, clay.y).r > color(tab, clay.x, clay.y).b + 50
+  expect color(tab, crack.x, crack.y).g < color(tab, crack.x + 6, crack.y).g - 8
+
+  dripstone = find_patch(hill, here => here.dripstone > 1500)
+  expect color(tab, dripstone.x, dripstone.y).r > color(tab, 120, 150).r + 40
+}
+
+fn find_crack(hill: Hill, y: Int) -> Spot {
+  x = cells_in(hill, 0, y, grid.width, y + 1).find_where(here => here.seam == :crack)
+  Spot { x: x else panic("the row has no crack"), y }
 }
 
 test "a browser without a GPU is told what's missing" {

@@ -11,10 +11,10 @@ const first_surplus = 2600
 
 // Each is the share of a drop's surplus that's left at one place. Less is left by the time that it
 // reaches the tip of a long stalactite, so growth slows with length.
-const flank_share = 0.019
-const tip_share = 0.095
-const hem_share = 0.5
-const splash_share = 0.06
+const flank_share = 0.021
+const tip_share = 0.1
+const hem_share = 0.6
+const splash_share = 0.09
 const floor_share = 0.03
 
 const splashes = 8

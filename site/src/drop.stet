@@ -22,13 +22,13 @@ pub table Motion | speed: F32 {
   gone           | 0
 }
 
-// A drop goes from cell to cell, each time `progress` reaches 1. `shown_at` glides after it.
+// A drop goes from cell to cell, each time `progress` reaches 1.
 // `heading` is -1 or 1 for left or right, and `range` is how many more cells it will go that way.
 // `surplus` is how many grains it's ready to give back, if it has them.
 pub data Drop {
   id: DropId,
   spot: Spot,
-  shown_at: Vec2,
+  last_spot: Spot,
   motion: Motion,
   speed: F32,
   progress: F32 = 0,
@@ -38,11 +38,13 @@ pub data Drop {
 }
 
 pub fn Drop.new(id: DropId, spot: Spot, motion: Motion) -> Drop {
-  Drop { id, spot, shown_at: spot.center(), motion, speed: motion.speed }
+  Drop { id, spot, last_spot: spot, motion, speed: motion.speed }
 }
 
 // A drop that has seeped out into the air dissolves nothing until it's back in rock or water.
 pub fn Drop.is_aired(self) -> Bool { @surplus > 0 }
+
+pub fn Drop.position(self) -> Vec2 { @last_spot.center().mix(@spot.center(), @progress) }
 
 pub fn Drop.begin(edit self, motion: Motion) {
   if motion != @motion { (@motion, @speed) = (motion, motion.speed) }
@@ -59,6 +61,7 @@ pub fn Drop.step(edit self, edit hill: Hill, edit dice: Dice, era: Era) {
   @progress += @speed
   while @progress >= 1 {
     @progress -= 1
+    @last_spot = @spot
     before = @motion
     @advance(edit hill, edit dice, era)
     match (before, @motion) {
@@ -69,8 +72,6 @@ pub fn Drop.step(edit self, edit hill: Hill, edit dice: Dice, era: Era) {
       else => {}
     }
   }
-
-  @shown_at = @shown_at.mix(@spot.center(), 0.25 + min(@speed, 1) * 0.25)
 }
 
 fn Drop.advance(edit self, edit hill: Hill, edit dice: Dice, era: Era) {
@@ -81,7 +82,7 @@ fn Drop.advance(edit self, edit hill: Hill, edit dice: Dice, era: Era) {
     :trickling => descent.trickle(edit self, edit hill, edit dice)
     :creeping => dripstone.creep(edit self, hill, edit dice)
     :clinging => dripstone.cling(edit self, edit hill, edit dice, era.year)
-    :hanging => @enter(hill, @spot)
+    :hanging => @begin(:falling)
     :falling => descent.fall(edit self, edit hill, edit dice)
     :spilling => descent.spill(edit self, hill)
     :swimming => river.swim(edit self, edit hill, edit dice, era.base_level)

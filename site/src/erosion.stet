@@ -31,11 +31,11 @@ pub fn deepen_shaft(drop: Drop, edit hill: Hill, edit dice: Dice) {
 }
 
 // Under water, a drop's eddies reach the roof as easily as the floor.
-pub fn widen_gallery(drop: Drop, edit hill: Hill, edit dice: Dice) {
-  if not dice.chance(0.1) { return }
+pub fn widen_gallery(drop: Drop, edit hill: Hill, edit dice: Dice, cells_swum: F32) {
+  if not dice.chance(0.07 * cells_swum) { return }
   x = drop.spot.center().x
   reach = 9 + 34 * smoothstep(0, 90, x) * smoothstep(690, 540, x)
-  etch(drop, edit hill, dice.direction(), reach, 0.11)
+  etch(drop, edit hill, dice.direction(), reach, 0.15)
 }
 
 // Dissolves the first stone in one direction. `reach` is how far that can be in the softest rock,

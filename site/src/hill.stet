@@ -1,7 +1,8 @@
 // Every grain of stone in the world, and the only ways in which one can move. Other modules decide
 // where the water goes, but they can't write a Hill's fields, so these rules hold whatever they do.
 import ./cell { Cell, Grains, Seam, full, spread }
-import ./grid { Spot }
+import ./changes { Changes }
+import ./grid { Index, Spot }
 
 pub const most_drops = 6000
 
@@ -21,6 +22,7 @@ pub type Hill {
   pub readonly carried_out: Int,
   pub readonly total: Int,
   pub water_level: Level,
+  pub changes: Changes,
 } where cells.size == grid.cell_count and loads.size == most_drops
   // Solid stone, dissolved stone and stone carried out at the spring keep a constant total.
   claim @cells.sum(cell => cell.limestone + cell.dripstone) + @loads.sum() + @carried_out == @total
@@ -29,7 +31,14 @@ pub fn Hill.new(take cells: List<Cell>, water_level: Level) -> Hill {
   require cells.size == grid.cell_count
 
   total = cells.sum(cell => cell.stone())
-  Hill { cells, loads: List.filled(most_drops, 0), carried_out: 0, total, water_level }
+  Hill {
+    cells,
+    loads: List.filled(most_drops, 0),
+    carried_out: 0,
+    total,
+    water_level,
+    changes: Changes(),
+  }
 }
 
 const beyond_the_edge = Cell { seam: :clay }
@@ -91,6 +100,8 @@ pub fn Hill.dissolve(edit self, drop: DropId, spot: Spot, wanted: Grains) {
   if here.seam == :clay { return }
 
   grains = min(wanted, min(here.stone(), @room(drop)))
+  if grains == 0 { return }
+
   from_dripstone = min(grains, here.dripstone)
   @cells[index] = Cell {
     ..here,
@@ -99,6 +110,7 @@ pub fn Hill.dissolve(edit self, drop: DropId, spot: Spot, wanted: Grains) {
   }
 
   @loads[drop] += grains
+  @changes.add(index)
 }
 
 // Moves up to `offered` grains from a drop into a cell, as dripstone.
@@ -123,6 +135,7 @@ pub fn Hill.deposit(edit self, drop: DropId, spot: Spot, offered: Grains, year: 
   laid_in = (here.laid_in * here.dripstone + year * grains) / dripstone
   @cells[index] = Cell { ..here, dripstone, laid_in }
   @loads[drop] -= grains
+  @changes.add(index)
 }
 
 // The drop leaves at the spring, with all that it holds.
@@ -146,4 +159,5 @@ pub fn Hill.set_seam(edit self, spot: Spot, seam: Seam) {
 
   index = spot.index() else return
   @cells[index].seam = seam
+  @changes.add(index)
 }

@@ -1,7 +1,7 @@
 // Below the water level, drops flow sideways to the spring, and hollow out a gallery as they go.
 import shading { noise, sin, smoothstep, vec2 }
 import ./dice { Dice }
-import ./drop { Drop }
+import ./drop { Drop, Motion }
 import ./erosion
 import ./grid { Spot }
 import ./hill { Hill, Level }
@@ -11,6 +11,13 @@ import ./land
 // Left to itself, the river cuts its valley deeper twice, and each time it drains a gallery.
 pub fn natural_level(year: Int) -> Level {
   if year < 26_000 { hillside.first_water_level } else if year < 70_000 { 288 } else { 332 }
+}
+
+// A stride is shorter than a bed of clay is thick, so it can't jump one.
+const stride = 6
+
+fn is_open_water(hill: Hill, spot: Spot) -> Bool {
+  hill.is_flooded(spot) and hill.cell(spot).is_open()
 }
 
 pub fn swim(edit drop: Drop, edit hill: Hill, edit dice: Dice, base_level: Level) {
@@ -24,12 +31,26 @@ pub fn swim(edit drop: Drop, edit hill: Hill, edit dice: Dice, base_level: Level
   weave = if here.is_open() { sin(at.x * 0.03 + F32(drop.id)) * F32(drop.id % 8) } else { 0 }
   off_course = course(at.x, hill, base_level) + weave - at.y
 
+  // Most drops are in open water, so those take long strides, which saves most of a step's work.
+  far_ahead = drop.spot.offset(stride, off_course.round().to_int_clamped(-3, 3))
+  if here.is_open() and off_course.abs() < 8 and is_open_water(hill, far_ahead) {
+    erosion.widen_gallery(drop, edit hill, edit dice, stride)
+    (drop.spot, drop.speed) = (far_ahead, Motion.swimming.speed / stride)
+    return
+  }
+
+  drop.speed = Motion.swimming.speed
+
   // A drop that's still soaking down to the current moves too slowly to open a way.
   if off_course.abs() < 3 or here.seam == :crack or not here.is_bedrock() {
-    erosion.widen_gallery(drop, edit hill, edit dice)
+    erosion.widen_gallery(drop, edit hill, edit dice, 1)
   }
 
   next = next_spot(drop, hill, edit dice, off_course) else return drop.begin(:spilling)
+  if here.is_open() and hill.cell(next).is_bedrock() {
+    erosion.deepen_shaft(drop, edit hill, edit dice)
+  }
+
   drop.enter(hill, next)
 }
 

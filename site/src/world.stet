@@ -3,7 +3,7 @@ import shading { vec2 }
 import ./climate { Climate }
 import ./dice { Dice }
 import ./drop { Era }
-import ./grid
+import ./grid { Index }
 import ./hill { Hill, Level }
 import ./hillside { Start }
 import ./land
@@ -25,8 +25,31 @@ pub type World {
 }
 
 pub fn World.new(start: Start) -> World {
-  World { hill: hillside.make(start), water: Water(), dice: Dice(1) }
+  var world = World { hill: hillside.make(start), water: Water(), dice: Dice(1) }
+  if start == :old_gallery { world.relive_the_past() }
+  world
 }
+
+const past_steps = 700
+const past_years_per_step = 50
+
+// The old gallery has been dripping for a long time. A short downpour stands in for those years, so
+// that its first formations are grown by the same rules as all the rest.
+fn World.relive_the_past(edit self) {
+  for step in -past_steps..=0 {
+    @year = step * past_years_per_step
+    for _ in 0..(if step < -400 { 7 } else { 0 }) {
+      x = @dice.between(0, land.cliff_top)
+      @water.add(grid.spot_at(vec2(x, land.surface(x) + 1)), :seeping)
+    }
+
+    if step > -400 { @add_rain() }
+    if step > -300 { @add_inflow() }
+    @move_water()
+  }
+}
+
+pub fn World.drain_changes(edit self) -> List<Index> { @hill.changes.drain() }
 
 pub fn World.climate(self) -> Climate { climate.in_year(@year) }
 
@@ -35,6 +58,10 @@ pub fn World.step(edit self) {
   @move_river()
   @add_rain()
   @add_inflow()
+  @move_water()
+}
+
+fn World.move_water(edit self) {
   @water.step(edit @hill, edit @dice, Era { year: @year, base_level: @base_level })
 }
 

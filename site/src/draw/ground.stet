@@ -1,13 +1,14 @@
 // The GPU's copy of the hill's cells, which the shaders read as smooth fields.
 import gpu
 import graphics as g
-import shading { Rgba, Vec2, floor, rgba, transparent, vec2 }
+import math { tau }
+import shading { Rgba, Vec2, direction, floor, rgba, vec2 }
 import ../cell { Cell, Seam, full }
 import ../grid { Index }
 import ../hill { Hill }
 
 // `words` has each cell packed into 32 bits, ready to send.
-pub type Ground { words: List<u32>, materials: g.Texture }
+pub type Ground { words: List<u32>, materials: g.Texture, dates: g.Texture }
 
 // How much of each material there is at a place, from 0 to 1. Edges are where it crosses 0.5.
 pub data Mix { limestone: F32, dripstone: F32, clay: F32, crack: F32 }
@@ -20,22 +21,41 @@ pub fn Ground.new(hill: Hill) -> Ground {
   ground = Ground {
     words: hill.cells.map(pack),
     materials: g.create_writable_texture(grid.width, grid.height, sampler: sampler),
+    dates: g.create_writable_texture(grid.width, grid.height),
   }
 
   ground.send()
   ground
 }
 
+pub fn Ground.update(edit self, hill: Hill, changed: [Index]) {
+  for index in changed { @words[index] = pack(hill.cells[index]) }
+  if not changed.is_empty() { @send() }
+}
+
 fn Ground.send(self) {
   words = gpu.Buffer.of(@words)
   @materials.fill((x, y) => unpack_materials(words.items()[y * grid.width + x]))
+  @dates.fill((x, y) => unpack_date(words.items()[y * grid.width + x]))
 }
 
-// From the lowest bit, there's a byte of limestone, a byte of dripstone and two bits for the seam.
+const years_per_mark = 8
+const marks_on_dial = 1 << 14
+
+// From the lowest bit, there's a byte of limestone, a byte of dripstone, two bits for the seam, and
+// the date. Limestone that's only porous counts as solid, so that seepage doesn't move its edges.
 fn pack(here: Cell) -> u32 {
-  u32(here.limestone * 255 / full)
-    | (u32(here.dripstone * cell.spread * 255 / full) << 8)
-    | (u32(Int(here.seam)) << 16)
+  limestone = min(here.limestone + max(here.limestone - full / 2, 0) * 2, full) * 255 / full
+  dripstone = here.dripstone * cell.spread * 255 / full
+  date = (here.laid_in / years_per_mark).floor_mod(marks_on_dial)
+  u32(limestone) | (u32(dripstone) << 8) | (u32(Int(here.seam)) << 16) | (u32(date) << 18)
+}
+
+// A date is a hand on a dial, as long as there's dripstone in the cell. Hands blend well from one
+// cell to the next, and lose no precision however many years go by.
+fn unpack_date(word: u32) -> Rgba {
+  hand = direction(F32(word >> 18) / F32(marks_on_dial) * tau) * Rgba.from_bytes(word).g
+  rgba(hand.x, hand.y, 0, 0)
 }
 
 fn unpack_materials(word: u32) -> Rgba {
@@ -50,6 +70,11 @@ fn unpack_materials(word: u32) -> Rgba {
 
 fn mix_of(color: Rgba) -> Mix {
   Mix { limestone: color.r, dripstone: color.g, clay: color.b, crack: color.a }
+}
+
+// When the dripstone here was laid, as a direction that turns once in 131,072 years.
+pub fn Ground.date(self, at: Vec2) -> Vec2 {
+  @dates.sample(at / grid.size).rg().normalize_or_zero()
 }
 
 // The average over a patch that's 2 to the power of `blur` cells wide.

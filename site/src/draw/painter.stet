@@ -2,22 +2,36 @@
 import browser
 import graphics as g
 import shading { Camera2d, black, srgb }
-import ../land
+import ../grid { Index }
 import ../world { World }
+import ./calcite
+import ./cavern
 import ./ground { Ground }
 import ./rock
+import ./stage { Stage }
 
 pub type Painter { ground: Ground }
 
 pub fn Painter.new(world: World) -> Painter { Painter { ground: Ground(world.hill) } }
 
-pub fn Painter.draw(self, canvas: HTMLCanvasElement, camera: Camera2d) {
+pub fn Painter.catch_up(edit self, world: World, changed: [Index]) {
+  @ground.update(world.hill, changed)
+}
+
+pub fn Painter.draw(self, canvas: HTMLCanvasElement, world: World, camera: Camera2d, time: F32) {
   frame = g.Frame.new(canvas)
-  pixel_width = camera.size.y / F32(frame.height)
-  (sky, darkness) = (srgb(0x8fbbe0), srgb(0x10101c))
-  frame.render_to_screen(black, (edit pass) => {
+  stage = Stage {
+    pixel: camera.size.y / F32(frame.height),
+    time,
+    water_level: F32(world.hill.water_level),
+    climate: world.climate(),
+  }
+
+  frame.render_to_screen(srgb(0x8fbbe0), (edit pass) => {
     pass.camera = camera
-    pass.fill(pixel => if land.is_outdoors(pixel.position_2d()) { sky } else { darkness })
-    pass.fill_with_alpha(:alpha, pixel => rock.color_at(pixel.position_2d(), @ground, pixel_width))
+    pass.fill_with_alpha(:alpha, pixel => cavern.wall_at(pixel.position_2d(), @ground, stage))
+    pass.fill_with_alpha(:alpha, pixel => calcite.color_at(pixel.position_2d(), @ground, stage))
+    pass.fill_with_alpha(:alpha, pixel => rock.color_at(pixel.position_2d(), @ground, stage))
+    pass.fill_with_alpha(:alpha, pixel => cavern.water_at(pixel.position_2d(), @ground, stage))
   })
 }

@@ -4,6 +4,7 @@ import shading {
 }
 import ../land
 import ./ground { Ground }
+import ./stage { Stage }
 
 const cream = srgb(0xd6c7a8)
 const buff = srgb(0xab9679)
@@ -12,13 +13,12 @@ const terracotta = srgb(0xb25f3c)
 const shale = srgb(0x2b2a38)
 const soil = srgb(0x4d3524)
 
-// `pixel` is the width of one pixel, in cells.
-pub fn color_at(at: Vec2, ground: Ground, pixel: F32) -> Rgba {
+pub fn color_at(at: Vec2, ground: Ground, stage: Stage) -> Rgba {
   here = ground.at(at)
-  cover = smoothstep(-0.4, 0.4, (here.rock() - 0.5) / min(pixel, 1))
+  cover = stage.cover((here.rock() - 0.5) * 1.5)
   if cover <= 0 { return transparent }
 
-  var color = limestone(at, pixel)
+  var color = limestone(at, stage.pixel)
   color *= 1 - 0.85 * smoothstep(0.35, 0.6, here.crack)
   color = color.mix(soil * (0.7 + noise(at * 1.3) * 0.6), soil_cover(at))
   if here.clay > 0.1 {

@@ -1,0 +1,44 @@
+// Helpers for the tests that look at the page.
+import test_tabs { BrowserTab, TestColor, css, open_blank_tab, wait }
+import ./cell { Cell }
+import ./grid { Spot }
+import ./hill { Hill }
+import ./scenes { cells_in }
+
+// The window is the size of the grid, so a pixel is a cell.
+pub fn open_cave() -> BrowserTab {
+  tab = open_blank_tab()
+  tab.add_gpu()
+  tab.resize(grid.width, grid.height)
+  tab.set_frame_rate(10)
+  tab.set_gpu_drawing(false)
+  tab.visit("/")
+  watch(tab, 200ms)
+  tab
+}
+
+// Drawing in software is slow, so only the last two frames are drawn.
+pub fn watch(tab: BrowserTab, time: Duration) {
+  wait(time)
+  tab.set_gpu_drawing(true)
+  wait(200ms)
+  tab.set_gpu_drawing(false)
+}
+
+pub fn color(tab: BrowserTab, x: Int, y: Int) -> TestColor {
+  tab.color_at(css("canvas"), F64(x), F64(y))
+}
+
+// The middle of the first three-by-three patch whose cells are all of one kind.
+pub fn find_patch(hill: Hill, is_wanted: fn(Cell) -> Bool) -> Spot {
+  for y in 1..grid.height - 1 {
+    for x in 1..grid.width - 1 {
+      spot = Spot { x, y }
+      if is_wanted(hill.cell(spot)) and cells_in(hill, x - 1, y - 1, x + 2, y + 2).all(is_wanted) {
+        return spot
+      }
+    }
+  }
+
+  panic("the hill has no such patch")
+}
