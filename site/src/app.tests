@@ -1,4 +1,7 @@
+import shading { vec2 }
 import test_tabs { open_tab }
+import ./draw/woods
+import ./land
 import ./grid { Spot }
 import ./hill { Hill }
 import ./pictures { color, find_patch, open_cave }
@@ -22,6 +25,18 @@ test "the first picture has each material where the world has it" {
 
   dripstone = find_patch(hill, here => here.dripstone > 1500)
   expect color(tab, dripstone.x, dripstone.y).r > color(tab, 120, 150).r + 40
+}
+
+test "trees and turf grow on the hilltop" {
+  set_time_limit(3m)
+  tab = open_cave()
+  tree = woods.plant().first_where(one => not one.is_conifer and 250 < one.foot.x < 450)
+    else panic("no tree")
+  crown = grid.spot_at(tree.foot - vec2(0, tree.height * 0.62))
+  for spot in [crown, grid.spot_at(vec2(300, land.surface(300)))] {
+    seen = color(tab, spot.x, spot.y)
+    expect seen.g > seen.r and seen.g > seen.b
+  }
 }
 
 fn find_crack(hill: Hill, y: Int) -> Spot {

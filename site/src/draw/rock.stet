@@ -6,9 +6,9 @@ import ../land
 import ./ground { Ground }
 import ./stage { Stage }
 
-const cream = srgb(0xd6c7a8)
-const buff = srgb(0xab9679)
-const deep_tint = srgb(0x77809c)
+const cream = srgb(0xcdb48e)
+const buff = srgb(0x9c8068)
+const deep_tint = srgb(0x6a78b4)
 const terracotta = srgb(0xb25f3c)
 const shale = srgb(0x2b2a38)
 const soil = srgb(0x4d3524)
@@ -46,7 +46,7 @@ fn limestone(at: Vec2, pixel: F32) -> Rgb {
   color = buff.mix(cream, shade) * tone
 
   // The face dims with depth, so that the lit chambers stand out against it.
-  color.mix(color * deep_tint * 0.8, smoothstep(20, 270, at.y))
+  color.mix(color * deep_tint * 0.8, smoothstep(-20, 240, at.y))
 }
 
 // How much an ammonite lightens or darkens the rock. One tile in five has one.
