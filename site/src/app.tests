@@ -4,7 +4,7 @@ import ./draw/woods
 import ./land
 import ./grid { Spot }
 import ./hill { Hill }
-import ./pictures { color, find_patch, open_cave }
+import ./pictures { color, colors, dry_color, find_patch, open_cave }
 import ./scenes { cells_in }
 
 with test_tabs
@@ -14,7 +14,7 @@ test "the first picture has each material where the world has it" {
   tab = open_cave()
   hill = World(:old_gallery).hill
 
-  (sky, limestone, river) = (color(tab, 300, 10), color(tab, 300, 90), color(tab, 700, 230))
+  (sky, limestone, river) = (color(tab, 300, 10), dry_color(tab, 300, 90), color(tab, 700, 230))
   expect sky.b > 120 and sky.b > sky.r
   expect limestone.r > 120 and limestone.r > limestone.b
   expect river.b > river.r + 50
@@ -37,6 +37,14 @@ test "trees and turf grow on the hilltop" {
     seen = color(tab, spot.x, spot.y)
     expect seen.g > seen.r and seen.g > seen.b
   }
+}
+
+test "fresh rain pours from a crack, and is blue" {
+  set_time_limit(3m)
+  tab = open_cave()
+  crack = find_crack(World(:old_gallery).hill, 130)
+  stream = [142, 146, 150, 154].flat_map(y => colors(tab, crack.x - 5, crack.x + 5, y))
+  expect stream.any(seen => seen.b > 190 and seen.b > seen.r + 30)
 }
 
 fn find_crack(hill: Hill, y: Int) -> Spot {

@@ -19,6 +19,7 @@ pub table Motion | speed: F32 {
   falling        | 0.3
   spilling       | 0.5
   swimming       | 1
+  leaving        | 0.5
   gone           | 0
 }
 
@@ -86,6 +87,7 @@ fn Drop.advance(edit self, edit hill: Hill, edit dice: Dice, era: Era) {
     :falling => descent.fall(edit self, edit hill, edit dice)
     :spilling => descent.spill(edit self, hill)
     :swimming => river.swim(edit self, edit hill, edit dice, era.base_level)
+    :leaving => river.leave(edit self, edit hill, edit dice)
     :gone => {}
   }
 }

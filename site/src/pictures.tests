@@ -29,6 +29,16 @@ pub fn color(tab: BrowserTab, x: Int, y: Int) -> TestColor {
   tab.color_at(css("canvas"), F64(x), F64(y))
 }
 
+// The colors along part of a row.
+pub fn colors(tab: BrowserTab, left: Int, right: Int, y: Int) -> List<TestColor> {
+  List.filled_by(right - left, k => color(tab, left + k, y))
+}
+
+// The color of the rock near a place. A drop may be passing, so this takes the least blue pixel.
+pub fn dry_color(tab: BrowserTab, x: Int, y: Int) -> TestColor {
+  colors(tab, x - 3, x + 4, y).min_by(seen => seen.b) else panic("there are seven colors")
+}
+
 // The middle of the first three-by-three patch whose cells are all of one kind.
 pub fn find_patch(hill: Hill, is_wanted: fn(Cell) -> Bool) -> Spot {
   for y in 1..grid.height - 1 {

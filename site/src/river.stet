@@ -23,8 +23,8 @@ fn is_open_water(hill: Hill, spot: Spot) -> Bool {
 pub fn swim(edit drop: Drop, edit hill: Hill, edit dice: Dice, base_level: Level) {
   (at, here) = (drop.spot.center(), hill.cell(drop.spot))
   if at.x > land.cliff_top and land.is_outdoors(at) {
-    hill.carry_out(drop.id)
-    return drop.begin(:gone)
+    drop.range = plume_length
+    return drop.begin(:leaving)
   }
 
   // Each drop weaves about the current in its own way, once there's room to.
@@ -52,6 +52,21 @@ pub fn swim(edit drop: Drop, edit hill: Hill, edit dice: Dice, base_level: Level
   }
 
   drop.enter(hill, next)
+}
+
+pub const plume_length = 44
+
+// The drop has come out at the spring. It fans out into the river, and takes its stone away.
+pub fn leave(edit drop: Drop, edit hill: Hill, edit dice: Dice) {
+  if drop.range == 0 {
+    hill.carry_out(drop.id)
+    return drop.begin(:gone)
+  }
+
+  fanned = drop.spot.offset(1, if drop.id % 2 == 0 { -1 } else { 1 })
+  is_fanning = dice.chance(F32(drop.id % 7) * 0.07) and is_open_water(hill, fanned)
+  drop.spot = if is_fanning { fanned } else { drop.spot.beside(1) }
+  drop.range -= 1
 }
 
 // The height of the main current, which wanders along some way under water. It goes by the level

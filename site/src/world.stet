@@ -38,7 +38,7 @@ const past_years_per_step = 50
 fn World.relive_the_past(edit self) {
   for step in -past_steps..=0 {
     @year = step * past_years_per_step
-    for _ in 0..(if step < -400 { 7 } else { 0 }) {
+    for _ in 0..(if step < -400 { 11 } else { 0 }) {
       x = @dice.between(0, land.cliff_top)
       @water.add(grid.spot_at(vec2(x, land.surface(x) + 1)), :seeping)
     }

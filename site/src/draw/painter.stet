@@ -2,11 +2,12 @@
 import browser
 import gpu
 import graphics as g
-import shading { Camera2d, black }
+import shading { Camera2d, Vec2, black }
 import ../grid { Index }
 import ../world { World }
 import ./calcite
 import ./cavern
+import ./droplets { Droplet }
 import ./ground { Ground }
 import ./rock
 import ./sky
@@ -24,7 +25,7 @@ pub fn Painter.catch_up(edit self, world: World, changed: [Index]) {
 }
 
 pub fn Painter.draw(self, canvas: HTMLCanvasElement, world: World, camera: Camera2d, time: F32) {
-  frame = g.Frame.new(canvas)
+  var frame = g.Frame.new(canvas)
   stage = Stage {
     pixel: camera.size.y / F32(frame.height),
     time,
@@ -32,19 +33,64 @@ pub fn Painter.draw(self, canvas: HTMLCanvasElement, world: World, camera: Camer
     climate: world.climate(),
   }
 
+  drops = gpu.Buffer.of(world.water.drops.map(drop => Droplet.of(drop, world.hill)))
+  trails = draw_trails(edit frame, drops)
   frame.render_to_screen(black, (edit pass) => {
     pass.camera = camera
-    pass.fill(pixel => sky.color_at(pixel.position_2d(), stage))
-    pass.draw_quads(
-      @trees,
-      :alpha,
-      tree => tree.quad(),
-      (pixel, tree) => tree.color_at(pixel.position_2d(), stage),
-    )
-    pass.fill_with_alpha(:alpha, pixel => cavern.wall_at(pixel.position_2d(), @ground, stage))
-    pass.fill_with_alpha(:alpha, pixel => calcite.color_at(pixel.position_2d(), @ground, stage))
-    pass.fill_with_alpha(:alpha, pixel => rock.color_at(pixel.position_2d(), @ground, stage))
-    pass.fill_with_alpha(:alpha, pixel => woods.turf_at(pixel.position_2d(), stage))
-    pass.fill_with_alpha(:alpha, pixel => cavern.water_at(pixel.position_2d(), @ground, stage))
+    @draw_outdoors(edit pass, stage)
+    @draw_hill(edit pass, stage)
+    @draw_water(edit pass, stage, drops, trails)
   })
+}
+
+// Each drop leaves a wet trace that slowly dries, which shows the veins in the rock.
+fn draw_trails(edit frame: g.Frame, drops: gpu.Buffer<Droplet>) -> g.Texture {
+  frame.render_to_persistent_texture(0, grid.width, grid.height, (edit pass, before) => {
+    pass.camera = Camera2d { top_left: Vec2.zero(), size: grid.size }
+    pass.fill(pixel => before.sample(pixel.uv).rgb() * 0.988)
+    pass.draw_quads(
+      drops,
+      :alpha,
+      drop => drop.quad(1.2),
+      (pixel, drop) => drop.color_at(pixel.position_2d(), 1.2),
+    )
+  })
+}
+
+fn Painter.draw_outdoors(self, edit pass: g.RenderPass, stage: Stage) {
+  pass.fill(pixel => sky.color_at(pixel.position_2d(), stage))
+  pass.draw_quads(
+    @trees,
+    :alpha,
+    tree => tree.quad(),
+    (pixel, tree) => tree.color_at(pixel.position_2d(), stage),
+  )
+}
+
+fn Painter.draw_hill(self, edit pass: g.RenderPass, stage: Stage) {
+  pass.fill_with_alpha(:alpha, pixel => cavern.wall_at(pixel.position_2d(), @ground, stage))
+  pass.fill_with_alpha(:alpha, pixel => calcite.color_at(pixel.position_2d(), @ground, stage))
+  pass.fill_with_alpha(:alpha, pixel => rock.color_at(pixel.position_2d(), @ground, stage))
+  pass.fill_with_alpha(:alpha, pixel => woods.turf_at(pixel.position_2d(), stage))
+}
+
+fn Painter.draw_water(
+  self,
+  edit pass: g.RenderPass,
+  stage: Stage,
+  drops: gpu.Buffer<Droplet>,
+  trails: g.Texture,
+) {
+  radius = 0.4 + stage.pixel * 0.8
+  pass.fill_with_alpha(:alpha, pixel => cavern.water_at(pixel.position_2d(), @ground, stage))
+  pass.fill_with_alpha(
+    :add,
+    pixel => trails.sample(pixel.position_2d() / grid.size).rgb().with_alpha(0.15),
+  )
+  pass.draw_quads(
+    drops,
+    :alpha,
+    drop => drop.quad(radius),
+    (pixel, drop) => drop.color_at(pixel.position_2d(), radius),
+  )
 }

@@ -9,6 +9,7 @@ const icy_zenith = srgb(0x6c7fae)
 const icy_horizon = srgb(0xe6ddea)
 const sunlight = srgb(0xffdf9c)
 const rain_cloud = srgb(0x56608a)
+const valley_mist = srgb(0x9fa8f0)
 const forest = srgb(0x1f4a4c)
 const glacier = srgb(0x8fa9cf)
 
@@ -51,7 +52,7 @@ fn with_hills(behind: Rgb, haze: Rgb, at: Vec2, stage: Stage, range: F32) -> Rgb
   ridge = 106 + range * (8 + range * 11) - noise(along) * 46 - noise(along * 3.1) * 11 - treetops
   slope = forest.mix(glacier, stage.climate.cold).mix(zenith, 0.5 - range * 0.12)
   mist = 0.42 * exp(-range * 0.8) + smoothstep(0, 90, at.y - ridge) * 0.16 * exp(-range * 0.4)
-  behind.mix(slope.mix(haze, mist), stage.cover(at.y - ridge))
+  behind.mix(slope.mix(haze.mix(valley_mist, 0.45 + range * 0.13), mist), stage.cover(at.y - ridge))
 }
 
 fn raindrops(at: Vec2, stage: Stage) -> F32 {

@@ -1,0 +1,46 @@
+// The drops themselves. Fresh rain is blue, and turns gold as it fills with stone.
+import shading { Quad, Rgb, Rgba, Vec2, saturate, sin, smoothstep, sqrt, srgb, vec2 }
+import ../drop { Drop, Motion }
+import ../hill { Hill, saturation }
+import ../river
+
+const fresh = srgb(0x58c8ff)
+const laden = srgb(0xffd772)
+
+pub data Droplet { at: Vec2, tail: Vec2, fullness: F32, brightness: F32 }
+
+// The river is crowded, so each drop in it is faint.
+table brightness_of(motion: Motion) -> F32 {
+  :hanging or :falling     => 0.9
+  :seeping                 => 0.75
+  :swimming                => 0.4
+  :raining or :running_off => 0.25
+  else                     => 0.6
+}
+
+pub fn Droplet.of(drop: Drop, hill: Hill) -> Droplet {
+  // Drips keep to the tip that they came from, but a stream sprays out.
+  spray: F32 = if drop.motion == :falling and not drop.is_aired() {
+    sin(F32(drop.id)) * drop.speed * 0.6
+  } else {
+    0
+  }
+
+  travel = (drop.spot.center() - drop.last_spot.center()) * drop.speed
+  Droplet {
+    at: drop.position() + vec2(spray, 0),
+    tail: travel * -1.7 - vec2(0, 0.01),
+    fullness: F32(hill.loads[drop.id]) / F32(saturation),
+    brightness: brightness_of(drop.motion)
+      * (if drop.motion == :leaving { F32(drop.range) / F32(river.plume_length) } else { 1 }),
+  }
+}
+
+pub fn Droplet.quad(self, radius: F32) -> Quad { Quad.stroke(@at, @at + @tail, radius) }
+
+pub fn Droplet.color_at(self, at: Vec2, radius: F32) -> Rgba {
+  along = saturate((at - @at).dot(@tail) / @tail.length_squared())
+  distance = (at - @at - @tail * along).length()
+  color: Rgb = fresh.mix(laden, smoothstep(0.1, 0.8, sqrt(@fullness)))
+  color.with_alpha(smoothstep(radius, radius * 0.3, distance) * (1 - along * 0.85) * @brightness)
+}
