@@ -47,6 +47,21 @@ test "fresh rain pours from a crack, and is blue" {
   expect stream.any(seen => seen.b > 190 and seen.b > seen.r + 30)
 }
 
+test "each lamp shines, and lights the wall behind it" {
+  set_time_limit(3m)
+  tab = open_cave()
+  lamps = World(:old_gallery).lamps.all
+  expect lamps.size >= 3
+  for lamp in lamps {
+    flame = grid.spot_at(lamp.flame())
+    expect color(tab, flame.x, flame.y).r > 245
+
+    // Unlit, the wall is blue. How bright it gets depends on its alcoves.
+    wall = color(tab, flame.x, flame.y - 15)
+    expect wall.r > wall.b + 15
+  }
+}
+
 fn find_crack(hill: Hill, y: Int) -> Spot {
   x = cells_in(hill, 0, y, grid.width, y + 1).find_where(here => here.seam == :crack)
   Spot { x: x else panic("the row has no crack"), y }

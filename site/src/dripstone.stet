@@ -28,8 +28,7 @@ pub fn emerge(edit drop: Drop, hill: Hill, edit dice: Dice) {
     drop.begin(:creeping)
     (drop.heading, drop.range) = (downhill, dice.below(10) + dice.below(7))
   } else {
-    drop.begin(:clinging)
-    drop.heading = 0
+    drip_from_here(edit drop)
   }
 }
 
@@ -46,13 +45,22 @@ pub fn creep(edit drop: Drop, hill: Hill, edit dice: Dice) {
   next = [ahead, ahead.below()].first_where(spot => not hill.cell(spot).is_bedrock())
 
   // Drops tend to let go at ripples in the roof, which scallops the hem.
-  lets_go = drop.range == 0 or dice.chance(sin(F32(drop.spot.x) * 1.2) * 0.06)
-  if not lets_go and next is some(spot) and hill.cell(spot.above()).is_bedrock() {
+  if drop.range == 0 or dice.chance(sin(F32(drop.spot.x) * 1.2) * 0.06) {
+    return drop.begin(:clinging)
+  }
+
+  if next is some(spot) and hill.cell(spot.above()).is_bedrock() {
     drop.spot = spot
     drop.range -= 1
   } else {
-    drop.begin(:clinging)
+    drip_from_here(edit drop)
   }
+}
+
+// Many drops gather at this one place, so they make a stalactite and not a hem.
+fn drip_from_here(edit drop: Drop) {
+  drop.begin(:clinging)
+  drop.heading = 0
 }
 
 // Runs down a stalactite, a curtain, a column or a mound. A drop that crept has a heading.
@@ -72,6 +80,13 @@ pub fn cling(edit drop: Drop, edit hill: Hill, edit dice: Dice, year: Int) {
   } else {
     drop.enter(hill, drop.spot.below())
   }
+}
+
+// The tip may have grown past the drop while it hung there, and it mustn't feed the tip twice.
+pub fn let_go(edit drop: Drop, hill: Hill) {
+  tip = [0, 1, 2, 3].first_where(down => hill.is_air(drop.spot.offset(0, down + 1)))
+  drop.spot = drop.spot.offset(0, tip else 0)
+  drop.begin(:falling)
 }
 
 // A thick column gains less and less, and unevenly, which gives it knots and waists.

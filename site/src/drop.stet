@@ -83,7 +83,7 @@ fn Drop.advance(edit self, edit hill: Hill, edit dice: Dice, era: Era) {
     :trickling => descent.trickle(edit self, edit hill, edit dice)
     :creeping => dripstone.creep(edit self, hill, edit dice)
     :clinging => dripstone.cling(edit self, edit hill, edit dice, era.year)
-    :hanging => @begin(:falling)
+    :hanging => dripstone.let_go(edit self, hill)
     :falling => descent.fall(edit self, edit hill, edit dice)
     :spilling => descent.spill(edit self, hill)
     :swimming => river.swim(edit self, edit hill, edit dice, era.base_level)

@@ -8,12 +8,14 @@ import ./hill { Hill }
 import ./land
 
 // Seepage opens pores in the rock, but always leaves this much, so it never makes a hole.
-pub const leached = 7000
-const leach_bite = 210
+const leached = 7000
+
+// A drop takes one part in this many of what a pore has left to give, so the supply fades slowly.
+const leach_parts = 14
 
 pub fn leach(drop: Drop, edit hill: Hill, edit dice: Dice) {
   pore = drop.spot.offset(dice.below(17) - 8, dice.below(5) - 2)
-  hill.dissolve(drop.id, pore, (hill.cell(pore).limestone - leached).clamp(0, leach_bite))
+  hill.dissolve(drop.id, pore, max(hill.cell(pore).limestone - leached, 0) / leach_parts)
 }
 
 // Water wears the crack that it's in, and splashes the walls of a shaft. It reaches furthest just

@@ -6,6 +6,7 @@ import ./drop { Era }
 import ./grid { Index }
 import ./hill { Hill, Level }
 import ./hillside { Start }
+import ./lamps { Lamps }
 import ./land
 import ./river
 import ./water { Water }
@@ -19,6 +20,7 @@ const inflow = 3
 pub type World {
   pub readonly hill: Hill,
   pub readonly water: Water,
+  pub readonly lamps: Lamps = Lamps(),
   pub readonly year: Int = 0,
   pub readonly base_level: Level = hillside.first_water_level,
   dice: Dice,
@@ -38,7 +40,7 @@ const past_years_per_step = 50
 fn World.relive_the_past(edit self) {
   for step in -past_steps..=0 {
     @year = step * past_years_per_step
-    for _ in 0..(if step < -400 { 11 } else { 0 }) {
+    for _ in 0..(if step < -400 { 12 } else { 0 }) {
       x = @dice.between(0, land.cliff_top)
       @water.add(grid.spot_at(vec2(x, land.surface(x) + 1)), :seeping)
     }
@@ -46,6 +48,7 @@ fn World.relive_the_past(edit self) {
     if step > -400 { @add_rain() }
     if step > -300 { @add_inflow() }
     @move_water()
+    @tend_lamps()
   }
 }
 
@@ -59,6 +62,12 @@ pub fn World.step(edit self) {
   @add_rain()
   @add_inflow()
   @move_water()
+  @tend_lamps()
+}
+
+fn World.tend_lamps(edit self) {
+  @lamps.light_somewhere(@hill, edit @dice)
+  @lamps.step(@hill)
 }
 
 fn World.move_water(edit self) {

@@ -1,13 +1,16 @@
 // Dripstone, rounded and wet, with a band for each change in the weather while it grew.
-import shading { Rgb, Rgba, Vec2, mix, noise, saturate, smoothstep, srgb, transparent, vec2, white }
+import shading {
+  Rgb, Rgba, Vec2, mix, noise, saturate, smoothstep, srgb, tanh, transparent, vec2, white,
+}
 import ./ground { Ground }
+import ./light { Light }
 import ./stage { Stage }
 
 const ivory = srgb(0xfff4dc)
 const honey = srgb(0xf0b866)
 const rust = srgb(0xb85c2e)
 
-pub fn color_at(at: Vec2, ground: Ground, stage: Stage) -> Rgba {
+pub fn color_at(at: Vec2, ground: Ground, light: Light, stage: Stage) -> Rgba {
   here = ground.at(at)
   cover = stage.cover((here.solid() - 0.42) * 1.5) * smoothstep(0, 0.05, here.dripstone)
   if cover <= 0 { return transparent }
@@ -21,7 +24,10 @@ pub fn color_at(at: Vec2, ground: Ground, stage: Stage) -> Rgba {
 
   shade = mix(1.05, 0.34, smoothstep(-0.6, 0.85, facing))
   gleam = saturate(1 - (facing + 0.38).abs() * 6) * noise(at * vec2(1.2, 0.5)) * 0.3
-  (band(ground.date(at)) * shade + white * gleam).with_alpha(cover)
+
+  // Calcite is pale enough to show in the gloom, and mustn't burn out beside a lamp.
+  lit = (light.at(at) * 1.5 + 0.16).map(tanh) * 1.08
+  ((band(ground.date(at)) * shade + white * gleam) * lit).with_alpha(cover)
 }
 
 fn band(date: Vec2) -> Rgb {

@@ -9,12 +9,12 @@ const laden = srgb(0xffd772)
 
 pub data Droplet { at: Vec2, tail: Vec2, fullness: F32, brightness: F32 }
 
-// The river is crowded, so each drop in it is faint.
+// The river and the turf are crowded, so each drop there is faint.
 table brightness_of(motion: Motion) -> F32 {
   :hanging or :falling     => 0.9
   :seeping                 => 0.75
-  :swimming                => 0.4
-  :raining or :running_off => 0.25
+  :swimming                => 0.26
+  :raining or :running_off => 0.06
   else                     => 0.6
 }
 
@@ -26,7 +26,8 @@ pub fn Droplet.of(drop: Drop, hill: Hill) -> Droplet {
     0
   }
 
-  travel = (drop.spot.center() - drop.last_spot.center()) * drop.speed
+  step = (drop.spot.center() - drop.last_spot.center()) * drop.speed
+  travel = if drop.motion == :swimming { step * vec2(1, 0.3) } else { step }
   Droplet {
     at: drop.position() + vec2(spray, 0),
     tail: travel * -1.7 - vec2(0, 0.01),
@@ -43,4 +44,10 @@ pub fn Droplet.color_at(self, at: Vec2, radius: F32) -> Rgba {
   distance = (at - @at - @tail * along).length()
   color: Rgb = fresh.mix(laden, smoothstep(0.1, 0.8, sqrt(@fullness)))
   color.with_alpha(smoothstep(radius, radius * 0.3, distance) * (1 - along * 0.85) * @brightness)
+}
+
+// A trace is as bright as the brightest drop to pass, so a crowd of faint ones doesn't add up.
+pub fn Droplet.trace_at(self, at: Vec2, radius: F32) -> Rgba {
+  color = @color_at(at, radius)
+  color * color.a
 }

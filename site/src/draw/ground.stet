@@ -11,10 +11,10 @@ import ../hill { Hill }
 pub type Ground { words: List<u32>, materials: g.Texture, dates: g.Texture }
 
 // How much of each material there is at a place, from 0 to 1. Edges are where it crosses 0.5.
-pub data Mix { limestone: F32, dripstone: F32, clay: F32, crack: F32 }
+// `rock` is limestone and clay together.
+pub data Mix { rock: F32, dripstone: F32, clay: F32, crack: F32 }
 
-pub fn Mix.rock(self) -> F32 { max(@limestone, @clay) }
-pub fn Mix.solid(self) -> F32 { min(@rock() + @dripstone, 1) }
+pub fn Mix.solid(self) -> F32 { min(@rock + @dripstone, 1) }
 
 pub fn Ground.new(hill: Hill) -> Ground {
   sampler = g.Sampler { repeats: false, most_mipmaps: 5 }
@@ -61,7 +61,7 @@ fn unpack_date(word: u32) -> Rgba {
 fn unpack_materials(word: u32) -> Rgba {
   (stone, seam) = (Rgba.from_bytes(word), (word >> 16) & 3)
   rgba(
-    stone.r,
+    if seam == Int(Seam.clay) { 1 } else { stone.r },
     stone.g,
     if seam == Int(Seam.clay) { 1 } else { 0 },
     if seam == Int(Seam.crack) { 1 } else { 0 },
@@ -69,7 +69,7 @@ fn unpack_materials(word: u32) -> Rgba {
 }
 
 fn mix_of(color: Rgba) -> Mix {
-  Mix { limestone: color.r, dripstone: color.g, clay: color.b, crack: color.a }
+  Mix { rock: color.r, dripstone: color.g, clay: color.b, crack: color.a }
 }
 
 // When the dripstone here was laid, as a direction that turns once in 131,072 years.

@@ -2,13 +2,14 @@
 import browser
 import gpu
 import graphics as g
-import shading { Camera2d, Vec2, black }
+import shading { Camera2d, Quad, Vec2, black }
 import ../grid { Index }
 import ../world { World }
 import ./calcite
 import ./cavern
 import ./droplets { Droplet }
 import ./ground { Ground }
+import ./light { Light, Source }
 import ./rock
 import ./sky
 import ./stage { Stage }
@@ -35,11 +36,19 @@ pub fn Painter.draw(self, canvas: HTMLCanvasElement, world: World, camera: Camer
 
   drops = gpu.Buffer.of(world.water.drops.map(drop => Droplet.of(drop, world.hill)))
   trails = draw_trails(edit frame, drops)
+  sources = gpu.Buffer.of(world.lamps.all.map(lamp => Source.of(lamp, stage)))
+  lighting = Light(edit frame, @ground, sources)
   frame.render_to_screen(black, (edit pass) => {
     pass.camera = camera
     @draw_outdoors(edit pass, stage)
-    @draw_hill(edit pass, stage)
-    @draw_water(edit pass, stage, drops, trails)
+    @draw_hill(edit pass, stage, lighting)
+    draw_drops(edit pass, stage, drops, trails)
+    pass.draw_quads(
+      sources,
+      :add,
+      source => Quad.square(source.at, 20),
+      (pixel, source) => source.glare_at(pixel.position_2d()),
+    )
   })
 }
 
@@ -50,9 +59,9 @@ fn draw_trails(edit frame: g.Frame, drops: gpu.Buffer<Droplet>) -> g.Texture {
     pass.fill(pixel => before.sample(pixel.uv).rgb() * 0.988)
     pass.draw_quads(
       drops,
-      :alpha,
+      :max,
       drop => drop.quad(1.2),
-      (pixel, drop) => drop.color_at(pixel.position_2d(), 1.2),
+      (pixel, drop) => drop.trace_at(pixel.position_2d(), 1.2),
     )
   })
 }
@@ -67,25 +76,25 @@ fn Painter.draw_outdoors(self, edit pass: g.RenderPass, stage: Stage) {
   )
 }
 
-fn Painter.draw_hill(self, edit pass: g.RenderPass, stage: Stage) {
-  pass.fill_with_alpha(:alpha, pixel => cavern.wall_at(pixel.position_2d(), @ground, stage))
-  pass.fill_with_alpha(:alpha, pixel => calcite.color_at(pixel.position_2d(), @ground, stage))
-  pass.fill_with_alpha(:alpha, pixel => rock.color_at(pixel.position_2d(), @ground, stage))
-  pass.fill_with_alpha(:alpha, pixel => woods.turf_at(pixel.position_2d(), stage))
+fn Painter.draw_hill(self, edit pass: g.RenderPass, stage: Stage, lit: Light) {
+  pass.fill_with_alpha(:alpha, pixel => cavern.wall_at(pixel.position_2d(), @ground, lit, stage))
+  pass.fill_with_alpha(:alpha, pixel => calcite.color_at(pixel.position_2d(), @ground, lit, stage))
+  pass.fill_with_alpha(:alpha, pixel => rock.color_at(pixel.position_2d(), @ground, lit, stage))
+  pass.fill_with_alpha(:alpha, pixel => woods.turf_at(pixel.position_2d(), @ground, stage))
+  pass.fill_with_alpha(:alpha, pixel => cavern.water_at(pixel.position_2d(), @ground, lit, stage))
 }
 
-fn Painter.draw_water(
-  self,
+fn draw_drops(
   edit pass: g.RenderPass,
   stage: Stage,
   drops: gpu.Buffer<Droplet>,
   trails: g.Texture,
 ) {
   radius = 0.4 + stage.pixel * 0.8
-  pass.fill_with_alpha(:alpha, pixel => cavern.water_at(pixel.position_2d(), @ground, stage))
+
   pass.fill_with_alpha(
     :add,
-    pixel => trails.sample(pixel.position_2d() / grid.size).rgb().with_alpha(0.15),
+    pixel => trails.sample(pixel.position_2d() / grid.size).rgb().with_alpha(0.2),
   )
   pass.draw_quads(
     drops,

@@ -1,31 +1,35 @@
 // The cut face of the hill: beds of limestone with fossils in them, cracks, clay and soil.
 import shading {
-  Rgb, Rgba, Vec2, abs, floor, fract, ln, mix, noise, sin, smoothstep, srgb, transparent, vec2,
+  Rgb, Rgba, Vec2, abs, floor, fract, ln, mix, noise, sin, smoothstep, srgb, tanh, transparent,
+  vec2,
 }
 import ../land
 import ./ground { Ground }
+import ./light { Light }
 import ./stage { Stage }
 
-const cream = srgb(0xcdb48e)
-const buff = srgb(0x9c8068)
-const deep_tint = srgb(0x6a78b4)
-const terracotta = srgb(0xb25f3c)
+const cream = srgb(0xdab58a)
+const buff = srgb(0xa27c64)
+const deep_tint = srgb(0x7072b4)
+const terracotta = srgb(0xa8644a)
 const shale = srgb(0x2b2a38)
 const soil = srgb(0x4d3524)
 
-pub fn color_at(at: Vec2, ground: Ground, stage: Stage) -> Rgba {
+pub fn color_at(at: Vec2, ground: Ground, light: Light, stage: Stage) -> Rgba {
   here = ground.at(at)
-  cover = stage.cover((here.rock() - 0.5) * 1.5)
+  cover = stage.cover((here.rock - 0.5) * 1.5)
   if cover <= 0 { return transparent }
 
   var color = limestone(at, stage.pixel)
   color *= 1 - 0.85 * smoothstep(0.35, 0.6, here.crack)
   color = color.mix(soil * (0.7 + noise(at * 1.3) * 0.6), soil_cover(at))
   if here.clay > 0.1 {
-    color = color.mix(clay(at), smoothstep(0.4, 0.55, here.clay + 1 - here.rock()))
+    color = color.mix(clay(at), smoothstep(0.4, 0.55, here.clay + 1 - here.rock))
   }
 
-  color.with_alpha(cover)
+  // The rim of a hole catches the light that's in it.
+  rim = smoothstep(0.98, 0.5, ground.around(at, 1.3).rock)
+  (color * (light.at(at).map(tanh) * rim * 2.2 + 1)).with_alpha(cover)
 }
 
 // A number from 0 to 1 that's the same all over one square of a pattern.

@@ -3,6 +3,7 @@ import shading {
   Quad, Rgba, Vec2, abs, fract, mix, noise, random, sin, smoothstep, srgb, transparent, vec2,
 }
 import ../land
+import ./ground { Ground }
 import ./stage { Stage }
 
 const leaf_shade = srgb(0x1d4436)
@@ -51,12 +52,13 @@ pub fn Tree.color_at(self, at: Vec2, stage: Stage) -> Rgba {
     .with_alpha(stage.cover(max(crown, trunk) * size) * smoothstep(0.1, 2, size))
 }
 
-pub fn turf_at(at: Vec2, stage: Stage) -> Rgba {
+pub fn turf_at(at: Vec2, ground: Ground, stage: Stage) -> Rgba {
   depth = at.y - land.surface(at.x)
   if abs(depth) > 4 { return transparent }
 
   blades = mix(noise(vec2(at.x * 2.3, 0)) * 1.3, 1.6, stage.climate.cold)
   cover = stage.cover(min(depth + blades, 1.2 + noise(at * 0.6) - depth))
   grass = leaf_light.mix(leaf_shade, smoothstep(-1.5, 2.2, depth))
-  grass.mix(snow, stage.climate.cold).with_alpha(cover * smoothstep(125, 112, at.y))
+  footing = smoothstep(0.2, 0.4, ground.around(at + vec2(0, 2 - depth), 0).rock)
+  grass.mix(snow, stage.climate.cold).with_alpha(cover * footing * smoothstep(125, 112, at.y))
 }

@@ -1,0 +1,69 @@
+// The lamps of the show cave. One is put in each chamber as it opens, and the guide can add more.
+import shading { Vec2, vec2 }
+import ./dice { Dice }
+import ./grid { Spot }
+import ./hill { Hill }
+import ./land
+
+pub const most_lamps = 28
+const most_placed_for_her = 18
+const spacing = 105
+const grasp = 12
+
+// `glow` rises from 0 to 1 as a lamp warms up.
+pub data Lamp { spot: Spot, glow: F32 = 0 }
+
+pub fn Lamp.flame(self) -> Vec2 { @spot.center() - vec2(0, 6) }
+
+pub type Lamps { pub readonly all: List<Lamp> = [] }
+
+pub fn Lamps.new() -> Lamps { Lamps {} }
+
+// A lamp sinks as its floor dissolves, and is lost if it's buried in clay or a shaft opens under
+// it.
+pub fn Lamps.step(edit self, hill: Hill) {
+  for edit lamp in @all {
+    lamp.glow = min(lamp.glow + 0.015, 1)
+    if not hill.cell(lamp.spot.below()).is_bedrock() { lamp.spot = lamp.spot.below() }
+  }
+
+  @all.retain(
+    lamp => not hill.cell(lamp.spot).is_bedrock()
+      and [1, 2, 3].any(down => hill.cell(lamp.spot.offset(0, down)).is_bedrock())
+  )
+}
+
+// Tries one place at random, and puts a lamp there if it's in a dark chamber.
+pub fn Lamps.light_somewhere(edit self, hill: Hill, edit dice: Dice) {
+  floor = random_floor(hill, edit dice) else return
+
+  // Galleries are long and low, so a lamp that's well above or below is in another one.
+  is_dark =
+    @all.all(lamp => ((lamp.spot.center() - floor.center()) * vec2(1, 2)).length() > spacing)
+  if is_dark and @all.size < most_placed_for_her { @all.push(Lamp { spot: floor }) }
+}
+
+// Takes away the lamp that's here, or else stands one on the floor below.
+pub fn Lamps.toggle(edit self, hill: Hill, at: Vec2) {
+  if @all.find_where(lamp => (lamp.flame() - at).length() < grasp) is some(index) {
+    _ = @all.remove(index)
+  } else if floor_under(hill, at) is some(floor) {
+    if @all.size == most_lamps { _ = @all.remove(0) }
+    @all.push(Lamp { spot: floor, glow: 1 })
+  }
+}
+
+// The last cell above the floor, if this place is in the cave. Dripstone doesn't count as floor.
+fn floor_under(hill: Hill, at: Vec2) -> Spot? {
+  var spot = grid.spot_at(at)
+  if at.y < land.surface(at.x) + 3 or hill.cell(spot).is_bedrock() { return none }
+  while not hill.cell(spot.below()).is_bedrock() { spot = spot.below() }
+  spot
+}
+
+// A place on the floor that has room to stand, or none if this try finds no such place.
+pub fn random_floor(hill: Hill, edit dice: Dice) -> Spot? {
+  floor =
+    try floor_under(hill, vec2(dice.between(40, land.cliff_top), dice.between(0, grid.size.y)))
+  if [1, 6, 11, 16, 21].all(up => hill.cell(floor.offset(0, -up)).is_open()) { floor } else { none }
+}

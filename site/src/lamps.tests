@@ -1,0 +1,38 @@
+import ./brush { Brush }
+import ./hillside
+
+test "a gallery gets a few lamps on its floor, and solid rock gets none" {
+  start = each(hillside.Start.all)
+  hill = hillside.make(start)
+  var lamps = Lamps {}, dice = Dice(1)
+  for _ in 0..2000 { lamps.light_somewhere(hill, edit dice) }
+  expect if start == :bare { lamps.all.is_empty() } else { 3 <= lamps.all.size <= 6 }
+  expect lamps.all.all(lamp => hill.is_air(lamp.spot) and hill.cell(lamp.spot.below()).is_bedrock())
+}
+
+test "a lamp can be stood in the cave, and picked up or buried" {
+  var hill = hillside.make(:old_gallery), lamps = Lamps {}
+  for y in [20, 150, 300] { lamps.toggle(hill, vec2(300, F32(y))) }
+  for x in 0..500 {
+    lamps.toggle(hill, vec2(F32(x), land.surface(F32(x)) + 0.01))
+  }
+
+  expect lamps.all.size == 1
+
+  (flame, foot) = (lamps.all[0].flame(), lamps.all[0].spot.center())
+  if each(true, false) {
+    lamps.toggle(hill, flame)
+  } else {
+    Brush.clay.stroke(edit hill, foot - vec2(9, 0), foot + vec2(9, 0))
+    lamps.step(hill)
+  }
+
+  expect lamps.all.is_empty()
+}
+
+test "the oldest lamp makes way when there are too many" {
+  hill = hillside.make(:old_gallery)
+  var lamps = Lamps {}
+  for x in 260..300 { lamps.toggle(hill, vec2(F32(x), 150)) }
+  expect lamps.all.map(lamp => lamp.spot.x) == List.filled_by(most_lamps, k => 272 + k)
+}
