@@ -4,8 +4,9 @@ import ./draw/woods
 import ./land
 import ./grid { Spot }
 import ./hill { Hill }
-import ./pictures { color, colors, dry_color, find_patch, open_cave }
+import ./pictures { color, colors, dry_color, find_patch, open_cave, watch }
 import ./scenes { cells_in }
+import ./world { World }
 
 with test_tabs
 
@@ -69,4 +70,12 @@ fn find_crack(hill: Hill, y: Int) -> Spot {
 
 test "a browser without a GPU is told what's missing" {
   expect open_tab("/").is_visible("This page needs WebGPU.")
+}
+
+test "zooming in fills the top of the window with rock in place of sky" {
+  set_time_limit(3m)
+  tab = open_cave()
+  tab.click("Zoom in")
+  watch(tab, 0s)
+  expect dry_color(tab, 200, 4).r > dry_color(tab, 200, 4).b
 }

@@ -1,0 +1,74 @@
+// The page's state, and the loop that steps and draws the world.
+import browser
+import gpu
+import graphics
+import extra/gestures { Motion }
+import ./camera { Camera }
+import ./draw/painter { Painter }
+import ./world { World }
+
+const step_seconds = 1.0 / 60.0
+
+pub var has_gpu: Bool? = none
+pub var eye = Camera(1, 1)
+
+var screen: HTMLCanvasElement? = none
+var gpus_found = 0
+
+pub fn draw_on(canvas: HTMLCanvasElement) { @screen = canvas }
+pub fn move_eye(motion: Motion) { @eye.follow(motion) }
+pub fn zoom_by(scale: F64) { @eye.zoom_by(scale) }
+
+// A browser may take its GPU away, as after a long sleep, and then have none for a while.
+task find_gpu {
+  loop {
+    @has_gpu = await gpu.start()
+    if @has_gpu == true {
+      @gpus_found += 1
+      await gpu.lost()
+      @has_gpu = none
+    }
+
+    await sleep(2s)
+  }
+}
+
+// The world outlives any one GPU, so a cave is still there after the computer has slept.
+task play {
+  run while @gpus_found > 0 and @screen is some(canvas)
+
+  var world = World(:old_gallery)
+  loop {
+    if @has_gpu == true { await play_on_this_gpu(edit world, canvas) }
+    await sleep(100ms)
+  }
+}
+
+fn play_on_this_gpu(edit world: World, canvas: HTMLCanvasElement) {
+  this_gpu = @gpus_found
+  var painter = Painter(world)
+  var last_frame = await Window.next_frame(), unspent = step_seconds / 4.0
+  loop {
+    now = await Window.next_frame()
+    if @has_gpu != true or @gpus_found != this_gpu { return }
+
+    // Steps are all the same length. A hidden tab gets no frames, so the gap is limited.
+    unspent += min((now - last_frame) / 1000.0, 0.1)
+    last_frame = now
+    while unspent >= step_seconds {
+      world.step()
+      unspent -= step_seconds
+    }
+
+    fit_window(canvas)
+    changed = world.drain_changes()
+    painter.catch_up(world, changed)
+    painter.draw(canvas, world, @eye.shown(), F32(now / 1000.0))
+  }
+}
+
+fn fit_window(canvas: HTMLCanvasElement) {
+  graphics.resize_to_display(canvas, most_pixels: 2_600_000)
+  (width, height) = Window.size()
+  if not @eye.has_size(width, height) { @eye = Camera(width, height) }
+}
