@@ -5,3 +5,38 @@ html, body { margin: 0; height: 100%; overflow: hidden; background: #1c1b29; }
 main { position: fixed; inset: 0; background: none; }
 canvas { position: absolute; inset: 0; width: 100%; height: 100%; touch-action: none; }
 main > .alert { position: absolute; margin: 1rem; }
+
+main { color: #f6efe2; user-select: none; -webkit-user-select: none; }
+canvas { cursor: crosshair; }
+canvas.looking { cursor: grab; }
+.zoom { position: absolute; right: 0; bottom: 0; }
+
+.water-handle {
+  position: absolute; right: 0.5rem; translate: 0 -50%;
+  display: flex; align-items: center; gap: 0.2rem; padding: 0.3rem 0.7rem 0.3rem 0.45rem;
+  border-radius: 1rem; background: #d8fbf6; color: #083a4a; box-shadow: 0 2px 10px #0006;
+  font-size: 0.8rem; font-weight: 600; cursor: ns-resize; touch-action: none;
+}
+
+/* Only the buttons take the pointer, so that one can draw right up to them. */
+main > footer {
+  position: absolute; inset: auto 0 0.5rem; display: grid; justify-items: center; gap: 0.3rem;
+  pointer-events: none;
+}
+.hint { margin: 0 1rem; color: #cfc9dc; font-size: 0.82rem; text-align: center; text-shadow: 0 1px 4px #000; }
+.toolbar { display: flex; flex-wrap: wrap; justify-content: center; gap: 0.4rem; }
+.toolbar > div {
+  display: flex; gap: 2px; padding: 3px; pointer-events: auto;
+  border: 1px solid #fff2; border-radius: 0.7rem; background: #14131fd9;
+}
+.toolbar button[aria-pressed="true"] { background: #f0b866; color: #2a1a08; }
+
+@media (max-width: 860px) {
+  .toolbar > div > button:not(.icon) { flex-direction: column; gap: 0; padding: 0.2rem 0.7rem; font-size: 0.7rem; }
+}
+@media (max-width: 700px) {
+  .zoom { display: none; }
+}
+@media (max-height: 480px) {
+  .hint { display: none; }
+}

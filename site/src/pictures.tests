@@ -52,3 +52,10 @@ pub fn find_patch(hill: Hill, is_wanted: fn(Cell) -> Bool) -> Spot {
 
   panic("the hill has no such patch")
 }
+
+pub fn drag(tab: BrowserTab, from: (F64, F64), to: (F64, F64)) {
+  tab.point_at(css("canvas"), from.0, from.1)
+  tab.pointer_down()
+  tab.point_at(css("canvas"), to.0, to.1)
+  tab.pointer_up()
+}

@@ -2,22 +2,57 @@
 import browser
 import gpu
 import graphics
+import shading { Vec2 }
 import extra/gestures { Motion }
 import ./camera { Camera }
 import ./draw/painter { Painter }
-import ./world { World }
+import ./hillside { Start }
+import ./tools { Pace, Tool }
+import ./world { Deed, World }
 
 const step_seconds = 1.0 / 60.0
 
 pub var has_gpu: Bool? = none
 pub var eye = Camera(1, 1)
+pub var tool = Tool.crack
+pub var pace = Pace.steady
+pub var water_level = hillside.first_water_level
 
 var screen: HTMLCanvasElement? = none
 var gpus_found = 0
+var torch: Vec2? = none
+var cloud: F32? = none
+
+// Handlers leave these for the next frame, since the world belongs to the task that plays it.
+var deeds: List<Deed> = []
+var next_start: Start? = none
 
 pub fn draw_on(canvas: HTMLCanvasElement) { @screen = canvas }
 pub fn move_eye(motion: Motion) { @eye.follow(motion) }
 pub fn zoom_by(scale: F64) { @eye.zoom_by(scale) }
+
+pub fn pick(chosen: Tool) { @tool = chosen }
+pub fn set_pace(chosen: Pace) { @pace = chosen }
+pub fn start_again(start: Start) { @next_start = start }
+pub fn ask(deed: Deed) { @deeds.push(deed) }
+pub fn hold_torch(at: Vec2?) { @torch = at }
+
+pub fn hold_cloud(at: Vec2?) {
+  @cloud = if @tool == :rain { at?.x } else { none }
+}
+
+pub fn drag_tool(from: Vec2, to: Vec2) {
+  match @tool {
+    :crack => ask(:stroke(:crack, from, to))
+    :clay => ask(:stroke(:clay, from, to))
+    :eraser => ask(:stroke(:eraser, from, to))
+    :rain | :lamp | :look => {}
+  }
+}
+
+pub fn tap_tool(at: Vec2) {
+  if @tool == :lamp { ask(:toggle_lamp(at)) } else { drag_tool(at, at) }
+}
 
 // A browser may take its GPU away, as after a long sleep, and then have none for a while.
 task find_gpu {
@@ -52,8 +87,16 @@ fn play_on_this_gpu(edit world: World, canvas: HTMLCanvasElement) {
     now = await Window.next_frame()
     if @has_gpu != true or @gpus_found != this_gpu { return }
 
+    if @next_start.take() is some(start) {
+      world = World(start)
+      painter = Painter(world)
+    }
+
+    for deed in replace(edit @deeds, []) { world.apply(deed) }
+    world.cloudburst = @cloud
+
     // Steps are all the same length. A hidden tab gets no frames, so the gap is limited.
-    unspent += min((now - last_frame) / 1000.0, 0.1)
+    unspent += min((now - last_frame) / 1000.0, 0.1) * @pace.rate
     last_frame = now
     while unspent >= step_seconds {
       world.step()
@@ -61,9 +104,10 @@ fn play_on_this_gpu(edit world: World, canvas: HTMLCanvasElement) {
     }
 
     fit_window(canvas)
+    @water_level = world.hill.water_level
     changed = world.drain_changes()
     painter.catch_up(world, changed)
-    painter.draw(canvas, world, @eye.shown(), F32(now / 1000.0))
+    painter.draw(canvas, world, @eye.shown(), F32(now / 1000.0), @torch)
   }
 }
 

@@ -1,5 +1,6 @@
 // The whole of the simulation. It runs on the CPU, and the modules in draw/ only read it.
-import shading { vec2 }
+import shading { Vec2, vec2 }
+import ./brush { Brush }
 import ./climate { Climate }
 import ./dice { Dice }
 import ./drop { Era }
@@ -14,15 +15,28 @@ import ./water { Water }
 // At 60 steps a second, a hundred thousand years take four minutes.
 pub const years_per_step = 7
 
+pub const cloud_radius = 18
+
+// These are in drops for each step.
 const heaviest_rain = 9
+const cloudburst_rain = 4
 const inflow = 3
 
+pub const highest_water = 120
+pub const lowest_water = 345
+
+pub type Deed = stroke(Brush, from: Vec2, to: Vec2) | toggle_lamp(at: Vec2) | set_level(row: Int)
+
+// `cloudburst` is where the guide is holding a cloud. Once she has moved the water level, the river
+// no longer cuts down by itself.
 pub type World {
   pub readonly hill: Hill,
   pub readonly water: Water,
   pub readonly lamps: Lamps = Lamps(),
   pub readonly year: Int = 0,
   pub readonly base_level: Level = hillside.first_water_level,
+  pub cloudburst: F32? = none,
+  is_level_held: Bool = false,
   dice: Dice,
 }
 
@@ -56,9 +70,22 @@ pub fn World.drain_changes(edit self) -> List<Index> { @hill.changes.drain() }
 
 pub fn World.climate(self) -> Climate { climate.in_year(@year) }
 
+pub fn World.apply(edit self, deed: Deed) {
+  match deed {
+    :stroke(with_brush, from, to) => with_brush.stroke(edit @hill, from, to)
+    :toggle_lamp(at) => @lamps.toggle(@hill, at)
+    :set_level(row) => {
+      @base_level = row.clamp(highest_water, lowest_water)
+      @hill.water_level = @base_level
+      @is_level_held = true
+    }
+  }
+}
+
 pub fn World.step(edit self) {
   @year += years_per_step
   @move_river()
+  if @cloudburst is some(x) { @add_cloudburst(x) }
   @add_rain()
   @add_inflow()
   @move_water()
@@ -78,7 +105,7 @@ fn World.move_water(edit self) {
 const years_per_cell = 35
 
 fn World.move_river(edit self) {
-  @base_level = river.natural_level(@year)
+  if not @is_level_held { @base_level = river.natural_level(@year) }
   if @year.floor_mod(years_per_cell) < years_per_step {
     @hill.water_level += (@base_level - @hill.water_level).clamp(-1, 1)
   }
@@ -89,6 +116,15 @@ fn World.add_rain(edit self) {
   for _ in 0..heaviest_rain {
     x = @dice.between(0, land.cliff_top)
     if @dice.chance(rain) {
+      @water.add(grid.spot_at(vec2(x, land.surface(x) - 2)), :raining)
+    }
+  }
+}
+
+fn World.add_cloudburst(edit self, middle: F32) {
+  for _ in 0..cloudburst_rain {
+    x = middle + @dice.between(-cloud_radius, cloud_radius)
+    if 0 <= x < land.cliff_top {
       @water.add(grid.spot_at(vec2(x, land.surface(x) - 2)), :raining)
     }
   }

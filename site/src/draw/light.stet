@@ -25,6 +25,10 @@ pub fn Source.of(lamp: Lamp, stage: Stage) -> Source {
   }
 }
 
+pub fn Source.torch(at: Vec2) -> Source {
+  Source { at, color: lamplight.mix(daylight, 0.5) * 0.6, reach: 75 }
+}
+
 pub type Light { map: g.Texture }
 
 pub fn Light.at(self, at: Vec2) -> Rgb { @map.sample(at / grid.size).rgb() }

@@ -4,6 +4,7 @@ import gpu
 import graphics as g
 import shading { Camera2d, Quad, Vec2, black }
 import ../grid { Index }
+import ../land
 import ../world { World }
 import ./calcite
 import ./cavern
@@ -25,7 +26,14 @@ pub fn Painter.catch_up(edit self, world: World, changed: [Index]) {
   @ground.update(world.hill, changed)
 }
 
-pub fn Painter.draw(self, canvas: HTMLCanvasElement, world: World, camera: Camera2d, time: F32) {
+pub fn Painter.draw(
+  self,
+  canvas: HTMLCanvasElement,
+  world: World,
+  camera: Camera2d,
+  time: F32,
+  torch: Vec2?,
+) {
   var frame = g.Frame.new(canvas)
   stage = Stage {
     pixel: camera.size.y / F32(frame.height),
@@ -36,11 +44,22 @@ pub fn Painter.draw(self, canvas: HTMLCanvasElement, world: World, camera: Camer
 
   drops = gpu.Buffer.of(world.water.drops.map(drop => Droplet.of(drop, world.hill)))
   trails = draw_trails(edit frame, drops)
-  sources = gpu.Buffer.of(world.lamps.all.map(lamp => Source.of(lamp, stage)))
+  var lights = world.lamps.all.map(lamp => Source.of(lamp, stage))
+  if torch is some(at)
+      and world.hill.cell(grid.spot_at(at)).is_open()
+      and not land.is_outdoors(at) {
+    lights.push(Source.torch(at))
+  }
+
+  sources = gpu.Buffer.of(lights)
   lighting = Light(edit frame, @ground, sources)
   frame.render_to_screen(black, (edit pass) => {
     pass.camera = camera
     @draw_outdoors(edit pass, stage)
+    if world.cloudburst is some(x) {
+      pass.fill_with_alpha(:alpha, pixel => sky.cloudburst_at(pixel.position_2d(), x, stage))
+    }
+
     @draw_hill(edit pass, stage, lighting)
     draw_drops(edit pass, stage, drops, trails)
     pass.draw_quads(

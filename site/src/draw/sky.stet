@@ -1,6 +1,9 @@
 // Everything out of doors and far away: the sky, the hills beyond the river, and the weather.
-import shading { Rgb, Vec2, abs, exp, floor, fract, mix, noise, sin, smoothstep, srgb, vec2, white }
+import shading {
+  Rgb, Rgba, Vec2, abs, exp, floor, fract, mix, noise, sin, smoothstep, srgb, vec2, white,
+}
 import ../land
+import ../world { cloud_radius }
 import ./stage { Stage }
 
 const zenith = srgb(0x3d679f)
@@ -67,4 +70,21 @@ fn snowflakes(at: Vec2, stage: Stage) -> F32 {
   tile = vec2(at.x + sin(at.y * 0.08 + stage.time) * 3, at.y - stage.time * 14) / 7
   flake = vec2(noise(tile.map(floor)), noise(tile.map(floor) + 40)) * 0.7 + 0.15
   smoothstep(0.11, 0.03, (tile.map(fract) - flake).length()) * 0.8
+}
+
+// The cloud that the guide holds over the hill, and the rain under it.
+pub fn cloudburst_at(at: Vec2, middle: F32, stage: Stage) -> Rgba {
+  offset = at - vec2(middle, min(land.surface(middle), 110) - 46)
+  puffs = billows(offset * 0.13 + vec2(stage.time * 0.4, 0))
+  height: F32 = if offset.y < 0 { 13 } else { 5 }
+  cloud =
+    smoothstep(0, 0.1, 0.65 + puffs * 0.8 - (offset / vec2(cloud_radius + 9, height)).length())
+  streaks = smoothstep(0.5, 0.9, noise(vec2(at.x * 1.6, at.y * 0.09 - stage.time * 11)))
+  shower =
+    smoothstep(cloud_radius + 3, cloud_radius - 5, abs(offset.x)) * smoothstep(0, 3, offset.y)
+  vapor = rain_cloud * (0.25 + puffs * 1.1 + smoothstep(2, -16, offset.y) * 1.6)
+  glacier
+    .mix(white, streaks)
+    .mix(vapor, cloud)
+    .with_alpha(max(cloud, shower * (0.16 + streaks * 0.45)))
 }

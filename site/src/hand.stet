@@ -1,0 +1,82 @@
+// The canvas, where the guide's pointer becomes deeds, and the handle on the water level.
+import browser
+import icons { Icon }
+import shading { Vec2 }
+import extra/gestures
+import ./session
+import ./world
+
+pub view Hillside() {
+  var pointers = gestures.Pointers()
+
+  // Where the tool last touched. It's none while the pointer is moving the view instead.
+  var touched: Vec2? = none
+
+  fn press(event: PointerEvent) {
+    @pointers.press(event)
+    uses_tool = @pointers.count() == 1 and event.button == 0 and session.tool != :look
+    @touched = if uses_tool { session.eye.place_at(event.x, event.y) } else { none }
+    session.hold_cloud(@touched)
+  }
+
+  fn move(event: PointerEvent) {
+    at = session.eye.place_at(event.x, event.y)
+    session.hold_torch(at)
+    motion = @pointers.move(event) else return
+    from = @touched else return session.move_eye(motion)
+    session.drag_tool(from, at)
+    session.hold_cloud(at)
+    @touched = at
+  }
+
+  fn let_go(was_tap: Bool) {
+    if was_tap and @touched is some(at) { session.tap_tool(at) }
+    @touched = none
+    session.hold_cloud(none)
+  }
+
+  <canvas
+    role="img"
+    aria-label="A slice through a limestone hill, with caves and stalactites"
+    class.looking={session.tool == :look}
+    on.mount={session.draw_on(element)}
+    on.pointerdown={press(event)}
+    on.pointermove={move(event)}
+    on.pointerup={let_go(@pointers.lift(event))}
+    on.pointercancel={
+      @pointers.cancel(event)
+      let_go(false)
+    }
+    on.pointerleave={session.hold_torch(none)}
+    on.contextmenu={event.prevent_default()}
+    on.wheel.prevent={session.move_eye(gestures.wheel(event, always_zooms: true))}
+  ></canvas>
+}
+
+pub view WaterHandle() {
+  var is_held = false
+
+  fn drag(event: PointerEvent) {
+    row = session.eye.place_at(event.client_x, event.client_y).y.round().to_int_clamped()
+    if @is_held { session.ask(:set_level(row)) }
+  }
+
+  <div
+    class="water-handle"
+    role="slider"
+    tabindex="0"
+    aria-label="Water level"
+    aria-orientation="vertical"
+    aria-valuemin="0"
+    aria-valuemax={world.lowest_water - world.highest_water}
+    aria-valuenow={world.lowest_water - session.water_level}
+    style.top="{session.eye.top_of_row(session.water_level)}px"
+    on.pointerdown={@is_held = true}
+    on.pointermove={drag(event)}
+    on.pointerup={@is_held = false}
+    on.pointercancel={@is_held = false}
+  >
+    <Icon name={icons.chevrons_up_down}/>
+    "Water level"
+  </div>
+}
