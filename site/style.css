@@ -11,6 +11,22 @@ canvas { cursor: crosshair; }
 canvas.looking { cursor: grab; }
 .zoom { position: absolute; right: 0; bottom: 0; }
 
+main > header {
+  position: absolute; inset: 0.6rem 0.6rem auto; display: flex; align-items: start;
+  justify-content: space-between; gap: 0.4rem; font-size: 0.82rem; pointer-events: none;
+}
+.story, .tally { margin: 0; padding: 0.5rem 0.8rem; border-radius: 0.7rem; background: #141a35a6; }
+.story { display: grid; grid-template-columns: 1fr auto; align-items: baseline; gap: 0.3rem 1rem; width: 27rem; }
+.story > * { margin: 0; }
+.story h1, .year { font: 1.25rem Georgia, serif; white-space: nowrap; }
+.year { color: #ffd9a0; }
+.story progress, .story [role="status"] { grid-column: 1 / -1; width: 100%; }
+.story progress { height: 3px; }
+.year, .tally { font-variant-numeric: lining-nums tabular-nums; }
+.tally div { display: flex; justify-content: space-between; gap: 1.2rem; white-space: nowrap; }
+.tally dt, .tally dd { margin: 0; color: inherit; font: inherit; }
+.tally div:last-child { margin-top: 2px; border-top: 1px solid #fff4; color: #ffd9a0; }
+
 .water-handle {
   position: absolute; right: 0.5rem; translate: 0 -50%;
   display: flex; align-items: center; gap: 0.2rem; padding: 0.3rem 0.7rem 0.3rem 0.45rem;
@@ -36,7 +52,16 @@ main > footer {
 }
 @media (max-width: 700px) {
   .zoom { display: none; }
+  main > header { flex-direction: column; align-items: stretch; font-size: 0.72rem; }
+  .story { width: auto; }
+  .story h1, .year { font-size: 1.05rem; }
+  .tally { display: grid; grid-template-columns: 1fr 1fr; gap: 0 1rem; font-size: 0.62rem; }
+  .tally div, .tally div:last-child { gap: 0.3rem; margin: 0; border: 0; }
 }
 @media (max-height: 480px) {
   .hint { display: none; }
+  main > header { inset: 0.2rem 0.2rem auto; font-size: 0.6rem; line-height: 1.15; }
+  .story, .tally { padding: 0.2rem 0.5rem; }
+  .story { width: 16rem; gap: 0.15rem; }
+  .story h1, .year { font-size: 0.8rem; }
 }

@@ -2,15 +2,18 @@
 import extra/zoomable/buttons
 import widgets/tooltips
 import ./hand { Hillside, WaterHandle }
+import ./keys
+import ./readout { Readout }
 import ./session
 import ./toolbar { Toolbar }
 
 view Page() {
-  <main class="dark">
+  <main class="dark" on.keydown={keys.press(event)}>
     <Hillside/>
     if session.has_gpu == false {
       <p class="alert">"This page needs WebGPU."</p>
     } else {
+      <Readout/>
       <WaterHandle/>
       <Toolbar/>
       <div class="zoom">

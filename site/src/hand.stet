@@ -58,7 +58,7 @@ pub view WaterHandle() {
 
   fn drag(event: PointerEvent) {
     row = session.eye.place_at(event.client_x, event.client_y).y.round().to_int_clamped()
-    if @is_held { session.ask(:set_level(row)) }
+    if @is_held { session.set_water_level(row) }
   }
 
   <div

@@ -36,13 +36,13 @@ test "dragging the water level down drains the valley" {
 test "a cloud hangs over the hill for as long as it's held" {
   set_time_limit(4m)
   tab = open_cave()
-  clear = color(tab, 560, 54)
+  clear = color(tab, 520, 44)
   tab.click("Rain")
-  tab.point_at(css("canvas"), 560.0, 120.0)
+  tab.point_at(css("canvas"), 520.0, 120.0)
   tab.pointer_down()
   watch(tab, 0s)
-  expect color(tab, 560, 54).r < clear.r - 25
+  expect color(tab, 520, 44).r < clear.r - 25
   tab.pointer_up()
   watch(tab, 0s)
-  expect color(tab, 560, 54).r > clear.r - 25
+  expect color(tab, 520, 44).r > clear.r - 25
 }

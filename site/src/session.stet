@@ -7,8 +7,10 @@ import extra/gestures { Motion }
 import ./camera { Camera }
 import ./draw/painter { Painter }
 import ./hillside { Start }
+import ./story { Remark }
+import ./tally { Tally }
 import ./tools { Pace, Tool }
-import ./world { Deed, World }
+import ./world { Deed, World, highest_water, lowest_water }
 
 const step_seconds = 1.0 / 60.0
 
@@ -16,7 +18,12 @@ pub var has_gpu: Bool? = none
 pub var eye = Camera(1, 1)
 pub var tool = Tool.crack
 pub var pace = Pace.steady
+
+// These are copied from the world at each frame.
 pub var water_level = hillside.first_water_level
+pub var year = 0
+pub var remark = Remark.rain
+pub var stone = Tally {}
 
 var screen: HTMLCanvasElement? = none
 var gpus_found = 0
@@ -34,11 +41,16 @@ pub fn zoom_by(scale: F64) { @eye.zoom_by(scale) }
 pub fn pick(chosen: Tool) { @tool = chosen }
 pub fn set_pace(chosen: Pace) { @pace = chosen }
 pub fn start_again(start: Start) { @next_start = start }
-pub fn ask(deed: Deed) { @deeds.push(deed) }
+fn ask(deed: Deed) { @deeds.push(deed) }
 pub fn hold_torch(at: Vec2?) { @torch = at }
 
 pub fn hold_cloud(at: Vec2?) {
   @cloud = if @tool == :rain { at?.x } else { none }
+}
+
+pub fn set_water_level(row: Int) {
+  @water_level = row.clamp(highest_water, lowest_water)
+  ask(:set_level(row))
 }
 
 pub fn drag_tool(from: Vec2, to: Vec2) {
@@ -104,11 +116,16 @@ fn play_on_this_gpu(edit world: World, canvas: HTMLCanvasElement) {
     }
 
     fit_window(canvas)
-    @water_level = world.hill.water_level
+    report(world)
     changed = world.drain_changes()
     painter.catch_up(world, changed)
     painter.draw(canvas, world, @eye.shown(), F32(now / 1000.0), @torch)
   }
+}
+
+fn report(world: World) {
+  (@year, @water_level) = (world.year, world.hill.water_level)
+  (@remark, @stone) = (story.remark_on(world), Tally.of(world.hill))
 }
 
 fn fit_window(canvas: HTMLCanvasElement) {

@@ -1,6 +1,7 @@
 // The row of buttons along the bottom of the page.
 import icons { Icon }
 import widgets/menus
+import ./keys { KeysButton }
 import ./session
 import ./tools { Pace, Tool }
 
@@ -37,6 +38,7 @@ pub view Toolbar() {
             "Start with solid rock"
           </menus.MenuItem>
         </menus.Menu>
+        <KeysButton/>
       </div>
     </div>
   </footer>

@@ -1,0 +1,47 @@
+// The keyboard's shortcuts, and the sheet that lists them.
+import icons { Icon }
+import widgets/menus
+import widgets/shortcuts { Command }
+import ./session
+import ./tools { Pace, Tool }
+
+type Shortcut = pick(Tool) | toggle(Pace) | move_water(rows: Int) | zoom_in | zoom_out
+
+const commands: List<Command<Shortcut>> = Tool.all.map(tool => Command {
+  id: Shortcut.pick(tool),
+  label: tool.label,
+  keys: tool.keys,
+})
+  + [
+    Command { id: Shortcut.move_water(4), label: "Lower the water", keys: "down" },
+    Command { id: Shortcut.move_water(-4), label: "Raise the water", keys: "up" },
+    Command { id: Shortcut.toggle(:paused), label: "Pause or play", keys: "p" },
+    Command { id: Shortcut.toggle(:fast), label: "Fast or steady", keys: "f" },
+    Command { id: Shortcut.zoom_in, label: "Look closer", keys: "plus" },
+    Command { id: Shortcut.zoom_out, label: "Stand back", keys: "-" },
+  ]
+
+var listener = shortcuts.Listener()
+
+pub fn press(key: KeyEvent) {
+  shortcut = @listener.press(key, commands) else return
+  match shortcut {
+    :pick(tool) => session.pick(tool)
+    :toggle(pace) => session.set_pace(if session.pace == pace { :steady } else { pace })
+    :move_water(rows) => session.set_water_level(session.water_level + rows)
+    :zoom_in => session.zoom_by(2.0)
+    :zoom_out => session.zoom_by(0.5)
+  }
+}
+
+pub view KeysButton() {
+  <menus.Popover
+    class="ghost icon wide-only"
+    aria-label="Keys"
+    data-tip="Keys"
+    popup_label="Keyboard shortcuts"
+  >
+    view label() { <Icon name={icons.keyboard}/> }
+    <shortcuts.Sheet commands={commands}/>
+  </menus.Popover>
+}

@@ -1,0 +1,28 @@
+// The words and figures over the sky: the year, the guide's remark, and where the stone is.
+import ./climate
+import ./session
+
+pub view Readout() {
+  <header>
+    <div class="story">
+      <h1>"A Cave Drop by Drop"</h1>
+      <p class="year" role="timer">"Year {(session.year / 100 * 100).with_commas()}"</p>
+      <progress
+        aria-label="The first hundred thousand years"
+        max={climate.cycle_years}
+        value={session.year}
+      ></progress>
+      <p role="status">{session.remark.words}</p>
+    </div>
+    <dl class="tally" aria-label="Grains of stone">
+      <Figure label="Solid stone" grains={session.stone.solid}/>
+      <Figure label="Dissolved" grains={session.stone.dissolved}/>
+      <Figure label="Out at the spring" grains={session.stone.carried_out}/>
+      <Figure label="Grains in all" grains={session.stone.total}/>
+    </dl>
+  </header>
+}
+
+view Figure(label: Str, grains: Int) {
+  <div><dt>{label}</dt><dd>{grains.with_commas()}</dd></div>
+}

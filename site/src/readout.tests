@@ -1,0 +1,65 @@
+import test_tabs { BrowserTab, css, role, wait }
+import ./pictures { color, open_cave, watch }
+import ./story { Remark }
+import ./tools { Tool }
+import ./world { World }
+
+with test_tabs
+
+fn figures(tab: BrowserTab) -> List<Int> {
+  tab.texts(css(".tally dd")).filter_map(text => text.replace(",", "").to_int())
+}
+
+fn year(tab: BrowserTab) -> Int {
+  tab.texts(role(:timer))[0].replace("Year ", "").replace(",", "").to_int()
+    else panic("no year shows")
+}
+
+test "the figures add up to the stone that the hill began with" {
+  set_time_limit(4m)
+  tab = open_cave()
+  wait(1s)
+  expect tab.texts(css(".tally dt"))
+    == ["Solid stone", "Dissolved", "Out at the spring", "Grains in all"]
+  [solid, dissolved, carried_out, total] = figures(tab) else panic("four figures should show")
+  expect solid > dissolved > carried_out > 0
+  expect solid + dissolved + carried_out == total and total == World(:old_gallery).hill.total
+  expect tab.is_visible(Remark.rain.words)
+
+  tab.click("Pause")
+  tab.click("Start again")
+  tab.click("Start with solid rock")
+  wait(200ms)
+  expect year(tab) == 0
+  expect figures(tab) == [World(:bare).hill.total, 0, 0, World(:bare).hill.total]
+}
+
+test "the keys set the pace, the water level and the tool" {
+  set_time_limit(4m)
+  tab = open_cave()
+  for (key, years_a_second) in [("p", 0), ("p", 420), ("f", 1680)] {
+    tab.press(key)
+    before = year(tab)
+    wait(1s)
+    expect (year(tab) - before - years_a_second).abs() < 100
+  }
+
+  tab.press("down")
+  tab.press("down")
+  wait(200ms)
+  expect tab.attribute("Water level", "aria-valuenow") == "133"
+  tab.press("2")
+  tab.resize(720, 600)
+  expect tab.attribute("Clay", "aria-pressed") == "true" and tab.is_visible(Tool.clay.hint)
+}
+
+test "the cave is drawn again, no younger, after the GPU is lost" {
+  set_time_limit(4m)
+  tab = open_cave()
+  wait(2s)
+  tab.click("Pause")
+  (then, rock) = (year(tab), color(tab, 60, 300))
+  tab.lose_gpu()
+  watch(tab, 8s)
+  expect then > 0 and year(tab) == then and color(tab, 60, 300) == rock
+}
