@@ -4,7 +4,9 @@ import ./draw/woods
 import ./land
 import ./grid { Spot }
 import ./hill { Hill }
-import ./pictures { color, colors, dry_color, find_patch, open_cave, watch }
+import ./pictures {
+  color, color_near, colors, dry_color, find_patch, open_cave, open_paused, watch,
+}
 import ./scenes { cells_in }
 import ./world { World }
 
@@ -61,6 +63,18 @@ test "each lamp shines, and lights the wall behind it" {
     wall = color(tab, flame.x, flame.y - 15)
     expect wall.r > wall.b + 15
   }
+}
+
+test "the guide in her red jacket, her visitors and the bats are where the world has them" {
+  set_time_limit(4m)
+  (tab, now) = open_paused()
+  walkers = now.tour.walkers()
+  (guide, visitor) =
+    (color_near(tab, walkers[0].foot - vec2(0, 6)), color_near(tab, walkers[1].foot - vec2(0, 6)))
+  expect guide.r > guide.g + 50 and visitor.b > visitor.r + 30
+  expect now.colony.count(
+    bat => color_near(tab, bat.at).r < color_near(tab, bat.at + vec2(0, 3)).r - 8
+  ) >= 6
 }
 
 fn find_crack(hill: Hill, y: Int) -> Spot {

@@ -1,9 +1,11 @@
 // Helpers for the tests that look at the page.
+import shading { Vec2 }
 import test_tabs { BrowserTab, TestColor, css, open_blank_tab, wait }
 import ./cell { Cell }
 import ./grid { Spot }
 import ./hill { Hill }
 import ./scenes { cells_in }
+import ./world { World }
 
 // The window is the size of the grid, so a pixel is a cell.
 pub fn open_cave() -> BrowserTab {
@@ -17,6 +19,16 @@ pub fn open_cave() -> BrowserTab {
   tab
 }
 
+// The page, stopped before its first step, and a world that's the same as the page's.
+pub fn open_paused() -> (BrowserTab, World) {
+  tab = open_cave()
+  tab.click("Pause")
+  tab.click("Start again")
+  tab.click("Start with an old gallery")
+  watch(tab, 0s)
+  (tab, World(:old_gallery))
+}
+
 // Drawing in software is slow, so only the last two frames are drawn.
 pub fn watch(tab: BrowserTab, time: Duration) {
   wait(time)
@@ -28,6 +40,8 @@ pub fn watch(tab: BrowserTab, time: Duration) {
 pub fn color(tab: BrowserTab, x: Int, y: Int) -> TestColor {
   tab.color_at(css("canvas"), F64(x), F64(y))
 }
+
+pub fn color_near(tab: BrowserTab, at: Vec2) -> TestColor { color(tab, grid.spot_at(at).x, grid.spot_at(at).y) }
 
 // The colors along part of a row.
 pub fn colors(tab: BrowserTab, left: Int, right: Int, y: Int) -> List<TestColor> {

@@ -1,5 +1,6 @@
 // The whole of the simulation. It runs on the CPU, and the modules in draw/ only read it.
 import shading { Vec2, vec2 }
+import ./bats { Bat }
 import ./brush { Brush }
 import ./climate { Climate }
 import ./dice { Dice }
@@ -10,6 +11,7 @@ import ./hillside { Start }
 import ./lamps { Lamps }
 import ./land
 import ./river
+import ./tour { Tour }
 import ./water { Water }
 
 // At 60 steps a second, a hundred thousand years take four minutes.
@@ -33,6 +35,8 @@ pub type World {
   pub readonly hill: Hill,
   pub readonly water: Water,
   pub readonly lamps: Lamps = Lamps(),
+  pub readonly tour: Tour = Tour(),
+  pub readonly colony: List<Bat> = [],
   pub readonly year: Int = 0,
   pub readonly base_level: Level = hillside.first_water_level,
   pub cloudburst: F32? = none,
@@ -62,7 +66,7 @@ fn World.relive_the_past(edit self) {
     if step > -400 { @add_rain() }
     if step > -300 { @add_inflow() }
     @move_water()
-    @tend_lamps()
+    @move_inhabitants()
   }
 }
 
@@ -89,12 +93,14 @@ pub fn World.step(edit self) {
   @add_rain()
   @add_inflow()
   @move_water()
-  @tend_lamps()
+  @move_inhabitants()
 }
 
-fn World.tend_lamps(edit self) {
+fn World.move_inhabitants(edit self) {
   @lamps.light_somewhere(@hill, edit @dice)
   @lamps.step(@hill)
+  @tour.step(@hill, edit @dice)
+  bats.step(edit @colony, @hill, edit @dice)
 }
 
 fn World.move_water(edit self) {

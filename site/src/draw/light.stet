@@ -5,17 +5,19 @@ import shading { Camera2d, Quad, Rgb, Rgba, Vec2, exp, noise, smoothstep, srgb, 
 import ../grid
 import ../lamps { Lamp }
 import ../land
+import ../world { World }
 import ./ground { Ground }
 import ./stage { Stage }
 
 const gloom = srgb(0x5262a8)
 const daylight = srgb(0xcfe2ff)
-pub const lamplight = srgb(0xffc07a)
+const torchlight = srgb(0xd8cfc0)
+const lamplight = srgb(0xffc07a)
 const drowned_lamplight = srgb(0x62d8d0)
 
 pub data Source { at: Vec2, color: Rgb, reach: F32 }
 
-pub fn Source.of(lamp: Lamp, stage: Stage) -> Source {
+fn Source.of(lamp: Lamp, stage: Stage) -> Source {
   at = lamp.flame()
   color = lamplight.mix(drowned_lamplight, smoothstep(-2, 2, at.y - stage.water_level))
   Source {
@@ -25,8 +27,19 @@ pub fn Source.of(lamp: Lamp, stage: Stage) -> Source {
   }
 }
 
-pub fn Source.torch(at: Vec2) -> Source {
-  Source { at, color: lamplight.mix(daylight, 0.5) * 0.6, reach: 75 }
+// Besides the lamps, the guide has a light on her helmet, and the pointer is a torch in the cave.
+pub fn sources_in(world: World, torch: Vec2?, stage: Stage) -> List<Source> {
+  var sources = world.lamps.all.map(lamp => Source.of(lamp, stage))
+  if world.tour.walkers().first() is some(guide) {
+    at = guide.foot + vec2(guide.heading * 1.6, -10.2)
+    sources.push(Source { at, color: torchlight * guide.presence, reach: 60 })
+  }
+
+  if torch is some(at) and not land.is_outdoors(at) and not world.hill.cell(grid.spot_at(at)).is_bedrock() {
+    sources.push(Source { at, color: torchlight, reach: 80 })
+  }
+
+  sources
 }
 
 pub type Light { map: g.Texture }

@@ -4,11 +4,11 @@ import gpu
 import graphics as g
 import shading { Camera2d, Quad, Vec2, black }
 import ../grid { Index }
-import ../land
 import ../world { World }
 import ./calcite
 import ./cavern
 import ./droplets { Droplet }
+import ./figures
 import ./ground { Ground }
 import ./light { Light, Source }
 import ./rock
@@ -26,14 +26,8 @@ pub fn Painter.catch_up(edit self, world: World, changed: [Index]) {
   @ground.update(world.hill, changed)
 }
 
-pub fn Painter.draw(
-  self,
-  canvas: HTMLCanvasElement,
-  world: World,
-  camera: Camera2d,
-  time: F32,
-  torch: Vec2?,
-) {
+// `torch` is where the pointer is.
+pub fn Painter.draw(self, canvas: HTMLCanvasElement, world: World, camera: Camera2d, time: F32, torch: Vec2?) {
   var frame = g.Frame.new(canvas)
   stage = Stage {
     pixel: camera.size.y / F32(frame.height),
@@ -44,30 +38,15 @@ pub fn Painter.draw(
 
   drops = gpu.Buffer.of(world.water.drops.map(drop => Droplet.of(drop, world.hill)))
   trails = draw_trails(edit frame, drops)
-  var lights = world.lamps.all.map(lamp => Source.of(lamp, stage))
-  if torch is some(at)
-      and world.hill.cell(grid.spot_at(at)).is_open()
-      and not land.is_outdoors(at) {
-    lights.push(Source.torch(at))
-  }
-
-  sources = gpu.Buffer.of(lights)
+  sources = gpu.Buffer.of(light.sources_in(world, torch, stage))
   lighting = Light(edit frame, @ground, sources)
   frame.render_to_screen(black, (edit pass) => {
     pass.camera = camera
-    @draw_outdoors(edit pass, stage)
-    if world.cloudburst is some(x) {
-      pass.fill_with_alpha(:alpha, pixel => sky.cloudburst_at(pixel.position_2d(), x, stage))
-    }
-
+    @draw_outdoors(edit pass, stage, world.cloudburst)
     @draw_hill(edit pass, stage, lighting)
     draw_drops(edit pass, stage, drops, trails)
-    pass.draw_quads(
-      sources,
-      :add,
-      source => Quad.square(source.at, 20),
-      (pixel, source) => source.glare_at(pixel.position_2d()),
-    )
+    draw_figures(edit pass, stage, world)
+    draw_glare(edit pass, sources)
   })
 }
 
@@ -85,7 +64,7 @@ fn draw_trails(edit frame: g.Frame, drops: gpu.Buffer<Droplet>) -> g.Texture {
   })
 }
 
-fn Painter.draw_outdoors(self, edit pass: g.RenderPass, stage: Stage) {
+fn Painter.draw_outdoors(self, edit pass: g.RenderPass, stage: Stage, cloudburst: F32?) {
   pass.fill(pixel => sky.color_at(pixel.position_2d(), stage))
   pass.draw_quads(
     @trees,
@@ -93,6 +72,9 @@ fn Painter.draw_outdoors(self, edit pass: g.RenderPass, stage: Stage) {
     tree => tree.quad(),
     (pixel, tree) => tree.color_at(pixel.position_2d(), stage),
   )
+  if cloudburst is some(x) {
+    pass.fill_with_alpha(:alpha, pixel => sky.cloudburst_at(pixel.position_2d(), x, stage))
+  }
 }
 
 fn Painter.draw_hill(self, edit pass: g.RenderPass, stage: Stage, lit: Light) {
@@ -121,4 +103,12 @@ fn draw_drops(
     drop => drop.quad(radius),
     (pixel, drop) => drop.color_at(pixel.position_2d(), radius),
   )
+}
+
+fn draw_figures(edit pass: g.RenderPass, stage: Stage, world: World) {
+  pass.draw_quads(gpu.Buffer.of(figures.all_in(world)), :alpha, figure => figure.quad(), (pixel, figure) => figure.color_at(pixel.position_2d(), stage))
+}
+
+fn draw_glare(edit pass: g.RenderPass, sources: gpu.Buffer<Source>) {
+  pass.draw_quads(sources, :add, source => Quad.square(source.at, 20), (pixel, source) => source.glare_at(pixel.position_2d()))
 }
