@@ -1,0 +1,77 @@
+import ./scenes { cells_in }
+import ./story { Remark }
+
+fn counted_stone(world: World) -> Int {
+  world.hill.cells.sum(here => here.limestone + here.dripstone)
+    + world.water.drops.sum(drop => world.hill.loads[drop.id])
+    + world.hill.carried_out
+}
+
+fn random_deed(edit dice: Dice) -> Deed {
+  from = vec2(dice.between(-30, 750), dice.between(30, 420))
+  to = from + dice.direction() * dice.between(0, 160)
+  match dice.below(10) {
+    0 => :set_level(dice.below(600) - 100)
+    1 => :toggle_lamp(from)
+    2 => :stroke(:eraser, from, to)
+    3..=5 => :stroke(:crack, from, to)
+    else => :stroke(:clay, from, to)
+  }
+}
+
+// Only the drops that are still on their way are counted, so one that vanished with stone in it
+// would show. One that was trapped for good would leave less rain for the rest of the hill.
+test "whatever the guide does, no stone goes missing and every drop gets out" {
+  set_time_limit(4m)
+  seed = each(1..=12)
+  var world = World(if seed % 2 == 0 { :bare } else { :old_gallery }), dice = Dice(u32(seed))
+  for _ in 0..seed * 12 {
+    world.apply(random_deed(edit dice))
+    world.cloudburst = dice.between(-50, 800)
+    for _ in 0..5 { world.step() }
+  }
+
+  expect counted_stone(world) == world.hill.total
+  for _ in 0..20_000 { world.move_water() }
+  expect world.water.drops.size == 0
+  expect counted_stone(world) == world.hill.total
+}
+
+test "left alone for a hundred thousand years, solid rock becomes a decorated cave over a river" {
+  set_time_limit(4m)
+  var world = World(:bare), remarks = Set<Remark>()
+  while world.year < 100_000 {
+    world.step()
+    remarks.add(story.remark_on(world))
+  }
+
+  gallery = cells_in(world.hill, 100, 225, 560, 265)
+  expect gallery.count(here => here.is_open()) > gallery.size / 2
+  expect gallery.count(here => here.dripstone > 1000) > 1000
+  for x in 100..560 { expect world.hill.cell(grid.Spot { x, y: 334 }).is_open() }
+  expect remarks.size == Remark.all.size
+  expect counted_stone(world) == World(:bare).hill.total
+}
+
+test "the water stays where the guide puts it, within its limits" {
+  (asked, kept) = each((-5, 120), (250, 250), (999, 345))
+  var world = World(:bare)
+  world.apply(:set_level(asked))
+  for _ in 0..20 { world.step() }
+  expect world.hill.water_level == kept
+}
+
+test "a cloudburst sends more water into the rock under it" {
+  var dry = World(:bare), wet = World(:bare)
+  wet.cloudburst = 300
+  for _ in 0..200 {
+    dry.step()
+    wet.step()
+  }
+
+  expect seeping_near(wet, 300) > seeping_near(dry, 300) * 4
+}
+
+fn seeping_near(world: World, x: Int) -> Int {
+  world.water.drops.count(drop => drop.motion == :seeping and (drop.spot.x - x).abs() < 20)
+}
