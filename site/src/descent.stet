@@ -66,12 +66,15 @@ pub fn fall(edit drop: Drop, edit hill: Hill, edit dice: Dice) {
   drop.enter(hill, drop.spot.below())
 }
 
-// Water that's dammed by clay rises until it can spill over, on the side of the spring.
+// Water that's dammed by clay rises until it can spill over, on the side of the spring. If it runs
+// back into the same hollow, it goes further the next time, so it can't circle for ever.
 pub fn spill(edit drop: Drop, hill: Hill) {
   ahead = drop.spot.beside(1)
+  has_way_out = is_porous(hill.cell(ahead.below())) or hill.is_flooded(ahead)
   if not is_porous(hill.cell(ahead)) {
     drop.spot = drop.spot.above()
-  } else if is_porous(hill.cell(ahead.below())) or hill.is_flooded(ahead) {
+  } else if has_way_out and ahead.x > drop.last_spill_x {
+    drop.last_spill_x = ahead.x
     drop.enter(hill, ahead)
   } else {
     drop.spot = ahead

@@ -36,6 +36,7 @@ pub data Drop {
   heading: Int = 1,
   range: Int = 0,
   surplus: F32 = 0,
+  last_spill_x: Int = 0,
 }
 
 pub fn Drop.new(id: DropId, spot: Spot, motion: Motion) -> Drop {

@@ -21,11 +21,9 @@ fn random_deed(edit dice: Dice) -> Deed {
 
 // Only the drops that are still on their way are counted, so one that vanished with stone in it
 // would show. One that was trapped for good would leave less rain for the rest of the hill.
-test "whatever the guide does, no stone goes missing and every drop gets out" {
-  set_time_limit(4m)
-  seed = each(1..=12)
+fn meddle_and_drain(seed: Int, deeds: Int) {
   var world = World(if seed % 2 == 0 { :bare } else { :old_gallery }), dice = Dice(u32(seed))
-  for _ in 0..seed * 12 {
+  for _ in 0..deeds {
     world.apply(random_deed(edit dice))
     world.cloudburst = dice.between(-50, 800)
     for _ in 0..5 { world.step() }
@@ -35,6 +33,17 @@ test "whatever the guide does, no stone goes missing and every drop gets out" {
   for _ in 0..20_000 { world.move_water() }
   expect world.water.drops.size == 0
   expect counted_stone(world) == world.hill.total
+}
+
+test "whatever the guide does, no stone goes missing and every drop gets out" {
+  set_time_limit(4m)
+  seed = each(1..=12)
+  meddle_and_drain(seed, seed * 24)
+}
+
+test "a drop that spills over clay and runs back doesn't circle for ever" {
+  set_time_limit(4m)
+  meddle_and_drain(20, 252)
 }
 
 test "left alone for a hundred thousand years, solid rock becomes a decorated cave over a river" {
