@@ -48,3 +48,28 @@ test "water spills out of a bowl of clay" {
   scene.wait(3000)
   expect scene.water.drops.is_empty() and scene.hill.carried_out > 0
 }
+
+test "a drop that spills out of a clay puddle and runs back in gets away in the end" {
+  var scene = Scene(:bare)
+  puddle = Spot { x: 300, y: 150 }
+  scene.hill = Hill(
+    List.filled_by(grid.cell_count, index => {
+      spot = grid.spot_of(index)
+      if spot.y < 150 or spot == puddle { return Cell {} }
+      Cell {
+        limestone: full,
+        seam: if (spot.x - 300).abs() < 4 and spot.y < 153 { :clay } else { :plain },
+      }
+    }),
+    200,
+  )
+
+  // A saturated drop can't eat its way out.
+  scene.water.add(puddle, :trickling)
+  for k in 0..3 {
+    scene.hill.dissolve(scene.water.drops[0].id, Spot { x: k, y: 399 }, full)
+  }
+
+  scene.wait(5000)
+  expect scene.water.drops.is_empty()
+}
