@@ -15,9 +15,7 @@ pub fn Camera.new(width: Int, height: Int) -> Camera {
   Camera { window, zoom: Zoom(scale: (F64(window.y / window.x) * 1.25).clamp(1.0, 3.0)) }
 }
 
-pub fn Camera.has_size(self, width: Int, height: Int) -> Bool {
-  @window == Camera(width, height).window
-}
+pub fn Camera.resize(edit self, width: Int, height: Int) { @window = Camera(width, height).window }
 
 // All the way out, the whole hill fits. A wide window gets more of the river.
 fn Camera.fitted_scale(self) -> F32 { min(@window.x / grid.size.x, @window.y / grid.size.y) }

@@ -25,6 +25,8 @@ const widest_flank = 7
 pub fn emerge(edit drop: Drop, hill: Hill, edit dice: Dice) {
   drop.surplus = first_surplus
   if roof_slope(hill, drop.spot) is some(downhill) {
+    // A thin film loses more of its acid than a round drop does.
+    drop.surplus *= 1.5
     drop.begin(:creeping)
     (drop.heading, drop.range) = (downhill, dice.below(10) + dice.below(7))
   } else {

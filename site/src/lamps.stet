@@ -6,8 +6,8 @@ import ./hill { Hill }
 import ./land
 
 pub const most_lamps = 28
-const most_placed_for_her = 18
-const spacing = 105
+const most_placed_for_her = 20
+const spacing = 92
 const grasp = 12
 
 // `glow` rises from 0 to 1 as a lamp warms up.
@@ -25,12 +25,24 @@ pub fn Lamps.step(edit self, hill: Hill) {
   for edit lamp in @all {
     lamp.glow = min(lamp.glow + 0.015, 1)
     if not hill.cell(lamp.spot.below()).is_bedrock() { lamp.spot = lamp.spot.below() }
+    if not is_clear(hill, lamp.spot) { lamp.move_aside(hill) }
   }
 
   @all.retain(
     lamp => not hill.cell(lamp.spot).is_bedrock()
       and [1, 2, 3].any(down => hill.cell(lamp.spot.offset(0, down)).is_bedrock())
   )
+}
+
+fn is_clear(hill: Hill, floor: Spot) -> Bool {
+  [-2, 0, 2].all(across => hill.cell(floor.offset(across, -6)).is_open())
+}
+
+// A mound is growing over the lamp.
+fn Lamp.move_aside(edit self, hill: Hill) {
+  nearby =
+    [4, -4, 8, -8, 14, -14].filter_map(across => floor_under(hill, @flame() + vec2(F32(across), 0)))
+  @spot = nearby.first_where(floor => is_clear(hill, floor) and floor.y < @spot.y + 12) else @spot
 }
 
 // Tries one place at random, and puts a lamp there if it's in a dark chamber.
@@ -65,5 +77,11 @@ fn floor_under(hill: Hill, at: Vec2) -> Spot? {
 pub fn random_floor(hill: Hill, edit dice: Dice) -> Spot? {
   floor =
     try floor_under(hill, vec2(dice.between(40, land.cliff_top), dice.between(0, grid.size.y)))
-  if [1, 6, 11, 16, 21].all(up => hill.cell(floor.offset(0, -up)).is_open()) { floor } else { none }
+  has_headroom = [1, 6, 11, 16, 21].all(up => hill.cell(floor.offset(0, -up)).is_open())
+  is_level = [-6, 6].all(across => {
+    hill.cell(floor.offset(across, 5)).is_bedrock()
+      and not hill.cell(floor.offset(across, -5)).is_bedrock()
+  })
+
+  if has_headroom and is_level { floor } else { none }
 }

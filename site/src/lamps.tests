@@ -1,4 +1,5 @@
 import ./brush { Brush }
+import ./cell { Cell }
 import ./hillside
 
 test "a gallery gets a few lamps on its floor, and solid rock gets none" {
@@ -35,4 +36,13 @@ test "the oldest lamp makes way when there are too many" {
   var lamps = Lamps {}
   for x in 260..300 { lamps.toggle(hill, vec2(F32(x), 150)) }
   expect lamps.all.map(lamp => lamp.spot.x) == List.filled_by(most_lamps, k => 272 + k)
+}
+
+test "a lamp is moved out of a mound that grows over it" {
+  bare_floor = hillside.make(:old_gallery)
+  var lamps = Lamps(), cells = bare_floor.cells
+  lamps.toggle(bare_floor, vec2(300, 150))
+  for y in 150..lamps.all[0].spot.y { cells[y * grid.width + 300] = Cell { dripstone: 1600 } }
+  lamps.step(Hill(cells, 300))
+  expect lamps.all.map(lamp => lamp.spot.x) == [304]
 }

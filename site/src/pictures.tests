@@ -41,7 +41,9 @@ pub fn color(tab: BrowserTab, x: Int, y: Int) -> TestColor {
   tab.color_at(css("canvas"), F64(x), F64(y))
 }
 
-pub fn color_near(tab: BrowserTab, at: Vec2) -> TestColor { color(tab, grid.spot_at(at).x, grid.spot_at(at).y) }
+pub fn color_near(tab: BrowserTab, at: Vec2) -> TestColor {
+  color(tab, grid.spot_at(at).x, grid.spot_at(at).y)
+}
 
 // The colors along part of a row.
 pub fn colors(tab: BrowserTab, left: Int, right: Int, y: Int) -> List<TestColor> {

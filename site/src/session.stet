@@ -15,7 +15,7 @@ import ./world { Deed, World, highest_water, lowest_water }
 const step_seconds = 1.0 / 60.0
 
 pub var has_gpu: Bool? = none
-pub var eye = Camera(1, 1)
+pub var eye = Camera(Window.size().0, Window.size().1)
 pub var tool = Tool.crack
 pub var pace = Pace.steady
 
@@ -131,5 +131,5 @@ fn report(world: World) {
 fn fit_window(canvas: HTMLCanvasElement) {
   graphics.resize_to_display(canvas, most_pixels: 2_600_000)
   (width, height) = Window.size()
-  if not @eye.has_size(width, height) { @eye = Camera(width, height) }
+  @eye.resize(width, height)
 }

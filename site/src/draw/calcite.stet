@@ -31,6 +31,6 @@ pub fn color_at(at: Vec2, ground: Ground, light: Light, stage: Stage) -> Rgba {
 }
 
 fn band(date: Vec2) -> Rgb {
-  stain = noise(date * 2.3 + 5) * 0.6 + noise(date * 6.5) * 0.4
+  stain = noise(date * 2.3 + 5) * 0.5 + noise(date * 6.5) * 0.36 + noise(date * 15) * 0.14
   ivory.mix(honey, smoothstep(0.38, 0.52, stain)).mix(rust, smoothstep(0.56, 0.74, stain))
 }

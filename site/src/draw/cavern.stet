@@ -5,7 +5,7 @@ import ./ground { Ground }
 import ./light { Light }
 import ./stage { Stage }
 
-const wall = srgb(0x565254)
+const wall = srgb(0x474452)
 const shallows = srgb(0x2fc4c0)
 const deeps = srgb(0x0a4a78)
 const foam = srgb(0xd0fff8)
@@ -22,7 +22,7 @@ pub fn wall_at(at: Vec2, ground: Ground, light: Light, stage: Stage) -> Rgba {
 fn relief(at: Vec2) -> F32 {
   rough = noise(at * vec2(0.16, 0.22)) * 0.6 + noise(at * 0.55) * 0.28 + noise(at * 1.7) * 0.12
   recess = noise(at * vec2(0.034, 0.022)) + noise(at * vec2(0.09, 0.07)) * 0.3 + rough * 0.1
-  alcove = smoothstep(0.72, 0.74, recess) * mix(0.5, 0.3, smoothstep(0.74, 0.92, recess))
+  alcove = smoothstep(0.72, 0.74, recess) * mix(0.42, 0.22, smoothstep(0.74, 0.92, recess))
     + smoothstep(0.95, 0.97, recess) * 0.35
   ledges = noise(vec2(at.x * 0.03, land.bedding(at) * 2.5 + rough * 0.6))
   (0.5 + rough * 0.45 + ledges * 0.35) * (1 - alcove)

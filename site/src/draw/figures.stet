@@ -16,7 +16,13 @@ const tusk = srgb(0xfff6e0)
 pub type Kind = person | bat | mammoth | stand
 
 // `scale.x` is negative if the figure faces left.
-pub data Figure { kind: Kind, at: Vec2, scale: Vec2 = vec2(1, 1), color: Rgb = ink, presence: F32 = 1 }
+pub data Figure {
+  kind: Kind,
+  at: Vec2,
+  scale: Vec2 = vec2(1, 1),
+  color: Rgb = ink,
+  presence: F32 = 1,
+}
 
 pub fn all_in(world: World) -> List<Figure> {
   world.lamps.all.map(lamp => Figure { kind: :stand, at: lamp.spot.center(), presence: lamp.glow })
@@ -42,7 +48,12 @@ fn herd(year: Int, cold: F32) -> List<Figure> {
   List.filled_by(3, k => {
     x = F32(year.floor_mod(climate.cycle_years)) * 0.008 - 130 - F32(k) * 23
     size: F32 = if k == 1 { 0.6 } else { 1.1 }
-    Figure { kind: :mammoth, at: vec2(x, land.surface(x) - 1), scale: vec2(size, size), presence: smoothstep(0.6, 0.9, cold) }
+    Figure {
+      kind: :mammoth,
+      at: vec2(x, land.surface(x) - 1),
+      scale: vec2(size, size),
+      presence: smoothstep(0.6, 0.9, cold),
+    }
   })
 }
 
@@ -65,7 +76,10 @@ pub fn Figure.color_at(self, place: Vec2, stage: Stage) -> Rgba {
 data Shape { depth: F32, color: Rgb }
 
 fn Shape.over(self, behind: Shape) -> Shape {
-  Shape { depth: max(@depth, behind.depth), color: if @depth > min(behind.depth, 0) { @color } else { behind.color } }
+  Shape {
+    depth: max(@depth, behind.depth),
+    color: if @depth > min(behind.depth, 0) { @color } else { behind.color },
+  }
 }
 
 fn blob(at: Vec2, center: Vec2, radius: F32, color: Rgb) -> Shape {
@@ -108,5 +122,5 @@ fn mammoth_at(at: Vec2, swing: F32) -> Shape {
 }
 
 fn stand_at(at: Vec2) -> Shape {
-  limb(at, vec2(0, 2), vec2(0, 6), 0.28, ink).over(legs(at, vec2(0, 2.4), 1, 0.24, ink))
+  limb(at, vec2(0, 0), vec2(0, 6), 0.24, ink).over(limb(at, vec2(0, -0.6), vec2(0, 0.6), 0.6, ink))
 }

@@ -9,7 +9,7 @@ import ../world { World }
 import ./ground { Ground }
 import ./stage { Stage }
 
-const gloom = srgb(0x5262a8)
+const gloom = srgb(0x5c70ba)
 const daylight = srgb(0xcfe2ff)
 const torchlight = srgb(0xd8cfc0)
 const lamplight = srgb(0xffc07a)
@@ -35,7 +35,9 @@ pub fn sources_in(world: World, torch: Vec2?, stage: Stage) -> List<Source> {
     sources.push(Source { at, color: torchlight * guide.presence, reach: 60 })
   }
 
-  if torch is some(at) and not land.is_outdoors(at) and not world.hill.cell(grid.spot_at(at)).is_bedrock() {
+  if torch is some(at)
+      and not land.is_outdoors(at)
+      and not world.hill.cell(grid.spot_at(at)).is_bedrock() {
     sources.push(Source { at, color: torchlight, reach: 80 })
   }
 
@@ -75,7 +77,7 @@ fn sky_seen(at: Vec2, ground: Ground) -> F32 {
 
 fn Source.light_at(self, at: Vec2, ground: Ground) -> Rgb {
   distance = (at - @at).length() / @reach
-  strength = 5.5 / (1 + distance * distance * 34) * smoothstep(1, 0.55, distance)
+  strength = 6 / (1 + distance * distance * 26) * smoothstep(1, 0.55, distance)
   @color * strength * clearness(at, @at, ground)
 }
 

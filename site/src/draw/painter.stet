@@ -27,7 +27,14 @@ pub fn Painter.catch_up(edit self, world: World, changed: [Index]) {
 }
 
 // `torch` is where the pointer is.
-pub fn Painter.draw(self, canvas: HTMLCanvasElement, world: World, camera: Camera2d, time: F32, torch: Vec2?) {
+pub fn Painter.draw(
+  self,
+  canvas: HTMLCanvasElement,
+  world: World,
+  camera: Camera2d,
+  time: F32,
+  torch: Vec2?,
+) {
   var frame = g.Frame.new(canvas)
   stage = Stage {
     pixel: camera.size.y / F32(frame.height),
@@ -106,9 +113,19 @@ fn draw_drops(
 }
 
 fn draw_figures(edit pass: g.RenderPass, stage: Stage, world: World) {
-  pass.draw_quads(gpu.Buffer.of(figures.all_in(world)), :alpha, figure => figure.quad(), (pixel, figure) => figure.color_at(pixel.position_2d(), stage))
+  pass.draw_quads(
+    gpu.Buffer.of(figures.all_in(world)),
+    :alpha,
+    figure => figure.quad(),
+    (pixel, figure) => figure.color_at(pixel.position_2d(), stage),
+  )
 }
 
 fn draw_glare(edit pass: g.RenderPass, sources: gpu.Buffer<Source>) {
-  pass.draw_quads(sources, :add, source => Quad.square(source.at, 20), (pixel, source) => source.glare_at(pixel.position_2d()))
+  pass.draw_quads(
+    sources,
+    :add,
+    source => Quad.square(source.at, 20),
+    (pixel, source) => source.glare_at(pixel.position_2d()),
+  )
 }

@@ -21,10 +21,13 @@ pub fn color_at(at: Vec2, ground: Ground, light: Light, stage: Stage) -> Rgba {
   if cover <= 0 { return transparent }
 
   var color = limestone(at, stage.pixel)
-  color *= 1 - 0.85 * smoothstep(0.35, 0.6, here.crack)
+
+  // A crack has pale, fresh lips, so that it shows even in the darkest beds.
+  color *= 1 + 0.9 * smoothstep(0.02, 0.25, here.crack) - 1.8 * smoothstep(0.3, 0.55, here.crack)
   color = color.mix(soil * (0.7 + noise(at * 1.3) * 0.6), soil_cover(at))
   if here.clay > 0.1 {
-    color = color.mix(clay(at), smoothstep(0.4, 0.55, here.clay + 1 - here.rock))
+    color =
+      color.mix(clay(at), smoothstep(0.55, 0.7, here.clay + 1 - here.rock + noise(at * 0.5) * 0.35))
   }
 
   // The rim of a hole catches the light that's in it.
@@ -43,10 +46,12 @@ fn limestone(at: Vec2, pixel: F32) -> Rgb {
   block = at.x / (36 + shade * 50) + shade * 40 + noise(at * 0.16) * 0.07
   parting = smoothstep(0.025 + pixel * 0.06, 0, 0.5 - abs(fract(bed) - 0.5))
   joint = smoothstep(0.004 + pixel * 0.008, 0, 0.5 - abs(fract(block) - 0.5))
-  grain = noise(vec2(at.x * 0.05, bed * 7)) * 0.14 + noise(at * 0.9) * 0.07 + noise(at * 3.1) * 0.07
+  grain = noise(vec2(at.x * 0.05, bed * 7)) * 0.24
+    + noise(at * 0.7) * 0.12
+    + noise(at * 2.6).powi(4) * 0.3
 
   tone =
-    0.78 + grain + tile_random(vec2(block, bed)) * 0.1 - parting * 0.3 - joint * 0.13 + fossil(at)
+    0.66 + grain + tile_random(vec2(block, bed)) * 0.1 - parting * 0.3 - joint * 0.13 + fossil(at)
   color = buff.mix(cream, shade) * tone
 
   // The face dims with depth, so that the lit chambers stand out against it.
@@ -61,13 +66,13 @@ fn fossil(at: Vec2) -> F32 {
   distance = from_center.length() / radius
   if luck > 0.2 or distance > 1.5 or distance < 0.01 { return 0 }
 
-  angle = from_center.rotate(shading.direction(luck * 300)).x
-    .atan2(from_center.rotate(shading.direction(luck * 300)).y)
+  turned = from_center.rotate(shading.direction(luck * 300))
+  angle = turned.x.atan2(turned.y)
   coil = ln(distance) * 1.7 - angle / 6.2832
   if coil > 0 { return 0 }
 
   wall = smoothstep(0.3, 0.5, abs(fract(coil) - 0.5))
-  mix(0.2 + sin(angle * 18) * 0.1, -0.3, wall)
+  mix(0.42 + sin(angle * 18) * 0.16, -0.3, wall)
 }
 
 // Soil lies on the hilltop, and slips off the cliff.

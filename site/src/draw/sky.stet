@@ -14,7 +14,7 @@ const sunlight = srgb(0xffdf9c)
 const rain_cloud = srgb(0x56608a)
 const valley_mist = srgb(0x9fa8f0)
 const forest = srgb(0x1f4a4c)
-const glacier = srgb(0x8fa9cf)
+const glacier = srgb(0x7c96c4)
 
 const sun = vec2(668, 66)
 
@@ -31,6 +31,8 @@ pub fn color_at(at: Vec2, stage: Stage) -> Rgb {
   var color = zenith.mix(icy_zenith, cold).mix(haze, smoothstep(-25, 115, at.y).powi(2)) + glare
   color = with_clouds(color, haze, at, stage)
   for range in 0..5 { color = with_hills(color, haze, at, stage, F32(range)) }
+  if at.y > stage.water_level { return color * 0.3 }
+
   color.mix(white, raindrops(at, stage) * (1 - cold) + snowflakes(at, stage) * cold)
 }
 
@@ -53,7 +55,8 @@ fn with_hills(behind: Rgb, haze: Rgb, at: Vec2, stage: Stage, range: F32) -> Rgb
   along = vec2(at.x * (0.021 - range * 0.001), range * 7)
   treetops = noise(along * 31) * range * 1.1
   ridge = 106 + range * (8 + range * 11) - noise(along) * 46 - noise(along * 3.1) * 11 - treetops
-  slope = forest.mix(glacier, stage.climate.cold).mix(zenith, 0.5 - range * 0.12)
+  slope =
+    forest.mix(glacier * (1.3 - range * 0.26), stage.climate.cold).mix(zenith, 0.5 - range * 0.12)
   mist = 0.42 * exp(-range * 0.8) + smoothstep(0, 90, at.y - ridge) * 0.16 * exp(-range * 0.4)
   behind.mix(slope.mix(haze.mix(valley_mist, 0.45 + range * 0.13), mist), stage.cover(at.y - ridge))
 }
@@ -67,9 +70,9 @@ fn raindrops(at: Vec2, stage: Stage) -> F32 {
 }
 
 fn snowflakes(at: Vec2, stage: Stage) -> F32 {
-  tile = vec2(at.x + sin(at.y * 0.08 + stage.time) * 3, at.y - stage.time * 14) / 7
+  tile = vec2(at.x + sin(at.y * 0.08 + stage.time) * 3, at.y - stage.time * 14) / 11
   flake = vec2(noise(tile.map(floor)), noise(tile.map(floor) + 40)) * 0.7 + 0.15
-  smoothstep(0.11, 0.03, (tile.map(fract) - flake).length()) * 0.8
+  smoothstep(0.03 + flake.x * 0.06, 0.015, (tile.map(fract) - flake).length()) * 0.8
 }
 
 // The cloud that the guide holds over the hill, and the rain under it.
