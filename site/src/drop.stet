@@ -26,6 +26,7 @@ pub table Motion | speed: F32 {
 // A drop goes from cell to cell, each time `progress` reaches 1.
 // `heading` is -1 or 1 for left or right, and `range` is how many more cells it will go that way.
 // `surplus` is how many grains it's ready to give back, if it has them.
+// `last_spill_x` is the column in which it last got over a dam of clay.
 pub data Drop {
   id: DropId,
   spot: Spot,

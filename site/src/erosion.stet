@@ -46,6 +46,8 @@ fn etch(drop: Drop, edit hill: Hill, toward: Vec2, reach: F32, appetite: F32) {
   if drop.is_aired() { return }
   from = drop.spot.center()
   wall = first_stone(hill, from, toward, reach) else return
+
+  // A river leaves alone the stalactites that hang over it.
   if hill.is_flooded(drop.spot) and not hill.is_flooded(wall) and hill.cell(wall).dripstone > 0 {
     return
   }
@@ -54,11 +56,8 @@ fn etch(drop: Drop, edit hill: Hill, toward: Vec2, reach: F32, appetite: F32) {
   limit = reach * (0.22 + 0.78 * softness)
   strength = (0.2 + softness * softness * 0.8)
     * smoothstep(limit, limit * 0.5, (wall.center() - from).length())
-  hill.dissolve(
-    drop.id,
-    wall,
-    (F32(hill.room(drop.id)) * appetite * strength).ceil().to_int_clamped(0, full),
-  )
+  bite = F32(hill.room(drop.id)) * appetite * strength
+  hill.dissolve(drop.id, wall, bite.ceil().to_int_clamped(0, full))
 }
 
 fn first_stone(hill: Hill, from: Vec2, toward: Vec2, reach: F32) -> Spot? {

@@ -13,7 +13,8 @@ pub fn natural_level(year: Int) -> Level {
   if year < 26_000 { hillside.first_water_level } else if year < 70_000 { 288 } else { 332 }
 }
 
-// A stride is shorter than a bed of clay is thick, so it can't jump one.
+// Most drops are in open water, so those go this many cells at once, which saves most of a step's
+// work. It's less than the width of the clay brush, so that a drop can't jump a dam.
 const stride = 6
 
 fn is_open_water(hill: Hill, spot: Spot) -> Bool {
@@ -21,25 +22,29 @@ fn is_open_water(hill: Hill, spot: Spot) -> Bool {
 }
 
 pub fn swim(edit drop: Drop, edit hill: Hill, edit dice: Dice, base_level: Level) {
-  (at, here) = (drop.spot.center(), hill.cell(drop.spot))
+  (at, is_free) = (drop.spot.center(), hill.cell(drop.spot).is_open())
   if at.x > land.cliff_top and land.is_outdoors(at) {
     drop.range = plume_length
     return drop.begin(:leaving)
   }
 
   // Each drop weaves about the current in its own way, once there's room to.
-  weave = if here.is_open() { sin(at.x * 0.03 + F32(drop.id)) * F32(drop.id % 8) } else { 0 }
+  weave = if is_free { sin(at.x * 0.03 + F32(drop.id)) * F32(drop.id % 8) } else { 0 }
   off_course = course(at.x, hill, base_level) + weave - at.y
 
-  // Most drops are in open water, so those take long strides, which saves most of a step's work.
   far_ahead = drop.spot.offset(stride, off_course.round().to_int_clamped(-3, 3))
-  if here.is_open() and off_course.abs() < 8 and is_open_water(hill, far_ahead) {
+  if is_free and off_course.abs() < 8 and is_open_water(hill, far_ahead) {
     erosion.widen_gallery(drop, edit hill, edit dice, stride)
     (drop.spot, drop.speed) = (far_ahead, Motion.swimming.speed / stride)
-    return
+  } else {
+    drop.speed = Motion.swimming.speed
+    squeeze_through(edit drop, edit hill, edit dice, off_course)
   }
+}
 
-  drop.speed = Motion.swimming.speed
+// Goes on by one cell. `off_course` is how far below the drop the current is.
+fn squeeze_through(edit drop: Drop, edit hill: Hill, edit dice: Dice, off_course: F32) {
+  here = hill.cell(drop.spot)
 
   // A drop that's still soaking down to the current moves too slowly to open a way.
   if off_course.abs() < 3 or here.seam == :crack or not here.is_bedrock() {
@@ -91,10 +96,9 @@ fn next_spot(drop: Drop, hill: Hill, edit dice: Dice, off_course: F32) -> Spot? 
   ]
 
   // A crack is the easiest way, even if it leads away from the current.
-  if hill.cell(drop.spot).seam == :crack
-      and choices.first_where(spot => hill.cell(spot).seam == :crack and hill.is_flooded(spot))
-        is some(spot) {
-    return spot
+  if hill.cell(drop.spot).seam == :crack {
+    along = choices.first_where(spot => hill.cell(spot).seam == :crack and hill.is_flooded(spot))
+    if along is not none { return along }
   }
 
   choices.first_where(spot => hill.cell(spot).seam != :clay and hill.is_flooded(spot))

@@ -22,6 +22,7 @@ pub const cloud_radius = 18
 // These are in drops for each step.
 const heaviest_rain = 9
 const cloudburst_rain = 4
+const downpour = 12
 const inflow = 3
 
 pub const highest_water = 120
@@ -53,18 +54,18 @@ pub fn World.new(start: Start) -> World {
 const past_steps = 700
 const past_years_per_step = 50
 
+// These steps are counted back from year 0.
+const downpour_ends = -400
+const current_begins = -300
+
 // The old gallery has been dripping for a long time. A short downpour stands in for those years, so
 // that its first formations are grown by the same rules as all the rest.
 fn World.relive_the_past(edit self) {
   for step in -past_steps..=0 {
     @year = step * past_years_per_step
-    for _ in 0..(if step < -400 { 12 } else { 0 }) {
-      x = @dice.between(0, land.cliff_top)
-      @water.add(grid.spot_at(vec2(x, land.surface(x) + 1)), :seeping)
-    }
-
-    if step > -400 { @add_rain() }
-    if step > -300 { @add_inflow() }
+    if step < downpour_ends { @add_downpour() }
+    if step > downpour_ends { @add_rain() }
+    if step > current_begins { @add_inflow() }
     @move_water()
     @move_inhabitants()
   }
@@ -124,6 +125,13 @@ fn World.add_rain(edit self) {
     if @dice.chance(rain) {
       @water.add(grid.spot_at(vec2(x, land.surface(x) - 2)), :raining)
     }
+  }
+}
+
+fn World.add_downpour(edit self) {
+  for _ in 0..downpour {
+    x = @dice.between(0, land.cliff_top)
+    @water.add(grid.spot_at(vec2(x, land.surface(x) + 1)), :seeping)
   }
 }
 
