@@ -20,7 +20,7 @@ Stone is counted in whole grains, and only site/src/hill.stet can move one. Thes
 - Dripstone forms only in a cell that has air on one of its four sides, and never under water or in clay. Air is a cell above the water level that's less than half full and isn't clay.
 - Dissolving or depositing changes no other cell or drop. Cracks and clay neither add stone nor remove it.
 
-Where the water goes is **only tested**: that cracks become shafts, that clay sheds water, that a passage opens to the spring, that every drop gets out and none vanishes with stone in it, and the shapes of stalactites, mounds, columns and curtains. So are the lamps, the visitors, the bats, the controls, the page's text and the picture. The tests don't look at the rain in the sky, the clouds, the fossils, the wet trails or the shadows. The picture has only been seen on Chromium's software GPU.
+Where the water goes is **only tested**: that cracks become shafts, that clay sheds water, that a passage opens to the spring, that every drop gets out and none vanishes with stone in it, and the shapes of stalactites, mounds, columns and curtains. So are the lamps, the visitors, the bats, the controls, the page's text and the picture. The tests don't look at the rain in the sky, the clouds, the fossils, the wet trails or the shadows, and don't pinch, scroll or drag the view. The picture has only been seen on Chromium's software GPU.
 
 It's a toy, and not a geologist's model. Stalactites are slender and the slice is thick, so a grain of dripstone covers six times as much of the picture as a grain of limestone. Water runs past a column and isn't dammed by it, and nothing ever collapses.
 

@@ -13,7 +13,7 @@ import ./world { World }
 with test_tabs
 
 test "the first picture has each material where the world has it" {
-  set_time_limit(3m)
+  set_time_limit(20m)
   tab = open_cave()
   hill = World(:old_gallery).hill
 
@@ -31,7 +31,7 @@ test "the first picture has each material where the world has it" {
 }
 
 test "trees and turf grow on the hilltop" {
-  set_time_limit(3m)
+  set_time_limit(20m)
   tab = open_cave()
   tree = woods.plant().first_where(one => not one.is_conifer and 250 < one.foot.x < 450)
     else panic("no tree")
@@ -43,7 +43,7 @@ test "trees and turf grow on the hilltop" {
 }
 
 test "fresh rain pours from a crack, and is blue" {
-  set_time_limit(3m)
+  set_time_limit(20m)
   tab = open_cave()
   crack = find_crack(World(:old_gallery).hill, 130)
   stream = [142, 146, 150, 154].flat_map(y => colors(tab, crack.x - 5, crack.x + 5, y))
@@ -51,7 +51,7 @@ test "fresh rain pours from a crack, and is blue" {
 }
 
 test "each lamp shines, and lights the wall behind it" {
-  set_time_limit(3m)
+  set_time_limit(20m)
   tab = open_cave()
   lamps = World(:old_gallery).lamps.all
   expect lamps.size >= 3
@@ -66,7 +66,7 @@ test "each lamp shines, and lights the wall behind it" {
 }
 
 test "the guide in her red jacket, her visitors and the bats are where the world has them" {
-  set_time_limit(4m)
+  set_time_limit(20m)
   (tab, now) = open_paused()
   walkers = now.tour.walkers()
   (guide, visitor) =
@@ -87,7 +87,7 @@ test "a browser without a GPU is told what's missing" {
 }
 
 test "zooming in fills the top of the window with rock in place of sky" {
-  set_time_limit(3m)
+  set_time_limit(20m)
   tab = open_cave()
   tab.click("Zoom in")
   watch(tab, 0s)

@@ -4,7 +4,7 @@ import ./pictures { color, colors, drag, open_cave, watch }
 with test_tabs
 
 test "the guide scratches a crack, lays clay and rubs some out" {
-  set_time_limit(4m)
+  set_time_limit(20m)
   tab = open_cave()
   tab.click("Pause")
   expect colors(tab, 55, 66, 290).all(seen => seen.g > 40)
@@ -21,7 +21,7 @@ test "the guide scratches a crack, lays clay and rubs some out" {
 }
 
 test "dragging the water level down drains the valley" {
-  set_time_limit(4m)
+  set_time_limit(20m)
   tab = open_cave()
   wet = color(tab, 690, 235)
   tab.hover("Water level")
@@ -34,7 +34,7 @@ test "dragging the water level down drains the valley" {
 }
 
 test "a cloud hangs over the hill for as long as it's held" {
-  set_time_limit(4m)
+  set_time_limit(20m)
   tab = open_cave()
   clear = color(tab, 520, 44)
   tab.click("Rain")

@@ -2,7 +2,7 @@
 // where the water goes, but they can't write a Hill's fields, so these rules hold whatever they do.
 import ./cell { Cell, Grains, Seam, full, spread }
 import ./changes { Changes }
-import ./grid { Index, Spot }
+import ./grid { Spot }
 
 pub const most_drops = 6000
 

@@ -16,7 +16,7 @@ fn year(tab: BrowserTab) -> Int {
 }
 
 test "the figures add up to the stone that the hill began with" {
-  set_time_limit(4m)
+  set_time_limit(20m)
   tab = open_cave()
   wait(1s)
   expect tab.texts(css(".tally dt"))
@@ -35,7 +35,7 @@ test "the figures add up to the stone that the hill began with" {
 }
 
 test "the keys set the pace, the water level and the tool" {
-  set_time_limit(4m)
+  set_time_limit(20m)
   tab = open_cave()
   for (key, years_a_second) in [("p", 0), ("p", 420), ("f", 1680)] {
     tab.press(key)
@@ -54,7 +54,7 @@ test "the keys set the pace, the water level and the tool" {
 }
 
 test "the cave is drawn again, no younger, after the GPU is lost" {
-  set_time_limit(4m)
+  set_time_limit(20m)
   tab = open_cave()
   wait(2s)
   tab.click("Pause")

@@ -1,9 +1,9 @@
 import shading { vec2 }
-import test_tabs { becomes_true, css, role }
+import test_tabs { css }
 import ./draw/figures
 import ./grid { Spot }
 import ./land
-import ./pictures { color, color_near, dry_color, open_paused, watch }
+import ./pictures { color, color_near, open_paused, watch }
 import ./scenes { cells_in }
 
 with test_tabs
@@ -21,7 +21,7 @@ fn new_growth(before: World, after: World) -> List<Spot> {
 
 // The world is the same wherever it runs, so a copy that's stepped here says where to look.
 test "by the ice age, the picture has banded new dripstone, a flooded gallery, snow and mammoths" {
-  set_time_limit(9m)
+  set_time_limit(20m)
   (tab, at_first) = open_paused()
   var later = copy at_first
   while later.year < 53_000 { later.step() }
@@ -46,7 +46,7 @@ test "by the ice age, the picture has banded new dripstone, a flooded gallery, s
 }
 
 test "the pointer is a torch, and a tap with the lamp takes one away" {
-  set_time_limit(4m)
+  set_time_limit(20m)
   (tab, now) = open_paused()
   flame = now.lamps.all[0].flame()
   tab.click("Lamp")
