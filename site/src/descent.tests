@@ -19,7 +19,7 @@ test "rain widens a crack into a shaft, and makes no hole in sound rock" {
 test "a seeping drop fills up, and goes on down" {
   var scene = Scene(:bare)
   scene.water.add(Spot { x: 300, y: 90 }, :seeping)
-  scene.hill.water_level = 330
+  scene.hill.set_water_level(330)
   scene.wait(900)
   drop = scene.water.drops[0]
   expect scene.hill.room(drop.id) == 0 and drop.spot.y > 260

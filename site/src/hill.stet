@@ -2,7 +2,7 @@
 // where the water goes, but they can't write a Hill's fields, so these rules hold whatever they do.
 import ./cell { Cell, Grains, Seam, full, spread }
 import ./changes { Changes }
-import ./grid { Spot }
+import ./grid { Index, Spot }
 
 pub const most_drops = 6000
 
@@ -21,14 +21,27 @@ pub type Hill {
   pub readonly loads: List<Load>,
   pub readonly carried_out: Int,
   pub readonly total: Int,
-  pub water_level: Level,
-  pub changes: Changes,
+  pub readonly water_level: Level,
+  changes: Changes,
 } where cells.size == grid.cell_count and loads.size == most_drops
   // Solid stone, dissolved stone and stone carried out at the spring keep a constant total.
   claim @cells.sum(cell => cell.limestone + cell.dripstone) + @loads.sum() + @carried_out == @total
+  // The rest cover any way of moving stone that's added later, too.
+  claim every method { @total == old @total and @carried_out >= old @carried_out }
+  claim every method {
+    every k in 0..grid.cell_count { @cells[k].limestone <= (old @cells)[k].limestone }
+  }
+  claim every method {
+    every spot: Spot {
+      @cell(spot).dripstone <= (old self).cell(spot).dripstone
+        or (old self).touches_air(spot.x, spot.y)
+    }
+  }
 
 pub fn Hill.new(take cells: List<Cell>, water_level: Level) -> Hill {
   require cells.size == grid.cell_count
+  claim result.cells == old cells and result.water_level == water_level
+  claim result.carried_out == 0 and every load in result.loads { load == 0 }
 
   total = cells.sum(cell => cell.stone())
   Hill {
@@ -75,12 +88,13 @@ spec fn Hill.touches_air(self, x: Int, y: Int) -> Bool {
 // How much more stone the drop can hold.
 pub fn Hill.room(self, drop: DropId) -> Load { saturation - @loads[drop] }
 
-// Nothing differs between the two hills but this cell and this drop.
+// Nothing differs between the two hills but the stone in this cell and in this drop.
 spec fn differ_only_at(before: Hill, after: Hill, spot: Spot, drop: DropId) -> Bool {
   before.total == after.total
     and before.carried_out == after.carried_out
     and before.water_level == after.water_level
     and (every k in 0..grid.cell_count { spot.index() == k or before.cells[k] == after.cells[k] })
+    and (every k in 0..grid.cell_count { before.cells[k].seam == after.cells[k].seam })
     and (every k in 0..most_drops { k == drop or before.loads[k] == after.loads[k] })
 }
 
@@ -93,6 +107,8 @@ pub fn Hill.dissolve(edit self, drop: DropId, spot: Spot, wanted: Grains) {
   claim @loads[drop] == old @loads[drop] + min(wanted, min(exposed, saturation - old @loads[drop]))
   claim @cell(spot).dripstone <= old @cell(spot).dripstone
   claim @cell(spot).limestone <= old @cell(spot).limestone
+  claim @cell(spot).limestone == old @cell(spot).limestone or @cell(spot).dripstone == 0
+  claim @cell(spot).laid_in == old @cell(spot).laid_in
   claim differ_only_at(old self, self, spot, drop)
 
   index = spot.index() else return
@@ -142,7 +158,7 @@ pub fn Hill.deposit(edit self, drop: DropId, spot: Spot, offered: Grains, year: 
 pub fn Hill.carry_out(edit self, drop: DropId) {
   claim @loads[drop] == 0 and @carried_out == old @carried_out + old @loads[drop]
   claim every k in 0..most_drops { k == drop or @loads[k] == (old @loads)[k] }
-  claim @cells == old @cells and @total == old @total
+  claim @cells == old @cells and @water_level == old @water_level
 
   @carried_out += @loads[drop]
   @loads[drop] = 0
@@ -155,9 +171,19 @@ pub fn Hill.set_seam(edit self, spot: Spot, seam: Seam) {
       == (if spot.index() == k { Cell { ..(old @cells)[k], seam } } else { (old @cells)[k] })
   }
 
-  claim @loads == old @loads and @total == old @total
+  claim @loads == old @loads and @carried_out == old @carried_out
+  claim @water_level == old @water_level
 
   index = spot.index() else return
   @cells[index].seam = seam
   @changes.add(index)
 }
+
+pub fn Hill.set_water_level(edit self, level: Level) {
+  claim identical(self, Hill { ..old self, water_level: level })
+
+  @water_level = level
+}
+
+// The cells that have changed since this was last asked.
+pub fn Hill.drain_changes(edit self) -> List<Index> { @changes.drain() }

@@ -33,6 +33,16 @@ test "dripstone forms under the roof, but not inside the rock or under water" {
   expect hill.loads[0] == 2000
 }
 
+test "dripstone dissolves before the rock under it" {
+  var hill = roofed_lake()
+  hill.dissolve(0, roof, 4000)
+  hill.deposit(0, roof, 500, 0)
+  hill.dissolve(1, roof, 300)
+  expect hill.cell(roof) == Cell { limestone: 6000, dripstone: 200 }
+  hill.dissolve(1, roof, 300)
+  expect hill.cell(roof) == Cell { limestone: 5900 }
+}
+
 test "dripstone is dated by when most of it was laid" {
   var hill = roofed_lake()
   hill.dissolve(0, roof, 4000)

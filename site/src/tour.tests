@@ -12,7 +12,7 @@ test "the party keeps to a dry floor, and leaves when it floods" {
   }
 
   expect largest == party_size
-  hill.water_level = 120
+  hill.set_water_level(120)
   tour.step(hill, edit dice)
   expect tour.walkers().is_empty()
 }

@@ -71,7 +71,7 @@ fn World.relive_the_past(edit self) {
   }
 }
 
-pub fn World.drain_changes(edit self) -> List<Index> { @hill.changes.drain() }
+pub fn World.drain_changes(edit self) -> List<Index> { @hill.drain_changes() }
 
 pub fn World.climate(self) -> Climate { climate.in_year(@year) }
 
@@ -81,7 +81,7 @@ pub fn World.apply(edit self, deed: Deed) {
     :toggle_lamp(at) => @lamps.toggle(@hill, at)
     :set_level(row) => {
       @base_level = row.clamp(highest_water, lowest_water)
-      @hill.water_level = @base_level
+      @hill.set_water_level(@base_level)
       @is_level_held = true
     }
   }
@@ -114,7 +114,7 @@ const years_per_cell = 35
 fn World.move_river(edit self) {
   if not @is_level_held { @base_level = river.natural_level(@year) }
   if @year.floor_mod(years_per_cell) < years_per_step {
-    @hill.water_level += (@base_level - @hill.water_level).clamp(-1, 1)
+    @hill.set_water_level(@hill.water_level + (@base_level - @hill.water_level).clamp(-1, 1))
   }
 }
 
