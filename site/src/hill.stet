@@ -61,6 +61,8 @@ pub fn Hill.cell(self, spot: Spot) -> Cell {
   @cells[index]
 }
 
+pub fn Hill.is_clay(self, spot: Spot) -> Bool { @cell(spot).seam == :clay }
+
 pub fn Hill.is_flooded(self, spot: Spot) -> Bool { spot.y >= @water_level }
 
 pub fn Hill.is_air(self, spot: Spot) -> Bool { not @is_flooded(spot) and @cell(spot).is_open() }

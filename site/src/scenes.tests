@@ -35,3 +35,19 @@ pub fn cells_in(hill: Hill, left: Int, top: Int, right: Int, bottom: Int) -> Lis
 
   cells
 }
+
+// Whether a flood that only clay stops would reach a goal. It's the plain model of what's sealed in.
+pub fn flood_reaches(hill: Hill, from: Spot, is_goal: fn(Spot) -> Bool) -> Bool {
+  var wet = Set.of([from]), edge: List<Spot> = [from]
+  while edge.pop() is some(spot) {
+    if is_goal(spot) { return true }
+    for next in [spot.beside(-1), spot.below(), spot.above(), spot.beside(1)] {
+      if hill.cell(next).seam != :clay and not wet.has(next) {
+        wet.add(next)
+        edge.push(next)
+      }
+    }
+  }
+
+  false
+}
