@@ -33,48 +33,58 @@ table Facing | x: Int | y: Int {
   left       | -1     | 0
 }
 
-fn Facing.clockwise(self) -> Facing { Facing.all[(Int(self) + 1) % 4] }
-fn Facing.counterclockwise(self) -> Facing { Facing.all[(Int(self) + 3) % 4] }
+fn Facing.turned(self, hand: Int) -> Facing { Facing.all[(Int(self) + hand).floor_mod(4)] }
 fn Facing.from(self, spot: Spot) -> Spot { spot.offset(@x, @y) }
 
-// A walk along the face of a dam, which keeps the clay on its right hand, as one would in a maze.
-pub type Detour { facing: Facing = :right, cells_left: Int = 0 }
+// A walk along the face of a dam, which keeps one hand on the clay, as one would in a maze. `hand`
+// is -1 or 1 for left or right, and `column` is the one that it began in.
+pub type Detour { hand: Int = 1, facing: Facing = :right, column: Int = 0, cells_left: Int = 0 }
 
 pub fn Detour.new() -> Detour { Detour {} }
 
-// The walk from a cell that has clay on its right to another in the same column that hasn't. It's
-// none if the walk comes back to where it began, since clay then seals that cell in on every side.
+// Goes to the cell ahead and turns toward the clay, or turns away if that cell is clay.
+fn Detour.feel(edit self, hill: Hill, spot: Spot) -> Spot? {
+  ahead = @facing.from(spot)
+  is_blocked = hill.is_clay(ahead)
+  @facing = @facing.turned(if is_blocked { -@hand } else { @hand })
+  if is_blocked { none } else { ahead }
+}
+
+data Scout { spot: Spot, detour: Detour, cells: Int = 0 }
+
+// The quicker of the two walks from a cell that has clay on its right to another in the same column
+// that hasn't. It's none if they come back to where they began, since clay then seals that cell in.
 pub fn way_round(hill: Hill, dammed: Spot) -> Detour? {
   require not hill.is_clay(dammed) and hill.is_clay(dammed.beside(1))
 
-  var spot = dammed, facing = Facing.up, cells = 0
+  var scouts = [1, -1].map(hand => Scout { spot: dammed, detour: Detour { hand } })
   loop {
-    next = facing.from(spot)
-    if hill.is_clay(next) {
-      if spot == dammed and facing == :right { return none }
-      facing = facing.counterclockwise()
-    } else if next.x > dammed.x {
-      return Detour { cells_left: cells }
-    } else {
-      (spot, facing, cells) = (next, facing.clockwise(), cells + 1)
+    for edit scout in scouts {
+      if scout.detour.feel(hill, scout.spot) is some(next) {
+        if next.x > dammed.x {
+          return Detour { hand: scout.detour.hand, column: dammed.x, cells_left: scout.cells }
+        }
+
+        (scout.spot, scout.cells) = (next, scout.cells + 1)
+      }
+
+      if scout.spot == dammed and scout.detour.facing == :right { return none }
     }
   }
 }
 
 // The next cell of the walk, or none if it's over. It ends early if the guide has rubbed out the
-// clay at hand, or packed it all round.
+// clay at hand, packed it all round, or opened a shorter way.
 pub fn Detour.next(edit self, hill: Hill, spot: Spot) -> Spot? {
   ahead = @facing.from(spot)
-  is_at_hand = hill.is_clay(ahead) or hill.is_clay(@facing.clockwise().from(ahead))
+  is_at_hand = hill.is_clay(ahead) or hill.is_clay(@facing.turned(@hand).from(ahead))
   if @cells_left > 0 and is_at_hand {
+    @cells_left -= 1
     for _ in Facing.all {
-      next = @facing.from(spot)
-      if not hill.is_clay(next) {
-        self = Detour { facing: @facing.clockwise(), cells_left: @cells_left - 1 }
+      if @feel(hill, spot) is some(next) {
+        if next.x > @column { break }
         return next
       }
-
-      @facing = @facing.counterclockwise()
     }
   }
 

@@ -34,7 +34,7 @@ test "water goes round a corner of clay, but not over a thin wall or between two
   expect is_way_clear(hill, Spot { x: to_x, y: to_y }, Spot { x, y }) == is_clear
 }
 
-const overhang = ["...", ".##", "..#"]
+const overhang = ["...", ".##", "..#", "###"]
 const under_overhang = Spot { x: 1, y: 2 }
 
 test "the way round an overhang goes back, up and over" {
@@ -44,10 +44,22 @@ test "the way round an overhang goes back, up and over" {
     == [(1, 2), (0, 2), (0, 1), (0, 0), (1, 0)]
 }
 
+test "the way round goes under a dam if that's nearer than its top" {
+  hill = drawn(["..", ".#", ".#", ".#", ".."])
+  (from, to) = each((1, 0), (3, 4))
+  detour = way_round(hill, Spot { x: 0, y: from }) else panic("it isn't sealed in")
+  expect walk(hill, detour, Spot { x: 0, y: from }).map(spot => spot.y) == [from, to]
+}
+
 test "a detour is given up if its clay is rubbed out, or packed all round" {
   detour = way_round(drawn(overhang), under_overhang) else panic("it isn't sealed in")
   changed = drawn(each(["...", "...", "...", "..."], ["...", ".##", "#.#", ".#."]))
   expect walk(changed, detour, under_overhang) == [under_overhang]
+}
+
+test "a detour stops at a gap that's opened in its dam, and doesn't wander on beyond it" {
+  detour = way_round(drawn(overhang), under_overhang) else panic("it isn't sealed in")
+  expect walk(drawn(["...", ".##", "...", "###"]), detour, under_overhang) == [under_overhang]
 }
 
 test "the way out of clay is the shorter one" {

@@ -1,6 +1,7 @@
 // How a drop finds its way down to the water level. Each function takes it one cell further.
 import shading { noise, vec2 }
 import ./cell { Cell }
+import ./clay
 import ./dice { Dice }
 import ./drop { Drop }
 import ./erosion
@@ -12,24 +13,34 @@ const share_that_soaks_in = 0.1
 const longest_runoff = 170
 
 pub fn rain(edit drop: Drop, hill: Hill, edit dice: Dice) {
-  drop.spot = drop.spot.below()
+  if hill.is_clay(drop.spot.below()) { return start_running_off(edit drop, edit dice) }
+
+  drop.move_to(hill, drop.spot.below())
+  if drop.motion != :raining { return }
   if not land.is_outdoors(drop.spot.center()) {
     if dice.chance(share_that_soaks_in) { return drop.enter(hill, drop.spot) }
-    drop.begin(:running_off)
-    (drop.heading, drop.range) = (dice.side(), dice.below(longest_runoff))
+    start_running_off(edit drop, edit dice)
   } else if hill.is_flooded(drop.spot) {
     drop.begin(:gone)
   }
 }
 
+fn start_running_off(edit drop: Drop, edit dice: Dice) {
+  drop.begin(:running_off)
+  (drop.heading, drop.range) = (dice.side(), dice.below(longest_runoff))
+}
+
 // Runoff goes down the first crack that it comes to. If it finds none, the grass drinks it.
 pub fn run_off(edit drop: Drop, hill: Hill) {
   under_turf = drop.spot.offset(0, 3)
-  if hill.cell(under_turf).seam == :crack { return drop.enter(hill, under_turf) }
+  if hill.cell(under_turf).seam == :crack and clay.is_way_clear(hill, drop.spot, under_turf) {
+    return drop.enter(hill, under_turf)
+  }
 
   x = drop.spot.beside(drop.heading).center().x
   if drop.range == 0 or x < 0 or x > land.cliff_top { return drop.begin(:gone) }
-  drop.spot = grid.spot_at(vec2(x, land.surface(x)))
+  turf = grid.spot_at(vec2(x, land.surface(x)))
+  drop.move_to(hill, if hill.is_clay(turf) { turf.above() } else { turf })
   drop.range -= 1
 }
 
@@ -66,20 +77,29 @@ pub fn fall(edit drop: Drop, edit hill: Hill, edit dice: Dice) {
   drop.enter(hill, drop.spot.below())
 }
 
-// Water that's dammed by clay rises until it can spill over, on the side of the spring. If it runs
+const further_each_time = 4
+
+// Water that's dammed by clay works its way round, and spills on the side of the spring. If it runs
 // back into the same hollow, it goes further the next time, so it can't circle for ever.
 pub fn spill(edit drop: Drop, hill: Hill) {
+  if hill.is_clay(drop.spot) { return ooze(edit drop, clay.way_out(hill, drop.spot)) }
+  if drop.detour.next(hill, drop.spot) is some(next) { return drop.move_to(hill, next) }
+
   ahead = drop.spot.beside(1)
   has_way_out = is_porous(hill.cell(ahead.below())) or hill.is_flooded(ahead)
-  if not is_porous(hill.cell(ahead)) {
-    drop.spot = drop.spot.above()
-  } else if has_way_out and ahead.x > drop.last_spill_x {
-    drop.last_spill_x = ahead.x
+  if hill.is_clay(ahead) {
+    drop.detour = clay.way_round(hill, drop.spot) else return ooze(edit drop, ahead)
+  } else if has_way_out and ahead.x > drop.spills_beyond {
+    drop.spills_beyond = ahead.x + further_each_time
     drop.enter(hill, ahead)
   } else {
-    drop.spot = ahead
+    drop.move_to(hill, ahead)
   }
 }
+
+// A drop that the guide has buried, or sealed in on every side, is squeezed out through the clay.
+// If it stayed, one sealed pocket could gather all the drops that there are, and end the rain.
+fn ooze(edit drop: Drop, to: Spot) { (drop.spot, drop.detour) = (to, clay.Detour()) }
 
 fn is_channel(here: Cell) -> Bool { here.seam == :crack or here.is_open() }
 fn is_porous(here: Cell) -> Bool { here.seam != :clay }

@@ -18,7 +18,7 @@ test "rain widens a crack into a shaft, and makes no hole in sound rock" {
 
 test "a seeping drop fills up, and goes on down" {
   var scene = Scene(:bare)
-  scene.water.add(Spot { x: 300, y: 90 }, :seeping)
+  scene.water.add(scene.hill, Spot { x: 300, y: 90 }, :seeping)
   scene.hill.set_water_level(330)
   scene.wait(900)
   drop = scene.water.drops[0]
@@ -34,7 +34,7 @@ test "a sloping bed of clay sheds water off its lower end" {
     vec2(F32(300 - side * 60), 110),
     vec2(F32(300 + side * 60), 130),
   )
-  scene.water.add(Spot { x: 300, y: 100 }, :seeping)
+  scene.water.add(scene.hill, Spot { x: 300, y: 100 }, :seeping)
   scene.wait(600)
   spot = scene.water.drops[0].spot
   expect spot.y > 135 and (spot.x - 300) * side > 45
@@ -44,7 +44,7 @@ test "water spills out of a bowl of clay" {
   var scene = Scene(:bare)
   Brush.clay.stroke(edit scene.hill, vec2(260, 110), vec2(300, 140))
   Brush.clay.stroke(edit scene.hill, vec2(300, 140), vec2(340, 110))
-  scene.water.add(Spot { x: 300, y: 100 }, :seeping)
+  scene.water.add(scene.hill, Spot { x: 300, y: 100 }, :seeping)
   scene.wait(3000)
   expect scene.water.drops.is_empty() and scene.hill.carried_out > 0
 }
@@ -65,11 +65,54 @@ test "a drop that spills out of a clay puddle and runs back in gets away in the 
   )
 
   // A saturated drop can't eat its way out.
-  scene.water.add(puddle, :trickling)
+  scene.water.add(scene.hill, puddle, :trickling)
   for k in 0..3 {
     scene.hill.dissolve(scene.water.drops[0].id, Spot { x: k, y: 399 }, full)
   }
 
   scene.wait(5000)
   expect scene.water.drops.is_empty()
+}
+
+test "water backs out from under a lid of clay, and only goes through one that seals it in" {
+  var scene = Scene(:bare), has_touched_clay = false
+  is_sealed = each(false, true)
+  corners = [
+    vec2(260, 110),
+    vec2(260, 160),
+    vec2(340, 160),
+    vec2(340, 110),
+    vec2(if is_sealed { 260 } else { 280 }, 110),
+  ]
+  for k in 1..corners.size {
+    Brush.clay.stroke(edit scene.hill, corners[k - 1], corners[k])
+  }
+
+  scene.water.add(scene.hill, Spot { x: 320, y: 130 }, :seeping)
+  for _ in 0..3000 {
+    scene.wait(1)
+    if scene.water.drops.any(drop => scene.hill.is_clay(drop.spot)) { has_touched_clay = true }
+  }
+
+  expect has_touched_clay == is_sealed
+  expect scene.water.drops.is_empty() and scene.hill.carried_out > 0
+}
+
+test "rain runs off over a cap of clay, and none reaches the crack under it" {
+  var scene = Scene(:bare)
+  Brush.crack.stroke(edit scene.hill, vec2(300, 50), vec2(300, 200))
+  for x in 250..350 {
+    turf = grid.spot_at(vec2(F32(x), land.surface(F32(x) + 0.5)))
+    for spot in [turf, turf.below()] { scene.hill.set_seam(spot, :clay) }
+  }
+
+  for _ in 0..400 {
+    scene.rain_near(300, 1)
+    expect scene.water.drops.all(
+      drop => drop.motion is :raining | :running_off and not scene.hill.is_clay(drop.spot)
+    )
+  }
+
+  expect scene.water.drops.any(drop => drop.spot.x < 250)
+    and scene.water.drops.any(drop => drop.spot.x > 350)
 }

@@ -52,7 +52,7 @@ pub fn creep(edit drop: Drop, hill: Hill, edit dice: Dice) {
   }
 
   if next is some(spot) and hill.cell(spot.above()).is_bedrock() {
-    drop.spot = spot
+    drop.move_to(hill, spot)
     drop.range -= 1
   } else {
     drip_from_here(edit drop)
@@ -77,8 +77,8 @@ pub fn cling(edit drop: Drop, edit hill: Hill, edit dice: Dice, year: Int) {
       if drop.heading == 0 { tip_share } else { hem_share },
       year,
     )
-    drop.spot = drop.spot.below()
     drop.begin(:hanging)
+    drop.move_to(hill, drop.spot.below())
   } else {
     drop.enter(hill, drop.spot.below())
   }
@@ -87,8 +87,8 @@ pub fn cling(edit drop: Drop, edit hill: Hill, edit dice: Dice, year: Int) {
 // The tip may have grown past the drop while it hung there, and it mustn't feed the tip twice.
 pub fn let_go(edit drop: Drop, hill: Hill) {
   tip = [0, 1, 2, 3].first_where(down => hill.is_air(drop.spot.offset(0, down + 1)))
-  drop.spot = drop.spot.offset(0, tip else 0)
   drop.begin(:falling)
+  drop.move_to(hill, drop.spot.offset(0, tip else 0))
 }
 
 // A thick column gains less and less, and unevenly, which gives it knots and waists.

@@ -16,7 +16,7 @@ fn chamber(slope: F32, water_level: hill.Level) -> Scene {
 
 fn drip(edit scene: Scene, drops: Int) {
   for _ in 0..drops {
-    scene.water.add(Spot { x: 300, y: 90 }, :seeping)
+    scene.water.add(scene.hill, Spot { x: 300, y: 90 }, :seeping)
     scene.wait(30)
   }
 

@@ -1,5 +1,6 @@
 // One drop of water, on its way from a cloud to the spring. The Hill keeps the stone that it holds.
 import shading { Vec2 }
+import ./clay { Detour }
 import ./descent
 import ./dice { Dice }
 import ./dripstone
@@ -26,7 +27,8 @@ pub table Motion | speed: F32 {
 // A drop goes from cell to cell, each time `progress` reaches 1.
 // `heading` is -1 or 1 for left or right, and `range` is how many more cells it will go that way.
 // `surplus` is how many grains it's ready to give back, if it has them.
-// `last_spill_x` is the column in which it last got over a dam of clay.
+// `spills_beyond` is the column that it has to pass if clay dams it again, and `detour` is what's
+// left of its way round a dam.
 pub data Drop {
   id: DropId,
   spot: Spot,
@@ -37,7 +39,8 @@ pub data Drop {
   heading: Int = 1,
   range: Int = 0,
   surplus: F32 = 0,
-  last_spill_x: Int = 0,
+  spills_beyond: Int = 0,
+  detour: Detour = Detour(),
 }
 
 pub fn Drop.new(id: DropId, spot: Spot, motion: Motion) -> Drop {
@@ -94,16 +97,20 @@ fn Drop.advance(edit self, edit hill: Hill, edit dice: Dice, era: Era) {
   }
 }
 
+// Moves to a cell. If clay is in the way, it stays where it is and is dammed.
+pub fn Drop.move_to(edit self, hill: Hill, spot: Spot) {
+  if clay.is_way_clear(hill, @spot, spot) { @spot = spot } else { @begin(:spilling) }
+}
+
 // Moves to a cell, and goes on in whatever way suits it.
 pub fn Drop.enter(edit self, hill: Hill, spot: Spot) {
-  @spot = spot
   @begin(motion_in(hill, spot))
+  @move_to(hill, spot)
   if @motion is :seeping | :swimming { @surplus = 0 }
 }
 
 fn motion_in(hill: Hill, spot: Spot) -> Motion {
   here = hill.cell(spot)
-  if here.seam == :clay { return :spilling }
   if hill.is_flooded(spot) { return :swimming }
   if here.is_open() and hill.cell(spot.below()).is_open() { return :falling }
   if here.is_open() or here.seam == :crack { return :trickling }

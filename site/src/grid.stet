@@ -21,7 +21,7 @@ pub fn Spot.above(self) -> Spot { @offset(0, -1) }
 pub fn Spot.below(self) -> Spot { @offset(0, 1) }
 pub fn Spot.beside(self, across: Int) -> Spot { @offset(across, 0) }
 
-pub fn Spot.center(self) -> Vec2 { vec2(F32(@x) + 0.5, F32(@y) + 0.5) }
+pub inline fn Spot.center(self) -> Vec2 { vec2(F32(@x) + 0.5, F32(@y) + 0.5) }
 
 pub fn spot_of(index: Index) -> Spot { Spot { x: index % width, y: index / width } }
 

@@ -56,12 +56,16 @@ pub fn Hill.new(take cells: List<Cell>, water_level: Level) -> Hill {
 
 const beyond_the_edge = Cell { seam: :clay }
 
-pub fn Hill.cell(self, spot: Spot) -> Cell {
+// Most of a step goes on reading cells, and in a browser a call would copy each one.
+pub inline fn Hill.cell(self, spot: Spot) -> Cell {
   index = spot.index() else return beyond_the_edge
   @cells[index]
 }
 
-pub fn Hill.is_clay(self, spot: Spot) -> Bool { @cell(spot).seam == :clay }
+pub fn Hill.is_clay(self, spot: Spot) -> Bool {
+  index = spot.index() else return true
+  @cells[index].seam == :clay
+}
 
 pub fn Hill.is_flooded(self, spot: Spot) -> Bool { spot.y >= @water_level }
 

@@ -1,5 +1,6 @@
 // Below the water level, drops flow sideways to the spring, and hollow out a gallery as they go.
 import shading { noise, sin, smoothstep, vec2 }
+import ./clay
 import ./dice { Dice }
 import ./drop { Drop, Motion }
 import ./erosion
@@ -14,7 +15,7 @@ pub fn natural_level(year: Int) -> Level {
 }
 
 // Most drops are in open water, so those go this many cells at once, which saves most of a step's
-// work. It's less than the width of the clay brush, so that a drop can't jump a dam.
+// work.
 const stride = 6
 
 fn is_open_water(hill: Hill, spot: Spot) -> Bool {
@@ -33,7 +34,10 @@ pub fn swim(edit drop: Drop, edit hill: Hill, edit dice: Dice, base_level: Level
   off_course = course(at.x, hill, base_level) + weave - at.y
 
   far_ahead = drop.spot.offset(stride, off_course.round().to_int_clamped(-3, 3))
-  if is_free and off_course.abs() < 8 and is_open_water(hill, far_ahead) {
+  if is_free
+      and off_course.abs() < 8
+      and is_open_water(hill, far_ahead)
+      and clay.is_way_clear(hill, drop.spot, far_ahead) {
     erosion.widen_gallery(drop, edit hill, edit dice, stride)
     (drop.spot, drop.speed) = (far_ahead, Motion.swimming.speed / stride)
   } else {
@@ -63,14 +67,14 @@ pub const plume_length = 44
 
 // The drop has come out at the spring. It fans out into the river, and takes its stone away.
 pub fn leave(edit drop: Drop, edit hill: Hill, edit dice: Dice) {
-  if drop.range == 0 {
+  if drop.range == 0 or hill.is_clay(drop.spot.beside(1)) {
     hill.carry_out(drop.id)
     return drop.begin(:gone)
   }
 
   fanned = drop.spot.offset(1, if drop.id % 2 == 0 { -1 } else { 1 })
   is_fanning = dice.chance(F32(drop.id % 7) * 0.07) and is_open_water(hill, fanned)
-  drop.spot = if is_fanning { fanned } else { drop.spot.beside(1) }
+  drop.move_to(hill, if is_fanning { fanned } else { drop.spot.beside(1) })
   drop.range -= 1
 }
 

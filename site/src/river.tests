@@ -4,7 +4,7 @@ import ./scenes { Scene, cells_in }
 
 fn flow(edit scene: Scene, steps: Int) {
   for _ in 0..steps {
-    scene.water.add(Spot { x: 480, y: 215 }, :swimming)
+    scene.water.add(scene.hill, Spot { x: 480, y: 215 }, :swimming)
     scene.wait(1)
   }
 }
@@ -37,6 +37,25 @@ test "water gets over a wall of clay" {
   flow(edit scene, 20)
   scene.wait(3000)
   expect scene.water.drops.is_empty() and scene.hill.loads.sum() == 0
+}
+
+test "the current doesn't jump a wall of clay that's one cell thick" {
+  var scene = Scene(:bare)
+  scene.hill = Hill(List.filled(grid.cell_count, cell.Cell {}), 204)
+  wall = each(520..526)
+  for y in 150..grid.height { scene.hill.set_seam(Spot { x: wall, y }, :clay) }
+
+  flow(edit scene, 1)
+  while scene.water.drops[0].spot.x < wall { scene.wait(1) }
+  expect scene.water.drops[0].spot == Spot { x: wall, y: 149 }
+}
+
+test "a plume ends where it meets the shale or the edge of the world" {
+  var scene = Scene(:bare)
+  scene.water.add(scene.hill, each(Spot { x: 680, y: 372 }, Spot { x: 715, y: 300 }), :swimming)
+  expect scene.water.drops.size == 1
+  scene.wait(100)
+  expect scene.water.drops.is_empty()
 }
 
 expect [0, 50_000, 100_000, 9_000_000].map(natural_level) == [204, 288, 332, 332]

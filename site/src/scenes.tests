@@ -22,7 +22,7 @@ pub fn Scene.wait(edit self, steps: Int) {
 // A drop falls at each step, within twenty cells of `x`.
 pub fn Scene.rain_near(edit self, x: Int, steps: Int) {
   for _ in 0..steps {
-    @water.add(Spot { x: x - 20 + @dice.below(41), y: 0 }, :raining)
+    @water.add(@hill, Spot { x: x - 20 + @dice.below(41), y: 0 }, :raining)
     @wait(1)
   }
 }
@@ -36,7 +36,8 @@ pub fn cells_in(hill: Hill, left: Int, top: Int, right: Int, bottom: Int) -> Lis
   cells
 }
 
-// Whether a flood that only clay stops would reach a goal. It's the plain model of what's sealed in.
+// Whether a flood that only clay stops would reach a goal. It's the plain model of what's sealed
+// in.
 pub fn flood_reaches(hill: Hill, from: Spot, is_goal: fn(Spot) -> Bool) -> Bool {
   var wet = Set.of([from]), edge: List<Spot> = [from]
   while edge.pop() is some(spot) {

@@ -8,8 +8,9 @@ pub type Water { pub readonly drops: List<Drop> = [], spare_ids: List<DropId> }
 
 pub fn Water.new() -> Water { Water { spare_ids: List.filled_by(most_drops, id => id) } }
 
-// Adds a drop, unless there are already as many as there can be.
-pub fn Water.add(edit self, spot: Spot, motion: Motion) {
+// Adds a drop, unless the place is clay or there are already as many as there can be.
+pub fn Water.add(edit self, hill: Hill, spot: Spot, motion: Motion) {
+  if hill.is_clay(spot) { return }
   id = @spare_ids.pop() else return
   @drops.push(Drop(id, spot, motion))
 }

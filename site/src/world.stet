@@ -123,7 +123,7 @@ fn World.add_rain(edit self) {
   for _ in 0..heaviest_rain {
     x = @dice.between(0, land.cliff_top)
     if @dice.chance(rain) {
-      @water.add(grid.spot_at(vec2(x, land.surface(x) - 2)), :raining)
+      @water.add(@hill, grid.spot_at(vec2(x, land.surface(x) - 2)), :raining)
     }
   }
 }
@@ -131,7 +131,7 @@ fn World.add_rain(edit self) {
 fn World.add_downpour(edit self) {
   for _ in 0..downpour {
     x = @dice.between(0, land.cliff_top)
-    @water.add(grid.spot_at(vec2(x, land.surface(x) + 1)), :seeping)
+    @water.add(@hill, grid.spot_at(vec2(x, land.surface(x) + 1)), :seeping)
   }
 }
 
@@ -139,7 +139,7 @@ fn World.add_cloudburst(edit self, middle: F32) {
   for _ in 0..cloudburst_rain {
     x = middle + @dice.between(-cloud_radius, cloud_radius)
     if 0 <= x < land.cliff_top {
-      @water.add(grid.spot_at(vec2(x, land.surface(x) - 2)), :raining)
+      @water.add(@hill, grid.spot_at(vec2(x, land.surface(x) - 2)), :raining)
     }
   }
 }
@@ -148,6 +148,6 @@ fn World.add_cloudburst(edit self, middle: F32) {
 fn World.add_inflow(edit self) {
   for _ in 0..inflow {
     x = max(@dice.between(-60, 380), 0)
-    @water.add(grid.spot_at(vec2(x, river.course(x, @hill, @base_level))), :swimming)
+    @water.add(@hill, grid.spot_at(vec2(x, river.course(x, @hill, @base_level))), :swimming)
   }
 }

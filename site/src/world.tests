@@ -1,4 +1,4 @@
-import ./scenes { cells_in }
+import ./scenes { cells_in, flood_reaches }
 import ./story { Remark }
 
 fn counted_stone(world: World) -> Int {
@@ -44,6 +44,42 @@ test "whatever the guide does, no stone goes missing and every drop gets out" {
 test "a drop that spills over clay and runs back doesn't circle for ever" {
   set_time_limit(4m)
   meddle_and_drain(20, 252)
+}
+
+test "a drop whose dam is changed while it's going round isn't led off the edge of the world" {
+  set_time_limit(4m)
+  meddle_and_drain(52, 344)
+}
+
+test "a drop that keeps running back down a long slope of clay doesn't take an age to leave it" {
+  set_time_limit(4m)
+  meddle_and_drain(160, 340)
+}
+
+fn drops_in_clay(world: World) -> Int {
+  world.water.drops.count(drop => world.hill.cell(drop.spot).seam == :clay)
+}
+
+test "a wall of clay sheds the drops that it buries, and then no drop gets into it" {
+  set_time_limit(4m)
+  var world = World(:old_gallery)
+  world.apply(:stroke(:clay, vec2(380, 60), vec2(380, 370)))
+  expect drops_in_clay(world) > 0
+  for _ in 0..60 { world.step() }
+  while world.year < 20_000 {
+    world.step()
+    expect drops_in_clay(world) == 0
+  }
+}
+
+test "groundwater that's sealed in doesn't use up the drops that the rain needs" {
+  set_time_limit(4m)
+  var world = World(:old_gallery)
+  world.apply(:stroke(:clay, vec2(380, 200), vec2(380, 380)))
+  world.apply(:stroke(:clay, vec2(-20, 200), vec2(380, 200)))
+  expect not flood_reaches(world.hill, grid.Spot { x: 100, y: 250 }, spot => spot.y == 0)
+  while world.year < 20_000 { world.step() }
+  expect drops_in_clay(world) > 0 and world.water.drops.size < hill.most_drops
 }
 
 test "left alone for a hundred thousand years, solid rock becomes a decorated cave over a river" {
