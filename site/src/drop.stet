@@ -63,6 +63,9 @@ const gravity = 0.07
 const fastest_fall = 2.6
 
 pub fn Drop.step(edit self, edit hill: Hill, edit dice: Dice, era: Era) {
+  // Stone leaves only with a drop whose journey ends in the river.
+  claim hill.carried_out == old hill.carried_out or (@motion == :gone and hill.is_in_river(@spot))
+
   if @motion == :falling { @speed = min(@speed + gravity, fastest_fall) }
   @progress += @speed
   while @progress >= 1 {

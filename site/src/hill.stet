@@ -3,6 +3,7 @@
 import ./cell { Cell, Grains, Seam, full, spread }
 import ./changes { Changes }
 import ./grid { Index, Spot }
+import ./land
 
 pub const most_drops = 6000
 
@@ -27,7 +28,8 @@ pub type Hill {
   // Solid stone, dissolved stone and stone carried out at the spring keep a constant total.
   claim @cells.sum(cell => cell.limestone + cell.dripstone) + @loads.sum() + @carried_out == @total
   // The rest cover any way of moving stone that's added later, too.
-  claim every method { @total == old @total and @carried_out >= old @carried_out }
+  claim every method { @total == old @total }
+  claim every method except [carry_out] { @carried_out == old @carried_out }
   claim every method {
     every k in 0..grid.cell_count { @cells[k].limestone <= (old @cells)[k].limestone }
   }
@@ -68,6 +70,17 @@ pub fn Hill.is_clay(self, spot: Spot) -> Bool {
 }
 
 pub fn Hill.is_flooded(self, spot: Spot) -> Bool { spot.y >= @water_level }
+
+// The spring is wherever water comes out of the cliff into the river.
+pub fn Hill.is_in_river(self, spot: Spot) -> Bool {
+  claim if result { spot.x >= land.cliff_top and spot.y >= @water_level }
+
+  @is_flooded(spot) and is_beyond_cliff(spot)
+}
+
+pub fn is_beyond_cliff(spot: Spot) -> Bool {
+  spot.x >= land.cliff_top and land.is_outdoors(spot.center())
+}
 
 pub fn Hill.is_air(self, spot: Spot) -> Bool { not @is_flooded(spot) and @cell(spot).is_open() }
 
@@ -160,12 +173,14 @@ pub fn Hill.deposit(edit self, drop: DropId, spot: Spot, offered: Grains, year: 
   @changes.add(index)
 }
 
-// The drop leaves at the spring, with all that it holds.
-pub fn Hill.carry_out(edit self, drop: DropId) {
-  claim @loads[drop] == 0 and @carried_out == old @carried_out + old @loads[drop]
+// A drop that has come out at the spring leaves with all that it holds. Anywhere else, it keeps it.
+pub fn Hill.carry_out(edit self, drop: DropId, spot: Spot) {
+  spec leaving = if old @is_in_river(spot) { old @loads[drop] } else { 0 }
+  claim @loads[drop] == old @loads[drop] - leaving and @carried_out == old @carried_out + leaving
   claim every k in 0..most_drops { k == drop or @loads[k] == (old @loads)[k] }
   claim @cells == old @cells and @water_level == old @water_level
 
+  if not @is_in_river(spot) { return }
   @carried_out += @loads[drop]
   @loads[drop] = 0
 }

@@ -54,6 +54,15 @@ test "dripstone is dated by when most of it was laid" {
 test "the spring counts what a drop carries out" {
   var hill = roofed_lake()
   hill.dissolve(7, roof, 1234)
-  hill.carry_out(7)
+  hill.carry_out(7, Spot { x: 700, y: 200 })
   expect (hill.carried_out, hill.loads[7]) == (1234, 0)
+}
+
+test "no stone leaves in the cave, behind the cliff, above the river or over a drowned hilltop" {
+  (x, y, level) = each((300, 250, 200), (620, 250, 200), (700, 199, 200), (300, 20, 0))
+  var hill = roofed_lake()
+  hill.set_water_level(level)
+  hill.dissolve(7, roof, 1234)
+  hill.carry_out(7, Spot { x, y })
+  expect (hill.carried_out, hill.loads[7]) == (0, 1234)
 }

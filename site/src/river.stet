@@ -5,9 +5,8 @@ import ./dice { Dice }
 import ./drop { Drop, Motion }
 import ./erosion
 import ./grid { Spot }
-import ./hill { Hill, Level }
+import ./hill { Hill, Level, is_beyond_cliff }
 import ./hillside
-import ./land
 
 // Left to itself, the river cuts its valley deeper twice, and each time it drains a gallery.
 pub fn natural_level(year: Int) -> Level {
@@ -24,7 +23,7 @@ fn is_open_water(hill: Hill, spot: Spot) -> Bool {
 
 pub fn swim(edit drop: Drop, edit hill: Hill, edit dice: Dice, base_level: Level) {
   (at, is_free) = (drop.spot.center(), hill.cell(drop.spot).is_open())
-  if at.x > land.cliff_top and land.is_outdoors(at) {
+  if is_beyond_cliff(drop.spot) {
     drop.range = plume_length
     return drop.begin(:leaving)
   }
@@ -67,8 +66,11 @@ pub const plume_length = 44
 
 // The drop has come out at the spring. It fans out into the river, and takes its stone away.
 pub fn leave(edit drop: Drop, edit hill: Hill, edit dice: Dice) {
+  // If the river has fallen, the drop falls after it.
+  if not hill.is_in_river(drop.spot) { return drop.enter(hill, drop.spot) }
+
   if drop.range == 0 or hill.is_clay(drop.spot.beside(1)) {
-    hill.carry_out(drop.id)
+    hill.carry_out(drop.id, drop.spot)
     return drop.begin(:gone)
   }
 

@@ -50,6 +50,23 @@ test "the current doesn't jump a wall of clay that's one cell thick" {
   expect scene.water.drops[0].spot == Spot { x: wall, y: 149 }
 }
 
+test "a plume that's left in the air falls into the river before its stone is counted out" {
+  var scene = Scene(:bare)
+  scene.water.add(scene.hill, Spot { x: 660, y: 210 }, :swimming)
+  scene.hill.dissolve(scene.water.drops[0].id, Spot { x: 300, y: 300 }, 1234)
+  scene.wait(10)
+  expect scene.water.drops[0].motion == :leaving
+
+  scene.hill.set_water_level(340)
+  var last_seen = scene.water.drops[0].spot
+  while scene.hill.carried_out == 0 {
+    last_seen = scene.water.drops[0].spot
+    scene.wait(1)
+  }
+
+  expect last_seen.y >= 340 and scene.hill.carried_out >= 1234
+}
+
 test "a plume ends where it meets the shale or the edge of the world" {
   var scene = Scene(:bare)
   scene.water.add(scene.hill, each(Spot { x: 680, y: 372 }, Spot { x: 715, y: 300 }), :swimming)
