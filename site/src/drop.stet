@@ -5,7 +5,7 @@ import ./descent
 import ./dice { Dice }
 import ./dripstone
 import ./grid { Spot }
-import ./hill { DropId, Hill, Level }
+import ./hill { DropId, Hill, Level, are_others_alike }
 import ./river
 
 // A speed is in cells for each step.
@@ -62,13 +62,26 @@ pub data Era { year: Int, base_level: Level }
 const gravity = 0.07
 const fastest_fall = 2.6
 
+// Rain and runoff may simply vanish, so they mustn't hold stone, and nor may a drop that has gone.
+pub spec fn Drop.can_hold_stone(self) -> Bool { @motion is not (:raining | :running_off | :gone) }
+
 pub fn Drop.step(edit self, edit hill: Hill, edit dice: Dice, era: Era) {
+  proved require @can_hold_stone() or hill.loads[@id] == 0
+  claim @can_hold_stone() or hill.loads[@id] == 0
+
+  // A drop keeps its id, and touches no other drop's stone.
+  claim @id == old @id
+  claim are_others_alike(old hill.loads, hill.loads, @id)
+
   // Stone leaves only with a drop whose journey ends in the river.
   claim hill.carried_out == old hill.carried_out or (@motion == :gone and hill.is_in_river(@spot))
 
   if @motion == :falling { @speed = min(@speed + gravity, fastest_fall) }
   @progress += @speed
   while @progress >= 1 {
+    invariant @id == old @id and are_others_alike(old hill.loads, hill.loads, @id)
+    invariant @can_hold_stone() or hill.loads[@id] == 0
+
     @progress -= 1
     @last_spot = @spot
     before = @motion
@@ -84,6 +97,10 @@ pub fn Drop.step(edit self, edit hill: Hill, edit dice: Dice, era: Era) {
 }
 
 fn Drop.advance(edit self, edit hill: Hill, edit dice: Dice, era: Era) {
+  proved require @can_hold_stone() or hill.loads[@id] == 0
+  claim @can_hold_stone() or hill.loads[@id] == 0
+  claim @id == old @id and are_others_alike(old hill.loads, hill.loads, @id)
+
   match @motion {
     :raining => descent.rain(edit self, hill, edit dice)
     :running_off => descent.run_off(edit self, hill)

@@ -107,6 +107,10 @@ spec fn Hill.touches_air(self, x: Int, y: Int) -> Bool {
 // How much more stone the drop can hold.
 pub fn Hill.room(self, drop: DropId) -> Load { saturation - @loads[drop] }
 
+pub spec fn are_others_alike(before: [Load], after: [Load], drop: DropId) -> Bool {
+  before.size == after.size and every k in 0..before.size { k == drop or before[k] == after[k] }
+}
+
 // Nothing differs between the two hills but the stone in this cell and in this drop.
 spec fn differ_only_at(before: Hill, after: Hill, spot: Spot, drop: DropId) -> Bool {
   before.total == after.total

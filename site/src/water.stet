@@ -2,24 +2,128 @@
 import ./dice { Dice }
 import ./drop { Drop, Era, Motion }
 import ./grid { Spot }
-import ./hill { DropId, Hill, most_drops }
+import ./hill { DropId, Hill, Load, most_drops }
 
 pub type Water { pub readonly drops: List<Drop> = [], spare_ids: List<DropId> }
+  // Each id is either spare or belongs to just one drop.
+  claim every id in 0..most_drops { times_listed(id, @drops, @spare_ids) == 1 }
+  claim every drop in @drops { drop.motion != :gone }
+
+spec fn times_listed(id: Int, drops: [Drop], spare_ids: [DropId]) -> Int {
+  drops.count(drop => drop.id == id) + spare_ids.count(spare => spare == id)
+}
+
+// All of the hill's dissolved stone is in drops that are on their way.
+pub spec fn Water.carries_all_of(self, loads: [Load]) -> Bool {
+  (every id in @spare_ids { loads.get(id) == 0 })
+    and (every drop in @drops { drop.can_hold_stone() or loads.get(drop.id) == 0 })
+}
 
 pub fn Water.new() -> Water { Water { spare_ids: List.filled_by(most_drops, id => id) } }
 
 // Adds a drop, unless the place is clay or there are already as many as there can be.
 pub fn Water.add(edit self, hill: Hill, spot: Spot, motion: Motion) {
+  proved require motion != :gone and @carries_all_of(hill.loads)
+  claim @carries_all_of(hill.loads)
+
+  // A new drop starts out empty.
+  claim every k in old @drops.size..@drops.size { hill.loads[@drops[k].id] == 0 }
+
   if hill.is_clay(spot) { return }
   id = @spare_ids.pop() else return
   @drops.push(Drop(id, spot, motion))
 }
 
 pub fn Water.step(edit self, edit hill: Hill, edit dice: Dice, era: Era) {
-  for edit drop in @drops {
+  proved require @carries_all_of(hill.loads)
+  claim @carries_all_of(hill.loads)
+
+  proof no_two_drops_share_an_id(self)
+  for at, edit drop in @drops {
+    invariant @drops.size == old @drops.size
+    invariant every k in 0..@drops.size { @drops[k].id == (old @drops)[k].id }
+    invariant every k in at..@drops.size { not @spare_ids.has(@drops[k].id) }
+    invariant every id in @spare_ids { hill.loads[id] == 0 }
+    invariant every one in @drops { one.can_hold_stone() or hill.loads[one.id] == 0 }
+    invariant every k in at..@drops.size { @drops[k].motion != :gone }
+    invariant every id in 0..most_drops {
+      @drops.count(one => one.id == id and one.motion != :gone)
+          + @spare_ids.count(spare => spare == id)
+        == 1
+    }
+
     drop.step(edit hill, edit dice, era)
     if drop.motion == :gone { @spare_ids.push(drop.id) }
   }
 
   @drops.retain(drop => drop.motion != :gone)
+}
+
+pub proof fn no_two_drops_share_an_id(water: Water) {
+  claim have_distinct_ids(water.drops)
+  claim every drop in water.drops { not water.spare_ids.has(drop.id) }
+
+  drops = water.drops
+  prove every j in 0..drops.size {
+    (every i in 0..j { drops[i].id != drops[j].id }) and not water.spare_ids.has(drops[j].id)
+  } by {
+    has_its_own_id(water, j)
+  }
+}
+
+proof fn has_its_own_id(water: Water, j: Int) {
+  require 0 <= j < water.drops.size
+  claim every i in 0..j { water.drops[i].id != water.drops[j].id }
+  claim not water.spare_ids.has(water.drops[j].id)
+
+  drops = water.drops
+  id = drops[j].id
+  prove every k in 0..most_drops { times_listed(k, drops, water.spare_ids) == 1 }
+  prove 0 <= id < most_drops
+  prove times_listed(id, drops, water.spare_ids) == 1
+  prove identical(drops[..j] + drops[j..], drops[..])
+  count_join(drops[..j], drops[j..], drop => drop.id == id)
+  prove drops.count(drop => drop.id == id)
+    == drops[..j].count(drop => drop.id == id) + drops[j..].count(drop => drop.id == id)
+  prove drops[j..][0].id == id
+  prove drops[j..].count(drop => drop.id == id) > 0
+  prove drops[..j].count(drop => drop.id == id) == 0
+  prove every drop in drops[..j] { drop.id != id }
+  prove water.spare_ids.count(spare => spare == id) == 0
+}
+
+spec fn have_distinct_ids(drops: [Drop]) -> Bool {
+  every j in 0..drops.size {
+    every i in 0..j { drops[i].id != drops[j].id }
+  }
+}
+
+pub proof fn drops_hold_all_dissolved_stone(water: Water, hill: Hill) {
+  require water.carries_all_of(hill.loads)
+  claim water.drops.sum(drop => hill.loads[drop.id]) == hill.loads.sum()
+
+  no_two_drops_share_an_id(water)
+  prove every id in 0..most_drops {
+    hill.loads[id] == 0 or any drop in water.drops { drop.id == id }
+  } by {
+    count_range(water.drops, drop => drop.id == id)
+    count_range(water.spare_ids, spare => spare == id)
+  }
+
+  sum_by_drop(water.drops, hill.loads, hill.loads)
+}
+
+// `left` is `loads` with all but these drops emptied.
+proof fn sum_by_drop(drops: [Drop], loads: [Load], left: [Load]) {
+  require loads.size == most_drops and left.size == most_drops and have_distinct_ids(drops)
+  require every drop in drops { left[drop.id] == loads[drop.id] }
+  require every id in 0..most_drops {
+    left[id] == 0 or any drop in drops { drop.id == id }
+  }
+
+  claim drops.sum(drop => loads[drop.id]) == left.sum()
+
+  if drops.last() is some(last) {
+    sum_by_drop(drops[..drops.size - 1], loads, left.with_item_at(last.id, 0))
+  }
 }

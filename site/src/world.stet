@@ -44,6 +44,18 @@ pub type World {
   is_level_held: Bool = false,
   dice: Dice,
 }
+  claim @water.carries_all_of(@hill.loads)
+  claim every method { @hill.total == old @hill.total }
+
+// The total is in the cells, the drops that are on their way and the river, and nowhere else.
+pub proof fn no_stone_is_stranded(world: World) {
+  claim world.hill.cells.sum(cell => cell.limestone + cell.dripstone)
+      + world.water.drops.sum(drop => world.hill.loads[drop.id])
+      + world.hill.carried_out
+    == world.hill.total
+
+  water.drops_hold_all_dissolved_stone(world.water, world.hill)
+}
 
 pub fn World.new(start: Start) -> World {
   var world = World { hill: hillside.make(start), water: Water(), dice: Dice(1) }
