@@ -1,11 +1,18 @@
 // The page: the canvas, with the controls laid over it.
 import extra/zoomable/buttons
 import widgets/tooltips
+import ./drop { Drop }
 import ./hand { Hillside, WaterHandle }
+import ./hill { Hill }
 import ./keys
 import ./readout { Readout }
 import ./session
 import ./toolbar { Toolbar }
+
+// Nothing moves stone but a drop's own step, so its claims cover the whole page.
+claim never uses Hill.dissolve except [Drop.step]
+claim never uses Hill.deposit except [Drop.step]
+claim never uses Hill.carry_out except [Drop.step]
 
 view Page() {
   <main class="dark" on.keydown={keys.press(event)}>

@@ -78,6 +78,7 @@ test "in a maze, there's a way round a dam just when a flood would get past it" 
   for dammed in maze.filter(spot => not hill.is_clay(spot) and hill.is_clay(spot.beside(1))) {
     gets_past = flood_reaches(hill, dammed, spot => spot.x > dammed.x)
     expect (way_round(hill, dammed) is not none) == gets_past
+    expect is_sealed_in(hill, dammed) != gets_past
     detour = way_round(hill, dammed) else continue
     end = walk(hill, detour, dammed).last() else dammed
     expect end.x == dammed.x and not hill.is_clay(end.beside(1))

@@ -45,6 +45,8 @@ pub fn run_off(edit drop: Drop, hill: Hill) {
 }
 
 pub fn seep(edit drop: Drop, edit hill: Hill, edit dice: Dice) {
+  claim drop.goes_on_from(old drop, old hill, hill)
+
   erosion.leach(drop, edit hill, edit dice)
   along_vein = drop.spot.offset(vein_lean(drop.spot), 1)
   if is_porous(hill.cell(drop.spot.below())) and is_porous(hill.cell(along_vein)) {
@@ -66,6 +68,8 @@ fn vein_lean(spot: Spot) -> Int {
 
 // Follows a crack or a floor downhill, and soaks into the rock at the bottom.
 pub fn trickle(edit drop: Drop, edit hill: Hill, edit dice: Dice) {
+  claim drop.goes_on_from(old drop, old hill, hill)
+
   erosion.widen_shaft(drop, edit hill, edit dice)
   if way_down(hill, drop.spot, is_channel) is some(next) { return drop.enter(hill, next) }
   erosion.deepen_shaft(drop, edit hill, edit dice)
@@ -82,13 +86,13 @@ const further_each_time = 4
 // Water that's dammed by clay works its way round, and spills on the side of the spring. If it runs
 // back into the same hollow, it goes further the next time, so it can't circle for ever.
 pub fn spill(edit drop: Drop, hill: Hill) {
-  if hill.is_clay(drop.spot) { return ooze(edit drop, clay.way_out(hill, drop.spot)) }
+  if hill.is_clay(drop.spot) { return drop.ooze(hill) }
   if drop.detour.next(hill, drop.spot) is some(next) { return drop.move_to(hill, next) }
 
   ahead = drop.spot.beside(1)
   has_way_out = is_porous(hill.cell(ahead.below())) or hill.is_flooded(ahead)
   if hill.is_clay(ahead) {
-    drop.detour = clay.way_round(hill, drop.spot) else return ooze(edit drop, ahead)
+    drop.detour = clay.way_round(hill, drop.spot) else return drop.ooze(hill)
   } else if has_way_out and ahead.x > drop.spills_beyond {
     drop.spills_beyond = ahead.x + further_each_time
     drop.enter(hill, ahead)
@@ -96,10 +100,6 @@ pub fn spill(edit drop: Drop, hill: Hill) {
     drop.move_to(hill, ahead)
   }
 }
-
-// A drop that the guide has buried, or sealed in on every side, is squeezed out through the clay.
-// If it stayed, one sealed pocket could gather all the drops that there are, and end the rain.
-fn ooze(edit drop: Drop, to: Spot) { (drop.spot, drop.detour) = (to, clay.Detour()) }
 
 fn is_channel(here: Cell) -> Bool { here.seam == :crack or here.is_open() }
 fn is_porous(here: Cell) -> Bool { here.seam != :clay }

@@ -116,3 +116,10 @@ test "rain runs off over a cap of clay, and none reaches the crack under it" {
   expect scene.water.drops.any(drop => drop.spot.x < 250)
     and scene.water.drops.any(drop => drop.spot.x > 350)
 }
+
+test "a drop that's dammed by the edge of the world falls into the river" {
+  var scene = Scene(:bare)
+  scene.water.add(scene.hill, Spot { x: grid.width - 1, y: 100 }, :spilling)
+  scene.wait(200)
+  expect scene.water.drops.is_empty()
+}

@@ -67,6 +67,8 @@ fn drip_from_here(edit drop: Drop) {
 
 // Runs down a stalactite, a curtain, a column or a mound. A drop that crept has a heading.
 pub fn cling(edit drop: Drop, edit hill: Hill, edit dice: Dice, year: Int) {
+  claim drop.goes_on_from(old drop, old hill, hill)
+
   coat_flank(edit drop, edit hill, dice.side(), year)
   if hill.is_air(drop.spot.below()) {
     tip = if hill.cell(drop.spot).space() > 0 { drop.spot } else { drop.spot.below() }
@@ -100,6 +102,8 @@ fn coat_flank(edit drop: Drop, edit hill: Hill, side: Int, year: Int) {
 
 // The drop has landed. Spray that spreads from a point just inside the mound keeps its top round.
 pub fn splash(edit drop: Drop, edit hill: Hill, edit dice: Dice, year: Int) {
+  claim drop.goes_on_from(old drop, old hill, hill)
+
   core = drop.spot.offset(0, 2)
   for _ in 0..splashes {
     upward = shading.direction(dice.between(-3, -0.14))
@@ -129,6 +133,8 @@ fn first_unfilled(hill: Hill, from: Spot, toward: shading.Vec2, reach: F32) -> S
 }
 
 fn give_back(edit drop: Drop, edit hill: Hill, spot: Spot, share: F32, year: Int) {
+  claim drop.goes_on_from(old drop, old hill, hill)
+
   hill.deposit(drop.id, spot, (drop.surplus * share).to_int_clamped(0, full), year)
   drop.surplus *= 1 - share
 }

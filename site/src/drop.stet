@@ -29,19 +29,22 @@ pub table Motion | speed: F32 {
 // `surplus` is how many grains it's ready to give back, if it has them.
 // `spills_beyond` is the column that it has to pass if clay dams it again, and `detour` is what's
 // left of its way round a dam.
-pub data Drop {
-  id: DropId,
-  spot: Spot,
-  last_spot: Spot,
-  motion: Motion,
-  speed: F32,
-  progress: F32 = 0,
-  heading: Int = 1,
-  range: Int = 0,
-  surplus: F32 = 0,
-  spills_beyond: Int = 0,
-  detour: Detour = Detour(),
+// Other modules can move it only by `move_to`, `enter` and `ooze`.
+pub type Drop {
+  pub readonly id: DropId,
+  pub readonly spot: Spot,
+  pub readonly last_spot: Spot,
+  pub motion: Motion,
+  pub speed: F32,
+  pub readonly progress: F32 = 0,
+  pub heading: Int = 1,
+  pub range: Int = 0,
+  pub surplus: F32 = 0,
+  pub spills_beyond: Int = 0,
+  pub detour: Detour = Detour(),
 }
+  // No drop is led off the edge of the world.
+  claim every method { old @spot.index() is none or @spot.index() is not none }
 
 pub fn Drop.new(id: DropId, spot: Spot, motion: Motion) -> Drop {
   Drop { id, spot, last_spot: spot, motion, speed: motion.speed }
@@ -64,6 +67,14 @@ const fastest_fall = 2.6
 
 // Rain and runoff may simply vanish, so they mustn't hold stone, and nor may a drop that has gone.
 pub spec fn Drop.can_hold_stone(self) -> Bool { @motion is not (:raining | :running_off | :gone) }
+
+// The longer kinds of move each claim this, which keeps the proof of a whole step short.
+pub spec fn Drop.goes_on_from(self, before: Drop, hill_before: Hill, hill: Hill) -> Bool {
+  @id == before.id
+    and (@can_hold_stone() or not before.can_hold_stone())
+    and (@spot == before.spot or clay.is_free(hill_before, @spot.x, @spot.y))
+    and hill.has_only_traded_with(@id, hill_before)
+}
 
 pub fn Drop.step(edit self, edit hill: Hill, edit dice: Dice, era: Era) {
   proved require @can_hold_stone() or hill.loads[@id] == 0
@@ -101,6 +112,11 @@ fn Drop.advance(edit self, edit hill: Hill, edit dice: Dice, era: Era) {
   claim @can_hold_stone() or hill.loads[@id] == 0
   claim @id == old @id and are_others_alike(old hill.loads, hill.loads, @id)
 
+  // A drop gets into clay only if it was already buried, or was sealed in.
+  claim if (old hill).is_clay(@spot) {
+    (old hill).is_clay(old @spot) or clay.is_sealed_in(old hill, old @spot)
+  }
+
   match @motion {
     :raining => descent.rain(edit self, hill, edit dice)
     :running_off => descent.run_off(edit self, hill)
@@ -119,11 +135,25 @@ fn Drop.advance(edit self, edit hill: Hill, edit dice: Dice, era: Era) {
 
 // Moves to a cell. If clay is in the way, it stays where it is and is dammed.
 pub fn Drop.move_to(edit self, hill: Hill, spot: Spot) {
+  claim @spot == if clay.has_clear_way(hill, old @spot, spot) { spot } else { old @spot }
+
   if clay.is_way_clear(hill, @spot, spot) { @spot = spot } else { @begin(:spilling) }
+}
+
+// A drop that the guide has buried, or sealed in on every side, is squeezed out through the clay.
+// If it stayed, one sealed pocket could gather all the drops that there are, and end the rain.
+pub fn Drop.ooze(edit self, hill: Hill) {
+  proved require hill.is_clay(@spot) or clay.is_sealed_in(hill, @spot)
+
+  next = if hill.is_clay(@spot) { clay.way_out(hill, @spot) } else { @spot.beside(1) }
+  @detour = Detour()
+  if next.index() is none { @enter(hill, @spot) } else { @spot = next }
 }
 
 // Moves to a cell, and goes on in whatever way suits it.
 pub fn Drop.enter(edit self, hill: Hill, spot: Spot) {
+  claim @spot == if clay.has_clear_way(hill, old @spot, spot) { spot } else { old @spot }
+
   @begin(motion_in(hill, spot))
   @move_to(hill, spot)
   if @motion is :seeping | :swimming { @surplus = 0 }

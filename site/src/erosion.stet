@@ -43,6 +43,8 @@ pub fn widen_gallery(drop: Drop, edit hill: Hill, edit dice: Dice, cells_swum: F
 // Dissolves the first stone in one direction. `reach` is how far that can be in the softest rock,
 // and `appetite` is the largest share of the drop's room that it can fill.
 fn etch(drop: Drop, edit hill: Hill, toward: Vec2, reach: F32, appetite: F32) {
+  claim hill.has_only_traded_with(drop.id, old hill)
+
   if drop.is_aired() { return }
   from = drop.spot.center()
   wall = first_stone(hill, from, toward, reach) else return

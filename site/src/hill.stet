@@ -111,6 +111,13 @@ pub spec fn are_others_alike(before: [Load], after: [Load], drop: DropId) -> Boo
   before.size == after.size and every k in 0..before.size { k == drop or before[k] == after[k] }
 }
 
+// All that has happened since is that stone has moved between the cells and this drop.
+pub spec fn Hill.has_only_traded_with(self, drop: DropId, since: Hill) -> Bool {
+  are_others_alike(since.loads, @loads, drop)
+    and @carried_out == since.carried_out
+    and (every k in 0..grid.cell_count { @cells[k].seam == since.cells[k].seam })
+}
+
 // Nothing differs between the two hills but the stone in this cell and in this drop.
 spec fn differ_only_at(before: Hill, after: Hill, spot: Spot, drop: DropId) -> Bool {
   before.total == after.total

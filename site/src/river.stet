@@ -1,6 +1,5 @@
 // Below the water level, drops flow sideways to the spring, and hollow out a gallery as they go.
 import shading { noise, sin, smoothstep, vec2 }
-import ./clay
 import ./dice { Dice }
 import ./drop { Drop, Motion }
 import ./erosion
@@ -22,6 +21,8 @@ fn is_open_water(hill: Hill, spot: Spot) -> Bool {
 }
 
 pub fn swim(edit drop: Drop, edit hill: Hill, edit dice: Dice, base_level: Level) {
+  claim drop.goes_on_from(old drop, old hill, hill)
+
   (at, is_free) = (drop.spot.center(), hill.cell(drop.spot).is_open())
   if is_beyond_cliff(drop.spot) {
     drop.range = plume_length
@@ -33,12 +34,10 @@ pub fn swim(edit drop: Drop, edit hill: Hill, edit dice: Dice, base_level: Level
   off_course = course(at.x, hill, base_level) + weave - at.y
 
   far_ahead = drop.spot.offset(stride, off_course.round().to_int_clamped(-3, 3))
-  if is_free
-      and off_course.abs() < 8
-      and is_open_water(hill, far_ahead)
-      and clay.is_way_clear(hill, drop.spot, far_ahead) {
+  if is_free and off_course.abs() < 8 and is_open_water(hill, far_ahead) {
     erosion.widen_gallery(drop, edit hill, edit dice, stride)
-    (drop.spot, drop.speed) = (far_ahead, Motion.swimming.speed / stride)
+    drop.speed = Motion.swimming.speed / stride
+    drop.move_to(hill, far_ahead)
   } else {
     drop.speed = Motion.swimming.speed
     squeeze_through(edit drop, edit hill, edit dice, off_course)
@@ -47,6 +46,8 @@ pub fn swim(edit drop: Drop, edit hill: Hill, edit dice: Dice, base_level: Level
 
 // Goes on by one cell. `off_course` is how far below the drop the current is.
 fn squeeze_through(edit drop: Drop, edit hill: Hill, edit dice: Dice, off_course: F32) {
+  claim drop.goes_on_from(old drop, old hill, hill)
+
   here = hill.cell(drop.spot)
 
   // A drop that's still soaking down to the current moves too slowly to open a way.

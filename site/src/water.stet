@@ -3,6 +3,7 @@ import ./dice { Dice }
 import ./drop { Drop, Era, Motion }
 import ./grid { Spot }
 import ./hill { DropId, Hill, Load, most_drops }
+import ./clay
 
 pub type Water { pub readonly drops: List<Drop> = [], spare_ids: List<DropId> }
   // Each id is either spare or belongs to just one drop.
@@ -26,8 +27,12 @@ pub fn Water.add(edit self, hill: Hill, spot: Spot, motion: Motion) {
   proved require motion != :gone and @carries_all_of(hill.loads)
   claim @carries_all_of(hill.loads)
 
-  // A new drop starts out empty.
-  claim every k in old @drops.size..@drops.size { hill.loads[@drops[k].id] == 0 }
+  claim @drops.size == old @drops.size + Int(not (hill.is_clay(spot) or old @spare_ids.is_empty()))
+
+  // A new drop starts out empty, and outside the clay.
+  claim every k in old @drops.size..@drops.size {
+    hill.loads[@drops[k].id] == 0 and clay.is_free(hill, @drops[k].spot.x, @drops[k].spot.y)
+  }
 
   if hill.is_clay(spot) { return }
   id = @spare_ids.pop() else return
