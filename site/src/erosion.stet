@@ -4,7 +4,7 @@ import ./cell { full }
 import ./dice { Dice }
 import ./drop { Drop }
 import ./grid { Spot }
-import ./hill { Hill }
+import ./hill { Hill, saturation }
 import ./land
 
 // Seepage opens pores in the rock, but always leaves this much, so it never makes a hole.
@@ -14,7 +14,18 @@ const leached = 7000
 const leach_parts = 14
 
 pub fn leach(drop: Drop, edit hill: Hill, edit dice: Dice) {
-  pore = drop.spot.offset(dice.below(17) - 8, dice.below(5) - 2)
+  leach_pore(drop, edit hill, drop.spot.offset(dice.below(17) - 8, dice.below(5) - 2))
+}
+
+fn leach_pore(drop: Drop, edit hill: Hill, pore: Spot) {
+  // A drop takes up stone unless it can hold no more, or the pore has nothing left to give.
+  spec is_spent = (old hill).cell(pore).limestone < leached + leach_parts or (old hill).cell(pore).seam == :clay
+  claim (hill.loads[drop.id] > old hill.loads[drop.id])
+    == (old hill.loads[drop.id] < saturation and not is_spent)
+
+  // Seepage alone never makes a hole.
+  claim if (old hill).cell(pore).is_bedrock() { hill.cell(pore).is_bedrock() }
+
   hill.dissolve(drop.id, pore, max(hill.cell(pore).limestone - leached, 0) / leach_parts)
 }
 

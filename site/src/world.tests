@@ -98,6 +98,46 @@ test "left alone for a hundred thousand years, solid rock becomes a decorated ca
   expect counted_stone(world) == World(:bare).hill.total
 }
 
+// Runs on to a year, and returns what each drop held as it stopped seeping, least first.
+fn loads_after_seeping(edit world: World, year: Int) -> List<Int> {
+  var loads = List<Int>()
+  while world.year < year {
+    seeping = Set.of(world.water.drops.filter(drop => drop.motion == :seeping).map(drop => drop.id))
+    world.step()
+    for drop in world.water.drops {
+      if drop.motion != :seeping and seeping.has(drop.id) { loads.push(world.hill.loads[drop.id]) }
+    }
+  }
+
+  loads.sorted()
+}
+
+fn median(sorted: [Int]) -> Int { sorted[sorted.size / 2] }
+
+test "rain through solid rock mostly fills up at first, and about half fills at the end" {
+  set_time_limit(4m)
+  var world = World(:bare)
+  expect median(loads_after_seeping(edit world, 10_000)) == 25_000
+  while world.year < 90_000 { world.step() }
+  late = loads_after_seeping(edit world, 100_000)
+  expect 10_000 < median(late) < 15_000 and late.last() == 25_000
+}
+
+test "the old gallery's thin roof fills few drops, but feeds its dripstone to the end" {
+  set_time_limit(4m)
+  var world = World(:old_gallery)
+  expect 5500 < median(loads_after_seeping(edit world, 10_000)) < 8000
+  while world.year < 90_000 { world.step() }
+
+  dripstone = world.hill.cells.sum(here => here.dripstone)
+  late = loads_after_seeping(edit world, 100_000)
+  expect 3000 < median(late) < 5000 and late.count(load => load == 0) < late.size / 100
+  expect world.hill.cells.sum(here => here.dripstone) > dripstone + 1_000_000
+
+  roof = cells_in(world.hill, 200, 90, 400, 105)
+  expect roof.all(here => here.is_bedrock())
+}
+
 test "the water stays where the guide puts it, within its limits" {
   (asked, kept) = each((-5, 120), (250, 250), (999, 345))
   var world = World(:bare)
