@@ -1,5 +1,5 @@
-import test_tabs { css }
-import ./pictures { color, colors, drag, open_cave, watch }
+import test_tabs { BrowserTab, css, wait }
+import ./pictures { color, colors, drag, open_cave, open_undrawn, watch }
 
 with test_tabs
 
@@ -45,4 +45,94 @@ test "a cloud hangs over the hill for as long as it's held" {
   tab.pointer_up()
   watch(tab, 0s)
   expect color(tab, 520, 44).r > clear.r - 25
+}
+
+// Two fingers start 40 pixels either side of a point, and end `scale` times as far from it.
+fn pinch(tab: BrowserTab, x: F64, y: F64, scale: F64) {
+  tab.finger_down(css("canvas"), x - 40.0, y, finger: 1)
+  tab.finger_down(css("canvas"), x + 40.0, y, finger: 2)
+  tab.finger_move(css("canvas"), x - 40.0 * scale, y, finger: 1)
+  tab.finger_move(css("canvas"), x + 40.0 * scale, y, finger: 2)
+  tab.finger_up(finger: 1)
+  tab.finger_up(finger: 2)
+}
+
+// How far down the window the water's handle is, which shows where the view is without a picture.
+fn handle_y(tab: BrowserTab) -> Int {
+  box = tab.bounding_box("Water level")
+  (box.y + box.height / 2.0).round().to_int_clamped()
+}
+
+test "a pinch zooms about the fingers, and no further out than the whole hill" {
+  set_time_limit(20m)
+  tab = open_undrawn()
+  expect handle_y(tab) == 204
+  pinch(tab, 300.0, 150.0, 2.0)
+  expect handle_y(tab) == 150 + 54 * 2
+  pinch(tab, 300.0, 150.0, 0.25)
+  expect handle_y(tab) == 204
+}
+
+test "scrolling zooms about the pointer, and at most eight times" {
+  set_time_limit(20m)
+  tab = open_undrawn()
+  tab.scroll_by(css("canvas"), 0.0, -300.0)
+  expect handle_y(tab) > 204
+  tab.scroll_by(css("canvas"), 0.0, 300.0)
+  expect handle_y(tab) == 204
+  for _ in 0..30 { tab.scroll_by(css("canvas"), 0.0, -300.0) }
+  expect handle_y(tab) == 200 + 4 * 8
+}
+
+test "a drag moves the view only with the Look tool, and only as far as the hill's edge" {
+  set_time_limit(20m)
+  tab = open_undrawn()
+  tab.click("Zoom in")
+  drag(tab, (300.0, 150.0), (300.0, 200.0))
+  expect handle_y(tab) == 208
+  tab.click("Look")
+  drag(tab, (300.0, 150.0), (300.0, 200.0))
+  expect handle_y(tab) == 258
+  for _ in 0..2 { drag(tab, (300.0, 300.0), (300.0, 100.0)) }
+  expect handle_y(tab) == 8
+}
+
+test "the water level follows the pointer while zoomed in, until it's let go" {
+  set_time_limit(20m)
+  tab = open_undrawn()
+  pinch(tab, 300.0, 150.0, 2.0)
+  tab.hover("Water level")
+  tab.pointer_down()
+  tab.point_at(css("canvas"), 600.0, 310.0)
+  tab.pointer_up()
+  tab.point_at("Water level", 20.0, 2.0)
+  wait(500ms)
+
+  // That's row 230, which is 115 above the lowest level.
+  expect tab.attribute("Water level", "aria-valuenow") == "115" and handle_y(tab) == 310
+}
+
+fn shows_clay(tab: BrowserTab, x: Int, y: Int) -> Bool {
+  seen = color(tab, x, y)
+  seen.r > seen.b + 30
+}
+
+test "a stroke lands under the pointer after a pinch and a drag, which leave no marks" {
+  set_time_limit(20m)
+  tab = open_cave()
+  tab.click("Pause")
+  tab.click("Clay")
+  pinch(tab, 200.0, 320.0, 2.0)
+  tab.click("Look")
+  drag(tab, (400.0, 200.0), (300.0, 220.0))
+  tab.click("Clay")
+  drag(tab, (300.0, 280.0), (420.0, 280.0))
+  watch(tab, 0s)
+  expect [270, 310, 410, 450].map(x => shows_clay(tab, x, 280)) == [false, true, true, false]
+
+  // The window's corner was at (150, 150), so the stroke ran from (300, 290) to (360, 290).
+  tab.click("Zoom out")
+  watch(tab, 0s)
+  expect [285, 305, 355, 375].map(x => shows_clay(tab, x, 290)) == [false, true, true, false]
+  expect not [140, 260].any(x => shows_clay(tab, x, 320))
 }

@@ -8,13 +8,18 @@ import ./scenes { cells_in }
 import ./world { World }
 
 // The window is the size of the grid, so a pixel is a cell.
-pub fn open_cave() -> BrowserTab {
+pub fn open_undrawn() -> BrowserTab {
   tab = open_blank_tab()
   tab.add_gpu()
   tab.resize(grid.width, grid.height)
   tab.set_frame_rate(10)
   tab.set_gpu_drawing(false)
   tab.visit("/")
+  tab
+}
+
+pub fn open_cave() -> BrowserTab {
+  tab = open_undrawn()
   watch(tab, 200ms)
   tab
 }
