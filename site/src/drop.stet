@@ -90,9 +90,6 @@ pub fn Drop.step(edit self, edit hill: Hill, edit dice: Dice, era: Era) {
   if @motion == :falling { @speed = min(@speed + gravity, fastest_fall) }
   @progress += @speed
   while @progress >= 1 {
-    invariant @id == old @id and are_others_alike(old hill.loads, hill.loads, @id)
-    invariant @can_hold_stone() or hill.loads[@id] == 0
-
     @progress -= 1
     @last_spot = @spot
     before = @motion

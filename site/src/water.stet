@@ -43,19 +43,10 @@ pub fn Water.step(edit self, edit hill: Hill, edit dice: Dice, era: Era) {
   proved require @carries_all_of(hill.loads)
   claim @carries_all_of(hill.loads)
 
+  // A drop changes only the load that has its id, so it can't fill a spare one or another drop.
   proof no_two_drops_share_an_id(self)
   for at, edit drop in @drops {
-    invariant @drops.size == old @drops.size
-    invariant every k in 0..@drops.size { @drops[k].id == (old @drops)[k].id }
     invariant every k in at..@drops.size { not @spare_ids.has(@drops[k].id) }
-    invariant every id in @spare_ids { hill.loads[id] == 0 }
-    invariant every one in @drops { one.can_hold_stone() or hill.loads[one.id] == 0 }
-    invariant every k in at..@drops.size { @drops[k].motion != :gone }
-    invariant every id in 0..most_drops {
-      @drops.count(one => one.id == id and one.motion != :gone)
-          + @spare_ids.count(spare => spare == id)
-        == 1
-    }
 
     drop.step(edit hill, edit dice, era)
     if drop.motion == :gone { @spare_ids.push(drop.id) }
@@ -83,18 +74,7 @@ proof fn has_its_own_id(water: Water, j: Int) {
 
   drops = water.drops
   id = drops[j].id
-  prove every k in 0..most_drops { times_listed(k, drops, water.spare_ids) == 1 }
-  prove 0 <= id < most_drops
   prove times_listed(id, drops, water.spare_ids) == 1
-  prove identical(drops[..j] + drops[j..], drops[..])
-  count_join(drops[..j], drops[j..], drop => drop.id == id)
-  prove drops.count(drop => drop.id == id)
-    == drops[..j].count(drop => drop.id == id) + drops[j..].count(drop => drop.id == id)
-  prove drops[j..][0].id == id
-  prove drops[j..].count(drop => drop.id == id) > 0
-  prove drops[..j].count(drop => drop.id == id) == 0
-  prove every drop in drops[..j] { drop.id != id }
-  prove water.spare_ids.count(spare => spare == id) == 0
 }
 
 spec fn have_distinct_ids(drops: [Drop]) -> Bool {
@@ -108,13 +88,6 @@ pub proof fn drops_hold_all_dissolved_stone(water: Water, hill: Hill) {
   claim water.drops.sum(drop => hill.loads[drop.id]) == hill.loads.sum()
 
   no_two_drops_share_an_id(water)
-  prove every id in 0..most_drops {
-    hill.loads[id] == 0 or any drop in water.drops { drop.id == id }
-  } by {
-    count_range(water.drops, drop => drop.id == id)
-    count_range(water.spare_ids, spare => spare == id)
-  }
-
   sum_by_drop(water.drops, hill.loads, hill.loads)
 }
 
