@@ -138,6 +138,17 @@ test "the old gallery's thin roof fills few drops, but feeds its dripstone to th
   expect roof.all(here => here.is_bedrock())
 }
 
+test "the painter is told of every cell that the water or the guide changes" {
+  var world = World(:old_gallery), dice = Dice(3), painted = copy world.hill.cells
+  for _ in 0..40 {
+    world.apply(random_deed(edit dice))
+    world.step()
+    for index in world.drain_changes() { painted[index] = world.hill.cells[index] }
+  }
+
+  expect painted == world.hill.cells
+}
+
 test "the water stays where the guide puts it, within its limits" {
   (asked, kept) = each((-5, 120), (250, 250), (999, 345))
   var world = World(:bare)
