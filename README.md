@@ -1,6 +1,6 @@
 # A Cave Drop by Drop
 
-A slice through a limestone hill, drawn in the browser by WebGPU. A hundred thousand years pass in four minutes. Each drop of rain turns from blue to gold as it takes up stone. Cracks widen into shafts, and the current under the water level hollows out a gallery. When the river drops and the gallery drains, drips hang it with banded stalactites, mounds, columns and curtains. An ice age comes and goes overhead.
+A slice through a limestone hill, drawn in the browser by WebGPU. A hundred thousand years pass in four minutes. The more stone a drop of rain takes up, the further it turns from blue to gold. Cracks widen into shafts, and the current under the water level hollows out a gallery. When the river drops and the gallery drains, drips hang it with banded stalactites, mounds, columns and curtains. An ice age comes and goes overhead.
 
     stet run     # serves it at http://127.0.0.1:8080
     stet test    # runs the tests, of which those that look at the picture take a few minutes
@@ -13,14 +13,40 @@ A slice through a limestone hill, drawn in the browser by WebGPU. A hundred thou
 - Hold a **cloudburst** over one spot, stand **lamps** in the chambers, and **zoom in** on the bands. In the cave, the pointer is a torch.
 - Pause, run four times as fast, or start again, from an old gallery or from solid rock. The keyboard button lists the keys.
 
-## The rules
-Stone is counted in whole grains, and only site/src/hill.stet can move one. These are **proved** of it:
-- Solid stone, dissolved stone and stone carried out keep a constant total, whatever the water or the guide does. The four figures that are worked out for the page are those three and their total.
-- Water dissolves rock only while it has room for more. A drop takes exactly what it asks for, unless the cell or its own room runs out first, and takes nothing from under clay.
-- Dripstone forms only in a cell that has air on one of its four sides, and never under water or in clay. Air is a cell above the water level that's less than half full and isn't clay.
-- Dissolving or depositing changes no other cell or drop. Cracks and clay neither add stone nor remove it.
+## Open questions
+- **Should every seeping drop fill up?** The spec says that rain takes up stone "until it can hold no more". That's taken as a limit, since a drop also stops gaining when the pores along its way are spent. To fill all the rain of a hundred thousand years would take more than half of the stone in the old gallery's roof, and leave no roof. So many drops there stay nearer blue than gold. Left alone, the median drop comes out of the rock with about this many of the 25,000 grains that it could hold:
 
-Where the water goes is **only tested**: that cracks become shafts, that clay sheds water, that a passage opens to the spring, that every drop gets out and none vanishes with stone in it, and the shapes of stalactites, mounds, columns and curtains. So are the lamps, the visitors, the bats, the controls, the page's text and the picture. The tests don't look at the rain in the sky, the clouds, the fossils, the wet trails or the shadows, and don't pinch, scroll or drag the view. The picture has only been seen on Chromium's software GPU.
+  | Start | Years 0 to 10,000 | Years 90,000 to 100,000 |
+  |-|-|-|
+  | Solid rock | 25,000 | 12,000 |
+  | Old gallery | 6,500 | 4,000 |
+
+  Dripstone is still growing at the end. After that, the supply goes on fading.
+- **Should water that's sealed in by clay stay there?** It's squeezed out through the clay, as is a drop that clay is laid on. Otherwise groundwater would gather all 6,000 drops in one pocket, and the rain would stop.
+
+## The rules
+Stone is counted in whole grains, and only site/src/hill.stet can move one. The compiler checks that nothing in the page asks it to but a drop's own step.
+
+### Proved
+- **The total.** Solid stone, the stone in the drops that are on their way and stone carried out keep a constant total, whatever the water or the guide does, until she starts again. The four figures that are worked out for the page are those three and their total. Showing them is only tested.
+- **The drops.** No two share an id, and no id is lost. A drop starts out empty, changes no other drop's load, and never vanishes with stone in it.
+- **The spring.** Stone is carried out only by a drop whose journey ends in the river, under water and beyond the cliff top. That the river takes in none of the cliff's rock is only tested.
+- **Dissolving.** Water dissolves rock only while it has room for more. A drop takes exactly what it asks for, unless the cell or its own room runs out first, and takes nothing from under clay. Dripstone goes before the rock under it, and limestone never grows back.
+- **Seeping.** A drop takes stone from the pore that it tries, unless it's full, or that pore is spent or is clay. That never turns rock into a hole. Which pores it tries, and how much it gets, are only tested.
+- **Dripstone** forms only in a cell that has air on one of its four sides, and never under water or in clay. Air is a cell above the water level that's less than half full and isn't clay.
+- **Clay.** No drop starts in clay, or moves into or across it, unless it's already buried or is found to be sealed in. That finding is only tested, against a plain flood, and the proofs about drops assume that its search ends. No drop moves off the grid.
+- **Nothing else changes.** Dissolving and depositing change no other cell or drop, and no crack or clay. Cracks, clay and the water level neither add stone nor remove it, and nothing that moves stone or marks a cell moves the level.
+
+### Checked as it runs
+Types keep each cell from overflowing and the water level on the grid. Where the compiler hasn't proved that, or an index, it's checked at run time.
+
+### Only tested
+- Where the water goes: that cracks become shafts, that clay sheds water and a dammed drop finds its way round, that a passage opens to the spring, and that every drop gets out.
+- How full the rain gets, as in the table above, and the shapes of stalactites, mounds, columns and curtains.
+- The controls, including pinching, scrolling and dragging the view, and a stroke or a drag of the water level while zoomed in.
+- The lamps, the visitors, the bats, the page's text and the picture, and that the painter hears of every cell that changes.
+
+The tests don't look at the rain in the sky, the clouds, the fossils, the wet trails, the shadows or the gold of a full drop. The picture has only been seen on Chromium's software GPU.
 
 It's a toy, and not a geologist's model. Stalactites are slender and the slice is thick, so a grain of dripstone covers six times as much of the picture as a grain of limestone. Water runs past a column and isn't dammed by it, and nothing ever collapses.
 
@@ -31,7 +57,7 @@ It's all in site/src. The world runs on the CPU, and draw/ has the shaders, whic
 |-|-|
 | The rules | hill, cell, grid, tally |
 | A step of the world | world, water, climate |
-| A drop's journey | drop, and then descent, river, erosion and dripstone |
+| A drop's journey | drop, and then descent, river, clay, erosion and dripstone |
 | The hillside and who's in it | land, hillside, brush, lamps, tour, bats |
 | The page | app, session, hand, toolbar, tools, keys, readout, story, camera |
 | The picture | draw/painter, and then the rest of draw/ |

@@ -9,7 +9,8 @@ pub type Grains = Int where 0 <= it <= full
 // dripstone covers this many times as much of the picture.
 pub const spread = 6
 
-// A crack lets water through and clay stops it. Neither changes how much stone a cell has.
+// A crack lets water through, and clay stops any that it hasn't buried or sealed in. Neither
+// changes how much stone a cell has.
 pub type Seam = plain | crack | clay
 
 // `laid_in` is the average year in which the dripstone was laid down, which gives it its bands.

@@ -19,7 +19,8 @@ pub fn leach(drop: Drop, edit hill: Hill, edit dice: Dice) {
 
 fn leach_pore(drop: Drop, edit hill: Hill, pore: Spot) {
   // A drop takes up stone unless it can hold no more, or the pore has nothing left to give.
-  spec is_spent = (old hill).cell(pore).limestone < leached + leach_parts or (old hill).cell(pore).seam == :clay
+  spec is_spent =
+    (old hill).cell(pore).limestone < leached + leach_parts or (old hill).cell(pore).seam == :clay
   claim (hill.loads[drop.id] > old hill.loads[drop.id])
     == (old hill.loads[drop.id] < saturation and not is_spent)
 
