@@ -1,3 +1,4 @@
+import ./brush { Brush }
 import ./cell { Cell }
 import ./scenes { Scene, cells_in }
 
@@ -54,4 +55,12 @@ test "nothing grows in a flooded chamber" {
   var scene = chamber(0, 135)
   drip(edit scene, 70)
   expect scene.hill.cells.all(here => here.dripstone == 0)
+}
+
+test "seepage that drips from the end of a bed of clay, or out of a crack, leaves dripstone" {
+  var scene = chamber(0, 300)
+  each(Brush.clay, Brush.crack).stroke(edit scene.hill, vec2(280, 130), vec2(320, 146))
+  drip(edit scene, 70)
+  expect cells_in(scene.hill, 290, 125, 340, 165).sum(here => here.dripstone) > full
+  expect width_at(scene, 178) > 0
 }
