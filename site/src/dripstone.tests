@@ -64,3 +64,43 @@ test "seepage that drips from the end of a bed of clay, or out of a crack, leave
   expect cells_in(scene.hill, 290, 125, 340, 165).sum(here => here.dripstone) > full
   expect width_at(scene, 178) > 0
 }
+
+// Whether a cell has any stone or clay beside it, or at one of its corners.
+fn is_attached(hill: Hill, spot: Spot) -> Bool {
+  cells_in(hill, spot.x - 1, spot.y - 1, spot.x + 2, spot.y + 2)
+      .count(here => here.stone() > 0 or here.seam == :clay)
+    > 1
+}
+
+// Follows one drop from high in the roof until it's in the floor.
+fn does_a_drop_give_back(edit scene: Scene) -> Bool {
+  var load = 0, has_given = false
+  scene.water.add(scene.hill, Spot { x: 290 + scene.dice.below(21), y: 90 }, :seeping)
+  while scene.water.drops[0].spot.y < 190 {
+    scene.wait(1)
+    now = scene.hill.loads[scene.water.drops[0].id]
+    if now < replace(edit load, now) { has_given = true }
+  }
+
+  has_given
+}
+
+test "whatever marks a roof has, each drop that seeps through it gives back, and none in mid-air" (
+  seed: u32,
+) {
+  var scene = chamber(0, 300), dice = Dice(seed)
+  for _ in 0..4 {
+    from = vec2(dice.between(270, 330), dice.between(120, 145))
+    to = vec2(dice.between(250, 350), dice.between(130, 160))
+    (if dice.chance(0.5) { Brush.clay } else { Brush.crack }).stroke(edit scene.hill, from, to)
+  }
+
+  for _ in 0..8 {
+    expect does_a_drop_give_back(edit scene)
+    for index in scene.hill.drain_changes() {
+      expect scene.hill.cells[index].dripstone == 0 or is_attached(scene.hill, grid.spot_of(index))
+    }
+
+    while not scene.water.drops.is_empty() { scene.wait(1) }
+  }
+}
