@@ -29,6 +29,7 @@ pub table Motion | speed: F32 {
 // `surplus` is how many grains it's ready to give back, if it has them.
 // `spills_beyond` is the column that it has to pass if clay dams it again, and `detour` is what's
 // left of its way round a dam.
+// `has_seeped` is whether it has come through rock since it last dripped or swam.
 // Other modules can move it only by `move_to`, `enter` and `ooze`.
 pub type Drop {
   pub readonly id: DropId,
@@ -42,6 +43,7 @@ pub type Drop {
   pub surplus: F32 = 0,
   pub spills_beyond: Int = 0,
   pub detour: Detour = Detour(),
+  has_seeped: Bool = false,
 }
   // No drop is led off the edge of the world.
   claim every method { old @spot.index() is none or @spot.index() is not none }
@@ -94,8 +96,14 @@ pub fn Drop.step(edit self, edit hill: Hill, edit dice: Dice, era: Era) {
     @last_spot = @spot
     before = @motion
     @advance(edit hill, edit dice, era)
+
+    // Seepage may run along a crack, a ledge or a bed of clay before it drips.
+    @has_seeped = (@has_seeped or before == :seeping) and @motion != :swimming
     match (before, @motion) {
-      (:seeping, :falling | :clinging) => dripstone.emerge(edit self, hill, edit dice)
+      (_, :falling | :clinging) if @has_seeped => {
+        @has_seeped = false
+        dripstone.emerge(edit self, hill, edit dice)
+      }
       (:falling, :trickling) if @is_aired() =>
         dripstone.splash(edit self, edit hill, edit dice, era.year)
       (:trickling, :trickling) if @is_aired() => dripstone.glaze(edit self, edit hill, era.year)
