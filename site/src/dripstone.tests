@@ -104,3 +104,15 @@ test "whatever marks a roof has, each drop that seeps through it gives back, and
     while not scene.water.drops.is_empty() { scene.wait(1) }
   }
 }
+
+test "no dripstone forms behind a thin wall of clay" {
+  var scene = chamber(0, 300)
+  for y in 100..200 { scene.hill.set_seam(Spot { x: 301, y }, :clay) }
+  for _ in 0..70 {
+    scene.water.add(scene.hill, Spot { x: 300, y: 130 }, :seeping)
+    scene.wait(30)
+  }
+
+  expect cells_in(scene.hill, 302, 140, 320, 185).sum(here => here.dripstone) == 0
+  expect width_at(scene, 179) > 0
+}
