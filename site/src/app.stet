@@ -14,6 +14,10 @@ claim never uses Hill.dissolve except [Drop.step]
 claim never uses Hill.deposit except [Drop.step]
 claim never uses Hill.carry_out except [Drop.step]
 
+// A drop trades stone only by the two methods that can't reach through clay.
+claim never uses Hill.dissolve except [Drop.dissolve]
+claim never uses Hill.deposit except [Drop.deposit]
+
 view Page() {
   <main class="dark" on.keydown={keys.press(event)}>
     <Hillside/>

@@ -135,6 +135,6 @@ fn first_unfilled(hill: Hill, from: Spot, toward: shading.Vec2, reach: F32) -> S
 fn give_back(edit drop: Drop, edit hill: Hill, spot: Spot, share: F32, year: Int) {
   claim drop.goes_on_from(old drop, old hill, hill)
 
-  hill.deposit(drop.id, spot, (drop.surplus * share).to_int_clamped(0, full), year)
+  drop.deposit(edit hill, spot, (drop.surplus * share).to_int_clamped(0, full), year)
   drop.surplus *= 1 - share
 }

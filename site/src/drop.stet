@@ -1,5 +1,6 @@
 // One drop of water, on its way from a cloud to the spring. The Hill keeps the stone that it holds.
 import shading { Vec2 }
+import ./cell { Grains }
 import ./clay { Detour }
 import ./descent
 import ./dice { Dice }
@@ -136,6 +137,20 @@ fn Drop.advance(edit self, edit hill: Hill, edit dice: Dice, era: Era) {
     :leaving => river.leave(edit self, edit hill, edit dice)
     :gone => {}
   }
+}
+
+// Takes up stone from a cell nearby, unless clay is in the way.
+pub fn Drop.dissolve(self, edit hill: Hill, spot: Spot, wanted: Grains) {
+  claim clay.has_clear_way(old hill, @spot, spot) or identical(hill, old hill)
+
+  hill.dissolve(@id, spot, wanted)
+}
+
+// Leaves dripstone in a cell nearby, unless clay is in the way.
+pub fn Drop.deposit(self, edit hill: Hill, spot: Spot, offered: Grains, year: Int) {
+  claim clay.has_clear_way(old hill, @spot, spot) or identical(hill, old hill)
+
+  hill.deposit(@id, spot, offered, year)
 }
 
 // Moves to a cell. If clay is in the way, it stays where it is and is dammed.

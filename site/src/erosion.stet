@@ -27,7 +27,7 @@ fn leach_pore(drop: Drop, edit hill: Hill, pore: Spot) {
   // Seepage alone never makes a hole.
   claim if (old hill).cell(pore).is_bedrock() { hill.cell(pore).is_bedrock() }
 
-  hill.dissolve(drop.id, pore, max(hill.cell(pore).limestone - leached, 0) / leach_parts)
+  drop.dissolve(edit hill, pore, max(hill.cell(pore).limestone - leached, 0) / leach_parts)
 }
 
 // Water wears the crack that it's in, and splashes the walls of a shaft. It reaches furthest just
@@ -71,7 +71,7 @@ fn etch(drop: Drop, edit hill: Hill, toward: Vec2, reach: F32, appetite: F32) {
   strength = (0.2 + softness * softness * 0.8)
     * smoothstep(limit, limit * 0.5, (wall.center() - from).length())
   bite = F32(hill.room(drop.id)) * appetite * strength
-  hill.dissolve(drop.id, wall, bite.ceil().to_int_clamped(0, full))
+  drop.dissolve(edit hill, wall, bite.ceil().to_int_clamped(0, full))
 }
 
 fn first_stone(hill: Hill, from: Vec2, toward: Vec2, reach: F32) -> Spot? {
