@@ -143,14 +143,15 @@ fn Drop.advance(edit self, edit hill: Hill, edit dice: Dice, era: Era) {
 pub fn Drop.dissolve(self, edit hill: Hill, spot: Spot, wanted: Grains) {
   claim clay.has_clear_way(old hill, @spot, spot) or identical(hill, old hill)
 
-  hill.dissolve(@id, spot, wanted)
+  // Most bites come to nothing, and aren't worth a look for clay.
+  if wanted > 0 and clay.is_way_clear(hill, @spot, spot) { hill.dissolve(@id, spot, wanted) }
 }
 
 // Leaves dripstone in a cell nearby, unless clay is in the way.
 pub fn Drop.deposit(self, edit hill: Hill, spot: Spot, offered: Grains, year: Int) {
   claim clay.has_clear_way(old hill, @spot, spot) or identical(hill, old hill)
 
-  hill.deposit(@id, spot, offered, year)
+  if clay.is_way_clear(hill, @spot, spot) { hill.deposit(@id, spot, offered, year) }
 }
 
 // Moves to a cell. If clay is in the way, it stays where it is and is dammed.

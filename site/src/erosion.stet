@@ -1,6 +1,7 @@
 // Where a drop takes its stone from. It only asks, and the Hill gives no more than it has room for.
 import shading { Vec2, smoothstep }
 import ./cell { full }
+import ./clay
 import ./dice { Dice }
 import ./drop { Drop }
 import ./grid { Spot }
@@ -18,11 +19,11 @@ pub fn leach(drop: Drop, edit hill: Hill, edit dice: Dice) {
 }
 
 fn leach_pore(drop: Drop, edit hill: Hill, pore: Spot) {
-  // A drop takes up stone unless it can hold no more, or the pore has nothing left to give.
-  spec is_spent =
-    (old hill).cell(pore).limestone < leached + leach_parts or (old hill).cell(pore).seam == :clay
+  // A drop takes up stone unless it can hold no more, the pore is spent or clay is in the way.
+  spec is_spent = (old hill).cell(pore).limestone < leached + leach_parts
+  spec is_in_reach = clay.has_clear_way(old hill, drop.spot, pore)
   claim (hill.loads[drop.id] > old hill.loads[drop.id])
-    == (old hill.loads[drop.id] < saturation and not is_spent)
+    == (old hill.loads[drop.id] < saturation and not is_spent and is_in_reach)
 
   // Seepage alone never makes a hole.
   claim if (old hill).cell(pore).is_bedrock() { hill.cell(pore).is_bedrock() }
