@@ -112,6 +112,16 @@ test "the water level follows the pointer while zoomed in, until it's let go" {
   expect tab.attribute("Water level", "aria-valuenow") == "115" and handle_y(tab) == 310
 }
 
+test "taking hold of the water's handle by its edge doesn't move the level" {
+  set_time_limit(20m)
+  tab = open_undrawn()
+  tab.point_at("Water level", 20.0, 2.0)
+  tab.pointer_down()
+  tab.point_at("Water level", 21.0, 2.0)
+  tab.pointer_up()
+  expect handle_y(tab) == 204
+}
+
 fn shows_clay(tab: BrowserTab, x: Int, y: Int) -> Bool {
   seen = color(tab, x, y)
   seen.r > seen.b + 30
