@@ -1,4 +1,5 @@
 import test_tabs { BrowserTab, css, wait }
+import ./dice { Dice }
 import ./pictures { color, colors, drag, open_cave, open_undrawn, watch }
 
 with test_tabs
@@ -120,6 +121,27 @@ test "taking hold of the water's handle by its edge doesn't move the level" {
   tab.point_at("Water level", 21.0, 2.0)
   tab.pointer_up()
   expect handle_y(tab) == 204
+}
+
+test "wherever the water's handle is held, it moves as far as the pointer does" {
+  set_time_limit(20m)
+  tab = open_undrawn()
+  tab.click("Pause")
+  var dice = Dice(1)
+  for pixels_to_a_row in [1, 2] {
+    for _ in 0..4 {
+      (before, moved) = (handle_y(tab), (dice.below(21) - 10) * pixels_to_a_row)
+      box = tab.bounding_box("Water level")
+      held_at = F64(before + dice.below(25) - 12)
+      tab.point_at("Water level", 40.0, held_at - box.y)
+      tab.pointer_down()
+      tab.point_at(css("canvas"), 500.0, held_at + F64(moved))
+      tab.pointer_up()
+      expect handle_y(tab) == before + moved
+    }
+
+    tab.click("Zoom in")
+  }
 }
 
 fn shows_clay(tab: BrowserTab, x: Int, y: Int) -> Bool {
