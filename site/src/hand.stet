@@ -54,11 +54,21 @@ pub view Hillside() {
 }
 
 pub view WaterHandle() {
-  var is_held = false
+  // How many pixels below the water level the handle is held, if it is.
+  var grip: F64? = none
+
+  fn take_hold(event: PointerEvent) {
+    if event.button == 0 {
+      @grip = event.client_y - session.eye.top_of_row(session.water_level)
+    }
+  }
 
   fn drag(event: PointerEvent) {
-    row = session.eye.place_at(event.client_x, event.client_y).y.round().to_int_clamped()
-    if @is_held { session.set_water_level(row) }
+    below = @grip else return
+    row = session.eye.place_at(event.client_x, event.client_y - below).y.round().to_int_clamped()
+
+    // Setting the level stops the river from cutting down, which a mere touch shouldn't do.
+    if row != session.water_level { session.set_water_level(row) }
   }
 
   <div
@@ -71,10 +81,10 @@ pub view WaterHandle() {
     aria-valuemax={world.lowest_water - world.highest_water}
     aria-valuenow={world.lowest_water - session.water_level}
     style.top="{session.eye.top_of_row(session.water_level)}px"
-    on.pointerdown={@is_held = true}
+    on.pointerdown={take_hold(event)}
     on.pointermove={drag(event)}
-    on.pointerup={@is_held = false}
-    on.pointercancel={@is_held = false}
+    on.pointerup={@grip = none}
+    on.pointercancel={@grip = none}
   >
     <Icon name={icons.chevrons_up_down}/>
     "Water level"
