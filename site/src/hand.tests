@@ -1,6 +1,6 @@
 import test_tabs { BrowserTab, css, wait }
 import ./dice { Dice }
-import ./pictures { color, colors, drag, open_cave, open_undrawn, watch }
+import ./pictures { color, colors, drag, handle_y, open_cave, open_undrawn, shows_clay, watch }
 
 with test_tabs
 
@@ -56,12 +56,6 @@ fn pinch(tab: BrowserTab, x: F64, y: F64, scale: F64) {
   tab.finger_move(css("canvas"), x + 40.0 * scale, y, finger: 2)
   tab.finger_up(finger: 1)
   tab.finger_up(finger: 2)
-}
-
-// How far down the window the water's handle is, which shows where the view is without a picture.
-fn handle_y(tab: BrowserTab) -> Int {
-  box = tab.bounding_box("Water level")
-  (box.y + box.height / 2.0).round().to_int_clamped()
 }
 
 test "a pinch zooms about the fingers, and no further out than the whole hill" {
@@ -142,11 +136,6 @@ test "wherever the water's handle is held, it moves as far as the pointer does" 
 
     tab.click("Zoom in")
   }
-}
-
-fn shows_clay(tab: BrowserTab, x: Int, y: Int) -> Bool {
-  seen = color(tab, x, y)
-  seen.r > seen.b + 30
 }
 
 test "a stroke lands under the pointer after a pinch and a drag, which leave no marks" {

@@ -1,5 +1,6 @@
 import test_tabs { BrowserTab, css, wait }
-import ./pictures { drag, open_undrawn }
+import ./grid
+import ./pictures { color, colors, drag, handle_y, open_paused, open_undrawn, shows_clay, watch }
 
 with test_tabs
 
@@ -30,4 +31,82 @@ test "the keys scratch the same crack as the pointer does" {
 
   expect by_keys == by_pointer
   expect figures_after(tab, () => tab.press("w")) != by_pointer
+}
+
+// In this window, the crosshair starts at (360, 200) and each key moves it by ten cells.
+data Typist { tab: BrowserTab, x: Int = 360, y: Int = 200 }
+
+fn Typist.go(edit self, x: Int, y: Int, held: Str = "") {
+  press_often(@tab, held + (if x < @x { "a" } else { "d" }), (x - @x).abs() / 10)
+  press_often(@tab, held + (if y < @y { "w" } else { "s" }), (y - @y).abs() / 10)
+  (@x, @y) = (x, y)
+}
+
+fn Typist.drag(edit self, from: (Int, Int), to: (Int, Int)) {
+  @go(from.0, from.1)
+  @go(to.0, to.1, held: "shift+")
+  watch(@tab, 0s)
+}
+
+fn Typist.tap(edit self, x: Int, y: Int) {
+  @go(x, y)
+  @tab.press("e")
+  watch(@tab, 0s)
+}
+
+test "every tool works by the keys alone" {
+  set_time_limit(20m)
+  (tab, now) = open_paused()
+  var guide = Typist { tab }
+  for tool in Tool.all {
+    tab.press(tool.keys)
+    match tool {
+      :crack => {
+        expect colors(tab, 355, 366, 290).all(seen => seen.g > 40)
+        guide.drag((360, 270), (360, 310))
+        expect colors(tab, 355, 366, 290).any(seen => seen.g <= 40)
+      }
+      :clay => {
+        guide.drag((330, 290), (250, 290))
+        expect [230, 270, 310].map(x => shows_clay(tab, x, 290)) == [false, true, true]
+      }
+      :eraser => {
+        guide.drag((250, 290), (290, 290))
+        expect [270, 310].map(x => shows_clay(tab, x, 290)) == [false, true]
+      }
+      :rain => {
+        clear = color(tab, 520, 44)
+        for is_held in [true, false] {
+          guide.tap(520, 200)
+          expect (color(tab, 520, 44).r < clear.r - 25) == is_held
+        }
+      }
+      :lamp => {
+        flame = grid.spot_at(now.lamps.all[0].flame())
+        guide.go((flame.x + 5) / 10 * 10, (flame.y + 5) / 10 * 10)
+        tab.press("e")
+        guide.tap(guide.x, 250)
+        expect color(tab, flame.x, flame.y).g < 200
+      }
+      :look => {
+        tab.press("+")
+        guide.drag((guide.x, 250), (guide.x, 280))
+        expect handle_y(tab) == 208 + 30
+      }
+    }
+  }
+}
+
+test "the crosshair shows once a key moves it, and pushes the view along at the window's edge" {
+  set_time_limit(20m)
+  tab = open_undrawn()
+  for key in ["p", "+"] { tab.press(key) }
+  expect not tab.is_visible(css(".crosshair"))
+  press_often(tab, "w", 19 + 3)
+  box = tab.bounding_box(css(".crosshair"))
+  expect (box.x + box.width / 2.0, box.y + box.height / 2.0) == (360.0, 10.0)
+  expect handle_y(tab) == 208 + 30
+
+  drag(tab, (300.0, 150.0), (300.0, 200.0))
+  expect not tab.is_visible(css(".crosshair"))
 }

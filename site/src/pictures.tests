@@ -80,3 +80,14 @@ pub fn drag(tab: BrowserTab, from: (F64, F64), to: (F64, F64)) {
   tab.point_at(css("canvas"), to.0, to.1)
   tab.pointer_up()
 }
+
+// How far down the window the water's handle is, which shows where the view is without a picture.
+pub fn handle_y(tab: BrowserTab) -> Int {
+  box = tab.bounding_box("Water level")
+  (box.y + box.height / 2.0).round().to_int_clamped()
+}
+
+pub fn shows_clay(tab: BrowserTab, x: Int, y: Int) -> Bool {
+  seen = color(tab, x, y)
+  seen.r > seen.b + 30
+}
