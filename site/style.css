@@ -9,6 +9,10 @@ main > .alert { position: absolute; margin: 1rem; }
 main { color: #f6efe2; user-select: none; -webkit-user-select: none; }
 canvas { cursor: crosshair; }
 canvas.looking { cursor: grab; }
+.crosshair {
+  position: absolute; display: flex; translate: -50% -50%; font-size: 1.5rem;
+  filter: drop-shadow(0 0 2px #000); pointer-events: none;
+}
 .zoom { position: absolute; right: 0; bottom: 0; }
 
 main > header {
@@ -46,6 +50,7 @@ main > footer {
   border: 1px solid #fff2; border-radius: 0.7rem; background: #14131fd9;
 }
 .toolbar button[aria-pressed="true"] { background: #f0b866; color: #2a1a08; }
+dl.shortcuts > * { padding-block: 0.1rem; }
 
 @media (max-width: 860px) {
   .toolbar > div > button:not(.icon) { flex-direction: column; gap: 0; padding: 0.2rem 0.7rem; font-size: 0.7rem; }

@@ -1,6 +1,7 @@
 // The page: the canvas, with the controls laid over it.
 import extra/zoomable/buttons
 import widgets/tooltips
+import ./crosshair { Crosshair }
 import ./drop { Drop }
 import ./hand { Hillside, WaterHandle }
 import ./hill { Hill }
@@ -34,6 +35,7 @@ view Page() {
           on.zoom={session.zoom_by(value)}
         />
       </div>
+      <Crosshair/>
     }
     <tooltips.Tooltips/>
   </main>

@@ -3,6 +3,7 @@ import browser
 import icons { Icon }
 import shading { Vec2 }
 import extra/gestures
+import ./crosshair
 import ./session
 import ./world
 
@@ -13,6 +14,7 @@ pub view Hillside() {
   var touched: Vec2? = none
 
   fn press(event: PointerEvent) {
+    crosshair.hide()
     @pointers.press(event)
     uses_tool = @pointers.count() == 1 and event.button == 0 and session.tool != :look
     @touched = if uses_tool { session.eye.place_at(event.x, event.y) } else { none }

@@ -2,17 +2,40 @@
 import icons { Icon }
 import widgets/menus
 import widgets/shortcuts { Command }
+import ./crosshair
 import ./session
 import ./tools { Pace, Tool }
 
-type Shortcut = pick(Tool) | toggle(Pace) | move_water(rows: Int) | zoom_in | zoom_out
+table Way | letter: Str | x: Int | y: Int {
+  up      | "w"         | 0      | -1
+  left    | "a"         | -1     | 0
+  down    | "s"         | 0      | 1
+  right   | "d"         | 1      | 0
+}
+
+type Shortcut =
+  | pick(Tool)
+  | aim(Way)
+  | drag(Way)
+  | tap
+  | toggle(Pace)
+  | move_water(rows: Int)
+  | zoom_in
+  | zoom_out
 
 const commands: List<Command<Shortcut>> = Tool.all.map(tool => Command {
   id: Shortcut.pick(tool),
   label: tool.label,
   keys: tool.keys,
 })
+  + Way.all.map(way => Command { id: Shortcut.aim(way), label: "Aim {way.name}", keys: way.letter })
+  + Way.all.map(way => Command {
+    id: Shortcut.drag(way),
+    label: "Drag the tool {way.name}",
+    keys: "shift+{way.letter}",
+  })
   + [
+    Command { id: Shortcut.tap, label: "Use the tool here", keys: "e" },
     Command { id: Shortcut.move_water(4), label: "Lower the water", keys: "down" },
     Command { id: Shortcut.move_water(-4), label: "Raise the water", keys: "up" },
     Command { id: Shortcut.toggle(:paused), label: "Pause or play", keys: "p" },
@@ -27,6 +50,9 @@ pub fn press(key: KeyEvent) {
   shortcut = @listener.press(key, commands) else return
   match shortcut {
     :pick(tool) => session.pick(tool)
+    :aim(way) => crosshair.move(way.x, way.y, is_dragging: false)
+    :drag(way) => crosshair.move(way.x, way.y, is_dragging: true)
+    :tap => if not key.repeat { crosshair.tap() }
     :toggle(pace) => session.set_pace(if session.pace == pace { :steady } else { pace })
     :move_water(rows) => session.set_water_level(session.water_level + rows)
     :zoom_in => session.zoom_by(2.0)

@@ -89,7 +89,7 @@ test "every tool works by the keys alone" {
         expect color(tab, flame.x, flame.y).g < 200
       }
       :look => {
-        tab.press("+")
+        tab.press_in("Zoom in", "enter")
         guide.drag((guide.x, 250), (guide.x, 280))
         expect handle_y(tab) == 208 + 30
       }
@@ -100,7 +100,8 @@ test "every tool works by the keys alone" {
 test "the crosshair shows once a key moves it, and pushes the view along at the window's edge" {
   set_time_limit(20m)
   tab = open_undrawn()
-  for key in ["p", "+"] { tab.press(key) }
+  tab.press("p")
+  tab.press_in("Zoom in", "enter")
   expect not tab.is_visible(css(".crosshair"))
   press_often(tab, "w", 19 + 3)
   box = tab.bounding_box(css(".crosshair"))

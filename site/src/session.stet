@@ -38,7 +38,7 @@ pub fn draw_on(canvas: HTMLCanvasElement) { @screen = canvas }
 pub fn move_eye(motion: Motion) { @eye.follow(motion) }
 pub fn zoom_by(scale: F64) { @eye.zoom_by(scale) }
 
-pub fn pick(chosen: Tool) { @tool = chosen }
+pub fn pick(chosen: Tool) { (@tool, @cloud) = (chosen, none) }
 pub fn set_pace(chosen: Pace) { @pace = chosen }
 pub fn start_again(start: Start) { @next_start = start }
 fn ask(deed: Deed) { @deeds.push(deed) }
@@ -47,6 +47,8 @@ pub fn hold_torch(at: Vec2?) { @torch = at }
 pub fn hold_cloud(at: Vec2?) {
   @cloud = if @tool == :rain { at?.x } else { none }
 }
+
+pub fn toggle_cloud(at: Vec2) { hold_cloud(if @cloud is none { at } else { none }) }
 
 pub fn set_water_level(row: Int) {
   @water_level = row.clamp(highest_water, lowest_water)
