@@ -111,3 +111,12 @@ test "the crosshair shows once a key moves it, and pushes the view along at the 
   drag(tab, (300.0, 150.0), (300.0, 200.0))
   expect not tab.is_visible(css(".crosshair"))
 }
+
+test "plus looks closer, and minus stands back" {
+  set_time_limit(20m)
+  tab = open_undrawn()
+  tab.press("+")
+  expect handle_y(tab) == 208
+  tab.press("-")
+  expect handle_y(tab) == 204
+}
