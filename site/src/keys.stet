@@ -46,8 +46,12 @@ const commands: List<Command<Shortcut>> = Tool.all.map(tool => Command {
 
 var listener = shortcuts.Listener()
 
+fn shortcut_for(edit heard: shortcuts.Listener, key: KeyEvent) -> Shortcut? {
+  heard.press(key, commands)
+}
+
 pub fn press(key: KeyEvent) {
-  shortcut = @listener.press(key, commands) else return
+  shortcut = shortcut_for(edit @listener, key) else return
   match shortcut {
     :pick(tool) => session.pick(tool)
     :aim(way) => crosshair.move(way.x, way.y, is_dragging: false)

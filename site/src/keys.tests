@@ -120,3 +120,27 @@ test "plus looks closer, and minus stands back" {
   tab.press("-")
   expect handle_y(tab) == 204
 }
+
+// Which digits and signs need Shift depends on the keyboard.
+fn ways_to_type(keys: Str) -> List<KeyEvent> {
+  if keys.strip_prefix("shift+") is some(letter) {
+    return [KeyEvent { key: letter.upper_ascii(), shift: true }]
+  }
+
+  key = match keys {
+    "up" => "ArrowUp"
+    "down" => "ArrowDown"
+    "plus" => "+"
+    else => keys
+  }
+
+  if key[0] is 'a'..='z' | 'A'..='Z' { return [KeyEvent { key }] }
+  [KeyEvent { key }, KeyEvent { key, shift: true }]
+}
+
+test "each key on the list runs its own command, however it's typed" {
+  var heard = shortcuts.Listener()
+  for command in commands {
+    for key in ways_to_type(command.keys) { expect shortcut_for(edit heard, key) == command.id }
+  }
+}
