@@ -47,7 +47,8 @@ const commands: List<Command<Shortcut>> = Tool.all.map(tool => Command {
 var listener = shortcuts.Listener()
 
 fn shortcut_for(edit heard: shortcuts.Listener, key: KeyEvent) -> Shortcut? {
-  heard.press(key, commands)
+  // Many keyboards need Shift for a plus, which the listener would take for another shortcut.
+  heard.press(KeyEvent { ..key, shift: key.shift and key.key != "+" }, commands)
 }
 
 pub fn press(key: KeyEvent) {
