@@ -48,7 +48,9 @@ pub fn hold_cloud(at: Vec2?) {
   @cloud = if @tool == :rain { at?.x } else { none }
 }
 
-pub fn toggle_cloud(at: Vec2) { hold_cloud(if @cloud is none { at } else { none }) }
+pub fn toggle_cloud(at: Vec2) {
+  hold_cloud(if @cloud is none { at } else { none })
+}
 
 pub fn set_water_level(row: Int) {
   @water_level = row.clamp(highest_water, lowest_water)
