@@ -9,6 +9,8 @@ import ./keys
 import ./readout { Readout }
 import ./session
 import ./toolbar { Toolbar }
+import ./water { Water }
+import ./world { World }
 
 // Nothing moves stone but a drop's own step, so its claims cover the whole page.
 claim never uses Hill.dissolve except [Drop.step]
@@ -18,6 +20,10 @@ claim never uses Hill.carry_out except [Drop.step]
 // A drop trades stone only by the two methods that can't reach through clay.
 claim never uses Hill.dissolve except [Drop.dissolve]
 claim never uses Hill.deposit except [Drop.deposit]
+
+// Nothing gets round the claims by putting a new hill or drop in the place of an old one.
+claim never uses Hill.new except [World.new]
+claim never uses Drop.new except [Water.add]
 
 view Page() {
   <main class="dark" on.keydown={keys.press(event)}>

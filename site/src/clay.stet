@@ -77,6 +77,8 @@ data Scout { spot: Spot, detour: Detour, cells: Int = 0 }
 pub fn way_round(hill: Hill, dammed: Spot) -> Detour? {
   require not hill.is_clay(dammed) and hill.is_clay(dammed.beside(1))
 
+  // Each cell and facing can follow from only one other, so a walk can't fall into a circle that
+  // leaves out its start. The compiler hasn't proved that.
   var scouts = [1, -1].map(hand => Scout { spot: dammed, detour: Detour { hand } })
   loop {
     for edit scout in scouts {

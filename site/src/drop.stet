@@ -87,6 +87,10 @@ pub fn Drop.step(edit self, edit hill: Hill, edit dice: Dice, era: Era) {
   claim @id == old @id
   claim are_others_alike(old hill.loads, hill.loads, @id)
 
+  // Water makes no cracks, washes away no clay and doesn't move the level.
+  claim never uses Hill.set_seam
+  claim never uses Hill.set_water_level
+
   // Stone leaves only with a drop whose journey ends in the river.
   claim hill.carried_out == old hill.carried_out or (@motion == :gone and hill.is_in_river(@spot))
 

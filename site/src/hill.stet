@@ -30,6 +30,9 @@ pub type Hill {
   // The rest cover any way of moving stone that's added later, too.
   claim every method { @total == old @total }
   claim every method except [carry_out] { @carried_out == old @carried_out }
+  claim every method except [dissolve, deposit, carry_out] { @loads == old @loads }
+  claim every method except [dissolve, deposit, set_seam] { @cells == old @cells }
+  claim every method except [set_water_level] { @water_level == old @water_level }
   claim every method {
     every k in 0..grid.cell_count { @cells[k].limestone <= (old @cells)[k].limestone }
   }
@@ -67,6 +70,17 @@ pub inline fn Hill.cell(self, spot: Spot) -> Cell {
 pub fn Hill.is_clay(self, spot: Spot) -> Bool {
   index = spot.index() else return true
   @cells[index].seam == :clay
+}
+
+// The claims read cells by the same functions as the code does, so this says what those give.
+pub proof fn cells_are_read_truly(hill: Hill, spot: Spot) {
+  claim if 0 <= spot.x < grid.width and 0 <= spot.y < grid.height {
+    hill.cell(spot) == hill.cells[spot.y * grid.width + spot.x]
+  } else {
+    hill.cell(spot).seam == :clay and hill.cell(spot).stone() == 0
+  }
+
+  claim hill.is_clay(spot) == (hill.cell(spot).seam == :clay)
 }
 
 pub fn Hill.is_flooded(self, spot: Spot) -> Bool { spot.y >= @water_level }
