@@ -11,7 +11,8 @@ A slice through a limestone hill, drawn in the browser by WebGPU. A hundred thou
 - **Lay clay** to keep one part of a roof dry, and to gather its water into one great column. The eraser rubs out clay and cracks.
 - **Drag the water level** by its handle. The river cuts down by itself until you do.
 - Hold a **cloudburst** over one spot, stand **lamps** in the chambers, and **zoom in** on the bands. In the cave, the pointer is a torch.
-- Pause, run four times as fast, or start again, from an old gallery or from solid rock. The keyboard button lists the keys.
+- Pause, run four times as fast, or start again, from an old gallery or from solid rock.
+- With **only a keyboard**, W, A, S and D move a crosshair, which pushes the view along at the window's edge. Shift drags the tool, and E taps with it, or brings a cloudburst and ends it. The keyboard button lists all the keys.
 
 ## Open questions
 - **Should every seeping drop fill up?** The spec says that rain takes up stone "until it can hold no more". That's taken as a limit, since a drop also stops gaining when the pores along its way are spent. To fill all the rain of a hundred thousand years would take more than half of the stone in the old gallery's roof, and leave no roof. So many drops there stay nearer blue than gold. Left alone, the median drop comes out of the rock with about this many of the 25,000 grains that it could hold:
@@ -19,10 +20,15 @@ A slice through a limestone hill, drawn in the browser by WebGPU. A hundred thou
   | Start | Years 0 to 10,000 | Years 90,000 to 100,000 |
   |-|-|-|
   | Solid rock | 25,000 | 12,000 |
-  | Old gallery | 6,500 | 4,000 |
+  | Old gallery | 6,000 | 4,000 |
 
-  Dripstone is still growing at the end. After that, the supply goes on fading.
+  Dripstone is still growing at the end. After that, the supply goes on fading. Hungrier rain can fill the old gallery's first drops, but then its last hold about 3,000.
 - **Should water that's sealed in by clay stay there?** It's squeezed out through the clay, as is a drop that clay is laid on. Otherwise groundwater would gather all 6,000 drops in one pocket, and the rain would stop.
+- **Should a stream leave dripstone too?** Only water that has seeped through rock gives stone back. Runoff that pours down a crack holds little, and goes on widening its shaft. So a crack from the grass makes a waterfall, and not a column.
+- **Should an open shaft take the runoff without its crack?** Runoff goes down only at the scratch itself. Rub that out, and nine drops in ten pass over the hole. If they went in at its rim, shafts would never stop widening, and after a quarter of an hour the first two would have taken nearly a third of the roof.
+- **Should dammed water leave by the lowest lip?** It spills toward the spring, even uphill. So a bed of clay that falls the other way by less than about one in twenty drips mostly from its higher end.
+- **Should a cave be kept?** A reload loses it, and Start again doesn't ask first.
+- **Should a chamber stay dark when she takes its lamp?** Unless time is paused, it gets another within about ten seconds.
 
 ## The rules
 Stone is counted in whole grains, and only site/src/hill.stet can move one. The compiler checks that nothing in the page asks it to but a drop's own step.
@@ -32,9 +38,9 @@ Stone is counted in whole grains, and only site/src/hill.stet can move one. The 
 - **The drops.** No two share an id, and no id is lost. A drop starts out empty, changes no other drop's load, and never vanishes with stone in it.
 - **The spring.** Stone is carried out only by a drop whose journey ends in the river, under water and beyond the cliff top. That the river takes in none of the cliff's rock is only tested.
 - **Dissolving.** Water dissolves rock only while it has room for more. A drop takes exactly what it asks for, unless the cell or its own room runs out first, and takes nothing from under clay. Dripstone goes before the rock under it, and limestone never grows back.
-- **Seeping.** A drop takes stone from the pore that it tries, unless it's full, or that pore is spent or is clay. That never turns rock into a hole. Which pores it tries, and how much it gets, are only tested.
-- **Dripstone** forms only in a cell that has air on one of its four sides, and never under water or in clay. Air is a cell above the water level that's less than half full and isn't clay.
-- **Clay.** No drop starts in clay, or moves into or across it, unless it's already buried or is found to be sealed in. That finding is only tested, against a plain flood, and the proofs about drops assume that its search ends. No drop moves off the grid.
+- **Seeping.** A drop takes stone from the pore that it tries, unless it's full, that pore is spent, or clay is in the way. That never turns rock into a hole. Which pores it tries, and how much it gets, are only tested.
+- **Dripstone** forms only in a cell that has air on one of its four sides, and never under water or in clay. Air is a cell above the water level that's less than half full and isn't clay. That a drip does leave some, and not in mid-air, is only tested.
+- **Clay.** No drop starts in clay, or moves into or across it, unless it's already buried or is found to be sealed in. That finding is only tested, against a plain flood, and the proofs about drops assume that its search ends. No drop moves off the grid. A drop takes stone from a cell, or leaves some there, only if a row and a column with no clay in them lead to it.
 - **Nothing else changes.** Dissolving and depositing change no other cell or drop, and no crack or clay. Cracks, clay and the water level neither add stone nor remove it, and nothing that moves stone or marks a cell moves the level.
 
 ### Checked as it runs
@@ -43,7 +49,7 @@ Types keep each cell from overflowing and the water level on the grid. Where the
 ### Only tested
 - Where the water goes: that cracks become shafts, that clay sheds water and a dammed drop finds its way round, that a passage opens to the spring, and that every drop gets out.
 - How full the rain gets, as in the table above, and the shapes of stalactites, mounds, columns and curtains.
-- The controls, including pinching, scrolling and dragging the view, and a stroke or a drag of the water level while zoomed in.
+- The controls, including each tool by the keys alone, pinching, scrolling and dragging the view, and a stroke or a drag of the water level while zoomed in.
 - The lamps, the visitors, the bats, the page's text and the picture, and that the painter hears of every cell that changes.
 
 The tests don't look at the rain in the sky, the clouds, the fossils, the wet trails, the shadows or the gold of a full drop. The picture has only been seen on Chromium's software GPU.
@@ -59,7 +65,7 @@ It's all in site/src. The world runs on the CPU, and draw/ has the shaders, whic
 | A step of the world | world, water, climate |
 | A drop's journey | drop, and then descent, river, clay, erosion and dripstone |
 | The hillside and who's in it | land, hillside, brush, lamps, tour, bats |
-| The page | app, session, hand, toolbar, tools, keys, readout, story, camera |
+| The page | app, session, hand, toolbar, tools, keys, crosshair, readout, story, camera |
 | The picture | draw/painter, and then the rest of draw/ |
 
 The page uses Stet's look, icons, menus, tooltips and shortcuts, with extra/gestures and the zoom rules and buttons of extra/zoomable. It leaves out the `Zoomable` frame, which would enlarge the canvas's pixels and take the drags that the tools need. It has no dialog or toast, since the guide's remarks stay in one place and nothing needs an answer.
