@@ -49,6 +49,57 @@ test "water spills out of a bowl of clay" {
   expect scene.water.drops.is_empty() and scene.hill.carried_out > 0
 }
 
+// Solid rock, drained to row 330, with a line of clay through these corners.
+fn rock_with_clay(corners: [(Int, Int)]) -> Scene {
+  var scene = Scene(:bare)
+  scene.hill.set_water_level(330)
+  points = corners.map(((x, y)) => vec2(F32(x), F32(y)))
+  for k in 1..points.size { Brush.clay.stroke(edit scene.hill, points[k - 1], points[k]) }
+  scene
+}
+
+// `highest` is the top row that any drop climbed to.
+data Shed { left: Int = 0, right: Int = 0, highest: Int = grid.height }
+
+// Starts a drop above the clay in each column, and counts them past either end as they pass
+// row 185.
+fn shed(edit scene: Scene, first: Int, last: Int) -> Shed {
+  for x in first..=last { scene.water.add(scene.hill, Spot { x, y: 125 }, :seeping) }
+  var seen = Shed {}, passed = Set<Int>()
+  for _ in 0..4000 {
+    scene.wait(1)
+    for drop in scene.water.drops {
+      if drop.spot.y < drop.last_spot.y { seen.highest = min(seen.highest, drop.spot.y) }
+      if drop.spot.y < 185 or passed.has(drop.id) { continue }
+      passed.add(drop.id)
+      if drop.spot.x < first { seen.left += 1 }
+      if drop.spot.x > last { seen.right += 1 }
+    }
+  }
+
+  seen
+}
+
+test "water leaves a bowl of clay by its lower lip, on whichever side that is" {
+  (left_lip, right_lip, leaving) = each((150, 130, (80, 0)), (130, 150, (0, 80)))
+  var scene = rock_with_clay([(240, left_lip), (300, 170), (360, right_lip)])
+  seen = shed(edit scene, 260, 339)
+  expect (seen.left, seen.right) == leaving and seen.highest > 140
+}
+
+test "a bed of clay that barely slopes drips from its lower end" {
+  (left_end, right_end) = each((158, 150), (150, 158))
+  var scene = rock_with_clay([(100, left_end), (300, right_end)])
+  seen = shed(edit scene, 110, 289)
+  expect (if left_end > right_end { seen.left } else { seen.right }) >= 170
+}
+
+test "water leaves a level bed by its open end, and doesn't climb a wall at the other" {
+  var scene = rock_with_clay([(200, 150), (340, 150), (340, 60)])
+  seen = shed(edit scene, 220, 319)
+  expect seen.left == 100 and seen.highest > 140
+}
+
 test "a drop that spills out of a clay puddle and runs back in gets away in the end" {
   var scene = Scene(:bare)
   puddle = Spot { x: 300, y: 150 }

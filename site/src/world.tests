@@ -72,6 +72,62 @@ test "a wall of clay sheds the drops that it buries, and then no drop gets into 
   }
 }
 
+// The rows at which drops from under water passed the middle of a wall at column 380, and how many
+// of those drops rose out of the water on their way.
+data Crossings { rows: List<Int> = [], risen: Int = 0 }
+
+fn watch_wall(edit world: World, year: Int) -> Crossings {
+  var seen = Crossings {}, current = Map<Int, grid.Spot>()
+  while world.year < year {
+    world.step()
+    for drop in world.water.drops {
+      (at, level) = (drop.spot, world.hill.water_level)
+      if current.swap_remove(drop.id) is some(before) {
+        if at.y < level <= before.y { seen.risen += 1 }
+        if at.x >= 380 { seen.rows.push(at.y) } else { current[drop.id] = at }
+      } else if drop.motion == :swimming and at.x < 360 and at.y >= level {
+        current[drop.id] = at
+      }
+    }
+  }
+
+  seen
+}
+
+test "the current goes under a wall of clay, and none of it climbs out of the water" {
+  set_time_limit(4m)
+  var world = World(:old_gallery)
+  world.apply(:stroke(:clay, vec2(380, 60), vec2(380, 340)))
+  expect watch_wall(edit world, 15_000).risen == 0
+
+  carried_out = world.hill.carried_out
+  seen = watch_wall(edit world, 20_000)
+  expect seen.risen == 0 and seen.rows.size > 500 and seen.rows.all(y => y > 340)
+  expect world.hill.carried_out > carried_out + 1_000_000
+}
+
+test "the current crosses the top of a wall that has no way under, until a gap is rubbed in it" {
+  set_time_limit(4m)
+  var world = World(:old_gallery)
+  world.apply(:stroke(:clay, vec2(380, 60), vec2(380, 399)))
+  over = watch_wall(edit world, 15_000)
+  expect over.rows.size > 500 and over.rows.all(y => F32(y) < land.surface(380))
+
+  carried_out = world.hill.carried_out
+  while world.year < 20_000 {
+    world.step()
+    expect world.water.drops.size < hill.most_drops
+  }
+
+  expect world.hill.carried_out > carried_out + 1_000_000
+  expect world.water.drops.any(drop => drop.motion == :running_off)
+
+  // The eraser reaches eight cells beyond each end of its stroke.
+  world.apply(:stroke(:eraser, vec2(380, 230), vec2(380, 260)))
+  through = watch_wall(edit world, 25_000)
+  expect through.risen == 0 and through.rows.size > 500 and through.rows.all(y => 220 < y < 270)
+}
+
 test "groundwater that's sealed in doesn't use up the drops that the rain needs" {
   set_time_limit(4m)
   var world = World(:old_gallery)
