@@ -1,6 +1,6 @@
 import ./brush { Brush }
 import ./cell { full }
-import ./scenes { Scene, cells_in }
+import ./scenes { Scene, cells_in, spill_rows }
 
 test "rain widens a crack into a shaft, and makes no hole in sound rock" {
   var scene = Scene(:bare)
@@ -98,6 +98,64 @@ test "water leaves a level bed by its open end, and doesn't climb a wall at the 
   var scene = rock_with_clay([(200, 150), (340, 150), (340, 60)])
   seen = shed(edit scene, 220, 319)
   expect seen.left == 100 and seen.highest > 140
+}
+
+// A dam beyond the bowl makes the whole hill a hollow, but the bowl still overflows first.
+test "any bowl overflows at its lower lip, or toward the spring if they're level" (seed: u32) {
+  var scene = rock_with_clay([]), dice = Dice(seed)
+  (left_lip, right_lip) = (140 + dice.below(3) * 8, 140 + dice.below(3) * 8)
+  (left, right) = (280 - dice.below(40), 320 + dice.below(40))
+  for y in left_lip..170 { scene.hill.set_seam(Spot { x: left, y }, :clay) }
+  for y in right_lip..170 { scene.hill.set_seam(Spot { x: right, y }, :clay) }
+  for x in left..=right { scene.hill.set_seam(Spot { x, y: 170 }, :clay) }
+  if dice.chance(0.5) {
+    Brush.clay.stroke(edit scene.hill, vec2(420, 60), vec2(420, 399))
+  }
+
+  seen = shed(edit scene, 295, 304)
+  expect (seen.left, seen.right) == (if left_lip > right_lip { (10, 0) } else { (0, 10) })
+}
+
+// Bent lines of clay, which cross to make bowls, hooks, dams and sealed pockets.
+fn tangle_of_clay(edit dice: Dice) -> Scene {
+  var scene = Scene(:bare)
+  scene.hill.set_water_level(120 + dice.below(226))
+  for _ in 0..=dice.below(12) {
+    var from = vec2(dice.between(0, 680), dice.between(60, 400))
+    for _ in 0..4 {
+      to = from + dice.direction() * dice.between(20, 200)
+      Brush.clay.stroke(edit scene.hill, replace(edit from, to), to)
+    }
+  }
+
+  scene
+}
+
+test "however clay is laid, a drop climbs no higher than it must, and gets out" (seed: u32) {
+  set_time_limit(4m)
+  var dice = Dice(seed), scene = tangle_of_clay(edit dice)
+  for _ in 0..60 {
+    spot = Spot { x: dice.below(580), y: 115 + dice.below(240) }
+    scene.water.add(
+      scene.hill,
+      spot,
+      if scene.hill.is_flooded(spot) { :swimming } else { :seeping },
+    )
+  }
+
+  rows = spill_rows(scene.hill)
+  for _ in 0..15_000 {
+    before = Map.of(scene.water.drops, drop => (drop.id, drop.spot))
+    scene.wait(1)
+    for drop in scene.water.drops {
+      from = before.get(drop.id) else panic("no drop was added")
+      if rows[from.y * grid.width + from.x] is some(spill_row) {
+        expect drop.spot.y >= min(from.y, spill_row) and not scene.hill.is_clay(drop.spot)
+      }
+    }
+  }
+
+  expect scene.water.drops.is_empty()
 }
 
 test "a drop that spills out of a clay puddle and runs back in gets away in the end" {

@@ -52,3 +52,26 @@ pub fn flood_reaches(hill: Hill, from: Spot, is_goal: fn(Spot) -> Bool) -> Bool 
 
   false
 }
+
+// For each cell, the top row that a puddle there has to rise to before it runs to the river. That's
+// the water level if it needn't rise out of the water, and none if clay seals it in. This is the
+// plain model of where water may climb: a flood from the river that's let up by one row at a time.
+pub fn spill_rows(hill: Hill) -> List<Int?> {
+  var rows: List<Int?> = List.filled(grid.cell_count, none)
+  var held_back: List<Spot> = [Spot { x: grid.width - 1, y: hill.water_level }]
+  for top in reverse 0..=hill.water_level {
+    var edge = replace(edit held_back, [])
+    while edge.pop() is some(spot) {
+      index = spot.index() else continue
+      if hill.cells[index].seam == :clay or rows[index] is not none { continue }
+      if spot.y < top {
+        held_back.push(spot)
+      } else {
+        rows[index] = top
+        edge.extend([spot.beside(-1), spot.below(), spot.above(), spot.beside(1)])
+      }
+    }
+  }
+
+  rows
+}
