@@ -14,6 +14,10 @@ A slice through a limestone hill, drawn in the browser by WebGPU. A hundred thou
 - Pause, run four times as fast, or start again, from an old gallery or from solid rock.
 - With **only a keyboard**, W, A, S and D move a crosshair, which pushes the view along at the window's edge. Shift drags the tool, and E taps with it, or brings a cloudburst and ends it. The keyboard button lists all the keys.
 
+## How it behaves
+- **Above the water level, dammed water leaves its hollow as a puddle would,** by the lowest lip that lets it out, on whichever side that is. Between ways out that are equally low, it goes toward the spring. A drop on level clay that's within 30 cells of an edge isn't dammed, and runs to the nearer one.
+- **A current that meets clay goes round it under water** wherever such a way leads on to the spring, even if it's the longer way. Only where there's none does it rise above the water level, to cross the dam at its lowest lip. The level itself doesn't rise behind a dam, so those drops are seen to climb.
+
 ## Open questions
 - **Should every seeping drop fill up?** The spec says that rain takes up stone "until it can hold no more". That's taken as a limit, since a drop also stops gaining when the pores along its way are spent. To fill all the rain of a hundred thousand years would take more than half of the stone in the old gallery's roof, and leave no roof. So many drops there stay nearer blue than gold. Left alone, the median drop comes out of the rock with about this many of the 25,000 grains that it could hold:
 
@@ -26,7 +30,6 @@ A slice through a limestone hill, drawn in the browser by WebGPU. A hundred thou
 - **Should water that's sealed in by clay stay there?** It's squeezed out through the clay, as is a drop that clay is laid on. Otherwise groundwater would gather all 6,000 drops in one pocket, and the rain would stop.
 - **Should a stream leave dripstone too?** Only water that has seeped through rock gives stone back. Runoff that pours down a crack holds little, and goes on widening its shaft. So a crack from the grass makes a waterfall, and not a column.
 - **Should an open shaft take the runoff without its crack?** Runoff goes down only at the scratch itself. Rub that out, and nine drops in ten pass over the hole. If they went in at its rim, shafts would never stop widening, and after a quarter of an hour the first two would have taken nearly a third of the roof.
-- **Should dammed water leave by the lowest lip?** It spills toward the spring, even uphill. So a bed of clay that falls the other way by less than about one in twenty drips mostly from its higher end.
 - **Should a cave be kept?** A reload loses it, and Start again doesn't ask first.
 - **Should a chamber stay dark when she takes its lamp?** Unless time is paused, it gets another within about ten seconds.
 
@@ -40,14 +43,14 @@ Stone is counted in whole grains, and only site/src/hill.stet can move one. The 
 - **Dissolving.** Water dissolves rock only while it has room for more. A drop takes exactly what it asks for, unless the cell or its own room runs out first, and takes nothing from under clay. Dripstone goes before the rock under it, and limestone never grows back.
 - **Seeping.** A drop takes stone from the pore that it tries, unless it's full, that pore is spent, or clay is in the way. That never turns rock into a hole. Which pores it tries, and how much it gets, are only tested.
 - **Dripstone** forms only in a cell that has air on one of its four sides, and never under water or in clay. Air is a cell above the water level that's less than half full and isn't clay. That a drip does leave some, and not in mid-air, is only tested.
-- **Clay.** No drop starts in clay, or moves into or across it, unless it's already buried or is found to be sealed in. That finding is only tested, against a plain flood, and the proofs about drops assume that its search ends. No drop moves off the grid. A drop takes stone from a cell, or leaves some there, only if a row and a column with no clay in them lead to it.
+- **Clay.** No drop starts in clay, or moves into or across it, unless it's already buried or is found to be sealed in. That finding is made again whenever the clay or the level has changed. That it's right is only tested, against a plain flood. No drop moves off the grid. A drop takes stone from a cell, or leaves some there, only if a row and a column with no clay in them lead to it.
 - **Nothing else changes.** Dissolving and depositing change no other cell or drop, and no crack or clay. Cracks, clay and the water level neither add stone nor remove it, and nothing that moves stone or marks a cell moves the level.
 
 ### Checked as it runs
 Types keep each cell from overflowing and the water level on the grid. Where the compiler hasn't proved that, or an index, it's checked at run time.
 
 ### Only tested
-- Where the water goes: that cracks become shafts, that clay sheds water and a dammed drop finds its way round, that a passage opens to the spring, and that every drop gets out.
+- Where the water goes: that cracks become shafts, that clay sheds water, that a passage opens to the spring, and that every drop gets out. That no drop climbs higher than it must is tested against a plain flood, in drawn tangles and mazes of clay.
 - How full the rain gets, as in the table above, and the shapes of stalactites, mounds, columns and curtains.
 - The controls, including each tool by the keys alone, pinching, scrolling and dragging the view, and a stroke or a drag of the water level while zoomed in.
 - The lamps, the visitors, the bats, the page's text and the picture, and that the painter hears of every cell that changes.
@@ -63,7 +66,7 @@ It's all in site/src. The world runs on the CPU, and draw/ has the shaders, whic
 |-|-|
 | The rules | hill, cell, grid, tally |
 | A step of the world | world, water, climate |
-| A drop's journey | drop, and then descent, river, clay, erosion and dripstone |
+| A drop's journey | drop, and then descent, river, clay, drainage, erosion and dripstone |
 | The hillside and who's in it | land, hillside, brush, lamps, tour, bats |
 | The page | app, session, hand, toolbar, tools, keys, crosshair, readout, story, camera |
 | The picture | draw/painter, and then the rest of draw/ |

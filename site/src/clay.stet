@@ -1,4 +1,4 @@
-// Clay stops water. This finds whether it's in a drop's way, and how to get round it.
+// Clay stops water. This finds whether it's in a drop's way, and how a buried drop gets out.
 import ./grid { Spot }
 import ./hill { Hill }
 
@@ -43,80 +43,6 @@ fn is_column_clear(hill: Hill, x: Int, from: Int, to: Int) -> Bool {
   }
 
   true
-}
-
-// These are in clockwise order.
-table Facing | x: Int | y: Int {
-  up         | 0      | -1
-  right      | 1      | 0
-  down       | 0      | 1
-  left       | -1     | 0
-}
-
-fn Facing.turned(self, hand: Int) -> Facing { Facing.all[(Int(self) + hand).floor_mod(4)] }
-fn Facing.from(self, spot: Spot) -> Spot { spot.offset(@x, @y) }
-
-// A walk along the face of a dam, which keeps one hand on the clay, as one would in a maze. `hand`
-// is -1 or 1 for left or right, and `column` is the one that it began in.
-pub type Detour { hand: Int = 1, facing: Facing = :right, column: Int = 0, cells_left: Int = 0 }
-
-pub fn Detour.new() -> Detour { Detour {} }
-
-// Goes to the cell ahead and turns toward the clay, or turns away if that cell is clay.
-fn Detour.feel(edit self, hill: Hill, spot: Spot) -> Spot? {
-  ahead = @facing.from(spot)
-  is_blocked = hill.is_clay(ahead)
-  @facing = @facing.turned(if is_blocked { -@hand } else { @hand })
-  if is_blocked { none } else { ahead }
-}
-
-data Scout { spot: Spot, detour: Detour, cells: Int = 0 }
-
-// The quicker of the two walks from a cell that has clay on its right to another in the same column
-// that hasn't. It's none if they come back to where they began, since clay then seals that cell in.
-pub fn way_round(hill: Hill, dammed: Spot) -> Detour? {
-  require not hill.is_clay(dammed) and hill.is_clay(dammed.beside(1))
-
-  // Each cell and facing can follow from only one other, so a walk can't fall into a circle that
-  // leaves out its start. The compiler hasn't proved that.
-  var scouts = [1, -1].map(hand => Scout { spot: dammed, detour: Detour { hand } })
-  loop {
-    for edit scout in scouts {
-      if scout.detour.feel(hill, scout.spot) is some(next) {
-        if next.x > dammed.x {
-          return Detour { hand: scout.detour.hand, column: dammed.x, cells_left: scout.cells }
-        }
-
-        (scout.spot, scout.cells) = (next, scout.cells + 1)
-      }
-
-      if scout.spot == dammed and scout.detour.facing == :right { return none }
-    }
-  }
-}
-
-// That this agrees with a flood is only tested.
-pub fn is_sealed_in(hill: Hill, spot: Spot) -> Bool {
-  not hill.is_clay(spot) and hill.is_clay(spot.beside(1)) and way_round(hill, spot) is none
-}
-
-// The next cell of the walk, or none if it's over. It ends early if the guide has rubbed out the
-// clay at hand, packed it all round, or opened a shorter way.
-pub fn Detour.next(edit self, hill: Hill, spot: Spot) -> Spot? {
-  ahead = @facing.from(spot)
-  is_at_hand = hill.is_clay(ahead) or hill.is_clay(@facing.turned(@hand).from(ahead))
-  if @cells_left > 0 and is_at_hand {
-    @cells_left -= 1
-    for _ in Facing.all {
-      if @feel(hill, spot) is some(next) {
-        if next.x > @column { break }
-        return next
-      }
-    }
-  }
-
-  @cells_left = 0
-  none
 }
 
 // The next cell from one inside clay: up or toward the spring, whichever has less clay to cross.

@@ -3,6 +3,7 @@ import shading { noise, vec2 }
 import ./cell { Cell }
 import ./clay
 import ./dice { Dice }
+import ./drainage { Drainage }
 import ./drop { Drop }
 import ./erosion
 import ./grid { Spot }
@@ -81,23 +82,25 @@ pub fn fall(edit drop: Drop, edit hill: Hill, edit dice: Dice) {
   drop.enter(hill, drop.spot.below())
 }
 
-const further_each_time = 4
+// Dammed water keeps to the way that was found for it, until it's down from the lip of its hollow,
+// or it's under water and past the column where it was dammed. Left to itself from there, it can't
+// get back to where it was, since it neither climbs nor swims upstream.
+pub fn spill(edit drop: Drop, hill: Hill, drainage: Drainage) {
+  if hill.is_clay(drop.spot) { return drop.ooze(hill, drainage) }
+  if hill.is_in_river(drop.spot) { return drop.enter(hill, drop.spot) }
 
-// Water that's dammed by clay works its way round, and spills on the side of the spring. If it runs
-// back into the same hollow, it goes further the next time, so it can't circle for ever.
-pub fn spill(edit drop: Drop, hill: Hill) {
-  if hill.is_clay(drop.spot) { return drop.ooze(hill) }
-  if drop.detour.next(hill, drop.spot) is some(next) { return drop.move_to(hill, next) }
+  (ahead, is_flooded) = (drop.spot.beside(1), hill.is_flooded(drop.spot))
+  if is_flooded and ahead.x > drop.dammed_at and not hill.is_clay(ahead) {
+    return drop.enter(hill, ahead)
+  }
 
-  ahead = drop.spot.beside(1)
-  has_way_out = is_porous(hill.cell(ahead.below())) or hill.is_flooded(ahead)
-  if hill.is_clay(ahead) {
-    drop.detour = clay.way_round(hill, drop.spot) else return drop.ooze(hill)
-  } else if has_way_out and ahead.x > drop.spills_beyond {
-    drop.spills_beyond = ahead.x + further_each_time
-    drop.enter(hill, ahead)
+  next = drainage.way_on(drop.spot)
+  if hill.is_clay(next) and drainage.is_sealed_in(drop.spot) {
+    drop.ooze(hill, drainage)
+  } else if next.y > drop.spot.y and not is_flooded {
+    drop.enter(hill, next)
   } else {
-    drop.move_to(hill, ahead)
+    drop.move_to(hill, next)
   }
 }
 

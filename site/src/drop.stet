@@ -1,9 +1,10 @@
 // One drop of water, on its way from a cloud to the spring. The Hill keeps the stone that it holds.
 import shading { Vec2 }
 import ./cell { Grains }
-import ./clay { Detour }
+import ./clay
 import ./descent
 import ./dice { Dice }
+import ./drainage { Drainage }
 import ./dripstone
 import ./grid { Spot }
 import ./hill { DropId, Hill, Level, are_others_alike }
@@ -28,8 +29,7 @@ pub table Motion | speed: F32 {
 // A drop goes from cell to cell, each time `progress` reaches 1.
 // `heading` is -1 or 1 for left or right, and `range` is how many more cells it will go that way.
 // `surplus` is how many grains it's ready to give back, if it has them.
-// `spills_beyond` is the column that it has to pass if clay dams it again, and `detour` is what's
-// left of its way round a dam.
+// `dammed_at` is the column in which clay last dammed it.
 // `has_seeped` is whether it has come through rock since it last dripped or swam.
 // Other modules can move it only by `move_to`, `enter` and `ooze`.
 pub type Drop {
@@ -42,8 +42,7 @@ pub type Drop {
   pub heading: Int = 1,
   pub range: Int = 0,
   pub surplus: F32 = 0,
-  pub spills_beyond: Int = 0,
-  pub detour: Detour = Detour(),
+  pub readonly dammed_at: Int = 0,
   has_seeped: Bool = false,
 }
   // No drop is led off the edge of the world.
@@ -59,7 +58,9 @@ pub fn Drop.is_aired(self) -> Bool { @surplus > 0 }
 pub fn Drop.position(self) -> Vec2 { @last_spot.center().mix(@spot.center(), @progress) }
 
 pub fn Drop.begin(edit self, motion: Motion) {
-  if motion != @motion { (@motion, @speed) = (motion, motion.speed) }
+  if motion == @motion { return }
+  (@motion, @speed) = (motion, motion.speed)
+  if motion == :spilling { @dammed_at = @spot.x }
 }
 
 // What a drop knows of the times. `base_level` is the level that the river is at, or is making for.
@@ -79,9 +80,13 @@ pub spec fn Drop.goes_on_from(self, before: Drop, hill_before: Hill, hill: Hill)
     and hill.has_only_traded_with(@id, hill_before)
 }
 
-pub fn Drop.step(edit self, edit hill: Hill, edit dice: Dice, era: Era) {
+pub fn Drop.step(edit self, edit hill: Hill, drainage: Drainage, edit dice: Dice, era: Era) {
   proved require @can_hold_stone() or hill.loads[@id] == 0
   claim @can_hold_stone() or hill.loads[@id] == 0
+
+  // No drop is led round clay that has gone, or through clay that no longer seals it in.
+  proved require drainage.is_up_to_date(hill)
+  claim drainage.is_up_to_date(hill)
 
   // A drop keeps its id, and touches no other drop's stone.
   claim @id == old @id
@@ -100,7 +105,7 @@ pub fn Drop.step(edit self, edit hill: Hill, edit dice: Dice, era: Era) {
     @progress -= 1
     @last_spot = @spot
     before = @motion
-    @advance(edit hill, edit dice, era)
+    @advance(edit hill, drainage, edit dice, era)
 
     // Seepage may run along a crack, a ledge or a bed of clay before it drips.
     @has_seeped = (@has_seeped or before == :seeping) and @motion != :swimming
@@ -117,14 +122,15 @@ pub fn Drop.step(edit self, edit hill: Hill, edit dice: Dice, era: Era) {
   }
 }
 
-fn Drop.advance(edit self, edit hill: Hill, edit dice: Dice, era: Era) {
+fn Drop.advance(edit self, edit hill: Hill, drainage: Drainage, edit dice: Dice, era: Era) {
   proved require @can_hold_stone() or hill.loads[@id] == 0
   claim @can_hold_stone() or hill.loads[@id] == 0
   claim @id == old @id and are_others_alike(old hill.loads, hill.loads, @id)
+  claim hill.water_level == old hill.water_level and hill.clay_changes == old hill.clay_changes
 
   // A drop gets into clay only if it was already buried, or was sealed in.
   claim if (old hill).is_clay(@spot) {
-    (old hill).is_clay(old @spot) or clay.is_sealed_in(old hill, old @spot)
+    (old hill).is_clay(old @spot) or drainage.is_sealed_in(old @spot)
   }
 
   match @motion {
@@ -136,7 +142,7 @@ fn Drop.advance(edit self, edit hill: Hill, edit dice: Dice, era: Era) {
     :clinging => dripstone.cling(edit self, edit hill, edit dice, era.year)
     :hanging => dripstone.let_go(edit self, hill)
     :falling => descent.fall(edit self, edit hill, edit dice)
-    :spilling => descent.spill(edit self, hill)
+    :spilling => descent.spill(edit self, hill, drainage)
     :swimming => river.swim(edit self, edit hill, edit dice, era.base_level)
     :leaving => river.leave(edit self, edit hill, edit dice)
     :gone => {}
@@ -167,11 +173,10 @@ pub fn Drop.move_to(edit self, hill: Hill, spot: Spot) {
 
 // A drop that the guide has buried, or sealed in on every side, is squeezed out through the clay.
 // If it stayed, one sealed pocket could gather all the drops that there are, and end the rain.
-pub fn Drop.ooze(edit self, hill: Hill) {
-  proved require hill.is_clay(@spot) or clay.is_sealed_in(hill, @spot)
+pub fn Drop.ooze(edit self, hill: Hill, drainage: Drainage) {
+  proved require hill.is_clay(@spot) or drainage.is_sealed_in(@spot)
 
   next = if hill.is_clay(@spot) { clay.way_out(hill, @spot) } else { @spot.beside(1) }
-  @detour = Detour()
   if next.index() is none { @enter(hill, @spot) } else { @spot = next }
 }
 

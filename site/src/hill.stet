@@ -16,15 +16,20 @@ pub type Load = Int where 0 <= it <= saturation
 // The first row that's under water.
 pub type Level = Int where 0 <= it <= grid.height
 
-// `loads` has the stone that's dissolved in each drop.
+// `loads` has the stone that's dissolved in each drop. `clay_changes` counts the times that a cell
+// in each row has been packed with clay or cleared of it.
 pub type Hill {
   pub readonly cells: List<Cell>,
   pub readonly loads: List<Load>,
   pub readonly carried_out: Int,
   pub readonly total: Int,
   pub readonly water_level: Level,
+  pub readonly clay_changes: List<Int>,
   changes: Changes,
-} where cells.size == grid.cell_count and loads.size == most_drops
+}
+  where cells.size == grid.cell_count
+    and loads.size == most_drops
+    and clay_changes.size == grid.height
   // Solid stone, dissolved stone and stone carried out at the spring keep a constant total.
   claim @cells.sum(cell => cell.limestone + cell.dripstone) + @loads.sum() + @carried_out == @total
   // The rest cover any way of moving stone that's added later, too.
@@ -32,7 +37,18 @@ pub type Hill {
   claim every method except [carry_out] { @carried_out == old @carried_out }
   claim every method except [dissolve, deposit, carry_out] { @loads == old @loads }
   claim every method except [dissolve, deposit, set_seam] { @cells == old @cells }
+  claim every method except [set_seam] { @clay_changes == old @clay_changes }
   claim every method except [set_water_level] { @water_level == old @water_level }
+  // Whatever was worked out from a row's clay holds for as long as its count stays the same.
+  claim every method {
+    every y in 0..grid.height { @clay_changes[y] >= (old @clay_changes)[y] }
+  }
+  claim every method {
+    every spot: Spot {
+      @is_clay(spot) == (old self).is_clay(spot)
+        or @clay_changes[spot.y] > (old @clay_changes)[spot.y]
+    }
+  }
   claim every method {
     every k in 0..grid.cell_count { @cells[k].limestone <= (old @cells)[k].limestone }
   }
@@ -55,6 +71,7 @@ pub fn Hill.new(take cells: List<Cell>, water_level: Level) -> Hill {
     carried_out: 0,
     total,
     water_level,
+    clay_changes: List.filled(grid.height, 0),
     changes: Changes(),
   }
 }
@@ -129,6 +146,8 @@ pub spec fn are_others_alike(before: [Load], after: [Load], drop: DropId) -> Boo
 pub spec fn Hill.has_only_traded_with(self, drop: DropId, since: Hill) -> Bool {
   are_others_alike(since.loads, @loads, drop)
     and @carried_out == since.carried_out
+    and @water_level == since.water_level
+    and @clay_changes == since.clay_changes
     and (every k in 0..grid.cell_count { @cells[k].seam == since.cells[k].seam })
 }
 
@@ -221,6 +240,7 @@ pub fn Hill.set_seam(edit self, spot: Spot, seam: Seam) {
   claim @water_level == old @water_level
 
   index = spot.index() else return
+  if (@cells[index].seam == :clay) != (seam == :clay) { @clay_changes[spot.y] += 1 }
   @cells[index].seam = seam
   @changes.add(index)
 }

@@ -39,6 +39,34 @@ test "water gets over a wall of clay" {
   expect scene.water.drops.is_empty() and scene.hill.loads.sum() == 0
 }
 
+test "the current goes a long way back to stay under water, and not over a dam's low top" {
+  var scene = Scene(:bare)
+  Brush.clay.stroke(edit scene.hill, vec2(540, 203), vec2(540, 300))
+  Brush.clay.stroke(edit scene.hill, vec2(540, 300), vec2(100, 300))
+  flow(edit scene, 20)
+  for _ in 0..5000 {
+    scene.wait(1)
+    expect scene.water.drops.all(drop => scene.hill.is_flooded(drop.spot))
+  }
+
+  expect scene.water.drops.is_empty() and scene.hill.carried_out > 0
+}
+
+test "drops that are climbing a dam turn back when a gap is opened under water" {
+  var scene = Scene(:bare)
+  Brush.clay.stroke(edit scene.hill, vec2(540, 0), vec2(540, 390))
+  flow(edit scene, 250)
+  expect scene.water.drops.any(drop => drop.spot.y < 190)
+
+  Brush.eraser.stroke(edit scene.hill, vec2(540, 230), vec2(540, 260))
+  for _ in 0..2000 {
+    scene.wait(1)
+    expect scene.water.drops.all(drop => drop.spot.x < 545 or scene.hill.is_flooded(drop.spot))
+  }
+
+  expect scene.water.drops.is_empty()
+}
+
 test "the current doesn't jump a wall of clay that's one cell thick" {
   var scene = Scene(:bare)
   scene.hill = Hill(List.filled(grid.cell_count, cell.Cell {}), 204)

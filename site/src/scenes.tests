@@ -3,7 +3,7 @@ import ./cell { Cell }
 import ./dice { Dice }
 import ./drop { Era }
 import ./grid { Spot }
-import ./hill { Hill }
+import ./hill { Hill, Level }
 import ./hillside { Start }
 import ./water { Water }
 
@@ -25,6 +25,18 @@ pub fn Scene.rain_near(edit self, x: Int, steps: Int) {
     @water.add(@hill, Spot { x: x - 20 + @dice.below(41), y: 0 }, :raining)
     @wait(1)
   }
+}
+
+// The picture's top left corner is the grid's. A # is clay, and all the rest is empty.
+pub fn drawn(rows: [Str], water_level: Level = 200) -> Hill {
+  var cells = List.filled(grid.cell_count, Cell {})
+  for y, row in rows {
+    for x, mark in row.bytes {
+      if mark == '#' { cells[y * grid.width + x].seam = :clay }
+    }
+  }
+
+  Hill(cells, water_level)
 }
 
 pub fn cells_in(hill: Hill, left: Int, top: Int, right: Int, bottom: Int) -> List<Cell> {

@@ -1,11 +1,16 @@
 // All the drops that are on their way.
 import ./dice { Dice }
+import ./drainage { Drainage }
 import ./drop { Drop, Era, Motion }
 import ./grid { Spot }
 import ./hill { DropId, Hill, Load, most_drops }
 import ./clay
 
-pub type Water { pub readonly drops: List<Drop> = [], spare_ids: List<DropId> }
+pub type Water {
+  pub readonly drops: List<Drop> = [],
+  spare_ids: List<DropId>,
+  drainage: Drainage = Drainage(),
+}
   // Each id is either spare or belongs to just one drop.
   claim every id in 0..most_drops { times_listed(id, @drops, @spare_ids) == 1 }
   claim every drop in @drops { drop.motion != :gone }
@@ -43,12 +48,14 @@ pub fn Water.step(edit self, edit hill: Hill, edit dice: Dice, era: Era) {
   proved require @carries_all_of(hill.loads)
   claim @carries_all_of(hill.loads)
 
+  @drainage.update(hill)
+
   // A drop changes only the load that has its id, so it can't fill a spare one or another drop.
   proof no_two_drops_share_an_id(self)
   for at, edit drop in @drops {
     invariant every k in at..@drops.size { not @spare_ids.has(@drops[k].id) }
 
-    drop.step(edit hill, edit dice, era)
+    drop.step(edit hill, @drainage, edit dice, era)
     if drop.motion == :gone { @spare_ids.push(drop.id) }
   }
 
