@@ -194,6 +194,32 @@ test "the old gallery's thin roof fills few drops, but feeds its dripstone to th
   expect roof.all(here => here.is_bedrock())
 }
 
+fn is_near(lamp: lamps.Lamp, place: grid.Spot) -> Bool {
+  (lamp.spot.center() - place.center()).length() <= 40
+}
+
+test "the lamps that she takes stay away, while the lower galleries get theirs" {
+  set_time_limit(4m)
+  var world = World(:old_gallery)
+  while world.year < 4200 { world.step() }
+  taken = copy world.lamps.all
+  for lamp in taken { world.apply(:toggle_lamp(lamp.flame())) }
+  expect taken.size >= 3 and world.lamps.all.is_empty()
+
+  while world.year < 100_000 {
+    world.step()
+    expect not world.lamps.all.any(lamp => taken.any(gone => is_near(lamp, gone.spot)))
+  }
+
+  expect world.lamps.all.count(lamp => 230 < lamp.spot.y < 300) >= 3
+  expect world.lamps.all.count(lamp => lamp.spot.y >= 300) >= 3
+
+  // She can still stand one there herself.
+  world.apply(:toggle_lamp(taken[0].flame()))
+  for _ in 0..100 { world.step() }
+  expect world.lamps.all.count(lamp => is_near(lamp, taken[0].spot)) == 1
+}
+
 test "the painter is told of every cell that the water or the guide changes" {
   var world = World(:old_gallery), dice = Dice(3), painted = copy world.hill.cells
   for _ in 0..40 {
