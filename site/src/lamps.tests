@@ -46,3 +46,22 @@ test "a lamp is moved out of a mound that grows over it" {
   lamps.step(Hill(cells, 300))
   expect lamps.all.map(lamp => lamp.spot.x) == [304]
 }
+
+fn distance(a: Spot, b: Spot) -> F32 { (a.center() - b.center()).length() }
+
+test "whichever lamps she stands and takes, none is stood by itself where she took one" (
+  seed: u32,
+) {
+  hill = hillside.make(:old_gallery)
+  var lamps = Lamps(), dice = Dice(seed), taken = List<Spot>()
+  for _ in 0..12 {
+    before = lamps.all.size
+    for _ in 0..dice.below(200) { lamps.light_somewhere(hill, edit dice) }
+    for lamp in lamps.all[before..] { expect taken.all(place => distance(lamp.spot, place) > 40) }
+
+    standing = lamps.all.map(lamp => lamp.spot)
+    aimed_at = lamps.all.get(dice.below(8))?.flame()
+    lamps.toggle(hill, aimed_at else vec2(dice.between(60, 540), 155))
+    taken.extend(standing.filter(spot => not lamps.all.any(lamp => lamp.spot == spot)))
+  }
+}
