@@ -17,6 +17,7 @@ A slice through a limestone hill, drawn in the browser by WebGPU. A hundred thou
 ## How it behaves
 - **Above the water level, dammed water leaves its hollow as a puddle would,** by the lowest lip that lets it out, on whichever side that is. Between ways out that are equally low, it goes toward the spring. A drop on level clay that's within 30 cells of an edge isn't dammed, and runs to the nearer one.
 - **A current that meets clay goes round it under water** wherever such a way leads on to the spring, even if it's the longer way. Only where there's none does it rise above the water level, to cross the dam at its lowest lip. The level itself doesn't rise behind a dam, so those drops are seen to climb.
+- **A lamp that she takes stays away** until she starts again. Its place counts as lit whenever lamps are stood by themselves, and she can still stand one there herself. Chambers elsewhere get their lamps as they open.
 
 ## Open questions
 - **Should every seeping drop fill up?** The spec says that rain takes up stone "until it can hold no more". That's taken as a limit, since a drop also stops gaining when the pores along its way are spent. To fill all the rain of a hundred thousand years would take more than half of the stone in the old gallery's roof, and leave no roof. So many drops there stay nearer blue than gold. Left alone, the median drop comes out of the rock with about this many of the 25,000 grains that it could hold:
@@ -31,7 +32,6 @@ A slice through a limestone hill, drawn in the browser by WebGPU. A hundred thou
 - **Should a stream leave dripstone too?** Only water that has seeped through rock gives stone back. Runoff that pours down a crack holds little, and goes on widening its shaft. So a crack from the grass makes a waterfall, and not a column.
 - **Should an open shaft take the runoff without its crack?** Runoff goes down only at the scratch itself. Rub that out, and nine drops in ten pass over the hole. If they went in at its rim, shafts would never stop widening, and after a quarter of an hour the first two would have taken nearly a third of the roof.
 - **Should a cave be kept?** A reload loses it, and Start again doesn't ask first.
-- **Should a chamber stay dark when she takes its lamp?** Unless time is paused, it gets another within about ten seconds.
 
 ## The rules
 Stone is counted in whole grains, and only site/src/hill.stet can move one. The compiler checks that nothing in the page asks it to but a drop's own step.
@@ -44,6 +44,7 @@ Stone is counted in whole grains, and only site/src/hill.stet can move one. The 
 - **Seeping.** A drop takes stone from the pore that it tries, unless it's full, that pore is spent, or clay is in the way. That never turns rock into a hole. Which pores it tries, and how much it gets, are only tested.
 - **Dripstone** forms only in a cell that has air on one of its four sides, and never under water or in clay. Air is a cell above the water level that's less than half full and isn't clay. That a drip does leave some, and not in mid-air, is only tested.
 - **Clay.** No drop starts in clay, or moves into or across it, unless it's already buried or is found to be sealed in. That finding is made again whenever the clay or the level has changed. That it's right is only tested, against a plain flood. No drop moves off the grid. A drop takes stone from a cell, or leaves some there, only if a row and a column with no clay in them lead to it.
+- **Lamps.** The place from which she takes a lamp is remembered until she starts again, and no lamp is stood by itself within 40 cells of it. That other chambers do get lamps, and that none is moved that near to make way for a mound, are only tested.
 - **Nothing else changes.** Dissolving and depositing change no other cell or drop, and no crack or clay. Cracks, clay and the water level neither add stone nor remove it, and nothing that moves stone or marks a cell moves the level.
 
 ### Checked as it runs
@@ -53,7 +54,7 @@ Types keep each cell from overflowing and the water level on the grid. Where the
 - Where the water goes: that cracks become shafts, that clay sheds water, that a passage opens to the spring, and that every drop gets out. That no drop climbs higher than it must is tested against a plain flood, in drawn tangles and mazes of clay.
 - How full the rain gets, as in the table above, and the shapes of stalactites, mounds, columns and curtains.
 - The controls, including each tool by the keys alone, pinching, scrolling and dragging the view, and a stroke or a drag of the water level while zoomed in.
-- The lamps, the visitors, the bats, the page's text and the picture, and that the painter hears of every cell that changes.
+- The rest of the lamps, the visitors, the bats, the page's text and the picture, and that the painter hears of every cell that changes.
 
 The tests don't look at the rain in the sky, the clouds, the fossils, the wet trails, the shadows or the gold of a full drop. The picture has only been seen on Chromium's software GPU.
 

@@ -6,6 +6,7 @@ import ./drop { Drop }
 import ./hand { Hillside, WaterHandle }
 import ./hill { Hill }
 import ./keys
+import ./lamps { Lamps }
 import ./readout { Readout }
 import ./session
 import ./toolbar { Toolbar }
@@ -21,9 +22,10 @@ claim never uses Hill.carry_out except [Drop.step]
 claim never uses Hill.dissolve except [Drop.dissolve]
 claim never uses Hill.deposit except [Drop.deposit]
 
-// Nothing gets round the claims by putting a new hill or drop in the place of an old one.
+// Nothing gets round the claims by putting a new hill, drop or set of lamps in an old one's place.
 claim never uses Hill.new except [World.new]
 claim never uses Drop.new except [Water.add]
+claim never uses Lamps.new except [World.new]
 
 view Page() {
   <main class="dark" on.keydown={keys.press(event)}>

@@ -10,12 +10,21 @@ const most_placed_for_her = 20
 const spacing = 92
 const grasp = 12
 
+// No lamp comes this near by itself to a place from which she has taken one.
+const kept_clear = 40
+
 // `glow` rises from 0 to 1 as a lamp warms up.
 pub data Lamp { spot: Spot, glow: F32 = 0 }
 
 pub fn Lamp.flame(self) -> Vec2 { @spot.center() - vec2(0, 6) }
 
-pub type Lamps { pub readonly all: List<Lamp> = [] }
+// `taken` has the places from which the guide has taken a lamp.
+pub type Lamps { pub readonly all: List<Lamp> = [], taken: Set<Spot> = Set() }
+  // No such place is forgotten, and only these two methods stand a lamp.
+  claim every method {
+    every place in old @taken { @taken.has(place) }
+  }
+  claim every method except [light_somewhere, toggle] { @all.size <= old @all.size }
 
 pub fn Lamps.new() -> Lamps { Lamps {} }
 
@@ -25,7 +34,7 @@ pub fn Lamps.step(edit self, hill: Hill) {
   for edit lamp in @all {
     lamp.glow = min(lamp.glow + 0.015, 1)
     if not hill.cell(lamp.spot.below()).is_bedrock() { lamp.spot = lamp.spot.below() }
-    if not is_clear(hill, lamp.spot) { lamp.move_aside(hill) }
+    if not is_clear(hill, lamp.spot) { lamp.move_aside(hill, @taken) }
   }
 
   @all.retain(
@@ -39,26 +48,51 @@ fn is_clear(hill: Hill, floor: Spot) -> Bool {
 }
 
 // A mound is growing over the lamp.
-fn Lamp.move_aside(edit self, hill: Hill) {
+fn Lamp.move_aside(edit self, hill: Hill, taken: Set<Spot>) {
   nearby =
     [4, -4, 8, -8, 14, -14].filter_map(across => floor_under(hill, @flame() + vec2(F32(across), 0)))
-  @spot = nearby.first_where(floor => is_clear(hill, floor) and floor.y < @spot.y + 12) else @spot
+  @spot = nearby.first_where(floor => {
+    is_clear(hill, floor)
+      and floor.y < @spot.y + 12
+      and taken.all(place => is_near(@spot, place) or not is_near(floor, place))
+  }) else @spot
 }
 
-// Tries one place at random, and puts a lamp there if it's in a dark chamber.
-pub fn Lamps.light_somewhere(edit self, hill: Hill, edit dice: Dice) {
-  floor = random_floor(hill, edit dice) else return
+fn is_near(a: Spot, b: Spot) -> Bool {
+  (across, down) = (a.x - b.x, a.y - b.y)
+  across * across + down * down <= kept_clear * kept_clear
+}
 
-  // Galleries are long and low, so a lamp that's well above or below is in another one.
-  is_dark =
-    @all.all(lamp => ((lamp.spot.center() - floor.center()) * vec2(1, 2)).length() > spacing)
-  if is_dark and @all.size < most_placed_for_her { @all.push(Lamp { spot: floor }) }
+// Galleries are long and low, so a lamp that's well above or below is in another one.
+fn is_lit_from(floor: Spot, place: Spot) -> Bool {
+  (across, down) = (floor.x - place.x, floor.y - place.y)
+  across * across + 4 * down * down <= spacing * spacing
+}
+
+// Tries one place at random, and puts a lamp there if it's in a dark chamber. A place from which
+// the guide has taken a lamp counts as lit.
+pub fn Lamps.light_somewhere(edit self, hill: Hill, edit dice: Dice) {
+  claim every k in 0..old @all.size { identical(@all[k], (old @all)[k]) }
+  claim every k in old @all.size..@all.size {
+    every place in @taken { not is_near(@all[k].spot, place) }
+  }
+
+  floor = random_floor(hill, edit dice) else return
+  is_lit = @all.any(lamp => is_lit_from(floor, lamp.spot))
+    or @taken.any(place => is_lit_from(floor, place))
+  if not is_lit and @all.size < most_placed_for_her { @all.push(Lamp { spot: floor }) }
 }
 
 // Takes away the lamp that's here, or else stands one on the floor below.
 pub fn Lamps.toggle(edit self, hill: Hill, at: Vec2) {
+  claim if @all.size < old @all.size {
+    every lamp in old @all {
+      @all.any(left => left.spot == lamp.spot) or @taken.has(lamp.spot)
+    }
+  }
+
   if @all.find_where(lamp => (lamp.flame() - at).length() < grasp) is some(index) {
-    _ = @all.remove(index)
+    @taken.add(@all.remove(index).spot)
   } else if floor_under(hill, at) is some(floor) {
     if @all.size == most_lamps { _ = @all.remove(0) }
     @all.push(Lamp { spot: floor, glow: 1 })

@@ -47,6 +47,16 @@ test "a lamp is moved out of a mound that grows over it" {
   expect lamps.all.map(lamp => lamp.spot.x) == [304]
 }
 
+test "a lamp isn't moved out of a mound toward a place where she took one" {
+  bare_floor = hillside.make(:old_gallery)
+  var lamps = Lamps(), cells = bare_floor.cells
+  for x in [300, 340] { lamps.toggle(bare_floor, vec2(F32(x), 150)) }
+  lamps.toggle(bare_floor, lamps.all[1].flame())
+  for y in 150..lamps.all[0].spot.y { cells[y * grid.width + 300] = Cell { dripstone: 1600 } }
+  lamps.step(Hill(cells, 300))
+  expect lamps.all.map(lamp => lamp.spot.x) == [296]
+}
+
 fn distance(a: Spot, b: Spot) -> F32 { (a.center() - b.center()).length() }
 
 test "whichever lamps she stands and takes, none is stood by itself where she took one" (

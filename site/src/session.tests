@@ -45,7 +45,7 @@ test "by the ice age, the picture has banded new dripstone, a flooded gallery, s
   expect color_near(tab, mammoth.at - vec2(0, 8)).b < 60
 }
 
-test "the pointer is a torch, and a tap with the lamp takes one away" {
+test "the pointer is a torch, and a tap with the lamp takes one away until she starts again" {
   set_time_limit(20m)
   (tab, now) = open_paused()
   flame = now.lamps.all[0].flame()
@@ -56,4 +56,9 @@ test "the pointer is a torch, and a tap with the lamp takes one away" {
   tab.point_at(css("canvas"), 330.0, 165.0)
   watch(tab, 0s)
   expect color_near(tab, flame).g < 200 and color(tab, 330, 165).g > 240
+
+  tab.click("Start again")
+  tab.click("Start with an old gallery")
+  watch(tab, 0s)
+  expect now.lamps.all.all(lamp => color_near(tab, lamp.flame()).g > 240)
 }
