@@ -1,6 +1,8 @@
 import shading { vec2 }
-import test_tabs { open_tab }
+import test_tabs { open_tab, wait }
+import ./draw/droplets { Droplet }
 import ./draw/woods
+import ./drop { Drop }
 import ./land
 import ./grid { Spot }
 import ./hill { Hill }
@@ -48,6 +50,42 @@ test "fresh rain pours from a crack, and is blue" {
   crack = find_crack(World(:old_gallery).hill, 130)
   stream = [142, 146, 150, 154].flat_map(y => colors(tab, crack.x - 5, crack.x + 5, y))
   expect stream.any(seen => seen.b > 190 and seen.b > seen.r + 30)
+}
+
+// Whether a drop is falling clear of any stone, so that only the cave's wall is behind it.
+fn is_in_mid_air(drop: Drop, hill: Hill) -> Bool {
+  (x, y) = (drop.spot.x, drop.spot.y)
+  drop.motion == :falling
+    and not hill.is_flooded(drop.spot)
+    and cells_in(hill, x - 2, y - 2, x + 3, y + 3).all(here => here.stone() == 0)
+}
+
+test "at year 5,000 a drip with 4,000 grains is gold, and the rain from a crack is still blue" {
+  set_time_limit(20m)
+  var (tab, now) = open_paused()
+  tab.click("Fast")
+  wait(3s)
+  tab.click("Pause")
+  watch(tab, 0s)
+
+  // The world is the same wherever it runs, and the stone that's dissolved shows at which step it
+  // is.
+  while now.year < 5000 or not tab.is_visible(now.hill.loads.sum().with_commas()) {
+    now.step()
+    expect now.year < 5200
+  }
+
+  falling = now.water.drops.filter(drop => is_in_mid_air(drop, now.hill))
+  drips = falling.filter(drop => now.hill.loads[drop.id] >= 4000)
+  stream = falling.filter(drop => not drop.is_aired())
+  (gold, blue) = (
+    drips.map(drop => color_near(tab, Droplet.of(drop, now.hill).at)),
+    stream.map(drop => color_near(tab, Droplet.of(drop, now.hill).at)),
+  )
+  expect not gold.is_empty() and gold.all(seen => seen.r > seen.b + 60)
+
+  // A few of these are lost against a lit wall.
+  expect blue.count(seen => seen.b > seen.r + 60) > blue.size / 2
 }
 
 test "each lamp shines, and lights the wall behind it" {
