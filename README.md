@@ -18,6 +18,7 @@ A slice through a limestone hill, drawn in the browser by WebGPU. A hundred thou
 - **Above the water level, dammed water leaves its hollow as a puddle would,** by the lowest lip that lets it out, on whichever side that is. Between ways out that are equally low, it goes toward the spring. A drop on level clay that's within 30 cells of an edge isn't dammed, and runs to the nearer one.
 - **A current that meets clay goes round it under water** wherever such a way leads on to the spring, even if it's the longer way. Only where there's none does it rise above the water level, to cross the dam at its lowest lip. The level itself doesn't rise behind a dam, so those drops are seen to climb.
 - **A lamp that she takes stays away** until she starts again. Its place counts as lit whenever lamps are stood by themselves, and she can still stand one there herself. Chambers elsewhere get their lamps as they open.
+- **An empty drop is blue, and one with 4,000 grains is gold.** The gold goes on deepening until the drop is full, at 25,000.
 
 ## Open questions
 - **Should every seeping drop fill up?** The spec says that rain takes up stone "until it can hold no more". That's taken as a limit, since a drop also stops gaining when the pores along its way are spent. To fill all the rain of a hundred thousand years would take more than half of the stone in the old gallery's roof, and leave no roof. So many drops there stay nearer blue than gold. Left alone, the median drop comes out of the rock with about this many of the 25,000 grains that it could hold:
@@ -54,9 +55,10 @@ Types keep each cell from overflowing and the water level on the grid. Where the
 - Where the water goes: that cracks become shafts, that clay sheds water, that a passage opens to the spring, and that every drop gets out. That no drop climbs higher than it must is tested against a plain flood, in drawn tangles and mazes of clay.
 - How full the rain gets, as in the table above, and the shapes of stalactites, mounds, columns and curtains.
 - The controls, including each tool by the keys alone, pinching, scrolling and dragging the view, and a stroke or a drag of the water level while zoomed in.
+- The color of a drop at every hundredth grain, and that the picture shows gold drips and a blue stream.
 - The rest of the lamps, the visitors, the bats, the page's text and the picture, and that the painter hears of every cell that changes.
 
-The tests don't look at the rain in the sky, the clouds, the fossils, the wet trails, the shadows or the gold of a full drop. The picture has only been seen on Chromium's software GPU.
+The tests don't look at the rain in the sky, the clouds, the fossils, the wet trails or the shadows. The picture has only been seen on Chromium's software GPU.
 
 It's a toy, and not a geologist's model. Stalactites are slender and the slice is thick, so a grain of dripstone covers six times as much of the picture as a grain of limestone. Water runs past a column and isn't dammed by it, and nothing ever collapses.
 

@@ -1,13 +1,17 @@
 // The drops themselves. Fresh rain is blue, and turns gold as it fills with stone.
-import shading { Quad, Rgb, Rgba, Vec2, saturate, sin, smoothstep, sqrt, srgb, vec2 }
+import shading { Quad, Rgb, Rgba, Vec2, saturate, sin, smoothstep, srgb, vec2 }
 import ../drop { Drop, Motion }
 import ../hill { Hill, saturation }
 import ../river
 
 const fresh = srgb(0x58c8ff)
-const laden = srgb(0xffd772)
+const laden = srgb(0xffd04e)
+const saturated = srgb(0xffb000)
 
-pub data Droplet { at: Vec2, tail: Vec2, fullness: F32, brightness: F32 }
+// A drop is as gold as `laden` once it holds this many grains, which is about what a drip does.
+const laden_at = 4000
+
+pub data Droplet { at: Vec2, tail: Vec2, grains: F32, brightness: F32 }
 
 // The river and the turf are crowded, so each drop there is faint.
 table brightness_of(motion: Motion) -> F32 {
@@ -31,7 +35,7 @@ pub fn Droplet.of(drop: Drop, hill: Hill) -> Droplet {
   Droplet {
     at: drop.position() + vec2(spray, 0),
     tail: travel * -1.7 - vec2(0, 0.01),
-    fullness: F32(hill.loads[drop.id]) / F32(saturation),
+    grains: F32(hill.loads[drop.id]),
     brightness: brightness_of(drop.motion)
       * (if drop.motion == :leaving { F32(drop.range) / F32(river.plume_length) } else { 1 }),
   }
@@ -39,11 +43,20 @@ pub fn Droplet.of(drop: Drop, hill: Hill) -> Droplet {
 
 pub fn Droplet.quad(self, radius: F32) -> Quad { Quad.stroke(@at, @at + @tail, radius) }
 
+// Blue and gold mix to grey, so a drop turns slowly at first and then quickly. That also keeps the
+// stream from a crack blue.
+fn color_of(grains: F32) -> Rgb {
+  share = grains / laden_at
+  fresh
+    .mix(laden, smoothstep(0, 1, share * share))
+    .mix(saturated, saturate((grains - laden_at) / (saturation - laden_at)))
+}
+
 pub fn Droplet.color_at(self, at: Vec2, radius: F32) -> Rgba {
   along = saturate((at - @at).dot(@tail) / @tail.length_squared())
   distance = (at - @at - @tail * along).length()
-  color: Rgb = fresh.mix(laden, smoothstep(0.1, 0.8, sqrt(@fullness)))
-  color.with_alpha(smoothstep(radius, radius * 0.3, distance) * (1 - along * 0.85) * @brightness)
+  color_of(@grains)
+    .with_alpha(smoothstep(radius, radius * 0.3, distance) * (1 - along * 0.85) * @brightness)
 }
 
 // A trace is as bright as the brightest drop to pass, so a crowd of faint ones doesn't add up.
