@@ -19,20 +19,16 @@ A slice through a limestone hill, drawn in the browser by WebGPU. A hundred thou
 - **A current that meets clay goes round it under water** wherever such a way leads on to the spring, even if it's the longer way. Only where there's none does it rise above the water level, to cross the dam at its lowest lip. The level itself doesn't rise behind a dam, so those drops are seen to climb.
 - **A lamp that she takes stays away** until she starts again. Its place counts as lit whenever lamps are stood by themselves, and she can still stand one there herself. Chambers elsewhere get their lamps as they open.
 - **An empty drop is blue, and one with 4,000 grains is gold.** The gold goes on deepening until the drop is full, at 25,000.
-
-## Open questions
-- **Should every seeping drop fill up?** The spec says that rain takes up stone "until it can hold no more". That's taken as a limit, since a drop also stops gaining when the pores along its way are spent. To fill all the rain of a hundred thousand years would take more than half of the stone in the old gallery's roof, and leave no roof. So many drops there stay nearer blue than gold. Left alone, the median drop comes out of the rock with about this many of the 25,000 grains that it could hold:
+- **Water that clay seals in is squeezed out** through the clay, as is a drop that clay is laid on. Otherwise one pocket could gather all 6,000 drops, and the rain would stop.
+- **Only seepage leaves dripstone.** A stream down a crack doesn't, so a crack from the grass makes a waterfall and not a column.
+- **Runoff goes down only at a crack.** Once that's rubbed out, most of it passes over the open shaft.
+- **A reload loses the cave,** and Start again doesn't ask first.
+- **"Until it can hold no more" is a limit.** Not every drop fills, since the pores along its way may be spent. Left alone, the median drop comes out of the rock with about this many grains:
 
   | Start | Years 0 to 10,000 | Years 90,000 to 100,000 |
   |-|-|-|
   | Solid rock | 25,000 | 12,000 |
   | Old gallery | 6,000 | 4,000 |
-
-  Dripstone is still growing at the end. After that, the supply goes on fading. Hungrier rain can fill the old gallery's first drops, but then its last hold about 3,000.
-- **Should water that's sealed in by clay stay there?** It's squeezed out through the clay, as is a drop that clay is laid on. Otherwise groundwater would gather all 6,000 drops in one pocket, and the rain would stop.
-- **Should a stream leave dripstone too?** Only water that has seeped through rock gives stone back. Runoff that pours down a crack holds little, and goes on widening its shaft. So a crack from the grass makes a waterfall, and not a column.
-- **Should an open shaft take the runoff without its crack?** Runoff goes down only at the scratch itself. Rub that out, and nine drops in ten pass over the hole. If they went in at its rim, shafts would never stop widening, and after a quarter of an hour the first two would have taken nearly a third of the roof.
-- **Should a cave be kept?** A reload loses it, and Start again doesn't ask first.
 
 ## The rules
 Stone is counted in whole grains, and only site/src/hill.stet can move one. The compiler checks that nothing in the page asks it to but a drop's own step.
@@ -58,7 +54,7 @@ Types keep each cell from overflowing and the water level on the grid. Where the
 - The color of a drop at every hundredth grain, and that the picture shows gold drips and a blue stream.
 - The rest of the lamps, the visitors, the bats, the page's text and the picture, and that the painter hears of every cell that changes.
 
-The tests don't look at the rain in the sky, the clouds, the fossils, the wet trails or the shadows. The picture has only been seen on Chromium's software GPU.
+The page's pace has only been timed by hand. The tests don't look at the rain in the sky, the clouds, the fossils, the wet trails or the shadows. The picture has only been seen on Chromium's software GPU.
 
 It's a toy, and not a geologist's model. Stalactites are slender and the slice is thick, so a grain of dripstone covers six times as much of the picture as a grain of limestone. Water runs past a column and isn't dammed by it, and nothing ever collapses.
 
