@@ -12,17 +12,32 @@ A slice through a limestone hill, drawn in the browser by WebGPU. A hundred thou
 - **Drag the water level** by its handle. The river cuts down by itself until you do.
 - Hold a **cloudburst** over one spot, stand **lamps** in the chambers, and **zoom in** on the bands. In the cave, the pointer is a torch.
 - Pause, run four times as fast, or start again, from an old gallery or from solid rock.
+- **Go to any year** by tapping or dragging the timeline, which has a mark for each deed. Left and Right go 1,000 years, and Home goes to year 0.
+- **Undo** a deed or a Start again, by the button, Ctrl+Z or Cmd+Z, and so on back to when the page opened.
 - With **only a keyboard**, W, A, S and D move a crosshair, which pushes the view along at the window's edge. Shift drags the tool, and E taps with it, or brings a cloudburst and ends it. The keyboard button lists all the keys.
+
+## Her story
+Her **story** is its start and her deeds, each at its moment. A **deed** is one whole stroke, cloudburst, lamp stood or taken, or drag of the water level. The same story at the same year is the same cave, however she got there.
+
+- **Key presses make one deed** if they do the same kind of thing, under a second apart, with no other deed between them. Up and Down are one kind, and so is each tool.
+- **These aren't deeds:** looking about, changing pace, a tap with the lamp that neither stands nor takes one, and pushing the water against its limit. A finger brings a cloudburst only once it has moved or stayed a quarter of a second, so that a pinch brings none.
+- **She arrives paused,** at the first step that isn't before the year she chose. A step is seven years. What she did in a year has already happened when she arrives in it.
+- **A year up to 100,000 that the story has shown comes within two seconds.** The page hurries to any other, and she can do no deed on the way. Choosing a pace stops it where it is, unless it's within 1,400 years of the end. Left and Right count from the year that she's making for.
+- **A deed happens again** as time passes its mark. A new one drops all later deeds, and ends one that's being replayed. It doesn't end one that she's still doing, as when she moves the water under a cloud that she holds. Going to a year, Undo and Start again do.
+- **Undo returns her to the moment before,** paused, with the story as it was then, dropped deeds included. There's no redo.
+- **The story is kept in her browser,** and a reload plays it from year 0, with nothing to undo. If it can't be read, the page opens as on a first visit. If it can't be kept, the page says so and plays on. Of two tabs, the last to change its story is kept, and neither disturbs the other.
 
 ## How it behaves
 - **Above the water level, dammed water leaves its hollow as a puddle would,** by the lowest lip that lets it out, on whichever side that is. Between ways out that are equally low, it goes toward the spring. A drop on level clay that's within 30 cells of an edge isn't dammed, and runs to the nearer one.
 - **A current that meets clay goes round it under water** wherever such a way leads on to the spring, even if it's the longer way. Only where there's none does it rise above the water level, to cross the dam at its lowest lip. The level itself doesn't rise behind a dam, so those drops are seen to climb.
-- **A lamp that she takes stays away** until she starts again. Its place counts as lit whenever lamps are stood by themselves, and she can still stand one there herself. Chambers elsewhere get their lamps as they open.
+- **A lamp that she takes stays away** for the rest of the story. Its place counts as lit whenever lamps are stood by themselves, and she can still stand one there herself. Chambers elsewhere get their lamps as they open.
 - **An empty drop is blue, and one with 4,000 grains is gold.** The gold goes on deepening until the drop is full, at 25,000.
 - **Water that clay seals in is squeezed out** through the clay, as is a drop that clay is laid on. Otherwise one pocket could gather all 6,000 drops, and the rain would stop.
 - **Only seepage leaves dripstone.** A stream down a crack doesn't, so a crack from the grass makes a waterfall and not a column.
 - **Runoff goes down only at a crack.** Once that's rubbed out, most of it passes over the open shaft.
-- **A reload loses the cave,** and Start again doesn't ask first.
+- **With under 100,000 grains of dripstone,** the remarks don't speak of dripping, bands or columns. They say that dripstone needs a chamber with air in it.
+- **The water's handle stays in the window,** clear of the other controls. While it waits at an edge, a drag still moves the water as far as the pointer goes.
+- **Start again doesn't ask first,** since it can be undone.
 - **"Until it can hold no more" is a limit.** Not every drop fills, since the pores along its way may be spent. Left alone, the median drop comes out of the rock with about this many grains:
 
   | Start | Years 0 to 10,000 | Years 90,000 to 100,000 |
