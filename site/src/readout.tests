@@ -1,6 +1,6 @@
 import test_tabs { BrowserTab, css, role, wait }
 import ./pictures { color, open_cave, watch }
-import ./story { Remark }
+import ./remarks { Remark }
 import ./tools { Tool }
 import ./world { World }
 

@@ -7,10 +7,10 @@ import extra/gestures { Motion }
 import ./camera { Camera }
 import ./draw/painter { Painter }
 import ./hillside { Start }
-import ./story { Remark }
+import ./remarks { Remark }
 import ./tally { Tally }
 import ./tools { Pace, Tool }
-import ./world { Deed, World, highest_water, lowest_water }
+import ./world { Act, World, highest_water, lowest_water }
 
 const step_seconds = 1.0 / 60.0
 
@@ -31,7 +31,7 @@ var torch: Vec2? = none
 var cloud: F32? = none
 
 // Handlers leave these for the next frame, since the world belongs to the task that plays it.
-var deeds: List<Deed> = []
+var acts: List<Act> = []
 var next_start: Start? = none
 
 pub fn draw_on(canvas: HTMLCanvasElement) { @screen = canvas }
@@ -41,7 +41,7 @@ pub fn zoom_by(scale: F64) { @eye.zoom_by(scale) }
 pub fn pick(chosen: Tool) { (@tool, @cloud) = (chosen, none) }
 pub fn set_pace(chosen: Pace) { @pace = chosen }
 pub fn start_again(start: Start) { @next_start = start }
-fn ask(deed: Deed) { @deeds.push(deed) }
+fn ask(act: Act) { @acts.push(act) }
 pub fn hold_torch(at: Vec2?) { @torch = at }
 
 pub fn hold_cloud(at: Vec2?) {
@@ -108,8 +108,8 @@ fn play_on_this_gpu(edit world: World, canvas: HTMLCanvasElement) {
       painter = Painter(world)
     }
 
-    for deed in replace(edit @deeds, []) { world.apply(deed) }
-    world.cloudburst = @cloud
+    for act in replace(edit @acts, []) { world.apply(act) }
+    world.apply(if @cloud is some(x) { :hold_cloud(x) } else { :end_cloud })
 
     // Steps are all the same length. A hidden tab gets no frames, so the gap is limited.
     unspent += min((now - last_frame) / 1000.0, 0.1) * @pace.rate
@@ -129,7 +129,7 @@ fn play_on_this_gpu(edit world: World, canvas: HTMLCanvasElement) {
 
 fn report(world: World) {
   (@year, @water_level) = (world.year, world.hill.water_level)
-  (@remark, @stone) = (story.remark_on(world), Tally.of(world.hill))
+  (@remark, @stone) = (remarks.remark_on(world), Tally.of(world.hill))
 }
 
 fn fit_window(canvas: HTMLCanvasElement) {

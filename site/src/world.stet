@@ -28,7 +28,13 @@ const inflow = 3
 pub const highest_water = 120
 pub const lowest_water = 345
 
-pub type Deed = stroke(Brush, from: Vec2, to: Vec2) | toggle_lamp(at: Vec2) | set_level(row: Int)
+// All that the guide can do to the world. One of her deeds may be many acts, as a stroke is.
+pub type Act =
+  | stroke(Brush, from: Vec2, to: Vec2)
+  | toggle_lamp(at: Vec2)
+  | set_level(row: Int)
+  | hold_cloud(x: F32)
+  | end_cloud
 
 // `cloudburst` is where the guide is holding a cloud. Once she has moved the water level, the river
 // no longer cuts down by itself.
@@ -40,7 +46,7 @@ pub type World {
   pub readonly colony: List<Bat> = [],
   pub readonly year: Int = 0,
   pub readonly base_level: Level = hillside.first_water_level,
-  pub cloudburst: F32? = none,
+  pub readonly cloudburst: F32? = none,
   is_level_held: Bool = false,
   dice: Dice,
 }
@@ -87,8 +93,8 @@ pub fn World.drain_changes(edit self) -> List<Index> { @hill.drain_changes() }
 
 pub fn World.climate(self) -> Climate { climate.in_year(@year) }
 
-pub fn World.apply(edit self, deed: Deed) {
-  match deed {
+pub fn World.apply(edit self, act: Act) {
+  match act {
     :stroke(with_brush, from, to) => with_brush.stroke(edit @hill, from, to)
     :toggle_lamp(at) => @lamps.toggle(@hill, at)
     :set_level(row) => {
@@ -96,6 +102,8 @@ pub fn World.apply(edit self, deed: Deed) {
       @hill.set_water_level(@base_level)
       @is_level_held = true
     }
+    :hold_cloud(x) => @cloudburst = x
+    :end_cloud => @cloudburst = none
   }
 }
 

@@ -1,5 +1,5 @@
 import ./scenes { cells_in, flood_reaches }
-import ./story { Remark }
+import ./remarks { Remark }
 
 fn counted_stone(world: World) -> Int {
   world.hill.cells.sum(here => here.limestone + here.dripstone)
@@ -7,7 +7,7 @@ fn counted_stone(world: World) -> Int {
     + world.hill.carried_out
 }
 
-fn random_deed(edit dice: Dice) -> Deed {
+fn random_act(edit dice: Dice) -> Act {
   from = vec2(dice.between(-30, 750), dice.between(30, 420))
   to = from + dice.direction() * dice.between(0, 160)
   match dice.below(10) {
@@ -21,11 +21,11 @@ fn random_deed(edit dice: Dice) -> Deed {
 
 // Only the drops that are still on their way are counted, so one that vanished with stone in it
 // would show. One that was trapped for good would leave less rain for the rest of the hill.
-fn meddle_and_drain(seed: Int, deeds: Int) {
+fn meddle_and_drain(seed: Int, acts: Int) {
   var world = World(if seed % 2 == 0 { :bare } else { :old_gallery }), dice = Dice(u32(seed))
-  for _ in 0..deeds {
-    world.apply(random_deed(edit dice))
-    world.cloudburst = dice.between(-50, 800)
+  for _ in 0..acts {
+    world.apply(random_act(edit dice))
+    world.apply(:hold_cloud(dice.between(-50, 800)))
     for _ in 0..5 { world.step() }
   }
 
@@ -140,17 +140,17 @@ test "groundwater that's sealed in doesn't use up the drops that the rain needs"
 
 test "left alone for a hundred thousand years, solid rock becomes a decorated cave over a river" {
   set_time_limit(4m)
-  var world = World(:bare), remarks = Set<Remark>()
+  var world = World(:bare), said = Set<Remark>()
   while world.year < 100_000 {
     world.step()
-    remarks.add(story.remark_on(world))
+    said.add(remarks.remark_on(world))
   }
 
   gallery = cells_in(world.hill, 100, 225, 560, 265)
   expect gallery.count(here => here.is_open()) > gallery.size / 2
   expect gallery.count(here => here.dripstone > 1000) > 1000
   for x in 100..560 { expect world.hill.cell(grid.Spot { x, y: 334 }).is_open() }
-  expect remarks.size == Remark.all.size
+  expect said.size == Remark.all.size
   expect counted_stone(world) == World(:bare).hill.total
 }
 
@@ -223,7 +223,7 @@ test "the lamps that she takes stay away, while the lower galleries get theirs" 
 test "the painter is told of every cell that the water or the guide changes" {
   var world = World(:old_gallery), dice = Dice(3), painted = copy world.hill.cells
   for _ in 0..40 {
-    world.apply(random_deed(edit dice))
+    world.apply(random_act(edit dice))
     world.step()
     for index in world.drain_changes() { painted[index] = world.hill.cells[index] }
   }
@@ -241,7 +241,7 @@ test "the water stays where the guide puts it, within its limits" {
 
 test "a cloudburst sends more water into the rock under it" {
   var dry = World(:bare), wet = World(:bare)
-  wet.cloudburst = 300
+  wet.apply(:hold_cloud(300))
   for _ in 0..200 {
     dry.step()
     wet.step()
