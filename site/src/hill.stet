@@ -16,13 +16,15 @@ pub type Load = Int where 0 <= it <= saturation
 // The first row that's under water.
 pub type Level = Int where 0 <= it <= grid.height
 
-// `loads` has the stone that's dissolved in each drop. `clay_changes` counts the times that a cell
-// in each row has been packed with clay or cleared of it.
+// `loads` has the stone that's dissolved in each drop, and `dripstone` is how much the cells have in
+// all. `clay_changes` counts the times that a cell in each row has been packed with clay or cleared
+// of it.
 pub type Hill {
   pub readonly cells: List<Cell>,
   pub readonly loads: List<Load>,
   pub readonly carried_out: Int,
   pub readonly total: Int,
+  pub readonly dripstone: Int,
   pub readonly water_level: Level,
   pub readonly clay_changes: List<Int>,
   changes: Changes,
@@ -32,6 +34,7 @@ pub type Hill {
     and clay_changes.size == grid.height
   // Solid stone, dissolved stone and stone carried out at the spring keep a constant total.
   claim @cells.sum(cell => cell.limestone + cell.dripstone) + @loads.sum() + @carried_out == @total
+  claim @dripstone == @cells.sum(cell => cell.dripstone)
   // The rest cover any way of moving stone that's added later, too.
   claim every method { @total == old @total }
   claim every method except [carry_out] { @carried_out == old @carried_out }
@@ -65,11 +68,13 @@ pub fn Hill.new(take cells: List<Cell>, water_level: Level) -> Hill {
   claim result.carried_out == 0 and every load in result.loads { load == 0 }
 
   total = cells.sum(cell => cell.stone())
+  dripstone = cells.sum(cell => cell.dripstone)
   Hill {
     cells,
     loads: List.filled(most_drops, 0),
     carried_out: 0,
     total,
+    dripstone,
     water_level,
     clay_changes: List.filled(grid.height, 0),
     changes: Changes(),
@@ -188,6 +193,7 @@ pub fn Hill.dissolve(edit self, drop: DropId, spot: Spot, wanted: Grains) {
     dripstone: here.dripstone - from_dripstone,
   }
 
+  @dripstone -= from_dripstone
   @loads[drop] += grains
   @changes.add(index)
 }
@@ -213,6 +219,7 @@ pub fn Hill.deposit(edit self, drop: DropId, spot: Spot, offered: Grains, year: 
   dripstone = here.dripstone + grains
   laid_in = (here.laid_in * here.dripstone + year * grains) / dripstone
   @cells[index] = Cell { ..here, dripstone, laid_in }
+  @dripstone += grains
   @loads[drop] -= grains
   @changes.add(index)
 }

@@ -9,12 +9,32 @@ pub table Remark | words: Str {
   ice_age        | "An ice age. The woods die back and less rain falls, but the dripping goes on."
   bands          | "Look closely at the dripstone. It's laid down in bands, like the rings of a tree."
   columns        | "A stalactite that meets its mound is a column. A sloping roof hangs a curtain."
+  needs_air      | "Dripstone needs a chamber with air in it. Lower the water to drain one."
+  bare_ice_age   | "An ice age. The woods die back and less rain falls. Dripstone needs a chamber with air in it."
   ending         | "A hundred thousand years, and not a grain has been lost. It has only moved."
 }
 
+// With fewer grains of dripstone than this, there's none to be seen.
+const least_to_see = 100_000
+
 pub fn remark_on(now: World) -> Remark {
+  claim if now.hill.cells.sum(cell => cell.dripstone) < 100_000 {
+    result is not (:dripping | :ice_age | :bands | :columns)
+  } else {
+    result is not (:needs_air | :bare_ice_age)
+  }
+
   if now.hill.water_level < now.base_level { return :draining }
-  if now.climate().cold > 0.5 { :ice_age } else { remark_in(now.year) }
+  remark = if now.climate().cold > 0.5 { Remark.ice_age } else { remark_in(now.year) }
+  if now.hill.dripstone < least_to_see { without_dripstone(remark) } else { remark }
+}
+
+fn without_dripstone(remark: Remark) -> Remark {
+  match remark {
+    :dripping | :bands | :columns => :needs_air
+    :ice_age => :bare_ice_age
+    else => remark
+  }
 }
 
 table remark_in(year: Int) -> Remark {
