@@ -2,7 +2,10 @@
 @palette { color: #f0b866; gray: cool; }
 
 html, body { margin: 0; height: 100%; overflow: hidden; background: #1c1b29; }
-main { position: fixed; inset: 0; background: none; }
+main {
+  position: fixed; inset: 0; overflow: hidden; background: none;
+  display: grid; grid-template: auto minmax(0, 1fr) auto / minmax(0, 1fr);
+}
 canvas { position: absolute; inset: 0; width: 100%; height: 100%; touch-action: none; }
 main > .alert { position: absolute; margin: 1rem; }
 
@@ -16,7 +19,7 @@ canvas.looking { cursor: grab; }
 .zoom { position: absolute; right: 0; bottom: 0; }
 
 main > header {
-  position: absolute; inset: 0.6rem 0.6rem auto; display: flex; align-items: start;
+  position: relative; grid-row: 1; margin: 0.6rem 0.6rem 0.2rem; display: flex; align-items: start;
   justify-content: space-between; gap: 0.4rem; font-size: 0.82rem; pointer-events: none;
 }
 .story, .tally { margin: 0; padding: 0.5rem 0.8rem; border-radius: 0.7rem; background: #141a35a6; }
@@ -31,19 +34,24 @@ main > header {
 .tally dt, .tally dd { margin: 0; color: inherit; font: inherit; }
 .tally div:last-child { margin-top: 2px; border-top: 1px solid #fff4; color: #ffd9a0; }
 
+/* Being sticky, the handle follows the water only as far as its rail, from the header to the footer. */
+.water-rail { grid-row: 2; justify-self: end; margin-right: 0.5rem; }
 .water-handle {
-  position: absolute; right: 0.5rem; translate: 0 -50%;
-  display: flex; align-items: center; gap: 0.2rem; padding: 0.3rem 0.7rem 0.3rem 0.45rem;
+  position: sticky; top: calc(var(--water-line) - 14px); height: 28px;
+  display: flex; align-items: center; gap: 0.2rem; padding: 0 0.7rem 0 0.45rem;
   border-radius: 1rem; background: #d8fbf6; color: #083a4a; box-shadow: 0 2px 10px #0006;
   font-size: 0.8rem; font-weight: 600; cursor: ns-resize; touch-action: none;
 }
 
 /* Only the buttons take the pointer, so that one can draw right up to them. */
 main > footer {
-  position: absolute; inset: auto 0 0.5rem; display: grid; justify-items: center; gap: 0.3rem;
+  position: relative; grid-row: 3; margin: 2px 0 0.5rem; display: grid; justify-items: center; gap: 0.3rem;
   pointer-events: none;
 }
-.hint { margin: 0 1rem; color: #cfc9dc; font-size: 0.82rem; text-align: center; text-shadow: 0 1px 4px #000; }
+.hint {
+  margin: 0 1rem; padding: 0.15rem 0.7rem; border-radius: 0.7rem; background: #14131f;
+  font-size: 0.82rem; text-align: center;
+}
 .toolbar { display: flex; flex-wrap: wrap; justify-content: center; gap: 0.4rem; }
 .toolbar > div {
   display: flex; gap: 2px; padding: 3px; pointer-events: auto;
@@ -65,7 +73,7 @@ dl.shortcuts > * { padding-block: 0.1rem; }
 }
 @media (max-height: 480px) {
   .hint { display: none; }
-  main > header { inset: 0.2rem 0.2rem auto; font-size: 0.6rem; line-height: 1.15; }
+  main > header { margin: 0.2rem; font-size: 0.6rem; line-height: 1.15; }
   .story, .tally { padding: 0.2rem 0.5rem; }
   .story { width: 16rem; gap: 0.15rem; }
   .story h1, .year { font-size: 0.8rem; }

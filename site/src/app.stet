@@ -34,7 +34,7 @@ view Page() {
       <p class="alert">"This page needs WebGPU."</p>
     } else {
       <Readout/>
-      <WaterHandle/>
+      <div class="water-rail"><WaterHandle/></div>
       <Toolbar/>
       <div class="zoom">
         <buttons.Buttons

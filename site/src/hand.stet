@@ -82,7 +82,7 @@ pub view WaterHandle() {
     aria-valuemin="0"
     aria-valuemax={world.lowest_water - world.highest_water}
     aria-valuenow={world.lowest_water - session.water_level}
-    style.top="{session.eye.top_of_row(session.water_level)}px"
+    style.--water-line="{session.eye.top_of_row(session.water_level)}px"
     on.pointerdown={take_hold(event)}
     on.pointermove={drag(event)}
     on.pointerup={@grip = none}

@@ -89,7 +89,10 @@ test "a drag moves the view only with the Look tool, and only as far as the hill
   drag(tab, (300.0, 150.0), (300.0, 200.0))
   expect handle_y(tab) == 258
   for _ in 0..2 { drag(tab, (300.0, 300.0), (300.0, 100.0)) }
-  expect handle_y(tab) == 8
+
+  // The water is now 8 pixels down the window, where the handle can't follow it.
+  drag(tab, (300.0, 100.0), (300.0, 200.0))
+  expect handle_y(tab) == 8 + 100
 }
 
 test "the water level follows the pointer while zoomed in, until it's let go" {
@@ -156,4 +159,41 @@ test "a stroke lands under the pointer after a pinch and a drag, which leave no 
   watch(tab, 0s)
   expect [285, 305, 355, 375].map(x => shows_clay(tab, x, 290)) == [false, true, true, false]
   expect not [140, 260].any(x => shows_clay(tab, x, 320))
+}
+
+fn is_handle_in_the_clear(tab: BrowserTab, height: Int) -> Bool {
+  handle = tab.bounding_box("Water level")
+  others = tab.bounding_boxes(css(".story, .tally, .hint, .toolbar > div, .zoom button"))
+  0.0 <= handle.y <= F64(height) - handle.height and not others.any(other => other.overlaps(handle))
+}
+
+test "zoomed in on the roof or the floor, the water's handle waits at the nearest edge, and works" {
+  set_time_limit(20m)
+  tab = open_undrawn()
+  tab.click("Pause")
+  for (width, height) in [(720, 400), (390, 800), (900, 600)] {
+    tab.resize(width, height)
+    for (down, is_water_below) in [(0.3, true), (0.75, false)] {
+      for _ in 0..3 { tab.press("-") }
+      wait(200ms)
+      x = F64(width) / 2.0
+      y = F64(height) / 2.0 + (down - 0.5) * min(F64(height), F64(width) / 1.8)
+      for scale in [2.0, 2.0, 2.0] { pinch(tab, x, y, scale) }
+      expect is_handle_in_the_clear(tab, height)
+      expect (handle_y(tab) > height / 2) == is_water_below
+
+      before = tab.attribute("Water level", "aria-valuenow")?.to_int() else panic("no level")
+      tab.hover("Water level")
+      tab.pointer_down()
+      tab.point_at(
+        css("canvas"),
+        x,
+        F64(handle_y(tab)) + (if is_water_below { -30.0 } else { 30.0 }),
+      )
+      tab.pointer_up()
+      wait(200ms)
+      after = tab.attribute("Water level", "aria-valuenow")?.to_int() else panic("no level")
+      expect 2 <= (if is_water_below { after - before } else { before - after }) <= 7
+    }
+  }
 }
