@@ -4,6 +4,7 @@ import ./cell { Cell, Grains, Seam, full, spread }
 import ./changes { Changes }
 import ./grid { Index, Spot }
 import ./land
+import ./packing { PackedCells }
 
 pub const most_drops = 6000
 
@@ -260,3 +261,40 @@ pub fn Hill.set_water_level(edit self, level: Level) {
 
 // The cells that have changed since this was last asked.
 pub fn Hill.drain_changes(edit self) -> List<Index> { @changes.drain() }
+
+// A hill that's put away, to come back to.
+pub type PackedHill {
+  cells: PackedCells,
+  pub readonly loads: List<Load>,
+  carried_out: Int,
+  pub readonly total: Int,
+  dripstone: Int,
+  water_level: Level,
+  clay_changes: List<Int>,
+}
+
+pub fn Hill.pack(self) -> PackedHill {
+  PackedHill {
+    cells: packing.pack(@cells),
+    loads: @loads,
+    carried_out: @carried_out,
+    total: @total,
+    dripstone: @dripstone,
+    water_level: @water_level,
+    clay_changes: @clay_changes,
+  }
+}
+
+// It lists no changes, so it has to be drawn afresh.
+pub fn PackedHill.unpack(self) -> Hill {
+  Hill {
+    cells: @cells.unpack(),
+    loads: @loads,
+    carried_out: @carried_out,
+    total: @total,
+    dripstone: @dripstone,
+    water_level: @water_level,
+    clay_changes: @clay_changes,
+    changes: Changes(),
+  }
+}

@@ -6,7 +6,7 @@ import ./climate { Climate }
 import ./dice { Dice }
 import ./drop { Era }
 import ./grid { Index }
-import ./hill { Hill, Level }
+import ./hill { Hill, Level, PackedHill }
 import ./hillside { Start }
 import ./lamps { Lamps }
 import ./land
@@ -86,6 +86,50 @@ fn World.relive_the_past(edit self) {
     if step > current_begins { @add_inflow() }
     @move_water()
     @move_inhabitants()
+  }
+}
+
+// A world that's put away, to come back to.
+pub type PackedWorld {
+  hill: PackedHill,
+  water: Water,
+  lamps: Lamps,
+  tour: Tour,
+  colony: List<Bat>,
+  pub readonly year: Int,
+  base_level: Level,
+  cloudburst: F32?,
+  is_level_held: Bool,
+  dice: Dice,
+}
+
+pub fn World.pack(self) -> PackedWorld {
+  PackedWorld {
+    hill: @hill.pack(),
+    water: @water,
+    lamps: @lamps,
+    tour: @tour,
+    colony: @colony,
+    year: @year,
+    base_level: @base_level,
+    cloudburst: @cloudburst,
+    is_level_held: @is_level_held,
+    dice: @dice,
+  }
+}
+
+pub fn PackedWorld.unpack(self) -> World {
+  World {
+    hill: @hill.unpack(),
+    water: @water,
+    lamps: @lamps,
+    tour: @tour,
+    colony: @colony,
+    year: @year,
+    base_level: @base_level,
+    cloudburst: @cloudburst,
+    is_level_held: @is_level_held,
+    dice: @dice,
   }
 }
 

@@ -253,3 +253,17 @@ test "a cloudburst sends more water into the rock under it" {
 fn seeping_near(world: World, x: Int) -> Int {
   world.water.drops.count(drop => drop.motion == :seeping and (drop.spot.x - x).abs() < 20)
 }
+
+test "a world that's packed and unpacked is the same, whatever she has done to it" {
+  var world = World(:old_gallery), dice = Dice(5)
+  world.apply(:toggle_lamp(world.lamps.all[0].flame()))
+  world.apply(:hold_cloud(300))
+  world.apply(:set_level(170))
+  for _ in 0..30 {
+    world.apply(random_act(edit dice))
+    world.step()
+  }
+
+  _ = world.drain_changes()
+  expect world.pack().unpack() == world
+}
