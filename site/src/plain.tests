@@ -1,0 +1,22 @@
+// The plain model of a story's cave, which the tests hold the page's against.
+import ./story { Story }
+import ./world { World }
+
+// It starts from nothing, and keeps no snapshots.
+pub fn cave_in(story: Story, year: Int) -> World {
+  var world = World(story.start)
+  loop {
+    for entry in story.entries {
+      if entry.year == world.year { world.apply(entry.act) }
+    }
+
+    if world.year >= year { return world }
+    world.step()
+  }
+}
+
+// They're alike in all but what the painter has yet to be told.
+pub fn are_alike(take a: World, take b: World) -> Bool {
+  _ = (a.drain_changes(), b.drain_changes())
+  a == b
+}

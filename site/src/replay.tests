@@ -1,0 +1,61 @@
+import shading { vec2 }
+import ./plain { are_alike, cave_in }
+import ./story { Entry }
+import ./tally { Tally }
+
+// Returns how many frames it took.
+fn Replay.go(edit self, story: Story, year: Int) -> Int {
+  @make_for(story, year)
+  var frames = 0
+  while @world.year < year {
+    @hurry(story, year)
+    frames += 1
+  }
+
+  frames
+}
+
+fn figures(world: World) -> (Int, Int, Int, Int) {
+  stone = Tally.of(world.hill)
+  (stone.solid, stone.dissolved, stone.carried_out, stone.total)
+}
+
+test "the old gallery is the same at years 21,000 and 70,000, whichever she has seen first" {
+  set_time_limit(4m)
+  story = Story { start: :old_gallery }
+  var replay = Replay(story)
+  _ = replay.go(story, 70_000)
+  first = copy replay.world
+
+  expect replay.go(story, 21_000) <= 5
+  expect figures(replay.world) == (1_232_326_217, 18_132_364, 266_952_070, 1_517_410_651)
+  expect replay.world.hill.water_level == 204 and replay.world.lamps.all.size == 10
+
+  expect replay.go(story, 70_000) <= 5
+  expect figures(replay.world) == (929_384_963, 7_069_126, 580_956_562, 1_517_410_651)
+  expect replay.world.hill.water_level == 289 and are_alike(replay.world, first)
+  for k in 0..20 { expect replay.go(story, k * 7919 % 10_000 * 7) <= 5 }
+}
+
+test "a year that's crowded with strokes has snapshots of its own, and is the same from any" {
+  set_time_limit(4m)
+  story = Story {
+    start: :bare,
+    entries: List.filled_by(200, k => Entry {
+      year: 14,
+      act: :stroke(
+        if k % 2 == 0 { :clay } else { :eraser },
+        vec2(100, F32(k) + 90),
+        vec2(300, 200),
+      ),
+    }),
+  }
+
+  var replay = Replay(story)
+  _ = replay.go(story, 70)
+  expect replay.album.last_by(14)?.done is some(150..=200)
+  for year in [14, 7, 70] {
+    _ = replay.go(story, year)
+    expect are_alike(replay.world, cave_in(story, year))
+  }
+}
