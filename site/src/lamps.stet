@@ -91,12 +91,20 @@ pub fn Lamps.toggle(edit self, hill: Hill, at: Vec2) {
     }
   }
 
-  if @all.find_where(lamp => (lamp.flame() - at).length() < grasp) is some(index) {
+  if @find_at(at) is some(index) {
     @taken.add(@all.remove(index).spot)
   } else if floor_under(hill, at) is some(floor) {
     if @all.size == most_lamps { _ = @all.remove(0) }
     @all.push(Lamp { spot: floor, glow: 1 })
   }
+}
+
+pub fn Lamps.can_toggle(self, hill: Hill, at: Vec2) -> Bool {
+  @find_at(at) is not none or floor_under(hill, at) is not none
+}
+
+fn Lamps.find_at(self, at: Vec2) -> Int? {
+  @all.find_where(lamp => (lamp.flame() - at).length() < grasp)
 }
 
 // The last cell above the floor, if this place is in the cave. Dripstone doesn't count as floor.

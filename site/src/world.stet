@@ -151,6 +151,16 @@ pub fn World.apply(edit self, act: Act) {
   }
 }
 
+// A tap that neither stands nor takes a lamp is no deed, and nor is holding the water where it's
+// held.
+pub fn World.is_in_vain(self, act: Act) -> Bool {
+  match act {
+    :toggle_lamp(at) => not @lamps.can_toggle(@hill, at)
+    :set_level(row) => @is_level_held and row.clamp(highest_water, lowest_water) == @base_level
+    else => false
+  }
+}
+
 pub fn World.step(edit self) {
   @year += years_per_step
   @move_river()
