@@ -1,0 +1,135 @@
+// Plays her story, and changes it or moves about in it as she asks.
+import ./climate
+import ./deeds { Doings, Grip, Means }
+import ./grid { Index }
+import ./hillside { Start }
+import ./history { History }
+import ./replay { Replay, years_between_snapshots }
+import ./story { Story }
+import ./tools { Pace }
+import ./world { Act, years_per_step }
+
+pub type Order =
+  | act(Act, Means)
+  | let_go(Grip)
+  | toggle_cloud(x: F32, Means)
+  | end_cloud
+  | set_pace(Pace)
+  | go_to(year: Int)
+  | skip(years: Int)
+  | undo
+  | start_again(Start)
+
+// `goal` is the year that she's in, or is on her way to. It's as she chose it and may be between
+// two steps, so that Left and then Right bring her back to the very same one.
+// `edition` counts the changes to the story.
+pub type Player {
+  pub readonly history: History,
+  pub readonly replay: Replay,
+  pub readonly pace: Pace = :steady,
+  pub readonly goal: Int = 0,
+  pub readonly edition: Int = 0,
+  doings: Doings = Doings(),
+}
+
+pub fn Player.new(take story: Story) -> Player {
+  Player { replay: Replay(story), history: History(story) }
+}
+
+pub fn Player.year(self) -> Int { @replay.world.year }
+pub fn Player.is_on_the_way(self) -> Bool { @year() < @goal }
+pub fn Player.drain_changes(edit self) -> List<Index> { @replay.drain_changes() }
+
+// How many years the timeline has.
+pub fn Player.span(self) -> Int {
+  max(max(climate.cycle_years, @goal), max(@replay.furthest_year(), @history.story.last_year()))
+}
+
+fn Player.is_holding_cloud(self) -> Bool {
+  @replay.world.cloudburst is not none and @history.story.ends_under_cloud()
+}
+
+pub fn Player.obey(edit self, order: Order) {
+  match order {
+    :act(act, means) => @act(act, means)
+    :let_go(grip) => @doings.let_go(grip)
+    :toggle_cloud(x, means) =>
+      @act(if @is_holding_cloud() { :end_cloud } else { :hold_cloud(x) }, means)
+    :end_cloud => @end_cloud()
+    :set_pace(pace) => @set_pace(pace)
+    :go_to(year) => @go_to(year)
+    :skip(years) => @go_to(@goal + years)
+    :undo => @undo()
+    :start_again(start) => @start_again(start)
+  }
+}
+
+// Takes this many steps, or else goes on with her journey.
+pub fn Player.pass_frame(edit self, steps: Int) {
+  if @is_on_the_way() { return @replay.hurry(@history.story, @goal) }
+  if steps == 0 { return }
+
+  // The longer she holds a cloud, the longer the cloudburst in her story.
+  if @is_holding_cloud() { @edition += 1 }
+  for _ in 0..steps { @replay.step(@history.story) }
+  @goal = @year()
+}
+
+fn Player.act(edit self, act: Act, means: Means) {
+  if @is_on_the_way() or @doings.is_cut_off(means) or @replay.world.is_in_vain(act) { return }
+
+  if @doings.begins_deed(act, means) {
+    @history.begin_deed(@year(), act)
+    @replay.branch(@history.story)
+  } else {
+    @history.go_on(@year(), act)
+    @replay.catch_up(@history.story)
+  }
+
+  @edition += 1
+}
+
+// This is for her own cloud, and leaves alone one that's being replayed.
+fn Player.end_cloud(edit self) {
+  if not @is_holding_cloud() { return }
+  @history.end_cloud(@year())
+  @replay.catch_up(@history.story)
+  @edition += 1
+}
+
+fn Player.stop_her_deeds(edit self) {
+  @end_cloud()
+  @doings.cut_off()
+}
+
+fn Player.set_pace(edit self, pace: Pace) {
+  // A journey that's all but over is finished, or a quick Play would leave her short of an Undo.
+  if @goal - @year() > years_between_snapshots { @goal = @year() }
+  while @is_on_the_way() { @replay.hurry(@history.story, @goal) }
+  @pace = pace
+}
+
+fn Player.go_to(edit self, year: Int) {
+  @stop_her_deeds()
+  (@pace, @goal) = (:paused, max(year, 0))
+  @replay.make_for(@history.story, @goal.ceil_div(years_per_step) * years_per_step)
+}
+
+fn Player.undo(edit self) {
+  year = @history.undo() else return
+  @doings.cut_off()
+
+  // If she was holding a cloud then, she isn't now.
+  @history.end_cloud(year)
+  @replay.go_back(@history.story, year)
+  (@pace, @goal) = (:paused, year)
+  @edition += 1
+}
+
+fn Player.start_again(edit self, start: Start) {
+  @stop_her_deeds()
+  @history.start_again(@year(), start)
+  @replay.start_again(@history.story)
+  @goal = 0
+  @edition += 1
+}

@@ -1,0 +1,251 @@
+import shading { Vec2, vec2 }
+import ./brush { Brush }
+import ./dice { Dice }
+import ./plain { are_alike, cave_in }
+import ./tally { Tally }
+import ./world { World }
+
+// Returns how many frames it took.
+fn Player.arrive(edit self, order: Order) -> ignorable Int {
+  @obey(order)
+  var frames = 0
+  while @is_on_the_way() {
+    @pass_frame(0)
+    frames += 1
+  }
+
+  frames
+}
+
+fn Player.run_to(edit self, year: Int, steps_a_frame: Int = 1) {
+  @obey(:set_pace(:steady))
+  while @year() < year {
+    @pass_frame(min(steps_a_frame, (year - @year()).ceil_div(7)))
+  }
+}
+
+fn Player.marks(self) -> List<Int> { @history.story.marks() }
+
+fn Player.drag_water(edit self, to: Int) {
+  while @replay.world.hill.water_level != to {
+    level = @replay.world.hill.water_level
+    @obey(:act(:set_level(level + (to - level).clamp(-3, 3)), :pointer(:handle)))
+  }
+
+  @obey(:let_go(:handle))
+}
+
+fn Player.scratch(edit self, x: F32) {
+  @obey(:act(:stroke(:crack, vec2(x, 60), vec2(x, 230)), :pointer(:tool)))
+  @obey(:let_go(:tool))
+}
+
+test "undo mends a slip with the water, and the story goes on as if it had never been" {
+  set_time_limit(4m)
+  var player = Player(Story { start: :old_gallery })
+  player.run_to(49_000)
+  expect player.replay.world.hill.dripstone == 13_939_938
+  player.drag_water(120)
+  player.run_to(52_500)
+  expect player.marks() == [49_000] and player.replay.world.hill.dripstone == 4_068_997
+
+  expect player.arrive(:undo) <= 5
+  expect (player.year(), player.pace) == (49_000, :paused) and player.marks().is_empty()
+  expect player.replay.world.hill.water_level == 288
+  expect player.replay.world.hill.dripstone == 13_939_938
+
+  player.run_to(70_000)
+  expect Tally.of(player.replay.world.hill) == Tally {
+    solid: 929_384_963,
+    dissolved: 7_069_126,
+    carried_out: 580_956_562,
+    total: 1_517_410_651,
+  }
+
+  expect player.replay.world.hill.water_level == 289
+}
+
+// A crack, a bed of clay, a cloudburst and a drag of the water, with the caves that she saw.
+fn four_deeds() -> (Player, List<World>) {
+  var player = Player(Story { start: :bare }), seen = List<World>()
+  player.scratch(200)
+  for k in 0..=100 {
+    player.run_to(7000 + k * 7)
+    (from, to) = (F32(max(k - 1, 0)), F32(k))
+    ends = (vec2(260 + from, 120 + from * 0.15), vec2(260 + to, 120 + to * 0.15))
+    player.obey(:act(:stroke(:clay, ends.0, ends.1), :pointer(:tool)))
+    if player.year() == 7350 { seen.push(player.replay.world) }
+  }
+
+  player.obey(:let_go(:tool))
+  for k in 0..=200 {
+    player.run_to(14_000 + k * 7)
+    player.obey(:act(:hold_cloud(300 + F32(k) / 2), :pointer(:tool)))
+    if player.year() == 14_700 { seen.push(player.replay.world) }
+  }
+
+  player.obey(:end_cloud)
+  player.obey(:let_go(:tool))
+  player.run_to(28_000)
+  player.drag_water(300)
+  player.run_to(42_000, steps_a_frame: 4)
+  seen.push(player.replay.world)
+  (player, seen)
+}
+
+test "four deeds make the same cave when they're played again, gone to, undone to or reloaded" {
+  set_time_limit(4m)
+  var (player, seen) = four_deeds()
+  story = copy player.history.story
+  expect player.marks() == [0, 7000, 14_000, 28_000] and seen[1].cloudburst == 350
+
+  player.arrive(:go_to(0))
+  for cave in seen {
+    player.run_to(cave.year)
+    expect are_alike(player.replay.world, cave)
+  }
+
+  for k in [1, 0, 2, 0, 1, 2] {
+    expect player.arrive(:go_to(seen[k].year)) <= 5 and are_alike(player.replay.world, seen[k])
+  }
+
+  // Another crack drops the cloudburst and the drag.
+  player.arrive(:go_to(10_500))
+  player.scratch(400)
+  expect player.marks() == [0, 7000, 10_500]
+  while player.year() < 42_000 {
+    player.run_to(player.year() + 7)
+    expect player.replay.world.cloudburst is none
+  }
+
+  expect player.replay.world.hill.water_level == 288
+  expect player.arrive(:undo) <= 5 and player.year() == 10_500 and player.history.story == story
+  expect player.arrive(:go_to(42_000)) <= 5 and are_alike(player.replay.world, seen[2])
+
+  player = Player(story)
+  expect not player.history.can_undo() and player.pace == :steady
+  player.arrive(:go_to(42_000))
+  expect are_alike(player.replay.world, seen[2])
+  player.obey(:start_again(:old_gallery))
+  expect player.marks().is_empty() and are_alike(player.replay.world, World(:old_gallery))
+  expect player.arrive(:undo) <= 5 and player.history.story == story
+  expect are_alike(player.replay.world, seen[2])
+}
+
+fn Player.has_lamp_near(self, place: Vec2) -> Bool {
+  @replay.world.lamps.all.any(lamp => (lamp.flame() - place).length() <= 40)
+}
+
+test "a lamp is there until the year in which she took it, and stays away after that" {
+  set_time_limit(4m)
+  var player = Player(Story { start: :old_gallery })
+  first = player.replay.world.lamps.all[0].flame()
+  player.run_to(4200)
+  flame = player.replay.world.lamps.all[0].flame()
+  expect (flame - first).length() < 20
+  player.obey(:act(:toggle_lamp(flame), :pointer(:tool)))
+
+  player.arrive(:go_to(2100))
+  while player.year() <= 21_000 {
+    expect player.has_lamp_near(flame) == (player.year() < 4200)
+    player.run_to(player.year() + 7)
+  }
+}
+
+test "a year between two steps means the later one, and Left and Right don't drift" {
+  var player = Player(Story { start: :bare })
+  orders: List<Order> = [
+    :go_to(1), :go_to(2100), :skip(-1000), :skip(1000), :go_to(0), :skip(-1000),
+  ]
+  expect orders.map(order => {
+    player.arrive(order)
+    player.year()
+  }) == [7, 2100, 1106, 2100, 0, 0]
+}
+
+test "on the way she can do no deed, and another year or a pace ends the journey" {
+  var player = Player(Story { start: :bare })
+  player.obey(:go_to(150_000))
+  player.pass_frame(0)
+  player.scratch(200)
+  player.obey(:toggle_cloud(300, :key(0.0)))
+  expect player.year() == 280 and player.marks().is_empty() and player.span() == 150_000
+
+  player.obey(:set_pace(:fast))
+  expect player.year() == 280 and not player.is_on_the_way() and player.span() == 100_000
+
+  player.obey(:go_to(150_000))
+  player.arrive(:go_to(700))
+  expect (player.year(), player.pace) == (700, :paused)
+
+  // This one is short enough to be finished first.
+  player.obey(:go_to(1400))
+  player.obey(:set_pace(:steady))
+  expect player.year() == 1400
+}
+
+test "what's no deed drops no later one, and doesn't end a cloudburst that's being replayed" {
+  var player = Player(Story { start: :bare })
+  player.obey(:toggle_cloud(300, :key(0.0)))
+  player.run_to(140)
+  player.scratch(200)
+  player.arrive(:go_to(70))
+  story = copy player.history.story
+
+  player.obey(:end_cloud)
+  player.obey(:act(:toggle_lamp(vec2(100, 200)), :pointer(:tool)))
+  player.run_to(77)
+  expect player.history.story == story and player.replay.world.cloudburst == 300
+  player.run_to(140)
+  expect player.replay.world.cloudburst is none
+}
+
+test "undoing a long deed is quick long after year 100,000, and the timeline has grown" {
+  set_time_limit(4m)
+  var player = Player(Story { start: :bare })
+  player.run_to(105_000, steps_a_frame: 24)
+  player.obey(:toggle_cloud(300, :key(0.0)))
+  player.run_to(175_000, steps_a_frame: 24)
+  expect player.span() == 175_000
+  expect player.arrive(:undo) <= 5 and player.year() == 105_000 and player.span() == 105_000
+  expect player.replay.world.cloudburst is none
+}
+
+fn random_order(edit dice: Dice, time: F64) -> Order {
+  from = vec2(dice.between(0, 720), dice.between(60, 300))
+  grip: Grip = if dice.chance(0.5) { :tool } else { :handle }
+  means: Means = if dice.chance(0.5) { :key(time) } else { :pointer(grip) }
+  match dice.below(20) {
+    0..=2 => :act(:stroke(Brush.all[dice.below(3)], from, from + dice.direction() * 150), means)
+    3 => :act(:toggle_lamp(vec2(from.x, 155)), means)
+    4 => :act(:set_level(dice.below(400)), means)
+    5 => :act(:hold_cloud(from.x), means)
+    6..=7 => :toggle_cloud(from.x, means)
+    8 => :end_cloud
+    9..=10 => :let_go(grip)
+    11..=12 => :set_pace(:steady)
+    13..=14 => :go_to(dice.below(4000))
+    15 => :skip(dice.side() * 1000)
+    16..=18 => :undo
+    else => :start_again(if dice.chance(0.2) { :old_gallery } else { :bare })
+  }
+}
+
+test "whatever she asks for, the cave is the one that her story makes when it's played plainly" {
+  set_time_limit(4m)
+  var dice = Dice(u32(each(1..=6))), player = Player(Story { start: :old_gallery })
+  for k in 1..=120 {
+    player.obey(random_order(edit dice, F64(k * 400)))
+    for _ in 0..dice.below(4) {
+      player.pass_frame(if player.pace == :paused { 0 } else { 24 })
+    }
+
+    if k % 12 == 0 {
+      expect are_alike(player.replay.world, cave_in(player.history.story, player.year()))
+    }
+  }
+
+  while player.history.can_undo() { player.obey(:undo) }
+  expect player.history.story == Story { start: :old_gallery }
+  expect are_alike(player.replay.world, cave_in(player.history.story, player.year()))
+}
