@@ -27,8 +27,9 @@ main > header {
 .story > * { margin: 0; }
 .story h1, .year { font: 1.25rem Georgia, serif; white-space: nowrap; }
 .year { color: #ffd9a0; }
-.story progress, .story [role="status"] { grid-column: 1 / -1; width: 100%; }
-.story progress { height: 3px; }
+.story [role="status"] { grid-column: 1 / -1; }
+.story progress { width: 100%; height: 3px; }
+.story button { pointer-events: auto; }
 .year, .tally { font-variant-numeric: lining-nums tabular-nums; }
 .tally div { display: flex; justify-content: space-between; gap: 1.2rem; white-space: nowrap; }
 .tally dt, .tally dd { margin: 0; color: inherit; font: inherit; }

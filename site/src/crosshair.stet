@@ -2,6 +2,7 @@
 import icons { Icon }
 import shading { Vec2 }
 import extra/gestures { Motion }
+import ./deeds { Means }
 import ./session
 
 const columns = 72
@@ -28,7 +29,7 @@ fn slide_hill(across: Int, down: Int) {
 }
 
 // At the window's edge, the hill moves under it instead.
-pub fn move(across: Int, down: Int, is_dragging: Bool) {
+pub fn move(across: Int, down: Int, is_dragging: Bool, means: Means) {
   from = place()
   next = Aim { column: @aim.column + across, row: @aim.row + down }
   if 0 < next.column < columns and 0 < next.row < rows {
@@ -38,13 +39,18 @@ pub fn move(across: Int, down: Int, is_dragging: Bool) {
     slide_hill(-across, -down)
   }
 
-  if is_dragging { session.drag_tool(from, place()) }
+  if is_dragging { session.drag_tool(from, place(), means) }
   session.hold_torch(place())
   @is_shown = true
 }
 
-pub fn tap() {
-  if session.tool == :rain { session.toggle_cloud(place()) } else { session.tap_tool(place()) }
+pub fn tap(means: Means) {
+  if session.tool == :rain {
+    session.toggle_cloud(place(), means)
+  } else {
+    session.tap_tool(place(), means)
+  }
+
   @is_shown = true
 }
 

@@ -7,6 +7,9 @@ import ./crosshair
 import ./session
 import ./world
 
+// A finger may be the first of a pinch, which mustn't become a deed, so its cloud waits this long.
+const cloud_delay = 250ms
+
 pub view Hillside() {
   var pointers = gestures.Pointers()
 
@@ -18,7 +21,16 @@ pub view Hillside() {
     @pointers.press(event)
     uses_tool = @pointers.count() == 1 and event.button == 0 and session.tool != :look
     @touched = if uses_tool { session.eye.place_at(event.x, event.y) } else { none }
-    session.hold_cloud(@touched)
+    session.let_go(:tool)
+    session.end_cloud()
+    gather_cloud(event.touch)
+  }
+
+  action gather_cloud(is_finger: Bool) {
+    restart if running
+
+    if is_finger { await sleep(cloud_delay) }
+    if @touched is some(at) { session.hold_cloud(at) }
   }
 
   fn move(event: PointerEvent) {
@@ -26,15 +38,16 @@ pub view Hillside() {
     session.hold_torch(at)
     motion = @pointers.move(event) else return
     from = @touched else return session.move_eye(motion)
-    session.drag_tool(from, at)
+    session.drag_tool(from, at, :pointer(:tool))
     session.hold_cloud(at)
     @touched = at
   }
 
   fn let_go(was_tap: Bool) {
-    if was_tap and @touched is some(at) { session.tap_tool(at) }
+    if was_tap and @touched is some(at) { session.tap_tool(at, :pointer(:tool)) }
     @touched = none
-    session.hold_cloud(none)
+    session.let_go(:tool)
+    session.end_cloud()
   }
 
   <canvas
@@ -70,7 +83,12 @@ pub view WaterHandle() {
     row = session.eye.place_at(event.client_x, event.client_y - below).y.round().to_int_clamped()
 
     // Setting the level stops the river from cutting down, which a mere touch shouldn't do.
-    if row != session.water_level { session.set_water_level(row) }
+    if row != session.water_level { session.set_water_level(row, :pointer(:handle)) }
+  }
+
+  fn let_go() {
+    @grip = none
+    session.let_go(:handle)
   }
 
   <div
@@ -85,8 +103,8 @@ pub view WaterHandle() {
     style.--water-line="{session.eye.top_of_row(session.water_level)}px"
     on.pointerdown={take_hold(event)}
     on.pointermove={drag(event)}
-    on.pointerup={@grip = none}
-    on.pointercancel={@grip = none}
+    on.pointerup={let_go()}
+    on.pointercancel={let_go()}
   >
     <Icon name={icons.chevrons_up_down}/>
     "Water level"

@@ -1,6 +1,8 @@
 import test_tabs { BrowserTab, css, wait }
 import ./dice { Dice }
-import ./pictures { color, colors, drag, handle_y, open_cave, open_undrawn, shows_clay, watch }
+import ./pictures {
+  color, colors, drag, figures, handle_y, open_cave, open_undrawn, shows_clay, watch, year,
+}
 
 with test_tabs
 
@@ -196,4 +198,50 @@ test "zoomed in on the roof or the floor, the water's handle waits at the neares
       expect 2 <= (if is_water_below { after - before } else { before - after }) <= 7
     }
   }
+}
+
+test "Undo takes back a whole stroke, and then a whole drag of the water, and leaves her paused" {
+  set_time_limit(20m)
+  tab = open_undrawn()
+  wait(1s)
+  tab.click("Pause")
+  wait(200ms)
+  before = (year(tab), figures(tab))
+  expect tab.is_disabled("Undo")
+
+  tab.hover("Water level")
+  tab.pointer_down()
+  for y in [180.0, 150.0, 120.0] { tab.point_at(css("canvas"), 680.0, y) }
+  tab.pointer_up()
+  tab.click("Play")
+  tab.point_at(css("canvas"), 300.0, 100.0)
+  tab.pointer_down()
+  for y in [150.0, 200.0, 250.0] {
+    wait(1s)
+    tab.point_at(css("canvas"), 300.0, y)
+  }
+
+  // The rest of a stroke that's undone does nothing.
+  tab.press("ctrl+z")
+  wait(1s)
+  tab.point_at(css("canvas"), 300.0, 300.0)
+  tab.pointer_up()
+  wait(200ms)
+  expect handle_y(tab) == 120 and tab.attribute("Pause", "aria-pressed") == "true"
+
+  tab.click("Undo")
+  wait(1s)
+  expect (year(tab), figures(tab)) == before and handle_y(tab) == 204 and tab.is_disabled("Undo")
+}
+
+test "a pinch with the rain in hand is no deed, but a finger that stays brings a cloudburst" {
+  set_time_limit(20m)
+  tab = open_undrawn()
+  tab.click("Rain")
+  pinch(tab, 300.0, 150.0, 2.0)
+  wait(500ms)
+  expect tab.is_disabled("Undo")
+  tab.finger_down(css("canvas"), 300.0, 150.0)
+  wait(500ms)
+  expect tab.is_enabled("Undo")
 }

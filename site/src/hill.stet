@@ -17,9 +17,9 @@ pub type Load = Int where 0 <= it <= saturation
 // The first row that's under water.
 pub type Level = Int where 0 <= it <= grid.height
 
-// `loads` has the stone that's dissolved in each drop, and `dripstone` is how much the cells have in
-// all. `clay_changes` counts the times that a cell in each row has been packed with clay or cleared
-// of it.
+// `loads` has the stone that's dissolved in each drop, and `dripstone` is how much the cells have
+// in all. `clay_changes` counts the times that a cell in each row has been packed with clay or
+// cleared of it.
 pub type Hill {
   pub readonly cells: List<Cell>,
   pub readonly loads: List<Load>,

@@ -3,6 +3,7 @@ import icons { Icon }
 import widgets/menus
 import widgets/shortcuts { Command }
 import ./crosshair
+import ./deeds { Means }
 import ./session
 import ./tools { Pace, Tool }
 
@@ -20,6 +21,7 @@ type Shortcut =
   | tap
   | toggle(Pace)
   | move_water(rows: Int)
+  | undo
   | zoom_in
   | zoom_out
 
@@ -40,6 +42,7 @@ const commands: List<Command<Shortcut>> = Tool.all.map(tool => Command {
     Command { id: Shortcut.move_water(-4), label: "Raise the water", keys: "up" },
     Command { id: Shortcut.toggle(:paused), label: "Pause or play", keys: "p" },
     Command { id: Shortcut.toggle(:fast), label: "Fast or steady", keys: "f" },
+    Command { id: Shortcut.undo, label: "Undo", keys: "mod+z" },
     Command { id: Shortcut.zoom_in, label: "Look closer", keys: "plus" },
     Command { id: Shortcut.zoom_out, label: "Stand back", keys: "-" },
   ]
@@ -53,13 +56,15 @@ fn shortcut_for(edit heard: shortcuts.Listener, key: KeyEvent) -> Shortcut? {
 
 pub fn press(key: KeyEvent) {
   shortcut = shortcut_for(edit @listener, key) else return
+  means = Means.key(key.time_stamp)
   match shortcut {
     :pick(tool) => session.pick(tool)
-    :aim(way) => crosshair.move(way.x, way.y, is_dragging: false)
-    :drag(way) => crosshair.move(way.x, way.y, is_dragging: true)
-    :tap => if not key.repeat { crosshair.tap() }
+    :aim(way) => crosshair.move(way.x, way.y, is_dragging: false, means: means)
+    :drag(way) => crosshair.move(way.x, way.y, is_dragging: true, means: means)
+    :tap => if not key.repeat { crosshair.tap(means) }
     :toggle(pace) => session.set_pace(if session.pace == pace { :steady } else { pace })
-    :move_water(rows) => session.set_water_level(session.water_level + rows)
+    :move_water(rows) => session.set_water_level(session.water_level + rows, means)
+    :undo => session.undo()
     :zoom_in => session.zoom_by(2.0)
     :zoom_out => session.zoom_by(0.5)
   }

@@ -127,6 +127,10 @@ fn ways_to_type(keys: Str) -> List<KeyEvent> {
     return [KeyEvent { key: letter.upper_ascii(), shift: true }]
   }
 
+  if keys.strip_prefix("mod+") is some(key) {
+    return [KeyEvent { key, ctrl: true }, KeyEvent { key, meta: true }]
+  }
+
   key = match keys {
     "up" => "ArrowUp"
     "down" => "ArrowDown"

@@ -1,6 +1,6 @@
 // Helpers for the tests that look at the page.
 import shading { Vec2 }
-import test_tabs { BrowserTab, TestColor, css, open_blank_tab, wait }
+import test_tabs { BrowserTab, TestColor, css, open_blank_tab, role, wait }
 import ./cell { Cell }
 import ./grid { Spot }
 import ./hill { Hill }
@@ -90,4 +90,13 @@ pub fn handle_y(tab: BrowserTab) -> Int {
 pub fn shows_clay(tab: BrowserTab, x: Int, y: Int) -> Bool {
   seen = color(tab, x, y)
   seen.r > seen.b + 30
+}
+
+pub fn figures(tab: BrowserTab) -> List<Int> {
+  tab.texts(css(".tally dd")).filter_map(text => text.replace(",", "").to_int())
+}
+
+pub fn year(tab: BrowserTab) -> Int {
+  tab.texts(role(:timer))[0].replace("Year ", "").replace(",", "").to_int()
+    else panic("no year shows")
 }

@@ -22,13 +22,15 @@ pub type Order =
 
 // `goal` is the year that she's in, or is on her way to. It's as she chose it and may be between
 // two steps, so that Left and then Right bring her back to the very same one.
-// `edition` counts the changes to the story.
+// `edition` counts the changes to the story. `has_trails` is whether she has watched the drops come
+// to where they are, and hasn't just been brought here.
 pub type Player {
   pub readonly history: History,
   pub readonly replay: Replay,
   pub readonly pace: Pace = :steady,
   pub readonly goal: Int = 0,
   pub readonly edition: Int = 0,
+  pub readonly has_trails: Bool = false,
   doings: Doings = Doings(),
 }
 
@@ -72,7 +74,7 @@ pub fn Player.pass_frame(edit self, steps: Int) {
   // The longer she holds a cloud, the longer the cloudburst in her story.
   if @is_holding_cloud() { @edition += 1 }
   for _ in 0..steps { @replay.step(@history.story) }
-  @goal = @year()
+  (@goal, @has_trails) = (@year(), true)
 }
 
 fn Player.act(edit self, act: Act, means: Means) {
@@ -111,7 +113,7 @@ fn Player.set_pace(edit self, pace: Pace) {
 
 fn Player.go_to(edit self, year: Int) {
   @stop_her_deeds()
-  (@pace, @goal) = (:paused, max(year, 0))
+  (@pace, @goal, @has_trails) = (:paused, max(year, 0), false)
   @replay.make_for(@history.story, @goal.ceil_div(years_per_step) * years_per_step)
 }
 
@@ -122,7 +124,7 @@ fn Player.undo(edit self) {
   // If she was holding a cloud then, she isn't now.
   @history.end_cloud(year)
   @replay.go_back(@history.story, year)
-  (@pace, @goal) = (:paused, year)
+  (@pace, @goal, @has_trails) = (:paused, year, false)
   @edition += 1
 }
 
@@ -130,6 +132,6 @@ fn Player.start_again(edit self, start: Start) {
   @stop_her_deeds()
   @history.start_again(@year(), start)
   @replay.start_again(@history.story)
-  @goal = 0
+  (@goal, @has_trails) = (0, false)
   @edition += 1
 }

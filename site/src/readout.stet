@@ -1,4 +1,5 @@
 // The words and figures over the sky: the year, the guide's remark, and where the stone is.
+import icons { Icon }
 import ./climate
 import ./session
 
@@ -12,6 +13,10 @@ pub view Readout() {
         max={climate.cycle_years}
         value={session.year}
       ></progress>
+      <button class="ghost small" disabled={not session.can_undo} on.click={session.undo()}>
+        <Icon name={icons.undo_2}/>
+        "Undo"
+      </button>
       <p role="status">{session.remark.words}</p>
     </div>
     <dl class="tally" aria-label="Grains of stone">

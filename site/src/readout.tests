@@ -1,19 +1,10 @@
-import test_tabs { BrowserTab, css, role, wait }
-import ./pictures { color, open_cave, watch }
+import test_tabs { css, wait }
+import ./pictures { color, figures, open_cave, watch, year }
 import ./remarks { Remark }
 import ./tools { Tool }
 import ./world { World }
 
 with test_tabs
-
-fn figures(tab: BrowserTab) -> List<Int> {
-  tab.texts(css(".tally dd")).filter_map(text => text.replace(",", "").to_int())
-}
-
-fn year(tab: BrowserTab) -> Int {
-  tab.texts(role(:timer))[0].replace("Year ", "").replace(",", "").to_int()
-    else panic("no year shows")
-}
 
 test "the figures add up to the stone that the hill began with" {
   set_time_limit(20m)

@@ -5,69 +5,79 @@ import graphics
 import shading { Vec2 }
 import extra/gestures { Motion }
 import ./camera { Camera }
+import ./deeds { Grip, Means }
 import ./draw/painter { Painter }
 import ./hillside { Start }
+import ./player { Order, Player }
 import ./remarks { Remark }
+import ./story { Story }
 import ./tally { Tally }
 import ./tools { Pace, Tool }
-import ./world { Act, World, highest_water, lowest_water }
+import ./world { highest_water, lowest_water }
 
 const step_seconds = 1.0 / 60.0
 
 pub var has_gpu: Bool? = none
 pub var eye = Camera(Window.size().0, Window.size().1)
 pub var tool = Tool.crack
-pub var pace = Pace.steady
 
-// These are copied from the world at each frame.
+// These are copied from the player at each frame.
+pub var pace = Pace.steady
 pub var water_level = hillside.first_water_level
 pub var year = 0
 pub var remark = Remark.rain
 pub var stone = Tally {}
+pub var can_undo = false
 
 var screen: HTMLCanvasElement? = none
 var gpus_found = 0
 var torch: Vec2? = none
-var cloud: F32? = none
 
 // Handlers leave these for the next frame, since the world belongs to the task that plays it.
-var acts: List<Act> = []
-var next_start: Start? = none
+var orders: List<Order> = []
 
 pub fn draw_on(canvas: HTMLCanvasElement) { @screen = canvas }
 pub fn move_eye(motion: Motion) { @eye.follow(motion) }
 pub fn zoom_by(scale: F64) { @eye.zoom_by(scale) }
-
-pub fn pick(chosen: Tool) { (@tool, @cloud) = (chosen, none) }
-pub fn set_pace(chosen: Pace) { @pace = chosen }
-pub fn start_again(start: Start) { @next_start = start }
-fn ask(act: Act) { @acts.push(act) }
 pub fn hold_torch(at: Vec2?) { @torch = at }
 
-pub fn hold_cloud(at: Vec2?) {
-  @cloud = if @tool == :rain { at?.x } else { none }
+fn ask(order: Order) { @orders.push(order) }
+pub fn start_again(start: Start) { ask(:start_again(start)) }
+pub fn undo() { ask(:undo) }
+pub fn let_go(grip: Grip) { ask(:let_go(grip)) }
+pub fn end_cloud() { ask(:end_cloud) }
+pub fn toggle_cloud(at: Vec2, means: Means) { ask(:toggle_cloud(at.x, means)) }
+
+pub fn pick(chosen: Tool) {
+  @tool = chosen
+  end_cloud()
 }
 
-pub fn toggle_cloud(at: Vec2) {
-  hold_cloud(if @cloud is none { at } else { none })
+pub fn set_pace(chosen: Pace) {
+  @pace = chosen
+  ask(:set_pace(chosen))
 }
 
-pub fn set_water_level(row: Int) {
+pub fn hold_cloud(at: Vec2) {
+  if @tool == :rain { ask(:act(:hold_cloud(at.x), :pointer(:tool))) }
+}
+
+pub fn set_water_level(row: Int, means: Means) {
   @water_level = row.clamp(highest_water, lowest_water)
-  ask(:set_level(row))
+  ask(:act(:set_level(@water_level), means))
 }
 
-pub fn drag_tool(from: Vec2, to: Vec2) {
+pub fn drag_tool(from: Vec2, to: Vec2, means: Means) {
   match @tool {
-    :crack => ask(:stroke(:crack, from, to))
-    :clay => ask(:stroke(:clay, from, to))
-    :eraser => ask(:stroke(:eraser, from, to))
+    :crack => ask(:act(:stroke(:crack, from, to), means))
+    :clay => ask(:act(:stroke(:clay, from, to), means))
+    :eraser => ask(:act(:stroke(:eraser, from, to), means))
     :rain | :lamp | :look => {}
   }
 }
 
-pub fn tap_tool(at: Vec2) {
-  if @tool == :lamp { ask(:toggle_lamp(at)) } else { drag_tool(at, at) }
+pub fn tap_tool(at: Vec2, means: Means) {
+  if @tool == :lamp { ask(:act(:toggle_lamp(at), means)) } else { drag_tool(at, at, means) }
 }
 
 // A browser may take its GPU away, as after a long sleep, and then have none for a while.
@@ -88,48 +98,55 @@ task find_gpu {
 task play {
   run while @gpus_found > 0 and @screen is some(canvas)
 
-  var world = World(:old_gallery)
+  var player = Player(Story { start: :old_gallery })
   loop {
-    if @has_gpu == true { await play_on_this_gpu(edit world, canvas) }
+    if @has_gpu == true { await play_on_this_gpu(edit player, canvas) }
     await sleep(100ms)
   }
 }
 
-fn play_on_this_gpu(edit world: World, canvas: HTMLCanvasElement) {
+fn play_on_this_gpu(edit player: Player, canvas: HTMLCanvasElement) {
   this_gpu = @gpus_found
-  var painter = Painter(world)
+  var painter = Painter(player.replay.world), jumps_seen = player.replay.jumps
   var last_frame = await Window.next_frame(), unspent = step_seconds / 4.0
   loop {
     now = await Window.next_frame()
     if @has_gpu != true or @gpus_found != this_gpu { return }
 
-    if @next_start.take() is some(start) {
-      world = World(start)
-      painter = Painter(world)
-    }
-
-    for act in replace(edit @acts, []) { world.apply(act) }
-    world.apply(if @cloud is some(x) { :hold_cloud(x) } else { :end_cloud })
+    for order in replace(edit @orders, []) { player.obey(order) }
 
     // Steps are all the same length. A hidden tab gets no frames, so the gap is limited.
-    unspent += min((now - last_frame) / 1000.0, 0.1) * @pace.rate
+    unspent += min((now - last_frame) / 1000.0, 0.1) * player.pace.rate
     last_frame = now
+    var steps = 0
     while unspent >= step_seconds {
-      world.step()
+      steps += 1
       unspent -= step_seconds
     }
 
+    // This is read first, so that a jump wipes the trails even if she plays on in the same frame.
+    has_trails = player.has_trails
+    player.pass_frame(steps)
     fit_window(canvas)
-    report(world)
-    changed = world.drain_changes()
-    painter.catch_up(world, changed)
-    painter.draw(canvas, world, @eye.shown(), F32(now / 1000.0), @torch)
+    report(player)
+
+    changed = player.drain_changes()
+    world = player.replay.world
+    if replace(edit jumps_seen, player.replay.jumps) == player.replay.jumps {
+      painter.catch_up(world, changed)
+    } else {
+      painter = Painter(world)
+    }
+
+    painter.draw(canvas, world, @eye.shown(), F32(now / 1000.0), @torch, has_trails)
   }
 }
 
-fn report(world: World) {
+fn report(player: Player) {
+  world = player.replay.world
   (@year, @water_level) = (world.year, world.hill.water_level)
   (@remark, @stone) = (remarks.remark_on(world), Tally.of(world.hill))
+  (@pace, @can_undo) = (player.pace, player.history.can_undo())
 }
 
 fn fit_window(canvas: HTMLCanvasElement) {

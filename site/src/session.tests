@@ -5,6 +5,7 @@ import ./grid { Spot }
 import ./land
 import ./pictures { color, color_near, open_paused, watch }
 import ./scenes { cells_in }
+import ./world { World }
 
 with test_tabs
 

@@ -1,4 +1,5 @@
-// A story is its start and the guide's deeds, each at its moment. The cave follows from those alone.
+// A story is its start and the guide's deeds, each at its moment. The cave follows from those
+// alone.
 import ./hillside { Start }
 import ./world { Act, years_per_step }
 
@@ -6,7 +7,8 @@ import ./world { Act, years_per_step }
 pub type Year = Int where it >= 0 and it % years_per_step == 0
 
 // A deed is its first act and all that it goes on to do. Two deeds may overlap, as when she moves
-// the water under a cloud, so the acts of all of them are in one list, in the order that she did them.
+// the water under a cloud, so the acts of all of them are in one list, in the order that she did
+// them.
 pub data Entry { year: Year, act: Act, begins_deed: Bool = false }
 
 pub data Story { start: Start, entries: List<Entry> = [] }
@@ -20,5 +22,6 @@ pub fn Story.last_year(self) -> Year { @entries.last()?.year else 0 }
 
 // A story only ends under a cloud while she's still holding it.
 pub fn Story.ends_under_cloud(self) -> Bool {
-  @entries.last_where(entry => entry.act is :hold_cloud(_) | :end_cloud)?.act is some(:hold_cloud(_))
+  @entries.last_where(entry => entry.act is :hold_cloud(_) | :end_cloud)?.act
+    is some(:hold_cloud(_))
 }

@@ -26,7 +26,7 @@ pub fn Painter.catch_up(edit self, world: World, changed: [Index]) {
   @ground.update(world.hill, changed)
 }
 
-// `torch` is where the pointer is.
+// `torch` is where the pointer is. Without `has_trails`, nothing is left of the frames before.
 pub fn Painter.draw(
   self,
   canvas: HTMLCanvasElement,
@@ -34,6 +34,7 @@ pub fn Painter.draw(
   camera: Camera2d,
   time: F32,
   torch: Vec2?,
+  has_trails: Bool,
 ) {
   var frame = g.Frame.new(canvas)
   stage = Stage {
@@ -44,7 +45,7 @@ pub fn Painter.draw(
   }
 
   drops = gpu.Buffer.of(world.water.drops.map(drop => Droplet.of(drop, world.hill)))
-  trails = draw_trails(edit frame, drops)
+  trails = draw_trails(edit frame, drops, if has_trails { 0.988 } else { 0 })
   sources = gpu.Buffer.of(light.sources_in(world, torch, stage))
   lighting = Light(edit frame, @ground, sources)
   frame.render_to_screen(black, (edit pass) => {
@@ -58,10 +59,10 @@ pub fn Painter.draw(
 }
 
 // Each drop leaves a wet trace that slowly dries, which shows the veins in the rock.
-fn draw_trails(edit frame: g.Frame, drops: gpu.Buffer<Droplet>) -> g.Texture {
+fn draw_trails(edit frame: g.Frame, drops: gpu.Buffer<Droplet>, still_wet: F32) -> g.Texture {
   frame.render_to_persistent_texture(0, grid.width, grid.height, (edit pass, before) => {
     pass.camera = Camera2d { top_left: Vec2.zero(), size: grid.size }
-    pass.fill(pixel => before.sample(pixel.uv).rgb() * 0.988)
+    pass.fill(pixel => before.sample(pixel.uv).rgb() * still_wet)
     pass.draw_quads(
       drops,
       :max,
