@@ -23,13 +23,26 @@ main > header {
   justify-content: space-between; gap: 0.4rem; font-size: 0.82rem; pointer-events: none;
 }
 .story, .tally { margin: 0; padding: 0.5rem 0.8rem; border-radius: 0.7rem; background: #141a35a6; }
-.story { display: grid; grid-template-columns: 1fr auto; align-items: baseline; gap: 0.3rem 1rem; width: 27rem; }
+.story { display: grid; grid-template-columns: 1fr auto; align-items: baseline; gap: 0 1rem; width: 27rem; }
 .story > * { margin: 0; }
 .story h1, .year { font: 1.25rem Georgia, serif; white-space: nowrap; }
 .year { color: #ffd9a0; }
 .story [role="status"] { grid-column: 1 / -1; }
-.story progress { width: 100%; height: 3px; }
-.story button { pointer-events: auto; }
+.time-row { grid-column: 1 / -1; display: flex; align-items: center; gap: 0.7rem; pointer-events: auto; }
+.time-row button { margin-right: -0.4rem; font-size: inherit; }
+
+/* The slider is unseen, over the parts that are drawn. */
+.timeline { position: relative; flex: 1; height: 1.75rem; border-radius: 4px; }
+.timeline:has(:focus-visible) { outline: 2px solid #f0b866; outline-offset: 2px; }
+.timeline::before, .timeline > div { content: ""; position: absolute; top: 50%; translate: 0 -50%; }
+.timeline::before { width: 100%; height: 4px; background: #fff5; }
+.timeline .past { height: 4px; background: #f0b866; }
+.timeline .goal { width: 12px; height: 12px; margin-left: -6px; border-radius: 50%; background: #ffd9a0; }
+.timeline .mark { width: 2px; height: 18px; margin-left: -1px; background: #8fe3ff; }
+.timeline input {
+  position: absolute; inset: 0; width: 100%; height: 100%; min-height: 0; margin: 0; opacity: 0;
+  cursor: pointer; touch-action: none;
+}
 .year, .tally { font-variant-numeric: lining-nums tabular-nums; }
 .tally div { display: flex; justify-content: space-between; gap: 1.2rem; white-space: nowrap; }
 .tally dt, .tally dd { margin: 0; color: inherit; font: inherit; }
@@ -76,6 +89,7 @@ dl.shortcuts > * { padding-block: 0.1rem; }
   .hint { display: none; }
   main > header { margin: 0.2rem; font-size: 0.6rem; line-height: 1.15; }
   .story, .tally { padding: 0.2rem 0.5rem; }
-  .story { width: 16rem; gap: 0.15rem; }
+  .story { width: 16rem; }
+  .timeline, .time-row button { height: 1.25rem; min-height: 0; }
   .story h1, .year { font-size: 0.8rem; }
 }

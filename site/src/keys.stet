@@ -21,6 +21,8 @@ type Shortcut =
   | tap
   | toggle(Pace)
   | move_water(rows: Int)
+  | skip(years: Int)
+  | go_home
   | undo
   | zoom_in
   | zoom_out
@@ -42,6 +44,9 @@ const commands: List<Command<Shortcut>> = Tool.all.map(tool => Command {
     Command { id: Shortcut.move_water(-4), label: "Raise the water", keys: "up" },
     Command { id: Shortcut.toggle(:paused), label: "Pause or play", keys: "p" },
     Command { id: Shortcut.toggle(:fast), label: "Fast or steady", keys: "f" },
+    Command { id: Shortcut.skip(-1000), label: "Back 1,000 years", keys: "left" },
+    Command { id: Shortcut.skip(1000), label: "On 1,000 years", keys: "right" },
+    Command { id: Shortcut.go_home, label: "Go to year 0", keys: "home" },
     Command { id: Shortcut.undo, label: "Undo", keys: "mod+z" },
     Command { id: Shortcut.zoom_in, label: "Look closer", keys: "plus" },
     Command { id: Shortcut.zoom_out, label: "Stand back", keys: "-" },
@@ -64,6 +69,8 @@ pub fn press(key: KeyEvent) {
     :tap => if not key.repeat { crosshair.tap(means) }
     :toggle(pace) => session.set_pace(if session.pace == pace { :steady } else { pace })
     :move_water(rows) => session.set_water_level(session.water_level + rows, means)
+    :skip(years) => session.skip(years)
+    :go_home => session.go_to(0)
     :undo => session.undo()
     :zoom_in => session.zoom_by(2.0)
     :zoom_out => session.zoom_by(0.5)

@@ -134,6 +134,9 @@ fn ways_to_type(keys: Str) -> List<KeyEvent> {
   key = match keys {
     "up" => "ArrowUp"
     "down" => "ArrowDown"
+    "left" => "ArrowLeft"
+    "right" => "ArrowRight"
+    "home" => "Home"
     "plus" => "+"
     else => keys
   }

@@ -100,3 +100,19 @@ pub fn year(tab: BrowserTab) -> Int {
   tab.texts(role(:timer))[0].replace("Year ", "").replace(",", "").to_int()
     else panic("no year shows")
 }
+
+// A journey is over once the year stands still.
+pub fn arrive(tab: BrowserTab) {
+  loop {
+    before = figures(tab)
+    wait(300ms)
+    if figures(tab) == before { return }
+  }
+}
+
+pub fn go_to(tab: BrowserTab, chosen: Int) {
+  tab.type("Timeline", "{chosen}")
+  arrive(tab)
+}
+
+pub fn marks(tab: BrowserTab) -> Int { tab.count(css(".timeline .mark")) }

@@ -1,22 +1,20 @@
-// The words and figures over the sky: the year, the guide's remark, and where the stone is.
+// The words and figures over the sky: the year, the timeline, the guide's remark, and where the stone is.
 import icons { Icon }
-import ./climate
 import ./session
+import ./timeline { Timeline }
 
 pub view Readout() {
   <header>
     <div class="story">
       <h1>"A Cave Drop by Drop"</h1>
       <p class="year" role="timer">"Year {(session.year / 100 * 100).with_commas()}"</p>
-      <progress
-        aria-label="The first hundred thousand years"
-        max={climate.cycle_years}
-        value={session.year}
-      ></progress>
-      <button class="ghost small" disabled={not session.can_undo} on.click={session.undo()}>
-        <Icon name={icons.undo_2}/>
-        "Undo"
-      </button>
+      <div class="time-row">
+        <Timeline/>
+        <button class="ghost small" disabled={not session.can_undo} on.click={session.undo()}>
+          <Icon name={icons.undo_2}/>
+          "Undo"
+        </button>
+      </div>
       <p role="status">{session.remark.words}</p>
     </div>
     <dl class="tally" aria-label="Grains of stone">

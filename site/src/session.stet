@@ -5,6 +5,7 @@ import graphics
 import shading { Vec2 }
 import extra/gestures { Motion }
 import ./camera { Camera }
+import ./climate
 import ./deeds { Grip, Means }
 import ./draw/painter { Painter }
 import ./hillside { Start }
@@ -25,6 +26,9 @@ pub var tool = Tool.crack
 pub var pace = Pace.steady
 pub var water_level = hillside.first_water_level
 pub var year = 0
+pub var goal = 0
+pub var span = climate.cycle_years
+pub var marks: List<Int> = []
 pub var remark = Remark.rain
 pub var stone = Tally {}
 pub var can_undo = false
@@ -43,6 +47,8 @@ pub fn hold_torch(at: Vec2?) { @torch = at }
 
 fn ask(order: Order) { @orders.push(order) }
 pub fn start_again(start: Start) { ask(:start_again(start)) }
+pub fn go_to(chosen: Int) { ask(:go_to(chosen)) }
+pub fn skip(years: Int) { ask(:skip(years)) }
 pub fn undo() { ask(:undo) }
 pub fn let_go(grip: Grip) { ask(:let_go(grip)) }
 pub fn end_cloud() { ask(:end_cloud) }
@@ -108,6 +114,7 @@ task play {
 fn play_on_this_gpu(edit player: Player, canvas: HTMLCanvasElement) {
   this_gpu = @gpus_found
   var painter = Painter(player.replay.world), jumps_seen = player.replay.jumps
+  var edition_seen = -1
   var last_frame = await Window.next_frame(), unspent = step_seconds / 4.0
   loop {
     now = await Window.next_frame()
@@ -129,6 +136,9 @@ fn play_on_this_gpu(edit player: Player, canvas: HTMLCanvasElement) {
     player.pass_frame(steps)
     fit_window(canvas)
     report(player)
+    if replace(edit edition_seen, player.edition) != player.edition {
+      @marks = player.history.story.marks()
+    }
 
     changed = player.drain_changes()
     world = player.replay.world
@@ -147,6 +157,7 @@ fn report(player: Player) {
   (@year, @water_level) = (world.year, world.hill.water_level)
   (@remark, @stone) = (remarks.remark_on(world), Tally.of(world.hill))
   (@pace, @can_undo) = (player.pace, player.history.can_undo())
+  (@goal, @span) = (player.goal, player.span())
 }
 
 fn fit_window(canvas: HTMLCanvasElement) {
