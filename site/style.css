@@ -27,7 +27,8 @@ main > header {
 .story > * { margin: 0; }
 .story h1, .year { font: 1.25rem Georgia, serif; white-space: nowrap; }
 .year { color: #ffd9a0; }
-.story [role="status"] { grid-column: 1 / -1; }
+.story [role="status"], .story [role="alert"] { grid-column: 1 / -1; }
+.story [role="alert"] { margin-top: 0.3rem; color: #ffb4a0; font-weight: 600; }
 .time-row { grid-column: 1 / -1; display: flex; align-items: center; gap: 0.7rem; pointer-events: auto; }
 .time-row button { margin-right: -0.4rem; font-size: inherit; }
 

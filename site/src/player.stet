@@ -51,6 +51,18 @@ fn Player.is_holding_cloud(self) -> Bool {
   @replay.world.cloudburst is not none and @history.story.ends_under_cloud()
 }
 
+// Whether a deed is changing the story from one frame to the next.
+pub fn Player.is_mid_deed(self) -> Bool {
+  @pace != :paused and @is_holding_cloud() or @doings.is_dragging()
+}
+
+// The story, with any cloud that she's holding let go at this moment.
+pub fn Player.story_so_far(self) -> Story {
+  var history = History(@history.story)
+  history.end_cloud(@year())
+  history.story
+}
+
 pub fn Player.obey(edit self, order: Order) {
   match order {
     :act(act, means) => @act(act, means)

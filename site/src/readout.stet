@@ -16,6 +16,9 @@ pub view Readout() {
         </button>
       </div>
       <p role="status">{session.remark.words}</p>
+      if session.has_failed_to_keep {
+        <p role="alert">"This browser can't keep your story, so a reload will lose it."</p>
+      }
     </div>
     <dl class="tally" aria-label="Grains of stone">
       <Figure label="Solid stone" grains={session.stone.solid}/>

@@ -9,9 +9,9 @@ import ./climate
 import ./deeds { Grip, Means }
 import ./draw/painter { Painter }
 import ./hillside { Start }
+import ./keeping
 import ./player { Order, Player }
 import ./remarks { Remark }
-import ./story { Story }
 import ./tally { Tally }
 import ./tools { Pace, Tool }
 import ./world { highest_water, lowest_water }
@@ -32,6 +32,11 @@ pub var marks: List<Int> = []
 pub var remark = Remark.rain
 pub var stone = Tally {}
 pub var can_undo = false
+
+pub var has_failed_to_keep = false
+
+// Which edition of the story the browser was last asked to keep, and at what frame's time.
+var last_kept = (0, 0.0)
 
 var screen: HTMLCanvasElement? = none
 var gpus_found = 0
@@ -104,7 +109,7 @@ task find_gpu {
 task play {
   run while @gpus_found > 0 and @screen is some(canvas)
 
-  var player = Player(Story { start: :old_gallery })
+  var player = Player(keeping.recall())
   loop {
     if @has_gpu == true { await play_on_this_gpu(edit player, canvas) }
     await sleep(100ms)
@@ -135,6 +140,7 @@ fn play_on_this_gpu(edit player: Player, canvas: HTMLCanvasElement) {
     has_trails = player.has_trails
     player.pass_frame(steps)
     fit_window(canvas)
+    keep_story(player, now)
     report(player)
     if replace(edit edition_seen, player.edition) != player.edition {
       @marks = player.history.story.marks()
@@ -150,6 +156,14 @@ fn play_on_this_gpu(edit player: Player, canvas: HTMLCanvasElement) {
 
     painter.draw(canvas, world, @eye.shown(), F32(now / 1000.0), @torch, has_trails)
   }
+}
+
+// A long story is slow to write out, so during a deed that's only done once a second.
+fn keep_story(player: Player, now: F64) {
+  (edition, time) = @last_kept
+  if player.edition == edition or (player.is_mid_deed() and now - time < 1000.0) { return }
+  @has_failed_to_keep = not keeping.keep(player.story_so_far())
+  @last_kept = (player.edition, now)
 }
 
 fn report(player: Player) {

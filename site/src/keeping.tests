@@ -1,0 +1,172 @@
+import shading { vec2 }
+import test_tabs { BrowserTab, css, role, wait }
+import ./pictures { arrive, drag, figures, go_to, handle_y, marks, open_undrawn, year }
+import ./plain { cave_in }
+import ./story { Entry }
+import ./tally { Tally }
+import ./world { Act, World }
+
+const kept = `
+  {"start":"bare","entries":[
+  {"year":0,"act":{"stroke":["crack",{"x":200,"y":60},{"x":200.5,"y":230}]},"begins_deed":true},
+  {"year":7,"act":{"hold_cloud":300},"begins_deed":true},
+  {"year":14,"act":"end_cloud"}]}
+  `
+
+test "a story that was kept is read, unless it couldn't be hers" {
+  expect story_from(kept)?.marks() == [0, 7]
+  for (good, bad) in [
+    (kept, "nonsense"),
+    (kept, "\{}"),
+    ("]}", ""),
+    ("bare", "moon"),
+    (":14", ":15"),
+    (":14", ":0"),
+    (":0,", ":-7,"),
+    (":14", ":7000000000000000000"),
+    ("true", "false"),
+    (`"end_cloud"`, `{"set_level":200}`),
+  ] {
+    expect story_from(kept.replace(good, bad)) is none
+  }
+}
+
+test "a deed comes back exactly as it was kept" (x: u32, y: u32) {
+  at = vec2(F32(x) / 1234.5, -F32(y) / 7e6)
+  story = Story {
+    start: :bare,
+    entries: [Entry { year: 7, act: :stroke(:clay, at, at * 3), begins_deed: true }],
+  }
+
+  expect story_from(json.encode(story)) == story
+}
+
+test "a kept story can't stop the page, however far off the hill its deeds are" {
+  var world = World(:bare)
+  for far in [F32(3e38), -3e38, 1e19, -1e10] {
+    acts: List<Act> = [
+      :stroke(:clay, vec2(far, far), vec2(-far, 100)),
+      :stroke(:crack, vec2(100, far), vec2(100, 100)),
+      :toggle_lamp(vec2(far, 150)),
+      :toggle_lamp(vec2(300, far)),
+      :hold_cloud(far),
+      :set_level(Int.max_value()),
+    ]
+
+    for act in acts {
+      world.apply(act)
+      world.step()
+    }
+  }
+
+  expect world.year == 24 * 7
+}
+
+fn kept_by(tab: BrowserTab) -> Story {
+  story_from(tab.stored(:local, key) else "") else panic("no story is kept")
+}
+
+fn start_with(tab: BrowserTab, label: Str) {
+  tab.click("Start again")
+  tab.click("Start with {label}")
+  wait(200ms)
+}
+
+// She lays the clay and moves the cloud while time runs.
+fn do_four_deeds(tab: BrowserTab) {
+  tab.click("Pause")
+  start_with(tab, "solid rock")
+  drag(tab, (200.0, 75.0), (200.0, 230.0))
+  for (tool, from, y) in [("Clay", 700, 120.3), ("Rain", 1400, 150.0)] {
+    tab.click(tool)
+    go_to(tab, from)
+    tab.click("Play")
+    tab.point_at(css("canvas"), 260.0, y)
+    tab.pointer_down()
+    for x in [293.3, 326.6, 360.0] { tab.point_at(css("canvas"), x, y + x / 20.0) }
+    tab.pointer_up()
+  }
+
+  go_to(tab, 2800)
+  tab.hover("Water level")
+  tab.pointer_down()
+  tab.point_at(css("canvas"), 680.0, 300.0)
+  tab.pointer_up()
+  tab.click("Fast")
+  wait(1s)
+  tab.click("Pause")
+  wait(200ms)
+}
+
+test "a reload plays her story from year 0, and it makes the same cave" with test_tabs {
+  set_time_limit(20m)
+  tab = open_undrawn()
+  expect tab.stored(:local, key) is none
+  do_four_deeds(tab)
+  (last_year, last_figures) = (tab.value("Timeline").to_int() else 0, figures(tab))
+  stone = Tally.of(cave_in(kept_by(tab), last_year).hill)
+  expect marks(tab) == 4
+  expect last_figures == [stone.solid, stone.dissolved, stone.carried_out, stone.total]
+
+  tab.reload()
+  wait(500ms)
+  expect 0 < year(tab) < 700 and marks(tab) == 4 and tab.is_disabled("Undo")
+  go_to(tab, last_year)
+  expect figures(tab) == last_figures and handle_y(tab) == 300
+
+  start_with(tab, "an old gallery")
+  expect marks(tab) == 0 and kept_by(tab) == Story { start: :old_gallery }
+  tab.click("Undo")
+  arrive(tab)
+  expect marks(tab) == 4 and figures(tab) == last_figures
+  tab.reload()
+  wait(500ms)
+  expect marks(tab) == 4
+
+  tab.store(:local, key, "nonsense")
+  tab.reload()
+  wait(500ms)
+  expect marks(tab) == 0 and figures(tab).last() == 1_517_410_651
+}
+
+test "the page says when it can't keep the story, plays on, and keeps it once it can"
+    with test_tabs {
+  set_time_limit(20m)
+  tab = open_undrawn()
+  tab.set_storage_full(true)
+  tab.press("down")
+  wait(200ms)
+  then = year(tab)
+  wait(1s)
+  expect tab.has_text(role(:alert), "can't keep your story")
+    and marks(tab) == 1
+    and year(tab) > then
+
+  // A cloud that she's still holding is kept as far as it has got.
+  tab.set_storage_full(false)
+  tab.press("4")
+  tab.press("e")
+  wait(1s)
+  tab.press("p")
+  wait(200ms)
+  expect not tab.is_visible(role(:alert)) and kept_by(tab).marks().size == 2
+  expect "{kept_by(tab).last_year()}" == tab.value("Timeline")
+}
+
+test "of two tabs, the last to change its story is kept, and neither disturbs the other"
+    with test_tabs {
+  set_time_limit(20m)
+  (first, second) = (open_undrawn(), open_undrawn())
+  for tab in [first, second] { tab.press("p") }
+  first.press("down")
+  wait(200ms)
+  expect kept_by(second).marks().size == 1 and marks(second) == 0 and handle_y(second) == 204
+
+  start_with(second, "solid rock")
+  first.press("home")
+  first.press("p")
+  wait(2s)
+  expect marks(first) == 1 and figures(first).last() == 1_517_410_651
+  first.close()
+  expect kept_by(second) == Story { start: :bare }
+}
