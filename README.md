@@ -22,7 +22,7 @@ Her **story** is its start and her deeds, each at its moment. A **deed** is one 
 - **Key presses make one deed** if they do the same kind of thing, under a second apart, with no other deed between them. Up and Down are one kind, and so is each tool.
 - **These aren't deeds:** looking about, changing pace, a tap with the lamp that neither stands nor takes one, and pushing the water against its limit. A finger brings a cloudburst only once it has moved or stayed a quarter of a second, so that a pinch brings none.
 - **She arrives paused,** at the first step that isn't before the year she chose. A step is seven years. What she did in a year has already happened when she arrives in it.
-- **A year up to 100,000 that the story has shown comes within two seconds.** The page hurries to any other, and she can do no deed on the way. Choosing a pace stops it where it is, unless it's within 1,400 years of the end. Left and Right count from the year that she's making for.
+- **A year up to 100,000 that the story has shown comes within two seconds.** The page hurries to any other, and she can do no deed on the way. Choosing a pace stops it where it is, unless it's within 1,050 years of the end. Left and Right count from the year that she's making for.
 - **A deed happens again** as time passes its mark. A new one drops all later deeds, and ends one that's being replayed. It doesn't end one that she's still doing, as when she moves the water under a cloud that she holds. Going to a year, Undo and Start again do.
 - **Undo returns her to the moment before,** paused, with the story as it was then, dropped deeds included. There's no redo.
 - **The story is kept in her browser,** and a reload plays it from year 0, with nothing to undo. If it can't be read, the page opens as on a first visit. If it can't be kept, the page says so and plays on. Of two tabs, the last to change its story is kept, and neither disturbs the other.

@@ -20,7 +20,7 @@ pub type Album {
 // A snapshot takes over a megabyte, so these two are what make the page's memory level off. The
 // first is for the years after 100,000, and the second is room for two whole stories.
 const most_late = 24
-const most_shelved = 150
+const most_shelved = 200
 
 pub fn Album.new() -> Album { Album {} }
 

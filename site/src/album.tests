@@ -17,13 +17,13 @@ test "late snapshots level off, but stay close behind her and at her latest deed
   set_time_limit(4m)
   (first, late) = (World(:bare).pack(), late_world())
   var album = Album()
-  album.fill(first, 0, 72)
-  album.fill(late, 72, 500)
+  album.fill(first, 0, 96)
+  album.fill(late, 96, 500)
   album.shelve(499, 700_000)
   album.fill(late, 500, 3000)
 
   kept = efforts(album.snapshots)
-  expect kept.size == 72 + 24 and kept[..72] == List.filled_by(72, k => k)
+  expect kept.size == 96 + 24 and kept[..96] == List.filled_by(96, k => k)
   expect kept.has(499) and kept[kept.size - 3..] == [2997, 2998, 2999]
 
   album.unshelve()
@@ -35,12 +35,12 @@ test "undo puts back the snapshots that a deed dropped, until the shelves are fu
   var album = Album()
   album.fill(world, 0, 1)
   for _ in 0..4 {
-    album.fill(world, 1, 72)
+    album.fill(world, 1, 96)
     for _ in 0..300 { album.shelve(0, 0) }
   }
 
-  expect album.shelves.sum(shelf => shelf.snapshots.size) == 150
-  for size in [72, 72, 9, 1] {
+  expect album.shelves.sum(shelf => shelf.snapshots.size) == 200
+  for size in [96, 96, 11, 1] {
     for _ in 0..300 { album.unshelve() }
     expect efforts(album.snapshots) == List.filled_by(size, k => k)
   }

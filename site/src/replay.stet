@@ -7,9 +7,9 @@ import ./world { Act, World, years_per_step }
 // Effort is counted in about tenths of a millisecond, as a browser would take.
 const step_effort = 20
 
-// There's a snapshot after this much. That's under half a second, which leaves room for a slow
+// There's a snapshot after this much. That's about half a second, which leaves room for a slow
 // computer within the two seconds that she's promised.
-const steps_between_snapshots = 200
+const steps_between_snapshots = 150
 const effort_between_snapshots = steps_between_snapshots * step_effort
 pub const years_between_snapshots = steps_between_snapshots * years_per_step
 

@@ -120,3 +120,13 @@ test "on a phone, a finger drags the timeline and reaches Undo, and a mark is at
   wait(1s)
   expect marks(tab) == 0
 }
+
+test "the keys that move about the Start again menu do no deed, and go to no other year" {
+  set_time_limit(20m)
+  tab = open_undrawn()
+  go_to(tab, 700)
+  tab.press_in("Start again", "enter")
+  for key in ["down", "up", "home", "escape"] { tab.press(key) }
+  wait(500ms)
+  expect marks(tab) == 0 and year(tab) == 700
+}
