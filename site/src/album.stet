@@ -1,5 +1,6 @@
 // Snapshots of a story's cave, from which any year that it has shown is soon reached again.
 import ./climate
+import ./hillside { Start }
 import ./world { PackedWorld }
 
 // `done` is how many of the story's entries have happened. `effort` is the work that it took to get
@@ -33,8 +34,8 @@ pub fn Album.effort_unsaved(self, effort: Int) -> Int? {
   effort - (try @snapshots[..@count_up_to(effort)].last()).effort
 }
 
-pub fn Album.last_by(self, year: Int) -> Frozen<Snapshot>? {
-  @snapshots.last_where(snapshot => snapshot.world.year <= year)
+pub fn Album.last_by(self, start: Start, year: Int) -> Frozen<Snapshot>? {
+  @snapshots.last_where(snapshot => snapshot.world.start == start and snapshot.world.year <= year)
 }
 
 pub fn Album.add(edit self, take snapshot: Snapshot) {

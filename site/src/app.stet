@@ -4,14 +4,14 @@ import widgets/tooltips
 import ./crosshair { Crosshair }
 import ./drop { Drop }
 import ./hand { Hillside, WaterHandle }
-import ./hill { Hill }
+import ./hill { Hill, PackedHill }
 import ./keys
 import ./lamps { Lamps }
 import ./readout { Readout }
 import ./session
 import ./toolbar { Toolbar }
 import ./water { Water }
-import ./world { World }
+import ./world { PackedWorld, World }
 
 // Nothing moves stone but a drop's own step, so its claims cover the whole page.
 claim never uses Hill.dissolve except [Drop.step]
@@ -26,6 +26,7 @@ claim never uses Hill.deposit except [Drop.deposit]
 claim never uses Hill.new except [World.new]
 claim never uses Drop.new except [Water.add]
 claim never uses Lamps.new except [World.new]
+claim never uses PackedHill.unpack except [PackedWorld.unpack]
 
 view Page() {
   <main class="dark" on.keydown={keys.press(event)}>

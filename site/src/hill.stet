@@ -272,10 +272,25 @@ pub type PackedHill {
   water_level: Level,
   clay_changes: List<Int>,
 }
+  claim every held: List<Cell> {
+    if @cells.holds(held) {
+      held.sum(cell => cell.limestone + cell.dripstone) + @loads.sum() + @carried_out == @total
+        and @dripstone == held.sum(cell => cell.dripstone)
+    }
+  }
+
+// They differ in nothing but what the painter has yet to be told.
+pub spec fn Hill.is_like(self, other: Hill) -> Bool {
+  identical(Hill { ..self, changes: other.changes }, other)
+}
 
 pub fn Hill.pack(self) -> PackedHill {
+  claim if result.unpack() returns back { back.is_like(self) }
+
+  cells = packing.pack(@cells)
+  proof packing.holds_only(cells, @cells)
   PackedHill {
-    cells: packing.pack(@cells),
+    cells,
     loads: @loads,
     carried_out: @carried_out,
     total: @total,

@@ -31,6 +31,9 @@ pub fn make(start: Start) -> Hill {
   hill
 }
 
+// All the stone that a story has, if it starts here.
+pub fn total_of(start: Start) -> Int { make(start).total }
+
 // A cell at the edge of the rock is only partly full, which lets the edge be drawn smoothly.
 fn first_cell(at: Vec2, start: Start) -> Cell {
   if at.y > land.basement(at.x) { return Cell { seam: :clay } }

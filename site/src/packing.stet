@@ -6,6 +6,33 @@ import ./cell { Cell, Seam }
 // that have are also in `dripstones` and `dates`, in the same order.
 pub type PackedCells { words: List<u16>, dripstones: List<u16>, dates: List<Int> }
 
+pub spec fn PackedCells.holds(self, cells: [Cell]) -> Bool {
+  cells.size == @words.size and every k in 0..cells.size {
+    is_packed(
+      cells[k],
+      @words[k],
+      @words[..k].count(word => word >= dripped_on),
+      @dripstones,
+      @dates,
+    )
+  }
+}
+
+spec fn is_packed(here: Cell, word: Int, at: Int, dripstones: [u16], dates: [Int]) -> Bool {
+  here.limestone == word % per_seam
+    and Int(here.seam) == word % dripped_on / per_seam
+    and if word < dripped_on {
+      here.dripstone == 0 and here.laid_in == 0
+    } else {
+      dripstones.get(at) == here.dripstone and dates.get(at) == here.laid_in
+    }
+}
+
+pub proof fn holds_only(packed: PackedCells, cells: [Cell]) {
+  require packed.holds(cells)
+  claim every others: List<Cell> { not packed.holds(others) or others == cells }
+}
+
 const per_seam = cell.full + 1
 const dripped_on = per_seam * 3
 
@@ -25,8 +52,16 @@ inline fn cell_from(word: u16, dripstone: Int, laid_in: Int) -> Cell {
 }
 
 pub fn pack(cells: [Cell]) -> PackedCells {
+  claim result.holds(cells)
+
   var words = List.filled(cells.size, u16(0)), dripstones = List<u16>(), dates = List<Int>()
   for k, here in cells {
+    invariant dripstones.size == dates.size
+    invariant dates.size == words[..k].count(word => word >= dripped_on)
+    invariant every j in 0..k {
+      is_packed(cells[j], words[j], words[..j].count(word => word >= dripped_on), dripstones, dates)
+    }
+
     words[k] = word_for(here)
     if words[k] >= dripped_on {
       dripstones.push(u16(here.dripstone))
@@ -38,6 +73,8 @@ pub fn pack(cells: [Cell]) -> PackedCells {
 }
 
 pub fn PackedCells.unpack(self) -> List<Cell> {
+  claim @holds(result)
+
   var cells = List<Cell>(), next = 0
   for word in @words {
     if word < dripped_on {

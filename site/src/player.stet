@@ -3,7 +3,7 @@ import ./climate
 import ./deeds { Doings, Grip, Means }
 import ./grid { Index }
 import ./hillside { Start }
-import ./history { History }
+import ./history { History, Version }
 import ./replay { Replay, years_between_snapshots }
 import ./story { Story }
 import ./tools { Pace }
@@ -33,6 +33,11 @@ pub type Player {
   pub readonly has_trails: Bool = false,
   doings: Doings = Doings(),
 }
+  // However she got here, the cave has all the stone that her story began with.
+  claim @replay.world.start == @history.story.start
+  claim if hillside.total_of(@history.story.start) returns total {
+    @replay.world.hill.total == total
+  }
 
 pub fn Player.new(take story: Story) -> Player {
   Player { replay: Replay(story), history: History(story) }
@@ -64,6 +69,34 @@ pub fn Player.story_so_far(self) -> Story {
 }
 
 pub fn Player.obey(edit self, order: Order) {
+  // Only a deed or a fresh start gives her more to undo, and Undo then gives back the story that
+  // she had, paused and on her way to that year.
+  spec past = old @history.past()
+  spec now = (old self).history.version_in(old @year())
+  claim match order {
+    :act(_, _) | :toggle_cloud(_, _) =>
+      identical(@history.past(), past) or identical(@history.past(), past + [now])
+    :start_again(_) => @history.past().size == past.size + 1
+      and identical(@history.past()[..past.size], past)
+      and is_but_for_cloud(@history.past()[past.size], now)
+    :undo => past.is_empty()
+      or (identical(@history.past(), past[..past.size - 1])
+        and @pace == :paused
+        and is_but_for_cloud(@history.version_in(@goal), past[past.size - 1]))
+    else => identical(@history.past(), past)
+  }
+
+  // Looking at another year, or changing pace, can't harm her story.
+  claim if order is :go_to(_) | :skip(_) | :set_pace(_)
+      and not old @history.story.ends_under_cloud() {
+    identical(@history.story, old @history.story)
+  }
+
+  // On the way, she can do no deed.
+  claim if old @is_on_the_way() and order is :act(_, _) | :toggle_cloud(_, _) {
+    identical(self, old self)
+  }
+
   match order {
     :act(act, means) => @act(act, means)
     :let_go(grip) => @doings.let_go(grip)
@@ -78,8 +111,21 @@ pub fn Player.obey(edit self, order: Order) {
   }
 }
 
+// The later is the earlier, except that it may end a cloudburst that she was holding.
+spec fn is_but_for_cloud(later: Version, earlier: Version) -> Bool {
+  size = earlier.entries.size
+  (later.year, later.start) == (earlier.year, earlier.start)
+    and (identical(later.entries, earlier.entries)
+      or (later.entries.size == size + 1
+        and identical(later.entries[..size], earlier.entries[..])
+        and later.entries[size].year == later.year
+        and later.entries[size].act is :end_cloud))
+}
+
 // Takes this many steps, or else goes on with her journey.
 pub fn Player.pass_frame(edit self, steps: Int) {
+  claim identical(@history, old @history)
+
   if @is_on_the_way() { return @replay.hurry(@history.story, @goal) }
   if steps == 0 { return }
 

@@ -1,4 +1,5 @@
-// The words and figures over the sky: the year, the timeline, the guide's remark, and where the stone is.
+// The words and figures over the sky: the year, the timeline, the guide's remark, and where the
+// stone is.
 import icons { Icon }
 import ./session
 import ./timeline { Timeline }

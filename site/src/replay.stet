@@ -75,12 +75,12 @@ pub fn Replay.hurry(edit self, story: Story, year: Int) {
 
 // Jumps to the best place from which to hurry to a year, unless it's there already.
 pub fn Replay.make_for(edit self, story: Story, year: Int) {
-  is_shorter = @album.last_by(year) is some(snapshot) and snapshot.effort > @effort
+  is_shorter = @album.last_by(story.start, year) is some(snapshot) and snapshot.effort > @effort
   if is_shorter or year < @world.year { @jump(story, year) }
 }
 
 fn Replay.jump(edit self, story: Story, year: Int) {
-  if @album.last_by(year) is some(snapshot) {
+  if @album.last_by(story.start, year) is some(snapshot) {
     (@world, @done, @effort) = (snapshot.world.unpack(), snapshot.done, snapshot.effort)
   } else {
     (@world, @done, @effort) = (World(story.start), 0, 0)

@@ -53,7 +53,7 @@ test "a year that's crowded with strokes has snapshots of its own, and is the sa
 
   var replay = Replay(story)
   _ = replay.go(story, 70)
-  expect replay.album.last_by(14)?.done is some(150..=200)
+  expect replay.album.last_by(:bare, 14)?.done is some(150..=200)
   for year in [14, 7, 70] {
     _ = replay.go(story, year)
     expect are_alike(replay.world, cave_in(story, year))

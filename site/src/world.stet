@@ -39,6 +39,7 @@ pub type Act =
 // `cloudburst` is where the guide is holding a cloud. Once she has moved the water level, the river
 // no longer cuts down by itself.
 pub type World {
+  pub readonly start: Start,
   pub readonly hill: Hill,
   pub readonly water: Water,
   pub readonly lamps: Lamps = Lamps(),
@@ -51,7 +52,8 @@ pub type World {
   dice: Dice,
 }
   claim @water.carries_all_of(@hill.loads)
-  claim every method { @hill.total == old @hill.total }
+  claim if hillside.total_of(@start) returns total { @hill.total == total }
+  claim every method { @hill.total == old @hill.total and @start == old @start }
 
 // The total is in the cells, the drops that are on their way and the river, and nowhere else.
 pub proof fn no_stone_is_stranded(world: World) {
@@ -64,7 +66,9 @@ pub proof fn no_stone_is_stranded(world: World) {
 }
 
 pub fn World.new(start: Start) -> World {
-  var world = World { hill: hillside.make(start), water: Water(), dice: Dice(1) }
+  claim result.start == start
+
+  var world = World { start, hill: hillside.make(start), water: Water(), dice: Dice(1) }
   if start == :old_gallery { world.relive_the_past() }
   world
 }
@@ -91,6 +95,7 @@ fn World.relive_the_past(edit self) {
 
 // A world that's put away, to come back to.
 pub type PackedWorld {
+  pub readonly start: Start,
   hill: PackedHill,
   water: Water,
   lamps: Lamps,
@@ -102,9 +107,17 @@ pub type PackedWorld {
   is_level_held: Bool,
   dice: Dice,
 }
+  claim @water.carries_all_of(@hill.loads)
+  claim if hillside.total_of(@start) returns total { @hill.total == total }
 
 pub fn World.pack(self) -> PackedWorld {
+  // All of it comes back, including any field that's added later.
+  claim if result.unpack() returns back {
+    back.hill.is_like(@hill) and identical(World { ..back, hill: @hill }, self)
+  }
+
   PackedWorld {
+    start: @start,
     hill: @hill.pack(),
     water: @water,
     lamps: @lamps,
@@ -120,6 +133,7 @@ pub fn World.pack(self) -> PackedWorld {
 
 pub fn PackedWorld.unpack(self) -> World {
   World {
+    start: @start,
     hill: @hill.unpack(),
     water: @water,
     lamps: @lamps,
