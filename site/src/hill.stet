@@ -287,10 +287,8 @@ pub spec fn Hill.is_like(self, other: Hill) -> Bool {
 pub fn Hill.pack(self) -> PackedHill {
   claim if result.unpack() returns back { back.is_like(self) }
 
-  cells = packing.pack(@cells)
-  proof packing.holds_only(cells, @cells)
   PackedHill {
-    cells,
+    cells: packing.pack(@cells),
     loads: @loads,
     carried_out: @carried_out,
     total: @total,

@@ -28,11 +28,6 @@ spec fn is_packed(here: Cell, word: Int, at: Int, dripstones: [u16], dates: [Int
     }
 }
 
-pub proof fn holds_only(packed: PackedCells, cells: [Cell]) {
-  require packed.holds(cells)
-  claim every others: List<Cell> { not packed.holds(others) or others == cells }
-}
-
 const per_seam = cell.full + 1
 const dripped_on = per_seam * 3
 
@@ -58,6 +53,8 @@ pub fn pack(cells: [Cell]) -> PackedCells {
   for k, here in cells {
     invariant dripstones.size == dates.size
     invariant dates.size == words[..k].count(word => word >= dripped_on)
+
+    // A cell's place in the short lists is the number of dripped-on cells before it.
     invariant every j in 0..k {
       is_packed(cells[j], words[j], words[..j].count(word => word >= dripped_on), dripstones, dates)
     }
