@@ -6,6 +6,9 @@ A slice through a limestone hill, drawn in the browser by WebGPU. A hundred thou
     stet test    # runs the tests, of which those that look at the picture take a few minutes
     stet prove   # proves the claims
 
+## Open question
+**May the years come slowly in a story that's many undos back?** The ticket wants every year that a story has shown within two seconds, and memory that levels off, and Undo can reach any number of stories. So the page holds on to the last 200,000 years or so that her deeds and fresh starts have dropped, and always to all that the latest one dropped. An older story still comes back exactly, but the page hurries to its years as if they were new.
+
 ## What you can do
 - **Scratch a crack** down from the grass, and the rain pours in. Under water, a crack that heads for the spring draws the current along it.
 - **Lay clay** to keep one part of a roof dry, and to gather its water into one great column. The eraser rubs out clay and cracks.
@@ -26,6 +29,8 @@ Her **story** is its start and her deeds, each at its moment. A **deed** is one 
 - **A deed happens again** as time passes its mark. A new one drops all later deeds, and ends one that's being replayed. It doesn't end one that she's still doing, as when she moves the water under a cloud that she holds. Going to a year, Undo and Start again do.
 - **Undo returns her to the moment before,** paused, with the story as it was then, dropped deeds included. There's no redo.
 - **The story is kept in her browser,** and a reload plays it from year 0, with nothing to undo. If it can't be read, the page opens as on a first visit. If it can't be kept, the page says so and plays on. Of two tabs, the last to change its story is kept, and neither disturbs the other.
+
+**Left running, the page's memory levels off at about 200 MB,** from about year 125,000. It's 30 MB as it opens and 165 MB at year 100,000, nearly all of which is snapshots of the cave, one for each 1,050 years. Those that are held for Undo can take it to about 440 MB. Years in which she draws have more snapshots, and so take more. These figures are Chromium's, for the page's own values, and leave out the GPU.
 
 ## How it behaves
 - **Above the water level, dammed water leaves its hollow as a puddle would,** by the lowest lip that lets it out, on whichever side that is. Between ways out that are equally low, it goes toward the spring. A drop on level clay that's within 30 cells of an edge isn't dammed, and runs to the nearer one.
@@ -49,27 +54,34 @@ Her **story** is its start and her deeds, each at its moment. A **deed** is one 
 Stone is counted in whole grains, and only site/src/hill.stet can move one. The compiler checks that nothing in the page asks it to but a drop's own step.
 
 ### Proved
-- **The total.** Solid stone, the stone in the drops that are on their way and stone carried out keep a constant total, whatever the water or the guide does, until she starts again. The four figures that are worked out for the page are those three and their total. Showing them is only tested.
+- **The total.** Solid stone, the stone in the drops that are on their way and stone carried out keep a constant total, whatever the water or the guide does. It's the total of the story's start, however she goes back, goes forward or undoes, and in a story that's reloaded. That proof takes it that making the hillside doesn't panic, which is tested for both starts. The four figures that are worked out for the page are those three and their total. Showing them is only tested.
+- **Undo** gives back exactly the start and the deeds that she had before her latest deed or Start again, and sets her paused on her way to that year, and so on back. The one difference is that a cloudburst she was holding ends there. Nothing else changes what Undo will give back. Which of her acts begin a deed, and that she gets to that year, are only tested.
+- **Her deeds.** Recording a new deed leaves nothing later in the story, and keeps all that came before it, given that the story is in order of year. Going to a year, changing pace and letting time pass don't change her deeds, unless she's holding a cloud. While she's on her way to a year, no stroke, lamp, cloud or move of the water changes anything.
+- **A snapshot loses nothing.** A world that's put away comes back the same in every cell, drop, lamp, visitor, bat and roll of the dice to come. That the right snapshot is chosen is only tested.
+- **The remarks** that speak of dripping, bands or columns aren't chosen while the cells have under 100,000 grains of dripstone, and the two that say what it needs aren't chosen once they have more.
 - **The drops.** No two share an id, and no id is lost. A drop starts out empty, changes no other drop's load, and never vanishes with stone in it.
 - **The spring.** Stone is carried out only by a drop whose journey ends in the river, under water and beyond the cliff top. That the river takes in none of the cliff's rock is only tested.
 - **Dissolving.** Water dissolves rock only while it has room for more. A drop takes exactly what it asks for, unless the cell or its own room runs out first, and takes nothing from under clay. Dripstone goes before the rock under it, and limestone never grows back.
 - **Seeping.** A drop takes stone from the pore that it tries, unless it's full, that pore is spent, or clay is in the way. That never turns rock into a hole. Which pores it tries, and how much it gets, are only tested.
 - **Dripstone** forms only in a cell that has air on one of its four sides, and never under water or in clay. Air is a cell above the water level that's less than half full and isn't clay. That a drip does leave some, and not in mid-air, is only tested.
 - **Clay.** No drop starts in clay, or moves into or across it, unless it's already buried or is found to be sealed in. That finding is made again whenever the clay or the level has changed. That it's right is only tested, against a plain flood. No drop moves off the grid. A drop takes stone from a cell, or leaves some there, only if a row and a column with no clay in them lead to it.
-- **Lamps.** The place from which she takes a lamp is remembered until she starts again, and no lamp is stood by itself within 40 cells of it. That other chambers do get lamps, and that none is moved that near to make way for a mound, are only tested.
+- **Lamps.** The place from which she takes a lamp is remembered from then on in her story, and no lamp is stood by itself within 40 cells of it. That other chambers do get lamps, and that none is moved that near to make way for a mound, are only tested.
 - **Nothing else changes.** Dissolving and depositing change no other cell or drop, and no crack or clay. Cracks, clay and the water level neither add stone nor remove it, and nothing that moves stone or marks a cell moves the level.
 
 ### Checked as it runs
-Types keep each cell from overflowing and the water level on the grid. Where the compiler hasn't proved that, or an index, it's checked at run time.
+Types keep each cell from overflowing, the water level on the grid and each deed at the end of a step. Where the compiler hasn't proved that, or an index, it's checked at run time.
 
 ### Only tested
+- **That the same story at the same year is the same cave.** Whole worlds are compared with a plain replay that has no snapshots, after random deeds, journeys, undos and fresh starts.
+- The timeline and its marks, keeping the story and reading it back, two tabs, and that no trails are left after a journey.
+- That a year which has been shown comes within five frames of hurrying, and that the number of snapshots levels off.
 - Where the water goes: that cracks become shafts, that clay sheds water, that a passage opens to the spring, and that every drop gets out. That no drop climbs higher than it must is tested against a plain flood, in drawn tangles and mazes of clay.
 - How full the rain gets, as in the table above, and the shapes of stalactites, mounds, columns and curtains.
-- The controls, including each tool by the keys alone, pinching, scrolling and dragging the view, and a stroke or a drag of the water level while zoomed in.
+- The controls, including each tool by the keys alone, pinching, scrolling and dragging the view, a stroke or a drag of the water level while zoomed in, and where the water's handle waits.
 - The color of a drop at every hundredth grain, and that the picture shows gold drips and a blue stream.
 - The rest of the lamps, the visitors, the bats, the page's text and the picture, and that the painter hears of every cell that changes.
 
-The page's pace has only been timed by hand. The tests don't look at the rain in the sky, the clouds, the fossils, the wet trails or the shadows. The picture has only been seen on Chromium's software GPU.
+The page's pace, its memory and its journeys have only been measured by hand, in Chromium with drawing turned off. There a year that had been shown came within 0.6 s, or 0.9 s in a hill striped with 55 walls of clay, and a first journey to year 100,000 took 30 s. The tests don't look at the hint's contrast, the rain in the sky, the clouds, the fossils or the shadows. The picture has only been seen on Chromium's software GPU.
 
 It's a toy, and not a geologist's model. Stalactites are slender and the slice is thick, so a grain of dripstone covers six times as much of the picture as a grain of limestone. Water runs past a column and isn't dammed by it, and nothing ever collapses.
 
@@ -82,7 +94,8 @@ It's all in site/src. The world runs on the CPU, and draw/ has the shaders, whic
 | A step of the world | world, water, climate |
 | A drop's journey | drop, and then descent, river, clay, drainage, erosion and dripstone |
 | The hillside and who's in it | land, hillside, brush, lamps, tour, bats |
-| The page | app, session, hand, toolbar, tools, keys, crosshair, readout, story, camera |
+| Her story, Undo and going to a year | story, player, and then deeds, history, replay, album, packing and keeping |
+| The page | app, session, hand, toolbar, tools, keys, crosshair, readout, timeline, remarks, camera |
 | The picture | draw/painter, and then the rest of draw/ |
 
-The page uses Stet's look, icons, menus, tooltips and shortcuts, with extra/gestures and the zoom rules and buttons of extra/zoomable. It leaves out the `Zoomable` frame, which would enlarge the canvas's pixels and take the drags that the tools need. It has no dialog or toast, since the guide's remarks stay in one place and nothing needs an answer.
+The page uses Stet's look, icons, menus, tooltips and shortcuts, with extra/gestures and the zoom rules and buttons of extra/zoomable. It leaves out the `Zoomable` frame, which would enlarge the canvas's pixels and take the drags that the tools need. It has no dialog or toast, since the guide's remarks stay in one place, as does the notice that the story can't be kept, and nothing needs an answer. The timeline is the browser's own slider. It leaves out extra/undo, which would keep a whole copy of the story for each deed, and `storage.slot`, which would take in each story that another tab saves.
