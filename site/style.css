@@ -33,8 +33,8 @@ main > header {
 .time-row button { margin-right: -0.4rem; font-size: inherit; }
 
 /* The slider is unseen, over the parts that are drawn. */
-.timeline { position: relative; flex: 1; height: 1.75rem; border-radius: 4px; }
-.timeline:has(:focus-visible) { outline: 2px solid #f0b866; outline-offset: 2px; }
+.timeline { position: relative; flex: 1; height: 1.75rem; }
+.timeline:has(:focus-visible) .goal { outline: 2px solid #f0b866; outline-offset: 2px; }
 .timeline::before, .timeline > div { content: ""; position: absolute; top: 50%; translate: 0 -50%; }
 .timeline::before { width: 100%; height: 4px; background: #fff5; }
 .timeline .past { height: 4px; background: #f0b866; }
