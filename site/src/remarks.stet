@@ -9,7 +9,7 @@ pub table Remark | words: Str {
   ice_age        | "An ice age. The woods die back and less rain falls, but the dripping goes on."
   bands          | "Look closely at the dripstone. It's laid down in bands, like the rings of a tree."
   columns        | "A stalactite that meets its mound is a column. A sloping roof hangs a curtain."
-  needs_air      | "Dripstone needs a chamber with air in it. Lower the water to drain one."
+  needs_air      | "Dripstone needs a chamber with air in it."
   bare_ice_age   | "An ice age. The woods die back and less rain falls. Dripstone needs a chamber with air in it."
   ending         | "A hundred thousand years, and not a grain has been lost. It has only moved."
 }
