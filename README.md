@@ -6,28 +6,27 @@ A slice through a limestone hill, drawn in the browser by WebGPU. A hundred thou
     stet test    # runs the tests, of which those that look at the picture take a few minutes
     stet prove   # proves the claims
 
-## Open question
-**May the years come slowly in a story that's many undos back?** The ticket wants every year that a story has shown within two seconds, and memory that levels off, and Undo can reach any number of stories. So the page holds on to the last 200,000 years or so that her deeds and fresh starts have dropped, and always to all that the latest one dropped. An older story still comes back exactly, but the page hurries to its years as if they were new.
-
 ## What you can do
 - **Scratch a crack** down from the grass, and the rain pours in. Under water, a crack that heads for the spring draws the current along it.
 - **Lay clay** to keep one part of a roof dry, and to gather its water into one great column. The eraser rubs out clay and cracks.
 - **Drag the water level** by its handle. The river cuts down by itself until you do.
 - Hold a **cloudburst** over one spot, stand **lamps** in the chambers, and **zoom in** on the bands. In the cave, the pointer is a torch.
+- **Fell the woods,** by the button or T, and the rain is a weaker acid. The same button and key plant them again.
 - Pause, run four times as fast, or start again, from an old gallery or from solid rock.
 - **Go to any year** by tapping or dragging the timeline, which has a mark for each deed. Left and Right go 1,000 years, and Home goes to year 0.
 - **Undo** a deed or a Start again, by the button, Ctrl+Z or Cmd+Z, and so on back to when the page opened.
 - With **only a keyboard**, W, A, S and D move a crosshair, which pushes the view along at the window's edge. Shift drags the tool, and E taps with it, or brings a cloudburst and ends it. The keyboard button lists all the keys.
 
 ## Her story
-Her **story** is its start and her deeds, each at its moment. A **deed** is one whole stroke, cloudburst, lamp stood or taken, or drag of the water level. The same story at the same year is the same cave, however she got there.
+Her **story** is its start and her deeds, each at its moment. A **deed** is one whole stroke, cloudburst, lamp stood or taken, drag of the water level, felling or planting. The same story at the same year has the same woods and the same cave, however she got there.
 
-- **Key presses make one deed** if they do the same kind of thing, under a second apart, with no other deed between them. Up and Down are one kind, and so is each tool.
+- **Key presses make one deed** if they do the same kind of thing, under a second apart, with no other deed between them. Up and Down are one kind, and so is each tool. But each felling and each planting is a deed of its own, and T makes just one however long it's held.
 - **These aren't deeds:** looking about, changing pace, a tap with the lamp that neither stands nor takes one, and pushing the water against its limit. A finger brings a cloudburst only once it has moved or stayed a quarter of a second, so that a pinch brings none.
 - **She arrives paused,** at the first step that isn't before the year she chose. A step is seven years. What she did in a year has already happened when she arrives in it.
 - **A year up to 100,000 that the story has shown comes within two seconds.** The page hurries to any other, and she can do no deed on the way. Choosing a pace stops it where it is, unless it's within 1,050 years of the end. Left and Right count from the year that she's making for.
-- **A deed happens again** as time passes its mark. A new one drops all later deeds, and ends one that's being replayed. It doesn't end one that she's still doing, as when she moves the water under a cloud that she holds. Going to a year, Undo and Start again do.
+- **A deed happens again** as time passes its mark. A new one drops all later deeds, and ends one that's being replayed. It doesn't end one that she's still doing, as when she moves the water or fells the woods under a cloud that she holds. Going to a year, Undo and Start again do.
 - **Undo returns her to the moment before,** paused, with the story as it was then, dropped deeds included. There's no redo.
+- **The years may come slowly in a story that's many undos back.** The page holds on to the last 200,000 years or so that her deeds and fresh starts have dropped, and always to all that the latest one dropped. An older story still comes back exactly, but the page hurries to its years as if they were new.
 - **The story is kept in her browser,** and a reload plays it from year 0, with nothing to undo. If it can't be read, the page opens as on a first visit. If it can't be kept, the page says so and plays on. Of two tabs, the last to change its story is kept, and neither disturbs the other.
 
 **Left running, the page's memory levels off at about 200 MB,** from about year 125,000. It's 30 MB as it opens and 165 MB at year 100,000, nearly all of which is snapshots of the cave, one for each 1,050 years. Those that are held for Undo can take it to about 440 MB. Years in which she draws have more snapshots, and so take more. These figures are Chromium's, for the page's own values, and leave out the GPU.
@@ -36,7 +35,10 @@ Her **story** is its start and her deeds, each at its moment. A **deed** is one 
 - **Above the water level, dammed water leaves its hollow as a puddle would,** by the lowest lip that lets it out, on whichever side that is. Between ways out that are equally low, it goes toward the spring. A drop on level clay that's within 30 cells of an edge isn't dammed, and runs to the nearer one.
 - **A current that meets clay goes round it under water** wherever such a way leads on to the spring, even if it's the longer way. Only where there's none does it rise above the water level, to cross the dam at its lowest lip. The level itself doesn't rise behind a dam, so those drops are seen to climb.
 - **A lamp that she takes stays away** for the rest of the story. Its place counts as lit whenever lamps are stood by themselves, and she can still stand one there herself. Chambers elsewhere get their lamps as they open.
-- **An empty drop is blue, and one with 4,000 grains is gold.** The gold goes on deepening until the drop is full, at 25,000.
+- **A drop is full at 25,000 grains, or at 5,000 while the woods are down.** That goes for rain, cloudbursts and the current alike, from the moment that she fells or plants them, and as much rain falls as before. Every story starts with its woods standing.
+- **A drop that has over 5,000 grains when the woods come down keeps them,** and takes no more until it has room. It still leaves dripstone, and carries the rest out at the spring.
+- **While the woods are down,** there's a stump in place of each tree, in the ice age too. The remark is about the woods, unless the hill is draining.
+- **An empty drop is blue, and one with 4,000 grains is gold.** The gold goes on deepening up to 25,000, whether or not the woods stand.
 - **Water that clay seals in is squeezed out** through the clay, as is a drop that clay is laid on. Otherwise one pocket could gather all 6,000 drops, and the rain would stop.
 - **Only seepage leaves dripstone.** A stream down a crack doesn't, so a crack from the grass makes a waterfall and not a column.
 - **Runoff goes down only at a crack.** Once that's rubbed out, most of it passes over the open shaft.
