@@ -47,6 +47,8 @@ fn are_of_a_kind(a: Act, b: Act) -> Bool {
     :toggle_lamp(_) => b is :toggle_lamp(_)
     :set_level(_) => b is :set_level(_)
     :hold_cloud(_) | :end_cloud => b is :hold_cloud(_) | :end_cloud
+    // Each felling and each planting is a deed of its own.
+    :set_woods(_) => false
   }
 }
 

@@ -28,6 +28,11 @@ test "a key that does another kind of thing begins a deed, but one that ends a c
     == [true, false, true, true, false, true, true, false]
 }
 
+test "each felling and planting begins a deed, and parts the key presses on either side of it" {
+  acts: List<Act> = [:set_level(1), :set_woods(:felled), :set_woods(:standing), :set_level(2)]
+  expect beginnings(acts.map(act => (act, Means.key(0.0)))) == [true, true, true, true]
+}
+
 test "a drag is one deed whatever else she does meanwhile, unless she changes its tool" {
   expect beginnings([
     (crack, :pointer(:tool)),

@@ -5,7 +5,7 @@ import ./clay
 import ./dice { Dice }
 import ./drop { Drop }
 import ./grid { Spot }
-import ./hill { Hill, saturation }
+import ./hill { Hill }
 import ./land
 
 // Seepage opens pores in the rock, but always leaves this much, so it never makes a hole.
@@ -23,7 +23,7 @@ fn leach_pore(drop: Drop, edit hill: Hill, pore: Spot) {
   spec is_spent = (old hill).cell(pore).limestone < leached + leach_parts
   spec is_in_reach = clay.has_clear_way(old hill, drop.spot, pore)
   claim (hill.loads[drop.id] > old hill.loads[drop.id])
-    == (old hill.loads[drop.id] < saturation and not is_spent and is_in_reach)
+    == (old hill.loads[drop.id] < (old hill).limit() and not is_spent and is_in_reach)
 
   // Seepage alone never makes a hole.
   claim if (old hill).cell(pore).is_bedrock() { hill.cell(pore).is_bedrock() }

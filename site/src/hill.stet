@@ -8,8 +8,14 @@ import ./packing { PackedCells }
 
 pub const most_drops = 6000
 
-// A drop of water can hold this many grains.
+// No drop of water can hold more grains than this.
 pub const saturation = 25_000
+
+// Rain gets most of its acid from the soil under the woods. A drop is full at `full_load` grains.
+pub table Woods | full_load: Load {
+  standing      | saturation
+  felled        | 5000
+}
 
 pub type DropId = Int where 0 <= it < most_drops
 pub type Load = Int where 0 <= it <= saturation
@@ -27,6 +33,7 @@ pub type Hill {
   pub readonly total: Int,
   pub readonly dripstone: Int,
   pub readonly water_level: Level,
+  pub readonly woods: Woods,
   pub readonly clay_changes: List<Int>,
   changes: Changes,
 }
@@ -77,6 +84,7 @@ pub fn Hill.new(take cells: List<Cell>, water_level: Level) -> Hill {
     total,
     dripstone,
     water_level,
+    woods: :standing,
     clay_changes: List.filled(grid.height, 0),
     changes: Changes(),
   }
@@ -141,8 +149,14 @@ spec fn Hill.touches_air(self, x: Int, y: Int) -> Bool {
   @has_air_at(x - 1, y) or @has_air_at(x + 1, y) or @has_air_at(x, y - 1) or @has_air_at(x, y + 1)
 }
 
-// How much more stone the drop can hold.
-pub fn Hill.room(self, drop: DropId) -> Load { saturation - @loads[drop] }
+// How much more stone the drop can hold. One that filled before the woods came down may be more
+// than full, and keeps what it has.
+pub fn Hill.room(self, drop: DropId) -> Load { max(@woods.full_load - @loads[drop], 0) }
+
+// The claims' own idea of when a drop is full, which shares no code with `room`.
+pub spec fn Hill.limit(self) -> Int {
+  if @woods == :felled { 5000 } else { 25_000 }
+}
 
 pub spec fn are_others_alike(before: [Load], after: [Load], drop: DropId) -> Bool {
   before.size == after.size and every k in 0..before.size { k == drop or before[k] == after[k] }
@@ -170,10 +184,11 @@ spec fn differ_only_at(before: Hill, after: Hill, spot: Spot, drop: DropId) -> B
 // Moves up to `wanted` grains from a cell into a drop. Dripstone coats the rock, so it goes first.
 pub fn Hill.dissolve(edit self, drop: DropId, spot: Spot, wanted: Grains) {
   spec exposed = if old @cell(spot).seam == :clay { 0 } else { old @cell(spot).stone() }
+  spec room = max(old @limit() - old @loads[drop], 0)
 
   // Water dissolves rock only while it has room for more.
-  claim old @cell(spot).stone() - @cell(spot).stone() <= saturation - old @loads[drop]
-  claim @loads[drop] == old @loads[drop] + min(wanted, min(exposed, saturation - old @loads[drop]))
+  claim old @cell(spot).stone() - @cell(spot).stone() <= room
+  claim @loads[drop] == old @loads[drop] + min(wanted, min(exposed, room))
   claim @cell(spot).dripstone <= old @cell(spot).dripstone
   claim @cell(spot).limestone <= old @cell(spot).limestone
   claim @cell(spot).limestone == old @cell(spot).limestone or @cell(spot).dripstone == 0
@@ -259,6 +274,12 @@ pub fn Hill.set_water_level(edit self, level: Level) {
   @water_level = level
 }
 
+pub fn Hill.set_woods(edit self, woods: Woods) {
+  claim identical(self, Hill { ..old self, woods })
+
+  @woods = woods
+}
+
 // The cells that have changed since this was last asked.
 pub fn Hill.drain_changes(edit self) -> List<Index> { @changes.drain() }
 
@@ -270,6 +291,7 @@ pub type PackedHill {
   pub readonly total: Int,
   dripstone: Int,
   water_level: Level,
+  woods: Woods,
   clay_changes: List<Int>,
 }
   claim every held: List<Cell> {
@@ -294,6 +316,7 @@ pub fn Hill.pack(self) -> PackedHill {
     total: @total,
     dripstone: @dripstone,
     water_level: @water_level,
+    woods: @woods,
     clay_changes: @clay_changes,
   }
 }
@@ -307,6 +330,7 @@ pub fn PackedHill.unpack(self) -> Hill {
     total: @total,
     dripstone: @dripstone,
     water_level: @water_level,
+    woods: @woods,
     clay_changes: @clay_changes,
     changes: Changes(),
   }

@@ -17,6 +17,27 @@ test "a drop takes up stone until it can hold no more" {
   expect hill.room(0) == 0
 }
 
+test "with the woods down a drop is full at 5,000 grains, and once they're planted at 25,000" {
+  var hill = roofed_lake()
+  hill.set_woods(:felled)
+  for k in 0..2 { hill.dissolve(0, roof.beside(k), 3000) }
+  expect hill.loads[0] == 5000 and hill.room(0) == 0
+  hill.set_woods(:standing)
+  for k in 2..5 { hill.dissolve(0, roof.beside(k), 9000) }
+  expect hill.loads[0] == 25_000
+}
+
+test "a drop that's more than full when the woods fall keeps its stone, and takes none until it has room" {
+  var hill = roofed_lake()
+  hill.dissolve(0, roof, 6000)
+  hill.set_woods(:felled)
+  hill.dissolve(0, roof.beside(1), 1000)
+  expect hill.loads[0] == 6000 and hill.cell(roof.beside(1)).limestone == full
+  hill.deposit(0, roof.below(), 1200, 0)
+  hill.dissolve(0, roof.beside(1), 1000)
+  expect hill.loads[0] == 5000 and hill.cell(roof.beside(1)).limestone == full - 200
+}
+
 test "clay shields the stone that it covers" {
   var hill = roofed_lake()
   hill.set_seam(roof, :clay)

@@ -31,6 +31,24 @@ test "a story that was kept is read, unless it couldn't be hers" {
   }
 }
 
+// The page wrote this, and showed these figures for it, before its woods could be felled.
+const kept_before_felling = `
+  {"start":"old_gallery","entries":[
+  {"year":0,"act":{"stroke":["crack",{"x":200,"y":60},{"x":200,"y":230}]},"begins_deed":true},
+  {"year":7,"act":{"hold_cloud":300},"begins_deed":true},
+  {"year":140,"act":{"set_level":180},"begins_deed":true},
+  {"year":700,"act":"end_cloud","begins_deed":false},
+  {"year":707,"act":{"toggle_lamp":{"x":330,"y":160}},"begins_deed":true}]}
+  `
+
+test "a story that was kept before the woods could be felled opens, and makes the cave that it did" {
+  set_time_limit(4m)
+  story = story_from(kept_before_felling) else panic("it can't be read")
+  hill = cave_in(story, 3500).hill
+  expect hill.woods == :standing
+  expect Tally.of(hill) == Tally { solid: 1_378_230_059, dissolved: 75_984_013, carried_out: 63_196_579, total: 1_517_410_651 }
+}
+
 test "a deed comes back exactly as it was kept" (x: u32, y: u32) {
   at = vec2(F32(x) / 1234.5, -F32(y) / 7e6)
   story = Story {

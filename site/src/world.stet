@@ -6,7 +6,7 @@ import ./climate { Climate }
 import ./dice { Dice }
 import ./drop { Era }
 import ./grid { Index }
-import ./hill { Hill, Level, PackedHill }
+import ./hill { Hill, Level, PackedHill, Woods }
 import ./hillside { Start }
 import ./lamps { Lamps }
 import ./land
@@ -35,6 +35,7 @@ pub type Act =
   | set_level(row: Int)
   | hold_cloud(x: F32)
   | end_cloud
+  | set_woods(Woods)
 
 // `cloudburst` is where the guide is holding a cloud. Once she has moved the water level, the river
 // no longer cuts down by itself.
@@ -162,6 +163,7 @@ pub fn World.apply(edit self, act: Act) {
     }
     :hold_cloud(x) => @cloudburst = x
     :end_cloud => @cloudburst = none
+    :set_woods(woods) => @hill.set_woods(woods)
   }
 }
 

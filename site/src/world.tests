@@ -21,11 +21,12 @@ fn random_act(edit dice: Dice) -> Act {
 
 // Only the drops that are still on their way are counted, so one that vanished with stone in it
 // would show. One that was trapped for good would leave less rain for the rest of the hill.
-fn meddle_and_drain(seed: Int, acts: Int) {
+fn meddle_and_drain(seed: Int, acts: Int, is_felling: Bool = false) {
   var world = World(if seed % 2 == 0 { :bare } else { :old_gallery }), dice = Dice(u32(seed))
   for _ in 0..acts {
     world.apply(random_act(edit dice))
     world.apply(:hold_cloud(dice.between(-50, 800)))
+    if is_felling { world.apply(:set_woods(Woods.all[dice.below(2)])) }
     for _ in 0..5 { world.step() }
   }
 
@@ -39,6 +40,11 @@ test "whatever the guide does, no stone goes missing and every drop gets out" {
   set_time_limit(4m)
   seed = each(1..=12)
   meddle_and_drain(seed, seed * 24)
+}
+
+test "however often she also fells and plants, no stone goes missing and every drop gets out" {
+  set_time_limit(4m)
+  meddle_and_drain(each(1..=4), 120, is_felling: true)
 }
 
 test "a drop that spills over clay and runs back doesn't circle for ever" {
@@ -194,6 +200,48 @@ test "the old gallery's thin roof fills few drops, but feeds its dripstone to th
   expect roof.all(here => here.is_bedrock())
 }
 
+test "once the woods fall, no drop of rain, cloud or current gains past 5,000, and the rain goes on" {
+  set_time_limit(4m)
+  var world = World(each(Start.bare, Start.old_gallery))
+  while world.year < 3500 { world.step() }
+  before = copy world.hill.loads
+  world.apply(:set_woods(:felled))
+  expect world.hill.loads == before and before.any(load => load > 20_000)
+
+  world.apply(:hold_cloud(300))
+  while world.year < 21_000 {
+    if world.year == 4200 { world.apply(:end_cloud) }
+    loads = copy world.hill.loads
+    world.step()
+    for id, load in world.hill.loads { expect load <= max(loads[id], 5000) }
+
+    // With none to spare, some of the rain wouldn't fall.
+    expect world.water.drops.size < hill.most_drops
+  }
+
+  expect world.hill.loads.max() == 5000 and counted_stone(world) == world.hill.total
+}
+
+// How many drops set out in solid rock's first 7,000 years, under a cloud.
+fn drops_added(woods: Woods) -> Int {
+  var world = World(:bare), added = 0
+  world.apply(:set_woods(woods))
+  world.apply(:hold_cloud(300))
+  while world.year < 7000 {
+    earlier = Set.of(world.water.drops.map(drop => drop.id))
+    world.step()
+    added += world.water.drops.count(drop => not earlier.has(drop.id))
+  }
+
+  added
+}
+
+test "as much rain falls on stumps as on trees, but for the luck of the dice" {
+  set_time_limit(4m)
+  (on_trees, on_stumps) = (drops_added(:standing), drops_added(:felled))
+  expect on_trees > 10_000 and (on_stumps - on_trees).abs() < on_trees / 50
+}
+
 fn is_near(lamp: lamps.Lamp, place: grid.Spot) -> Bool {
   (lamp.spot.center() - place.center()).length() <= 40
 }
@@ -259,6 +307,7 @@ test "a world that's packed and unpacked is the same, whatever she has done to i
   world.apply(:toggle_lamp(world.lamps.all[0].flame()))
   world.apply(:hold_cloud(300))
   world.apply(:set_level(170))
+  world.apply(:set_woods(:felled))
   for _ in 0..30 {
     world.apply(random_act(edit dice))
     world.step()
