@@ -4,8 +4,8 @@ import ./world { Act }
 // A pointer holds the tool or the water's handle, and two fingers may hold one each.
 pub type Grip = tool | handle
 
-// A key's `time` is in milliseconds.
-pub type Means = pointer(Grip) | key(time: F64)
+// A key's `time` is in milliseconds. A `switch` makes a whole deed each time that it's thrown.
+pub type Means = pointer(Grip) | key(time: F64) | switch
 
 // A drag is cut off if the story is taken from under it, and does no more until it's let go.
 type Drag = idle | doing(Act) | cut_off
@@ -38,6 +38,10 @@ pub fn Doings.begins_deed(edit self, act: Act, means: Means) -> Bool {
       @last_press = Press { act, time }
       not goes_on and act is not :end_cloud
     }
+    :switch => {
+      @last_press = none
+      true
+    }
   }
 }
 
@@ -47,7 +51,6 @@ fn are_of_a_kind(a: Act, b: Act) -> Bool {
     :toggle_lamp(_) => b is :toggle_lamp(_)
     :set_level(_) => b is :set_level(_)
     :hold_cloud(_) | :end_cloud => b is :hold_cloud(_) | :end_cloud
-    // Each felling and each planting is a deed of its own.
     :set_woods(_) => false
   }
 }

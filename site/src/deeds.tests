@@ -29,8 +29,12 @@ test "a key that does another kind of thing begins a deed, but one that ends a c
 }
 
 test "each felling and planting begins a deed, and parts the key presses on either side of it" {
-  acts: List<Act> = [:set_level(1), :set_woods(:felled), :set_woods(:standing), :set_level(2)]
-  expect beginnings(acts.map(act => (act, Means.key(0.0)))) == [true, true, true, true]
+  expect beginnings([
+    (:set_level(1), :key(0.0)),
+    (:set_woods(:felled), :switch),
+    (:set_woods(:standing), :switch),
+    (:set_level(2), :key(1.0)),
+  ]) == [true, true, true, true]
 }
 
 test "a drag is one deed whatever else she does meanwhile, unless she changes its tool" {

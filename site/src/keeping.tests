@@ -46,7 +46,20 @@ test "a story that was kept before the woods could be felled opens, and makes th
   story = story_from(kept_before_felling) else panic("it can't be read")
   hill = cave_in(story, 3500).hill
   expect hill.woods == :standing
-  expect Tally.of(hill) == Tally { solid: 1_378_230_059, dissolved: 75_984_013, carried_out: 63_196_579, total: 1_517_410_651 }
+  expect Tally.of(hill) == Tally {
+    solid: 1_378_230_059,
+    dissolved: 75_984_013,
+    carried_out: 63_196_579,
+    total: 1_517_410_651,
+  }
+}
+
+test "a felling and a planting are read as they're kept" {
+  text = `{"start":"bare","entries":[{"year":0,"act":{"set_woods":"felled"},"begins_deed":true},`
+    + `{"year":14,"act":{"set_woods":"standing"},"begins_deed":true}]}`
+  story = story_from(text) else panic("it can't be read")
+  expect json.encode(story) == text
+  expect [7, 14].map(at => cave_in(story, at).hill.woods) == [:felled, :standing]
 }
 
 test "a deed comes back exactly as it was kept" (x: u32, y: u32) {

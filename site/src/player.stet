@@ -14,6 +14,7 @@ pub type Order =
   | let_go(Grip)
   | toggle_cloud(x: F32, Means)
   | end_cloud
+  | toggle_woods
   | set_pace(Pace)
   | go_to(year: Int)
   | skip(years: Int)
@@ -74,7 +75,7 @@ pub fn Player.obey(edit self, order: Order) {
   spec past = old @history.past()
   spec now = (old self).history.version_in(old @year())
   claim match order {
-    :act(_, _) | :toggle_cloud(_, _) =>
+    :act(_, _) | :toggle_cloud(_, _) | :toggle_woods =>
       identical(@history.past(), past) or identical(@history.past(), past + [now])
     :start_again(_) => @history.past().size == past.size + 1
       and identical(@history.past()[..past.size], past)
@@ -93,7 +94,7 @@ pub fn Player.obey(edit self, order: Order) {
   }
 
   // On the way, she can do no deed.
-  claim if old @is_on_the_way() and order is :act(_, _) | :toggle_cloud(_, _) {
+  claim if old @is_on_the_way() and order is :act(_, _) | :toggle_cloud(_, _) | :toggle_woods {
     identical(self, old self)
   }
 
@@ -103,6 +104,7 @@ pub fn Player.obey(edit self, order: Order) {
     :toggle_cloud(x, means) =>
       @act(if @is_holding_cloud() { :end_cloud } else { :hold_cloud(x) }, means)
     :end_cloud => @end_cloud()
+    :toggle_woods => @act(:set_woods(@replay.world.hill.woods.other()), :switch)
     :set_pace(pace) => @set_pace(pace)
     :go_to(year) => @go_to(year)
     :skip(years) => @go_to(@goal + years)

@@ -1,7 +1,9 @@
 import shading { Vec2, vec2 }
 import ./brush { Brush }
 import ./dice { Dice }
+import ./hill { Woods }
 import ./plain { are_alike, cave_in }
+import ./scenes { cells_in }
 import ./tally { Tally }
 import ./world { World }
 
@@ -169,6 +171,7 @@ test "on the way she can do no deed, and another year or a pace ends the journey
   player.pass_frame(0)
   player.scratch(200)
   player.obey(:toggle_cloud(300, :key(0.0)))
+  player.obey(:toggle_woods)
   expect player.year() == 280 and player.marks().is_empty() and player.span() == 150_000
 
   player.obey(:set_pace(:fast))
@@ -211,6 +214,107 @@ test "undoing a long deed is quick long after year 100,000, and the timeline has
   expect player.replay.world.cloudburst is none
 }
 
+fn Player.woods(self) -> Woods { @replay.world.hill.woods }
+fn Player.fullest_drop(self) -> Int? { @replay.world.hill.loads.max() }
+
+fn Player.figures(self) -> (Int, Int, Int) {
+  stone = Tally.of(@replay.world.hill)
+  (stone.solid, stone.dissolved, stone.carried_out)
+}
+
+fn Player.has_carried_out_about(self, grains: Int) -> Bool {
+  (@replay.world.hill.carried_out - grains).abs() <= grains / 20
+}
+
+fn Player.gallery_size(self) -> Int {
+  cells_in(@replay.world.hill, 100, 215, 560, 275).count(here => here.is_open())
+}
+
+// Solid rock, paused at year 0, whose woods she has just felled.
+fn felled_rock() -> Player {
+  var player = Player(Story { start: :bare })
+  player.obey(:set_pace(:paused))
+  player.obey(:toggle_woods)
+  player
+}
+
+test "the cave grows slowly with the woods down, and as ever if they're planted again at once" {
+  set_time_limit(4m)
+  var wooded = Player(Story { start: :bare })
+  wooded.arrive(:go_to(21_000))
+  expect wooded.figures() == (1_600_808_971, 27_316_186, 167_591_652)
+
+  var felled = felled_rock()
+  expect (felled.woods(), felled.pace) == (:felled, :paused) and felled.marks() == [0]
+  felled.arrive(:go_to(7000))
+  expect felled.fullest_drop() == 5000
+  felled.arrive(:go_to(21_000))
+  expect felled.has_carried_out_about(37_000_000)
+  expect 0 < felled.gallery_size() < wooded.gallery_size() / 3
+
+  var planted = felled_rock()
+  planted.obey(:toggle_woods)
+  expect (planted.woods(), planted.pace) == (:standing, :paused) and planted.marks() == [0, 0]
+  planted.arrive(:go_to(21_000))
+  expect are_alike(planted.replay.world, wooded.replay.world)
+}
+
+test "a felling and a planting happen again, are dropped by an earlier deed, and are undone" {
+  set_time_limit(4m)
+  var player = felled_rock()
+  player.arrive(:go_to(7000))
+  early = copy player.replay.world
+  player.arrive(:go_to(14_000))
+  player.obey(:toggle_woods)
+  expect player.woods() == :standing and player.marks() == [0, 14_000]
+  player.arrive(:go_to(21_000))
+  late = copy player.replay.world
+  expect player.fullest_drop() == 25_000 and player.has_carried_out_about(85_000_000)
+
+  expect player.arrive(:go_to(7000)) <= 5 and player.woods() == :felled
+  expect are_alike(player.replay.world, early)
+  player.scratch(200)
+  player.arrive(:go_to(21_000))
+  expect player.marks() == [0, 7000] and player.woods() == :felled
+
+  player.arrive(:undo)
+  expect player.arrive(:go_to(21_000)) <= 5 and player.woods() == :standing
+  expect are_alike(player.replay.world, late)
+  player.arrive(:undo)
+  expect (player.year(), player.woods()) == (14_000, :felled)
+  player.arrive(:undo)
+  expect (player.year(), player.woods()) == (0, :standing) and player.marks().is_empty()
+}
+
+test "a fresh start has its woods, and undoing it brings back the stumps" {
+  set_time_limit(4m)
+  var player = felled_rock()
+  player.obey(:start_again(:old_gallery))
+  expect player.woods() == :standing
+  player.arrive(:go_to(21_000))
+  expect player.figures() == (1_232_326_217, 18_132_364, 266_952_070)
+  player.arrive(:undo)
+  expect are_alike(player.replay.world, felled_rock().replay.world)
+}
+
+test "a felling leaves her pace and the cloud that she holds, but ends one that's being replayed" {
+  means = each(Means.key(0.0), Means.pointer(:tool))
+  var player = Player(Story { start: :bare })
+  player.obey(:act(:hold_cloud(300), means))
+  player.run_to(70)
+  player.obey(:toggle_woods)
+  expect player.pace == :steady
+  player.run_to(140)
+  expect player.replay.world.cloudburst == 300
+  player.obey(:toggle_cloud(300, means))
+  expect player.replay.world.cloudburst is none and player.marks() == [0, 70]
+
+  player.arrive(:go_to(35))
+  player.obey(:toggle_woods)
+  expect player.replay.world.cloudburst is none and player.marks() == [0, 35]
+  expect player.woods() == :felled
+}
+
 fn random_order(edit dice: Dice, time: F64) -> Order {
   from = vec2(dice.between(0, 720), dice.between(60, 300))
   grip: Grip = if dice.chance(0.5) { :tool } else { :handle }
@@ -233,9 +337,13 @@ fn random_order(edit dice: Dice, time: F64) -> Order {
 
 test "whatever she asks for, the cave is the one that her story makes when it's played plainly" {
   set_time_limit(4m)
-  var dice = Dice(u32(each(1..=6))), player = Player(Story { start: :old_gallery })
+
+  // In the last three, she also fells and plants.
+  seed = each(1..=9)
+  var dice = Dice(u32(seed)), player = Player(Story { start: :old_gallery })
   for k in 1..=120 {
     player.obey(random_order(edit dice, F64(k * 400)))
+    if seed > 6 and dice.chance(0.4) { player.obey(:toggle_woods) }
     for _ in 0..dice.below(4) {
       player.pass_frame(if player.pace == :paused { 0 } else { 24 })
     }
