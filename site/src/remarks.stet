@@ -5,6 +5,7 @@ pub table Remark | words: Str {
   rain           | "Rain is a weak acid. Each drop turns from blue to gold as it fills with stone."
   gallery        | "Under the water level, the current is hollowing out a gallery on its way to the spring."
   draining       | "The river is cutting its valley deeper, and the hill is draining."
+  woods_gone     | "With the woods gone, rain is a weaker acid, and the cave grows slowly."
   dripping       | "Where a drop meets the air it gives a little stone back: some above, and some below."
   ice_age        | "An ice age. The woods die back and less rain falls, but the dripping goes on."
   bands          | "Look closely at the dripstone. It's laid down in bands, like the rings of a tree."
@@ -25,6 +26,7 @@ pub fn remark_on(now: World) -> Remark {
   }
 
   if now.hill.water_level < now.base_level { return :draining }
+  if now.hill.woods == :felled { return :woods_gone }
   remark = if now.climate().cold > 0.5 { Remark.ice_age } else { remark_in(now.year) }
   if now.hill.dripstone < least_to_see { without_dripstone(remark) } else { remark }
 }

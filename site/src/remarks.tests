@@ -18,3 +18,18 @@ test "solid rock that's left alone has dripstone to speak of by year 35,000" {
   while world.year < 35_000 { world.step() }
   expect world.hill.dripstone == 1_088_669 and remark_on(world) == :dripping
 }
+
+test "with the woods down, the remark is about them unless the hill is draining, in the ice age too" {
+  set_time_limit(4m)
+  var world = World(:bare)
+  world.apply(:set_woods(:felled))
+  expect remark_on(world).words
+    == "With the woods gone, rain is a weaker acid, and the cave grows slowly."
+  while world.year < 28_000 { world.step() }
+  expect remark_on(world) == :draining
+  while world.year < 56_000 { world.step() }
+  expect remark_on(world) == :woods_gone and world.hill.dripstone > 1_000_000
+
+  world.apply(:set_woods(:standing))
+  expect remark_on(world) == :ice_age
+}
