@@ -73,10 +73,18 @@ main > footer {
   border: 1px solid #fff2; border-radius: 0.7rem; background: #14131fd9;
 }
 .toolbar button[aria-pressed="true"] { background: #f0b866; color: #2a1a08; }
-dl.shortcuts > * { padding-block: 0.1rem; }
+dl.shortcuts > * { padding-block: 0.07rem; }
 
-@media (max-width: 860px) {
+/* It's as wide whichever way it reads, so that the other buttons stay where they are. */
+.toolbar .woods { min-width: 11em; }
+
+@media (max-width: 1100px) {
   .toolbar > div > button:not(.icon) { flex-direction: column; gap: 0; padding: 0.2rem 0.7rem; font-size: 0.7rem; }
+  .toolbar .woods { min-width: 9.5em; }
+}
+/* Here the toolbar makes way for the zoom buttons. */
+@media (700px < width <= 860px) {
+  .toolbar { margin-right: 7rem; }
 }
 @media (max-width: 700px) {
   .zoom { display: none; }

@@ -10,6 +10,8 @@ import ./world
 // A finger may be the first of a pinch, which mustn't become a deed, so its cloud waits this long.
 const cloud_delay = 250ms
 
+pub var is_finger_on_hill = false
+
 pub view Hillside() {
   var pointers = gestures.Pointers()
 
@@ -19,6 +21,7 @@ pub view Hillside() {
   fn press(event: PointerEvent) {
     crosshair.hide()
     @pointers.press(event)
+    @is_finger_on_hill = event.touch
     uses_tool = @pointers.count() == 1 and event.button == 0 and session.tool != :look
     @touched = if uses_tool { session.eye.place_at(event.x, event.y) } else { none }
     session.let_go(:tool)
@@ -45,7 +48,7 @@ pub view Hillside() {
 
   fn let_go(was_tap: Bool) {
     if was_tap and @touched is some(at) { session.tap_tool(at, :pointer(:tool)) }
-    @touched = none
+    (@touched, @is_finger_on_hill) = (none, false)
     session.let_go(:tool)
     session.end_cloud()
   }

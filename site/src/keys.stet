@@ -21,6 +21,7 @@ type Shortcut =
   | tap
   | toggle(Pace)
   | move_water(rows: Int)
+  | toggle_woods
   | skip(years: Int)
   | go_home
   | undo
@@ -42,6 +43,7 @@ const commands: List<Command<Shortcut>> = Tool.all.map(tool => Command {
     Command { id: Shortcut.tap, label: "Use the tool here", keys: "e" },
     Command { id: Shortcut.move_water(4), label: "Lower the water", keys: "down" },
     Command { id: Shortcut.move_water(-4), label: "Raise the water", keys: "up" },
+    Command { id: Shortcut.toggle_woods, label: "Fell or plant the woods", keys: "t" },
     Command { id: Shortcut.toggle(:paused), label: "Pause or play", keys: "p" },
     Command { id: Shortcut.toggle(:fast), label: "Fast or steady", keys: "f" },
     Command { id: Shortcut.skip(-1000), label: "Back 1,000 years", keys: "left" },
@@ -69,6 +71,7 @@ pub fn press(key: KeyEvent) {
     :tap => if not key.repeat { crosshair.tap(means) }
     :toggle(pace) => session.set_pace(if session.pace == pace { :steady } else { pace })
     :move_water(rows) => session.set_water_level(session.water_level + rows, means)
+    :toggle_woods => if not key.repeat { session.toggle_woods() }
     :skip(years) => session.skip(years)
     :go_home => session.go_to(0)
     :undo => session.undo()

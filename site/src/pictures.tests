@@ -34,6 +34,16 @@ pub fn open_paused() -> (BrowserTab, World) {
   (tab, World(:old_gallery))
 }
 
+// Solid rock, paused at year 0.
+pub fn open_bare() -> BrowserTab {
+  tab = open_undrawn()
+  tab.click("Pause")
+  tab.click("Start again")
+  tab.click("Start with solid rock")
+  wait(200ms)
+  tab
+}
+
 // Drawing in software is slow, so only the last two frames are drawn.
 pub fn watch(tab: BrowserTab, time: Duration) {
   wait(time)

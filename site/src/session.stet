@@ -8,6 +8,7 @@ import ./camera { Camera }
 import ./climate
 import ./deeds { Grip, Means }
 import ./draw/painter { Painter }
+import ./hill { Woods }
 import ./hillside { Start }
 import ./keeping
 import ./player { Order, Player }
@@ -25,6 +26,7 @@ pub var tool = Tool.crack
 // These are copied from the player at each frame.
 pub var pace = Pace.steady
 pub var water_level = hillside.first_water_level
+pub var woods = Woods.standing
 pub var year = 0
 pub var goal = 0
 pub var span = climate.cycle_years
@@ -57,6 +59,7 @@ pub fn skip(years: Int) { ask(:skip(years)) }
 pub fn undo() { ask(:undo) }
 pub fn let_go(grip: Grip) { ask(:let_go(grip)) }
 pub fn end_cloud() { ask(:end_cloud) }
+pub fn toggle_woods() { ask(:toggle_woods) }
 pub fn toggle_cloud(at: Vec2, means: Means) { ask(:toggle_cloud(at.x, means)) }
 
 pub fn pick(chosen: Tool) {
@@ -168,7 +171,7 @@ fn keep_story(player: Player, now: F64) {
 
 fn report(player: Player) {
   world = player.replay.world
-  (@year, @water_level) = (world.year, world.hill.water_level)
+  (@year, @water_level, @woods) = (world.year, world.hill.water_level, world.hill.woods)
   (@remark, @stone) = (remarks.remark_on(world), Tally.of(world.hill))
   (@pace, @can_undo) = (player.pace, player.history.can_undo())
   (@goal, @span) = (player.goal, player.span())

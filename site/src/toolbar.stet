@@ -1,6 +1,7 @@
 // The row of buttons along the bottom of the page.
 import icons { Icon }
 import widgets/menus
+import ./hand
 import ./keys { KeysButton }
 import ./session
 import ./tools { Pace, Tool }
@@ -17,6 +18,7 @@ pub view Toolbar() {
           </button>
         }
       </div>
+      <div><WoodsButton/></div>
       <div role="group" aria-label="Time">
         for pace in Pace.all {
           <button
@@ -42,6 +44,20 @@ pub view Toolbar() {
       </div>
     </div>
   </footer>
+}
+
+view WoodsButton() {
+  live are_standing = session.woods == :standing
+
+  // A browser sends no click for a second finger, and her first may be holding a cloud.
+  <button
+    class="ghost woods"
+    on.click={session.toggle_woods()}
+    on.pointerdown={if event.touch and hand.is_finger_on_hill { session.toggle_woods() }}
+  >
+    <Icon name={if @are_standing { icons.axe } else { icons.sprout }}/>
+    if @are_standing { "Fell the woods" } else { "Plant the woods" }
+  </button>
 }
 
 view ToolIcon(tool: Tool) {
