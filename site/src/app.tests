@@ -1,13 +1,13 @@
 import shading { vec2 }
-import test_tabs { open_tab, wait }
+import test_tabs { BrowserTab, open_tab, wait }
 import ./draw/droplets { Droplet }
-import ./draw/woods
+import ./draw/woods { Tree }
 import ./drop { Drop }
 import ./land
 import ./grid { Spot }
 import ./hill { Hill }
 import ./pictures {
-  color, color_near, colors, dry_color, find_patch, open_cave, open_paused, watch,
+  color, color_near, colors, dry_color, find_patch, go_to, open_bare, open_cave, open_paused, watch,
 }
 import ./scenes { cells_in }
 import ./world { World }
@@ -42,6 +42,41 @@ test "trees and turf grow on the hilltop" {
     seen = color(tab, spot.x, spot.y)
     expect seen.g > seen.r and seen.g > seen.b
   }
+}
+
+// Leaves are green, and the sky, the far hills, the snow and the mammoths aren't.
+fn shows_crown(tab: BrowserTab, tree: Tree) -> Bool {
+  [0.3, 0.4, 0.5, 0.6].any(share => {
+    seen = color_near(tab, tree.foot - vec2(0, max(tree.height * F32(share), 8)))
+    seen.g > seen.r + 10 and seen.g > seen.b
+  })
+}
+
+fn shows_bark(tab: BrowserTab, tree: Tree) -> Bool {
+  seen = color_near(tab, tree.foot - vec2(0, 4))
+  seen.r > seen.b and seen.b < 110
+}
+
+test "felling leaves a stump for each tree while she's paused, in the ice age too, until she plants" {
+  set_time_limit(20m)
+  tab = open_bare()
+  trees = woods.plant()
+  watch(tab, 0s)
+  expect trees.all(tree => shows_crown(tab, tree))
+
+  tab.click("Fell the woods")
+  for chosen in [0, 56_000] {
+    go_to(tab, chosen)
+    watch(tab, 0s)
+    expect trees.count(tree => shows_crown(tab, tree)) == 0
+    expect trees.count(tree => not shows_bark(tab, tree)) == 0
+  }
+
+  // It's too cold for any but the conifers.
+  tab.click("Plant the woods")
+  watch(tab, 0s)
+  expect trees.any(tree => tree.is_conifer and shows_crown(tab, tree))
+  expect trees.any(tree => not tree.is_conifer and not shows_bark(tab, tree))
 }
 
 test "fresh rain pours from a crack, and is blue" {

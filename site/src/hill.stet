@@ -17,7 +17,9 @@ pub table Woods | full_load: Load {
   felled        | 5000
 }
 
-pub fn Woods.other(self) -> Woods { if self == :standing { :felled } else { :standing } }
+pub fn Woods.other(self) -> Woods {
+  if self == :standing { :felled } else { :standing }
+}
 
 pub type DropId = Int where 0 <= it < most_drops
 pub type Load = Int where 0 <= it <= saturation

@@ -156,7 +156,8 @@ test "left alone for a hundred thousand years, solid rock becomes a decorated ca
   expect gallery.count(here => here.is_open()) > gallery.size / 2
   expect gallery.count(here => here.dripstone > 1000) > 1000
   for x in 100..560 { expect world.hill.cell(grid.Spot { x, y: 334 }).is_open() }
-  expect Remark.all.filter(remark => not said.has(remark)) == [:woods_gone, :needs_air, :bare_ice_age]
+  expect Remark.all.filter(remark => not said.has(remark))
+    == [:woods_gone, :needs_air, :bare_ice_age]
   expect counted_stone(world) == World(:bare).hill.total
 }
 

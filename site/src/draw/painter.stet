@@ -42,6 +42,7 @@ pub fn Painter.draw(
     time,
     water_level: F32(world.hill.water_level),
     climate: world.climate(),
+    woods: world.hill.woods,
   }
 
   drops = gpu.Buffer.of(world.water.drops.map(drop => Droplet.of(drop, world.hill)))

@@ -1,4 +1,5 @@
-// The turf and the trees on the hilltop. The broad-leaved trees die back in an ice age.
+// The turf and the trees on the hilltop, or their stumps. The broad-leaved trees die back in an ice
+// age.
 import shading {
   Quad, Rgba, Vec2, abs, fract, mix, noise, random, sin, smoothstep, srgb, transparent, vec2,
 }
@@ -9,6 +10,7 @@ import ./stage { Stage }
 const leaf_shade = srgb(0x1d4436)
 const leaf_light = srgb(0x9ab04c)
 const bark = srgb(0x35271f)
+const cut_wood = srgb(0xe0b070)
 const snow = srgb(0xf2f6ff)
 
 pub data Tree { foot: Vec2, height: F32, is_conifer: Bool }
@@ -32,6 +34,8 @@ pub fn plant() -> List<Tree> {
 pub fn Tree.quad(self) -> Quad { Quad.square(@foot - vec2(0, @height / 2), @height * 0.6) }
 
 pub fn Tree.color_at(self, at: Vec2, stage: Stage) -> Rgba {
+  if stage.woods == :felled { return @stump_at(at, stage) }
+
   size = @height * (1 - stage.climate.cold * (if @is_conifer { 0.25 } else { 0.999 }))
 
   // These are in tree heights, from the foot of the trunk.
@@ -50,6 +54,21 @@ pub fn Tree.color_at(self, at: Vec2, stage: Stage) -> Rgba {
   trunk = min(0.03 - abs(across), min(0.5 - up, up))
   bark.mix(frosted, stage.cover(crown * size))
     .with_alpha(stage.cover(max(crown, trunk) * size) * smoothstep(0.1, 2, size))
+}
+
+// A stump is stouter than its trunk was, to be seen from afar, and stands clear of the snow.
+fn Tree.stump_at(self, at: Vec2, stage: Stage) -> Rgba {
+  // These are in cells.
+  (up, across) = (@foot.y - at.y, at.x - @foot.x)
+  half_width = 0.7 + @height * 0.035 + smoothstep(3.5, 0.5, up) * 0.7
+  below_cut = 5.2 + @height * 0.08 + across * sin(@foot.x) * 0.25 - up
+
+  side = bark.mix(
+    cut_wood,
+    smoothstep(0, 1, across / half_width) * 0.1 + noise(at * vec2(3, 0.4)) * 0.04,
+  )
+  cut_wood.mix(side, stage.cover(below_cut - 0.8))
+    .with_alpha(stage.cover(min(half_width - abs(across), min(below_cut, up + 1))))
 }
 
 pub fn turf_at(at: Vec2, ground: Ground, stage: Stage) -> Rgba {
