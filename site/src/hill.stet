@@ -54,6 +54,11 @@ pub type Hill {
   claim every method except [dissolve, deposit, set_seam] { @cells == old @cells }
   claim every method except [set_seam] { @clay_changes == old @clay_changes }
   claim every method except [set_water_level] { @water_level == old @water_level }
+  claim every method except [set_woods] { @woods == old @woods }
+  // While the woods are down, nothing raises a drop's load past 5,000.
+  claim every method {
+    old @woods == :standing or every k in 0..most_drops { @loads[k] <= max((old @loads)[k], 5000) }
+  }
   // Whatever was worked out from a row's clay holds for as long as its count stays the same.
   claim every method {
     every y in 0..grid.height { @clay_changes[y] >= (old @clay_changes)[y] }
@@ -77,6 +82,7 @@ pub type Hill {
 pub fn Hill.new(take cells: List<Cell>, water_level: Level) -> Hill {
   require cells.size == grid.cell_count
   claim result.cells == old cells and result.water_level == water_level
+  claim result.woods == :standing
   claim result.carried_out == 0 and every load in result.loads { load == 0 }
 
   total = cells.sum(cell => cell.stone())
@@ -278,8 +284,12 @@ pub fn Hill.set_water_level(edit self, level: Level) {
   @water_level = level
 }
 
+pub spec fn Hill.is_but_for_woods(self, other: Hill) -> Bool {
+  identical(self, Hill { ..other, woods: @woods })
+}
+
 pub fn Hill.set_woods(edit self, woods: Woods) {
-  claim identical(self, Hill { ..old self, woods })
+  claim @woods == woods and @is_but_for_woods(old self)
 
   @woods = woods
 }

@@ -93,6 +93,16 @@ pub fn Player.obey(edit self, order: Order) {
     identical(@history.story, old @history.story)
   }
 
+  // Each felling and each planting is a deed of its own, which leaves her pace alone.
+  claim if order is :toggle_woods and not old @is_on_the_way() {
+    identical(@history.past(), past + [now])
+      and @pace == old @pace
+      and @history.story.entries.last() is some(last)
+      and (last.year, last.begins_deed) == (old @year(), true)
+      and last.act is :set_woods(woods)
+      and woods != old @replay.world.hill.woods
+  }
+
   // On the way, she can do no deed.
   claim if old @is_on_the_way() and order is :act(_, _) | :toggle_cloud(_, _) | :toggle_woods {
     identical(self, old self)

@@ -25,6 +25,10 @@ pub fn remark_on(now: World) -> Remark {
     result is not (:needs_air | :bare_ice_age)
   }
 
+  // Only the draining of the hill comes before the woods.
+  claim (result == :draining) == (now.hill.water_level < now.base_level)
+  claim (result == :woods_gone) == (now.hill.woods == :felled and result != :draining)
+
   if now.hill.water_level < now.base_level { return :draining }
   if now.hill.woods == :felled { return :woods_gone }
   remark = if now.climate().cold > 0.5 { Remark.ice_age } else { remark_in(now.year) }

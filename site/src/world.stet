@@ -55,6 +55,7 @@ pub type World {
   claim @water.carries_all_of(@hill.loads)
   claim if hillside.total_of(@start) returns total { @hill.total == total }
   claim every method { @hill.total == old @hill.total and @start == old @start }
+  claim every method except [apply] { @hill.woods == old @hill.woods }
 
 // The total is in the cells, the drops that are on their way and the river, and nowhere else.
 pub proof fn no_stone_is_stranded(world: World) {
@@ -67,7 +68,7 @@ pub proof fn no_stone_is_stranded(world: World) {
 }
 
 pub fn World.new(start: Start) -> World {
-  claim result.start == start
+  claim result.start == start and result.hill.woods == :standing
 
   var world = World { start, hill: hillside.make(start), water: Water(), dice: Dice(1) }
   if start == :old_gallery { world.relive_the_past() }
@@ -153,6 +154,15 @@ pub fn World.drain_changes(edit self) -> List<Index> { @hill.drain_changes() }
 pub fn World.climate(self) -> Climate { climate.in_year(@year) }
 
 pub fn World.apply(edit self, act: Act) {
+  // A felling or a planting takes effect at once, and changes nothing but the woods.
+  claim if act is :set_woods(woods) {
+    @hill.woods == woods
+      and @hill.is_but_for_woods(old @hill)
+      and identical(self, World { ..old self, hill: @hill })
+  } else {
+    @hill.woods == old @hill.woods
+  }
+
   match act {
     :stroke(with_brush, from, to) => with_brush.stroke(edit @hill, from, to)
     :toggle_lamp(at) => @lamps.toggle(@hill, at)
