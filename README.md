@@ -37,6 +37,7 @@ Her **story** is its start and her deeds, each at its moment. A **deed** is one 
 - **A lamp that she takes stays away** for the rest of the story. Its place counts as lit whenever lamps are stood by themselves, and she can still stand one there herself. Chambers elsewhere get their lamps as they open.
 - **A drop is full at 25,000 grains, or at 5,000 while the woods are down.** That goes for rain, cloudbursts and the current alike, from the moment that she fells or plants them, and as much rain falls as before. Every story starts with its woods standing.
 - **A drop that has over 5,000 grains when the woods come down keeps them,** and takes no more until it has room. It still leaves dripstone, and carries the rest out at the spring.
+- **There are at most 6,000 drops at once,** woods or no woods. Water lingers in a thin gallery, so a cloudburst over a felled hill reaches that sooner. One that was held over the old gallery for all 100,000 years lost up to 2% of the hill's water that way. Without a cloud, neither start reaches it.
 - **While the woods are down,** there's a stump in place of each tree, in the ice age too. The remark is about the woods, unless the hill is draining.
 - **An empty drop is blue, and one with 4,000 grains is gold.** The gold goes on deepening up to 25,000, whether or not the woods stand.
 - **Water that clay seals in is squeezed out** through the clay, as is a drop that clay is laid on. Otherwise one pocket could gather all 6,000 drops, and the rain would stop.
@@ -45,7 +46,7 @@ Her **story** is its start and her deeds, each at its moment. A **deed** is one 
 - **With under 100,000 grains of dripstone,** the remarks don't speak of dripping, bands or columns. They say that dripstone needs a chamber with air in it.
 - **The water's handle stays in the window,** clear of the other controls. While it waits at an edge, a drag still moves the water as far as the pointer goes.
 - **Start again doesn't ask first,** since it can be undone.
-- **"Until it can hold no more" is a limit.** Not every drop fills, since the pores along its way may be spent. Left alone, the median drop comes out of the rock with about this many grains:
+- **"Until it can hold no more" is a limit.** Not every drop fills, since the pores along its way may be spent. Left alone under its woods, the median drop comes out of the rock with about this many grains:
 
   | Start | Years 0 to 10,000 | Years 90,000 to 100,000 |
   |-|-|-|
@@ -58,12 +59,13 @@ Stone is counted in whole grains, and only site/src/hill.stet can move one. The 
 ### Proved
 - **The total.** Solid stone, the stone in the drops that are on their way and stone carried out keep a constant total, whatever the water or the guide does. It's the total of the story's start, however she goes back, goes forward or undoes, and in a story that's reloaded. That proof takes it that making the hillside doesn't panic, which is tested for both starts. The four figures that are worked out for the page are those three and their total. Showing them is only tested.
 - **Undo** gives back exactly the start and the deeds that she had before her latest deed or Start again, and sets her paused on her way to that year, and so on back. The one difference is that a cloudburst she was holding ends there. Nothing else changes what Undo will give back. Which of her acts begin a deed, and that she gets to that year, are only tested.
-- **Her deeds.** Recording a new deed leaves nothing later in the story, and keeps all that came before it, given that the story is in order of year. Going to a year, changing pace and letting time pass don't change her deeds, unless she's holding a cloud. While she's on her way to a year, no stroke, lamp, cloud or move of the water changes anything.
-- **A snapshot loses nothing.** A world that's put away comes back the same in every cell, drop, lamp, visitor, bat and roll of the dice to come. That the right snapshot is chosen is only tested.
-- **The remarks** that speak of dripping, bands or columns aren't chosen while the cells have under 100,000 grains of dripstone, and the two that say what it needs aren't chosen once they have more.
+- **Her deeds.** Recording a new deed leaves nothing later in the story, and keeps all that came before it, given that the story is in order of year. Going to a year, changing pace and letting time pass don't change her deeds, unless she's holding a cloud. While she's on her way to a year, no stroke, lamp, cloud, move of the water, felling or planting changes anything.
+- **A snapshot loses nothing.** A world that's put away comes back the same in its woods and in every cell, drop, lamp, visitor, bat and roll of the dice to come. That the right snapshot is chosen is only tested.
+- **The remarks** that speak of dripping, bands or columns aren't chosen while the cells have under 100,000 grains of dripstone, and the two that say what it needs aren't chosen once they have more. The one about the woods is chosen just when they're down and the hill isn't draining.
+- **The woods.** A new world has them standing, and nothing but a felling or a planting changes that. Either takes effect at once, and changes nothing else in the world, so no drop loses a grain by it. While they're down, nothing raises a drop's load past 5,000. Unless she's on her way to a year, each time that she asks records a new deed in that year, for the opposite of the woods that she has, and leaves her pace alone. That the deed is then played, and that it leaves her cloud alone, are only tested.
 - **The drops.** No two share an id, and no id is lost. A drop starts out empty, changes no other drop's load, and never vanishes with stone in it.
 - **The spring.** Stone is carried out only by a drop whose journey ends in the river, under water and beyond the cliff top. That the river takes in none of the cliff's rock is only tested.
-- **Dissolving.** Water dissolves rock only while it has room for more. A drop takes exactly what it asks for, unless the cell or its own room runs out first, and takes nothing from under clay. Dripstone goes before the rock under it, and limestone never grows back.
+- **Dissolving.** Water dissolves rock only while it has room for more, which is up to 25,000 grains, or 5,000 while the woods are down. A drop takes exactly what it asks for, unless the cell or its own room runs out first, and takes nothing from under clay. Dripstone goes before the rock under it, and limestone never grows back.
 - **Seeping.** A drop takes stone from the pore that it tries, unless it's full, that pore is spent, or clay is in the way. That never turns rock into a hole. Which pores it tries, and how much it gets, are only tested.
 - **Dripstone** forms only in a cell that has air on one of its four sides, and never under water or in clay. Air is a cell above the water level that's less than half full and isn't clay. That a drip does leave some, and not in mid-air, is only tested.
 - **Clay.** No drop starts in clay, or moves into or across it, unless it's already buried or is found to be sealed in. That finding is made again whenever the clay or the level has changed. That it's right is only tested, against a plain flood. No drop moves off the grid. A drop takes stone from a cell, or leaves some there, only if a row and a column with no clay in them lead to it.
@@ -74,7 +76,9 @@ Stone is counted in whole grains, and only site/src/hill.stet can move one. The 
 Types keep each cell from overflowing, the water level on the grid and each deed at the end of a step. Where the compiler hasn't proved that, or an index, it's checked at run time.
 
 ### Only tested
-- **That the same story at the same year is the same cave.** Whole worlds are compared with a plain replay that has no snapshots, after random deeds, journeys, undos and fresh starts.
+- **That the same story at the same year has the same woods and the same cave.** Whole worlds are compared with a plain replay that has no snapshots, after random deeds, journeys, undos and fresh starts.
+- That a story with no felling runs as it did before there were any, by its figures, including one that the older page kept.
+- How much a felling slows the cave, that as much rain falls, the stumps, and the button and T, by a second finger too.
 - The timeline and its marks, keeping the story and reading it back, two tabs, and that no trails are left after a journey.
 - That a year which has been shown comes within five frames of hurrying, and that the number of snapshots levels off.
 - Where the water goes: that cracks become shafts, that clay sheds water, that a passage opens to the spring, and that every drop gets out. That no drop climbs higher than it must is tested against a plain flood, in drawn tangles and mazes of clay.
@@ -83,7 +87,7 @@ Types keep each cell from overflowing, the water level on the grid and each deed
 - The color of a drop at every hundredth grain, and that the picture shows gold drips and a blue stream.
 - The rest of the lamps, the visitors, the bats, the page's text and the picture, and that the painter hears of every cell that changes.
 
-The page's pace, its memory and its journeys have only been measured by hand, in Chromium with drawing turned off. There a year that had been shown came within 0.6 s, or 0.9 s in a hill striped with 55 walls of clay, and a first journey to year 100,000 took 30 s. The tests don't look at the hint's contrast, the rain in the sky, the clouds, the fossils or the shadows. The picture has only been seen on Chromium's software GPU.
+The page's pace, its memory and its journeys have only been measured by hand, in Chromium with drawing turned off. There a year that had been shown came within 0.6 s, or 0.9 s in a hill striped with 55 walls of clay, and a first journey to year 100,000 took 30 s. With the woods down there are more drops on their way, and that journey through the old gallery took about 30% longer. The tests don't look at the hint's contrast, the rain in the sky, the clouds, the fossils or the shadows. The picture has only been seen on Chromium's software GPU.
 
 It's a toy, and not a geologist's model. Stalactites are slender and the slice is thick, so a grain of dripstone covers six times as much of the picture as a grain of limestone. Water runs past a column and isn't dammed by it, and nothing ever collapses.
 
