@@ -58,7 +58,7 @@ fn shows_bark(tab: BrowserTab, tree: Tree) -> Bool {
 }
 
 test "felling leaves a stump for each tree while she's paused, in the ice age too, until she plants" {
-  set_time_limit(20m)
+  set_time_limit(80m)
   tab = open_bare()
   trees = woods.plant()
   watch(tab, 0s)

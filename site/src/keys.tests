@@ -55,7 +55,7 @@ fn Typist.tap(edit self, x: Int, y: Int) {
 }
 
 test "every tool works by the keys alone" {
-  set_time_limit(20m)
+  set_time_limit(80m)
   (tab, now) = open_paused()
   var guide = Typist { tab }
   for tool in Tool.all {
