@@ -57,20 +57,22 @@ Her **story** is its start and her deeds, each at its moment. A **deed** is one 
 Stone is counted in whole grains, and only site/src/hill.stet can move one. The compiler checks that nothing in the page asks it to but a drop's own step.
 
 ### Proved
-- **The total.** Solid stone, the stone in the drops that are on their way and stone carried out keep a constant total, whatever the water or the guide does. It's the total of the story's start, however she goes back, goes forward or undoes, and in a story that's reloaded. That proof takes it that making the hillside doesn't panic, which is tested for both starts. The four figures that are worked out for the page are those three and their total. Showing them is only tested.
-- **Undo** gives back exactly the start and the deeds that she had before her latest deed or Start again, and sets her paused on her way to that year, and so on back. The one difference is that a cloudburst she was holding ends there. Nothing else changes what Undo will give back. Which of her acts begin a deed, and that she gets to that year, are only tested.
-- **Her deeds.** Recording a new deed leaves nothing later in the story, and keeps all that came before it, given that the story is in order of year. Going to a year, changing pace and letting time pass don't change her deeds, unless she's holding a cloud. While she's on her way to a year, no stroke, lamp, cloud, move of the water, felling or planting changes anything.
-- **A snapshot loses nothing.** A world that's put away comes back the same in its woods and in every cell, drop, lamp, visitor, bat and roll of the dice to come. That the right snapshot is chosen is only tested.
-- **The remarks** that speak of dripping, bands or columns aren't chosen while the cells have under 100,000 grains of dripstone, and the two that say what it needs aren't chosen once they have more. The one about the woods is chosen just when they're down and the hill isn't draining.
-- **The woods.** A new world has them standing, and nothing but a felling or a planting changes that. Either takes effect at once, and changes nothing else in the world, so no drop loses a grain by it. While they're down, nothing raises a drop's load past 5,000. Unless she's on her way to a year, each time that she asks records a new deed in that year, for the opposite of the woods that she has, and leaves her pace alone. That the deed is then played, and that it leaves her cloud alone, are only tested.
-- **The drops.** No two share an id, and no id is lost. A drop starts out empty, changes no other drop's load, and never vanishes with stone in it.
-- **The spring.** Stone is carried out only by a drop whose journey ends in the river, under water and beyond the cliff top. That the river takes in none of the cliff's rock is only tested.
-- **Dissolving.** Water dissolves rock only while it has room for more, which is up to 25,000 grains, or 5,000 while the woods are down. A drop takes exactly what it asks for, unless the cell or its own room runs out first, and takes nothing from under clay. Dripstone goes before the rock under it, and limestone never grows back.
-- **Seeping.** A drop takes stone from the pore that it tries, unless it's full, that pore is spent, or clay is in the way. That never turns rock into a hole. Which pores it tries, and how much it gets, are only tested.
+The proofs are about the world and her story. That the controls ask for the right thing, that each deed in the story is then played, and that the page shows the result are only tested.
+
+- **The total.** Solid stone, the stone in the drops and the stone carried out always add up to what the story began with. That holds whatever the water or the guide does, through any journey, Undo or reload. The page's four figures are those three and their total. The proof assumes that the hillside can be made, which is tested for both starts.
+- **Undo** gives back exactly the story that she had before her latest deed or Start again, and so on back, except that a cloud she was holding ends there. It pauses her and sets off for that year. Nothing else changes what Undo will give back. Where one deed ends and the next begins, and that she reaches that year, are only tested.
+- **Her deeds.** In a story that's in order of year, a new deed drops all later ones and keeps all earlier ones. Going to a year, changing pace and letting time pass don't change her deeds, unless she's holding a cloud. She can do no deed on her way to a year. That a stroke, cloud, lamp or drag of the water is recorded as she made it is only tested.
+- **A snapshot loses nothing.** The world comes back with the same woods, cells, drops, lamps, visitors, bats and rolls of the dice to come. That the right snapshot is chosen is only tested.
+- **The remarks** don't speak of dripping, bands or columns while the hill has under 100,000 grains of dripstone, and don't say that it needs air once it has that many. The remark is about the woods exactly when they're down and the hill isn't draining.
+- **The woods** stand in a new world, and as it runs only a felling or a planting changes them. Either takes effect at once and changes nothing else, so no drop loses a grain by it. Unless she's on her way to a year, each time that she asks for one is a new deed in that year, and leaves her pace alone. That it leaves her cloud alone is only tested.
+- **The drops.** Each has a load of its own, which no other drop can change. A drop starts out empty, and never vanishes with stone in it.
+- **The spring.** Stone is carried out only by a drop whose journey ends in the river, under water and beyond the cliff top. That none of the cliff's rock counts as river is only tested.
+- **Dissolving.** Water dissolves rock only while it has room for more. Nothing raises a drop's load past 25,000 grains, or past 5,000 while the woods are down. Dripstone goes before the rock under it, and limestone never grows back. Where a drop takes its stone from, and how much it takes, are only tested.
+- **Seeping.** A seeping drop takes some stone from each pore that it tries, unless the drop is full, the pore is spent or clay is in the way. That never turns rock into a hole.
 - **Dripstone** forms only in a cell that has air on one of its four sides, and never under water or in clay. Air is a cell above the water level that's less than half full and isn't clay. That a drip does leave some, and not in mid-air, is only tested.
-- **Clay.** No drop starts in clay, or moves into or across it, unless it's already buried or is found to be sealed in. That finding is made again whenever the clay or the level has changed. That it's right is only tested, against a plain flood. No drop moves off the grid. A drop takes stone from a cell, or leaves some there, only if a row and a column with no clay in them lead to it.
-- **Lamps.** The place from which she takes a lamp is remembered from then on in her story, and no lamp is stood by itself within 40 cells of it. That other chambers do get lamps, and that none is moved that near to make way for a mound, are only tested.
-- **Nothing else changes.** Dissolving and depositing change no other cell or drop, and no crack or clay. Cracks, clay and the water level neither add stone nor remove it, and nothing that moves stone or marks a cell moves the level.
+- **Clay.** No drop starts in clay. None moves into or across it, unless it's already buried or is found to be sealed in. No drop takes or leaves stone in clay or through it, though water that gets round a bed dissolves the rock beneath. No drop moves off the grid. Finding what's sealed in, and finding it afresh when the clay or the level changes, are only tested.
+- **Lamps.** The place from which she takes a lamp is remembered for the rest of her story, and no lamp is stood by itself near it. It's only tested that "near" is 40 cells, that no lamp is moved that near to make way for a mound, and that other chambers do get lamps.
+- **Nothing else changes.** When a drop takes or leaves stone, only that drop and that cell's stone change. Cracks, clay and the water level neither add stone nor remove it. Moving stone, scratching a crack and laying clay don't move the level.
 
 ### Checked as it runs
 Types keep each cell from overflowing, the water level on the grid and each deed at the end of a step. Where the compiler hasn't proved that, or an index, it's checked at run time.
