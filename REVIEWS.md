@@ -44,3 +44,43 @@ I made these slips together in a copy, and all 135 claims were still proved. REA
 - A felling is recorded and never played, which README.md already allowed for.
 
 README.md also said that a drop "takes nothing from under clay". That's true of a cell that's packed with clay, but the rock beneath a bed does dissolve.
+
+## 2027-01-08, a second review, at b7f70fd
+It looks where the one above didn't. The code hasn't changed, so that one's bugs and questions are still open.
+
+### Bugs, worst first
+**1. Closing or scrolling the list of keys wipes her kept story.**
+- **Input.** In a window 1,366 by 650, fell the woods at year 3,000, scratch a crack at year 5,000, and reload, as for the next tour. Open the list of keys. Then either click the sky to close it, or press Down to scroll to its last lines, which don't fit in that window.
+- **Right answer.** The list closes or scrolls, and her two marks stay. Reading the help is none of the deeds that README.md lists. The same click closes the Start again menu and does nothing else, and a test holds that menu's arrow keys to doing no deed.
+- **What it did.** The click closed the list, and also tapped the sky with Crack. Down didn't scroll the list, and lowered the water. Each counted as a deed, and dropped both of hers, from the kept story too. Only the marks show the loss. Undo brings them back, but after a reload they were gone for good. The click is a case of the first question above, except that she never meant to use a tool. Settling that question wouldn't mend Down, or a click that lands on rock.
+
+**2. A slanting crack from the grass makes columns.**
+- **Input.** In the old gallery at year 0, scratch one straight crack from (260, 60) to (440, 145), which runs from the grass through the gallery's roof. Go to year 25,000.
+- **Right answer.** README.md says that a stream down a crack leaves no dripstone, "so a crack from the grass makes a waterfall and not a column". An upright crack does just that.
+- **What it did.** The stream leaves the crack near its top and goes down through the rock. Under it stands a cluster of thick columns, and no waterfall comes from the crack's end. I saw that in Chromium, and counted these grains in a test that steps a `World`. Cracks from (270, 60) to (400, 135) and from (310, 60) to (180, 145) also add dripstone, and a steeper one from (280, 60) to (350, 145) doesn't.
+
+  | Crack | Dripstone in columns 270 to 329, rows 115 to 199 |
+  |-|-|
+  | None | 1,324,000 |
+  | (290, 60) to (290, 145) | 809,000 |
+  | (260, 60) to (440, 145) | 3,275,000 |
+
+### For the owner to decide
+- **Should a click on the page's words reach the hill?** One on the title, the remark, the figures or the hint is a tap with her tool, and drops her later deeds. So is one that misses the timeline by three pixels, and so is a pinch whose first finger slides 12 pixels before the second lands.
+- **Should her own lamps leave later galleries dark?** README.md says that chambers get their lamps as they open, but none is stood by itself once there are 20, counting hers. In the old gallery at year 0, stand ten along row 150, at every 35th column from 70. At year 100,000 the third gallery has no lamp, where it would have had five.
+- **Should two lamps stand in one place?** In the old gallery at year 0, tap (280, 160) twice with Lamp, and then tap the lamp to take it. It seems to stay, since there were two.
+- **Should a crack under water draw a current that it doesn't touch?** README.md says that one heading for the spring does. In solid rock, one from (60, 300) to (670, 300) has changed nothing by year 21,000, when the stone out at the spring is case 1's to the grain. Cracks that cross the current do open up.
+- **Is 600 MB too much?** README.md says that Undo's snapshots can take the page to about 440 MB. With the woods felled and the wall of the first review, it had 242 MB at year 130,000. Twice going back to the first years, pressing T twice and running to 130,000 again took it to 597 MB, where it levelled off.
+- **Should P act once however long it's held, as T does?** Held, it flips between Pause and Play at every repeat.
+- **Should the letter keys work on a Russian layout?** T and Ctrl+Z did nothing there. The digits do work on a French one.
+
+### Tried, and found nothing wrong
+All but the last of these were in Chromium, with drawing off except for pictures.
+- The ticket's cases 5 to 7.
+- Ten random sessions of 260 mouse and key actions, with zooms and resizes in mid-stroke. Nothing panicked, the total held, and a reload gave the same figures at two years of each story.
+- The old gallery left alone for 1,000,000 years. The total held, and memory stayed at 201 MB from year 130,000.
+- The hill packed with clay, capped with it, and walled off from the spring. Each year that had been shown came within 1.3 s.
+- Left and Right held for three seconds, 570 moves along the timeline, a finger's taps on it, the keys while it has the focus, and the zoom buttons.
+- Storage that's blocked, and a crash of the GPU's process, after which the page played on. After a second crash it said that it needs WebGPU, and I didn't see it recover.
+- In a test, both starts and eight random hills, for 100,000 years each. No dripstone began in mid-air.
+- Not tried: a real GPU, a real phone, or any browser but Chromium.
