@@ -1,5 +1,8 @@
 import shading { Vec2, vec2 }
-import ./scenes { cells_in }
+import ./brush { Brush }
+import ./dice { Dice }
+import ./land
+import ./scenes { Scene, cells_in }
 import ./world { World }
 
 fn gallery_in_25_000(cracks: [(Vec2, Vec2)]) -> World {
@@ -39,4 +42,47 @@ test "a slanting crack makes a blue waterfall where it comes through the roof, a
     expect dripstone_in_gallery(cracked) < dripstone_in_gallery(uncracked)
     expect waterfall(cracked, left, right) >= 10 and waterfall(uncracked, left, right) == 0
   }
+}
+
+// Rains on the top of a straight crack, and follows each drop that runs off the grass into it.
+// Returns how many got near its end, and how many soaked away or strayed from it first.
+fn follow_stream(edit scene: Scene, from: Vec2, to: Vec2, steps: Int) -> (Int, Int) {
+  along = (to - from).normalize_or_zero()
+  var mouth = from
+  while land.is_outdoors(mouth) { mouth += along }
+
+  var stream = Set<Int>(), arrived = 0, lost = 0
+  for _ in 0..steps {
+    runoff =
+      Set.of(scene.water.drops.filter(drop => drop.motion == :running_off).map(drop => drop.id))
+    scene.rain_near(mouth.x.to_int_clamped(), 1)
+    for drop in scene.water.drops {
+      if runoff.has(drop.id) and drop.motion != :running_off { stream.add(drop.id) }
+      if not stream.has(drop.id) { continue }
+
+      at = drop.spot.center()
+      astray = (at - from - along * (at - from).dot(along)).length()
+      if (at - to).length() < 25 {
+        arrived += Int(stream.swap_remove(drop.id))
+      } else if astray > 20 or drop.motion is not (:trickling | :falling) {
+        lost += Int(stream.swap_remove(drop.id))
+      }
+    }
+  }
+
+  (arrived, lost)
+}
+
+test "a stream keeps to any straight crack that falls a row in three columns, right to its end" {
+  set_time_limit(4m)
+  (columns_to_a_row, side) = (each(F32(3), 2.9, 2.5, 2, 1.5, 1, 0.6, 0.3, 0), each(F32(-1), 1))
+  var scene = Scene(:bare), dice = Dice(u32((columns_to_a_row * 100 + side + 1).to_int_clamped()))
+  for _ in 0..3 { _ = dice.roll() }
+  scene.hill.set_water_level(330)
+  from = vec2(290 - side * dice.between(100, 200), 60)
+  to = from + vec2(side * columns_to_a_row, 1) * dice.between(100, 125)
+  Brush.crack.stroke(edit scene.hill, from, to)
+
+  (arrived, lost) = follow_stream(edit scene, from, to, 8000)
+  expect lost == 0 and arrived > 2000
 }
