@@ -42,6 +42,8 @@ Her **story** is its start and her deeds, each at its moment. A **deed** is one 
 - **An empty drop is blue, and one with 4,000 grains is gold.** The gold goes on deepening up to 25,000, whether or not the woods stand.
 - **Water that clay seals in is squeezed out** through the clay, as is a drop that clay is laid on. Otherwise one pocket could gather all 6,000 drops, and the rain would stop.
 - **Only seepage leaves dripstone.** A stream down a crack doesn't, so a crack from the grass makes a waterfall and not a column.
+- **A stream keeps to any straight crack that falls at least one row in three columns,** until it meets a chamber, clay, the water level or the crack's end. A slanting one becomes a low passage, since the stream wears its roof and not its floor. The shaft that a stream sinks from a crack's end counts as a chamber, and in time swallows the end of the crack.
+- **A flatter crack may lose its stream.** Those that were tried kept it down to one row in six columns, and nearly all lost it from one in eight. The stream then soaks into the rock where the crack runs level for over 16 cells. It's seepage from there, and builds columns below until it has sunk a shaft of its own.
 - **Runoff goes down only at a crack.** Once that's rubbed out, most of it passes over the open shaft.
 - **With under 100,000 grains of dripstone,** the remarks don't speak of dripping, bands or columns. They say that dripstone needs a chamber with air in it.
 - **The water's handle stays in the window,** clear of the other controls. While it waits at an edge, a drag still moves the water as far as the pointer goes.
@@ -79,11 +81,11 @@ Types keep each cell from overflowing, the water level on the grid and each deed
 
 ### Only tested
 - **That the same story at the same year has the same woods and the same cave.** Whole worlds are compared with a plain replay that has no snapshots, after random deeds, journeys, undos and fresh starts.
-- That a story with no felling runs as it did before there were any, by its figures, including one that the older page kept.
+- That a story which an older page kept opens with all its marks. Its cave may differ a little from the one that page showed, and so may the lamps, so that a tap which took one there may stand one here. Left alone to year 100,000, either start is within 2% of that page's stone out at the spring, and 10% of its dripstone.
 - How much a felling slows the cave, that as much rain falls, the stumps, and the button and T, by a second finger too.
 - The timeline and its marks, keeping the story and reading it back, two tabs, and that no trails are left after a journey.
 - That a year which has been shown comes within five frames of hurrying, and that the number of snapshots levels off.
-- Where the water goes: that cracks become shafts, that clay sheds water, that a passage opens to the spring, and that every drop gets out. That no drop climbs higher than it must is tested against a plain flood, in drawn tangles and mazes of clay.
+- Where the water goes: that cracks become shafts, that a stream keeps to its crack, that clay sheds water, that a passage opens to the spring, and that every drop gets out. That no drop climbs higher than it must is tested against a plain flood, in drawn tangles and mazes of clay.
 - How full the rain gets, as in the table above, and the shapes of stalactites, mounds, columns and curtains.
 - The controls, including each tool by the keys alone, pinching, scrolling and dragging the view, a stroke or a drag of the water level while zoomed in, and where the water's handle waits.
 - The color of a drop at every hundredth grain, and that the picture shows gold drips and a blue stream.
@@ -100,7 +102,7 @@ It's all in site/src. The world runs on the CPU, and draw/ has the shaders, whic
 |-|-|
 | The rules | hill, cell, grid, tally |
 | A step of the world | world, water, climate |
-| A drop's journey | drop, and then descent, river, clay, drainage, erosion and dripstone |
+| A drop's journey | drop, and then descent, stream, river, clay, drainage, erosion and dripstone |
 | The hillside and who's in it | land, hillside, brush, lamps, tour, bats |
 | Her story, Undo and going to a year | story, player, and then deeds, history, replay, album, packing and keeping |
 | The page | app, session, hand, toolbar, tools, keys, crosshair, readout, timeline, remarks, camera |

@@ -9,6 +9,7 @@ import ./erosion
 import ./grid { Spot }
 import ./hill { Hill }
 import ./land
+import ./stream
 
 const share_that_soaks_in = 0.1
 const longest_runoff = 170
@@ -71,14 +72,23 @@ fn vein_lean(spot: Spot) -> Int {
 pub fn trickle(edit drop: Drop, edit hill: Hill, edit dice: Dice) {
   claim drop.goes_on_from(old drop, old hill, hill)
 
+  drop.crack = stream.crack_ahead(drop, hill)
   erosion.widen_shaft(drop, edit hill, edit dice)
   if way_down(hill, drop.spot, is_channel) is some(next) { return drop.enter(hill, next) }
+  if stream.way_back(drop, hill) is some(next) { return drop.move_to(hill, next) }
   erosion.deepen_shaft(drop, edit hill, edit dice)
   seep(edit drop, edit hill, edit dice)
 }
 
 pub fn fall(edit drop: Drop, edit hill: Hill, edit dice: Dice) {
+  drop.crack = stream.crack_ahead(drop, hill)
   erosion.widen_shaft(drop, edit hill, edit dice)
+
+  // Dripstone may have just grown in a stream's way, and mustn't soak it up.
+  if drop.crack is not none and not is_channel(hill.cell(drop.spot.below())) {
+    return drop.begin(:trickling)
+  }
+
   drop.enter(hill, drop.spot.below())
 }
 

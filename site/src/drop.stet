@@ -29,6 +29,7 @@ pub table Motion | speed: F32 {
 // A drop goes from cell to cell, each time `progress` reaches 1.
 // `heading` is -1 or 1 for left or right, and `range` is how many more cells it will go that way.
 // `surplus` is how many grains it's ready to give back, if it has them.
+// `crack` is where the crack that it last ran down crosses the row below it.
 // `dammed_at` is the column in which clay last dammed it.
 // `has_seeped` is whether it has come through rock since it last dripped or swam.
 // Other modules can move it only by `move_to`, `enter` and `ooze`.
@@ -42,6 +43,7 @@ pub type Drop {
   pub heading: Int = 1,
   pub range: Int = 0,
   pub surplus: F32 = 0,
+  pub crack: Spot? = none,
   pub readonly dammed_at: Int = 0,
   has_seeped: Bool = false,
 }

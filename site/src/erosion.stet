@@ -1,5 +1,5 @@
 // Where a drop takes its stone from. It only asks, and the Hill gives no more than it has room for.
-import shading { Vec2, smoothstep }
+import shading { Vec2, smoothstep, vec2 }
 import ./cell { full }
 import ./clay
 import ./dice { Dice }
@@ -7,6 +7,7 @@ import ./drop { Drop }
 import ./grid { Spot }
 import ./hill { Hill }
 import ./land
+import ./stream
 
 // Seepage opens pores in the rock, but always leaves this much, so it never makes a hole.
 const leached = 7000
@@ -35,9 +36,18 @@ fn leach_pore(drop: Drop, edit hill: Hill, pore: Spot) {
 // under the turf, where it opens a funnel.
 pub fn widen_shaft(drop: Drop, edit hill: Hill, edit dice: Dice) {
   if not dice.chance(0.25) { return }
+  toward = dice.direction()
+
+  // In a slanting crack it wears only the roof ahead, since it would sink a shaft of its own
+  // through the floor. That passage stays low, so the stream soon has little to take, and stays
+  // fresh.
+  if stream.lean(drop, hill) is some(side) {
+    return etch(drop, edit hill, vec2(toward.x.abs() * F32(side), -toward.y.abs()), 7, 0.012)
+  }
+
   at = drop.spot.center()
   funnel = smoothstep(26, 0, at.y - land.surface(at.x))
-  etch(drop, edit hill, dice.direction(), 13 + funnel * 14, 0.012)
+  etch(drop, edit hill, toward, 13 + funnel * 14, 0.012)
 }
 
 // Where a channel ends, the water that stands in it eats into the floor.

@@ -46,21 +46,21 @@ test "undo mends a slip with the water, and the story goes on as if it had never
   set_time_limit(4m)
   var player = Player(Story { start: :old_gallery })
   player.run_to(49_000)
-  expect player.replay.world.hill.dripstone == 13_939_938
+  expect player.replay.world.hill.dripstone == 14_078_973
   player.drag_water(120)
   player.run_to(52_500)
-  expect player.marks() == [49_000] and player.replay.world.hill.dripstone == 4_068_997
+  expect player.marks() == [49_000] and player.replay.world.hill.dripstone == 4_022_497
 
   expect player.arrive(:undo) <= 5
   expect (player.year(), player.pace) == (49_000, :paused) and player.marks().is_empty()
   expect player.replay.world.hill.water_level == 288
-  expect player.replay.world.hill.dripstone == 13_939_938
+  expect player.replay.world.hill.dripstone == 14_078_973
 
   player.run_to(70_000)
   expect Tally.of(player.replay.world.hill) == Tally {
-    solid: 929_384_963,
-    dissolved: 7_069_126,
-    carried_out: 580_956_562,
+    solid: 929_122_507,
+    dissolved: 6_939_090,
+    carried_out: 581_349_054,
     total: 1_517_410_651,
   }
 
@@ -292,7 +292,7 @@ test "a fresh start has its woods, and undoing it brings back the stumps" {
   player.obey(:start_again(:old_gallery))
   expect player.woods() == :standing
   player.arrive(:go_to(21_000))
-  expect player.figures() == (1_232_326_217, 18_132_364, 266_952_070)
+  expect player.figures() == (1_231_774_473, 18_243_461, 267_392_717)
   player.arrive(:undo)
   expect are_alike(player.replay.world, felled_rock().replay.world)
 }

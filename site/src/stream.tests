@@ -86,3 +86,21 @@ test "a stream keeps to any straight crack that falls a row in three columns, ri
   (arrived, lost) = follow_stream(edit scene, from, to, 8000)
   expect lost == 0 and arrived > 2000
 }
+
+test "a stream whose crack is rubbed out under it soaks away, and doesn't wait for it" {
+  var scene = Scene(:bare)
+  (from, to) = (vec2(200, 60), vec2(380, 120))
+  Brush.crack.stroke(edit scene.hill, from, to)
+  _ = follow_stream(edit scene, from, to, 600)
+  Brush.eraser.stroke(edit scene.hill, from, to)
+  scene.wait(3000)
+  expect scene.water.drops.is_empty()
+}
+
+test "a crack that falls only a row in fourteen columns loses its stream" {
+  var scene = Scene(:bare)
+  (from, to) = (vec2(380, 68), vec2(100, 88))
+  Brush.crack.stroke(edit scene.hill, from, to)
+  (arrived, lost) = follow_stream(edit scene, from, to, 2000)
+  expect arrived == 0 and lost > 500
+}

@@ -161,6 +161,16 @@ test "left alone for a hundred thousand years, solid rock becomes a decorated ca
   expect counted_stone(world) == World(:bare).hill.total
 }
 
+test "left alone, either start wears away and grows dripstone at the pace that the owner chose" {
+  set_time_limit(4m)
+  (start, carried_out, dripstone) =
+    each((Start.old_gallery, 673_767_527, 22_814_656), (Start.bare, 614_826_068, 7_451_228))
+  var world = World(start)
+  while world.year < 100_002 { world.step() }
+  expect (world.hill.carried_out - carried_out).abs() <= carried_out / 50
+  expect (world.hill.dripstone - dripstone).abs() <= dripstone / 10
+}
+
 // Runs on to a year, and returns what each drop held as it stopped seeping, least first.
 fn loads_after_seeping(edit world: World, year: Int) -> List<Int> {
   var loads = List<Int>()
