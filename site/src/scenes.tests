@@ -51,11 +51,20 @@ pub fn cells_in(hill: Hill, left: Int, top: Int, right: Int, bottom: Int) -> Lis
 // Whether a flood that only clay stops would reach a goal. It's the plain model of what's sealed
 // in.
 pub fn flood_reaches(hill: Hill, from: Spot, is_goal: fn(Spot) -> Bool) -> Bool {
+  reaches(from, is_goal, spot => hill.cell(spot).seam != :clay)
+}
+
+// Whether a diver could swim to a goal.
+pub fn open_water_reaches(hill: Hill, from: Spot, is_goal: fn(Spot) -> Bool) -> Bool {
+  reaches(from, is_goal, spot => hill.is_flooded(spot) and hill.cell(spot).is_open())
+}
+
+fn reaches(from: Spot, is_goal: fn(Spot) -> Bool, can_enter: fn(Spot) -> Bool) -> Bool {
   var wet = Set.of([from]), edge: List<Spot> = [from]
   while edge.pop() is some(spot) {
     if is_goal(spot) { return true }
     for next in [spot.beside(-1), spot.below(), spot.above(), spot.beside(1)] {
-      if hill.cell(next).seam != :clay and not wet.has(next) {
+      if can_enter(next) and not wet.has(next) {
         wet.add(next)
         edge.push(next)
       }

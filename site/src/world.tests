@@ -1,4 +1,4 @@
-import ./scenes { cells_in, flood_reaches }
+import ./scenes { cells_in, flood_reaches, open_water_reaches }
 import ./remarks { Remark }
 
 fn counted_stone(world: World) -> Int {
@@ -110,6 +110,24 @@ test "the current goes under a wall of clay, and none of it climbs out of the wa
   seen = watch_wall(edit world, 20_000)
   expect seen.risen == 0 and seen.rows.size > 500 and seen.rows.all(y => y > 340)
   expect world.hill.carried_out > carried_out + 1_000_000
+}
+
+test "the current hollows out a passage down a wall of clay and under its foot" {
+  set_time_limit(4m)
+  var world = World(:old_gallery)
+  world.apply(:set_level(204))
+  world.apply(:stroke(:clay, vec2(500, 60), vec2(500, 340)))
+  seams = world.hill.cells.map(here => here.seam)
+  while world.year < 50_000 { world.step() }
+
+  going_round = world.water.drops.filter(drop => drop.spot.y > 280 and 470 < drop.spot.x < 530)
+  expect going_round.count(drop => world.hill.cell(drop.spot).is_bedrock()) < going_round.size / 10
+  expect open_water_reaches(
+    world.hill,
+    grid.spot_at(vec2(470, river.course(470, world.hill, 204))),
+    spot => spot.x > 510 and spot.y > 340,
+  )
+  expect world.hill.cells.map(here => here.seam) == seams and counted_stone(world) == 1_517_410_651
 }
 
 test "the current crosses the top of a wall that has no way under, until a gap is rubbed in it" {
