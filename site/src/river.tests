@@ -1,6 +1,7 @@
+import math
 import ./brush { Brush }
 import ./cell
-import ./scenes { Scene, cells_in }
+import ./scenes { Scene, cells_in, open_water_reaches }
 
 fn flow(edit scene: Scene, steps: Int) {
   for _ in 0..steps {
@@ -29,6 +30,27 @@ test "a flooded crack draws the passage along it" {
 
   flow(edit scene, 3000)
   expect cells_in(scene.hill, 590, 280, 610, 305).any(here => here.is_open()) == is_cracked
+}
+
+test "whichever way clay turns the current, it opens a passage all the way to the spring" {
+  set_time_limit(4m)
+  var scene = Scene(:bare)
+  scene.hill.set_water_level(170)
+  source = grid.spot_at(vec2(380, course(380, scene.hill, 170)))
+
+  // The clay crosses the current at any slant, and reaches further to one side than the other.
+  along = shading.direction(F32(each(1..8)) * math.tau / 16)
+  (up, down) = each((F32(30), F32(90)), (F32(70), F32(50)))
+  middle = vec2(480, course(480, scene.hill, 170))
+  Brush.clay.stroke(edit scene.hill, middle - along * up, middle + along * down)
+  for _ in 0..2500 {
+    for _ in 0..2 { scene.water.add(scene.hill, source, :swimming) }
+    scene.wait(1)
+  }
+
+  in_rock = scene.water.drops.count(drop => scene.hill.cell(drop.spot).is_bedrock())
+  expect in_rock < scene.water.drops.size / 10
+  expect open_water_reaches(scene.hill, source, spot => scene.hill.is_in_river(spot))
 }
 
 test "water gets over a wall of clay" {
