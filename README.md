@@ -33,7 +33,7 @@ Her **story** is its start and her deeds, each at its moment. A **deed** is one 
 
 ## How it behaves
 - **Above the water level, dammed water leaves its hollow as a puddle would,** by the lowest lip that lets it out, on whichever side that is. Between ways out that are equally low, it goes toward the spring. A drop on level clay that's within 30 cells of an edge isn't dammed, and runs to the nearer one.
-- **A current that meets clay goes round it under water** wherever such a way leads on to the spring, even if it's the longer way. Only where there's none does it rise above the water level, to cross the dam at its lowest lip. The level itself doesn't rise behind a dam, so those drops are seen to climb.
+- **A current that meets clay goes round it under water** wherever such a way leads on to the spring, even if it's the longer way. Only where there's none does it rise above the water level, to cross the dam at its lowest lip. The level itself doesn't rise behind a dam, so those drops are seen to climb. Under water it hollows out a passage all the way round, as long as its drops have room.
 - **A lamp that she takes stays away** for the rest of the story. Its place counts as lit whenever lamps are stood by themselves, and she can still stand one there herself. Chambers elsewhere get their lamps as they open.
 - **A drop is full at 25,000 grains, or at 5,000 while the woods are down.** That goes for rain, cloudbursts and the current alike, from the moment that she fells or plants them, and as much rain falls as before. Every story starts with its woods standing.
 - **A drop that has over 5,000 grains when the woods come down keeps them,** and takes no more until it has room. It still leaves dripstone, and carries the rest out at the spring.
@@ -85,7 +85,7 @@ Types keep each cell from overflowing, the water level on the grid and each deed
 - How much a felling slows the cave, that as much rain falls, the stumps, and the button and T, by a second finger too.
 - The timeline and its marks, keeping the story and reading it back, two tabs, and that no trails are left after a journey.
 - That a year which has been shown comes within five frames of hurrying, and that the number of snapshots levels off.
-- Where the water goes: that cracks become shafts, that a stream keeps to its crack, that clay sheds water, that a passage opens to the spring, and that every drop gets out. That no drop climbs higher than it must is tested against a plain flood, in drawn tangles and mazes of clay.
+- Where the water goes: that cracks become shafts, that a stream keeps to its crack, that clay sheds water, that a passage opens to the spring, round clay too, and that every drop gets out. That no drop climbs higher than it must is tested against a plain flood, in drawn tangles and mazes of clay.
 - How full the rain gets, as in the table above, and the shapes of stalactites, mounds, columns and curtains.
 - The controls, including each tool by the keys alone, pinching, scrolling and dragging the view, a stroke or a drag of the water level while zoomed in, and where the water's handle waits.
 - The color of a drop at every hundredth grain, and that the picture shows gold drips and a blue stream.

@@ -95,11 +95,15 @@ pub fn fall(edit drop: Drop, edit hill: Hill, edit dice: Dice) {
 // Dammed water keeps to the way that was found for it, until it's down from the lip of its hollow,
 // or it's under water and past the column where it was dammed. Left to itself from there, it can't
 // get back to where it was, since it neither climbs nor swims upstream.
-pub fn spill(edit drop: Drop, hill: Hill, drainage: Drainage) {
+pub fn spill(edit drop: Drop, edit hill: Hill, drainage: Drainage, edit dice: Dice) {
   if hill.is_clay(drop.spot) { return drop.ooze(hill, drainage) }
   if hill.is_in_river(drop.spot) { return drop.enter(hill, drop.spot) }
 
   (ahead, is_flooded) = (drop.spot.beside(1), hill.is_flooded(drop.spot))
+  if is_flooded and drop.current is not none {
+    erosion.widen_gallery(drop, edit hill, edit dice, 1)
+  }
+
   if is_flooded and ahead.x > drop.dammed_at and not hill.is_clay(ahead) {
     return drop.enter(hill, ahead)
   }

@@ -30,6 +30,7 @@ pub table Motion | speed: F32 {
 // `heading` is -1 or 1 for left or right, and `range` is how many more cells it will go that way.
 // `surplus` is how many grains it's ready to give back, if it has them.
 // `crack` is where the crack that it last ran down crosses the row below it.
+// `current` is the base level whose current it last joined.
 // `dammed_at` is the column in which clay last dammed it.
 // `has_seeped` is whether it has come through rock since it last dripped or swam.
 // Other modules can move it only by `move_to`, `enter` and `ooze`.
@@ -44,6 +45,7 @@ pub type Drop {
   pub range: Int = 0,
   pub surplus: F32 = 0,
   pub crack: Spot? = none,
+  pub current: Level? = none,
   pub readonly dammed_at: Int = 0,
   has_seeped: Bool = false,
 }
@@ -144,7 +146,7 @@ fn Drop.advance(edit self, edit hill: Hill, drainage: Drainage, edit dice: Dice,
     :clinging => dripstone.cling(edit self, edit hill, edit dice, era.year)
     :hanging => dripstone.let_go(edit self, hill)
     :falling => descent.fall(edit self, edit hill, edit dice)
-    :spilling => descent.spill(edit self, hill, drainage)
+    :spilling => descent.spill(edit self, edit hill, drainage, edit dice)
     :swimming => river.swim(edit self, edit hill, edit dice, era.base_level)
     :leaving => river.leave(edit self, edit hill, edit dice)
     :gone => {}

@@ -49,9 +49,9 @@ test "a story that an older page kept opens with all its marks, and makes much t
   expect story.marks() == [0, 7, 140, 707] and hill.woods == :standing
   expect (hill.carried_out - 63_196_579).abs() < 63_196_579 / 50
   expect Tally.of(hill) == Tally {
-    solid: 1_377_619_739,
-    dissolved: 76_835_752,
-    carried_out: 62_955_160,
+    solid: 1_377_004_162,
+    dissolved: 77_342_833,
+    carried_out: 63_063_656,
     total: 1_517_410_651,
   }
 }

@@ -32,6 +32,7 @@ pub fn swim(edit drop: Drop, edit hill: Hill, edit dice: Dice, base_level: Level
   // Each drop weaves about the current in its own way, once there's room to.
   weave = if is_free { sin(at.x * 0.03 + F32(drop.id)) * F32(drop.id % 8) } else { 0 }
   off_course = course(at.x, hill, base_level) + weave - at.y
+  if off_course.abs() < 3 { drop.current = base_level }
 
   far_ahead = drop.spot.offset(stride, off_course.round().to_int_clamped(-3, 3))
   if is_free and off_course.abs() < 8 and is_open_water(hill, far_ahead) {
@@ -40,18 +41,25 @@ pub fn swim(edit drop: Drop, edit hill: Hill, edit dice: Dice, base_level: Level
     drop.move_to(hill, far_ahead)
   } else {
     drop.speed = Motion.swimming.speed
-    squeeze_through(edit drop, edit hill, edit dice, off_course)
+    squeeze_through(edit drop, edit hill, edit dice, off_course, base_level)
   }
 }
 
 // Goes on by one cell. `off_course` is how far below the drop the current is.
-fn squeeze_through(edit drop: Drop, edit hill: Hill, edit dice: Dice, off_course: F32) {
+fn squeeze_through(
+  edit drop: Drop,
+  edit hill: Hill,
+  edit dice: Dice,
+  off_course: F32,
+  base_level: Level,
+) {
   claim drop.goes_on_from(old drop, old hill, hill)
 
   here = hill.cell(drop.spot)
 
-  // A drop that's still soaking down to the current moves too slowly to open a way.
-  if off_course.abs() < 3 or here.seam == :crack or not here.is_bedrock() {
+  // A drop that's still soaking down to the current moves too slowly to open a way. One that has
+  // joined it opens a way wherever clay turns it.
+  if drop.current == base_level or here.seam == :crack or not here.is_bedrock() {
     erosion.widen_gallery(drop, edit hill, edit dice, 1)
   }
 
