@@ -271,6 +271,44 @@ test "as much rain falls on stumps as on trees, but for the luck of the dice" {
   expect on_trees > 10_000 and (on_stumps - on_trees).abs() < on_trees / 50
 }
 
+// Runs on to a year, and counts the drops that set out as rain, and in the current.
+fn water_until(edit world: World, year: Int) -> (Int, Int) {
+  var rain = 0, current = 0
+  while world.year < year {
+    var was_out = List.filled(hill.most_drops, false)
+    for drop in world.water.drops { was_out[drop.id] = true }
+    world.step()
+    for drop in world.water.drops {
+      if was_out[drop.id] { continue }
+      at = drop.spot.center()
+      if at.y < land.surface(at.x) + 8 { rain += 1 } else { current += 1 }
+    }
+  }
+
+  (rain, current)
+}
+
+fn wall_at(x: F32) -> Act { :stroke(:clay, vec2(x, 60), vec2(x, 399)) }
+
+test "a wall of clay or five cracks cost no rain or current, whether the woods stand or not" {
+  set_time_limit(20m)
+  cracks = [F32(100), 200, 300, 400, 500].map(x => Act.stroke(:crack, vec2(x, 60), vec2(x, 230)))
+  start = each(Start.old_gallery, Start.bare)
+  var hills: List<List<Act>> = [[wall_at(380)]]
+  if start == :bare { hills.push(cracks) }
+
+  var alone = World(start)
+  (all_rain, all_current) = water_until(edit alone, 100_000)
+  for acts in hills {
+    for woods in Woods.all {
+      var world = World(start)
+      for act in acts + [:set_woods(woods)] { world.apply(act) }
+      (rain, current) = water_until(edit world, 100_000)
+      expect (rain - all_rain).abs() < all_rain / 50 and current == all_current
+    }
+  }
+}
+
 fn is_near(lamp: lamps.Lamp, place: grid.Spot) -> Bool {
   (lamp.spot.center() - place.center()).length() <= 40
 }
