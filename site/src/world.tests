@@ -309,6 +309,19 @@ test "a wall of clay or five cracks cost no rain or current, whether the woods s
   }
 }
 
+// A felled old gallery is the hill in which water lingers most.
+test "wherever one wall of clay stands, all the current sets out, and the rain has drops to spare" {
+  set_time_limit(20m)
+  var world = World(:old_gallery)
+  world.apply(wall_at(each(F32(20), 130, 240, 350, 450, 560)))
+  world.apply(:set_woods(:felled))
+  while world.year < 100_000 {
+    expect world.water.drops.size + heaviest_rain + inflow <= hill.most_drops
+    (_, current) = water_until(edit world, world.year + years_per_step)
+    expect current == inflow
+  }
+}
+
 fn is_near(lamp: lamps.Lamp, place: grid.Spot) -> Bool {
   (lamp.spot.center() - place.center()).length() <= 40
 }
