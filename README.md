@@ -37,10 +37,18 @@ Her **story** is its start and her deeds, each at its moment. A **deed** is one 
 - **A lamp that she takes stays away** for the rest of the story. Its place counts as lit whenever lamps are stood by themselves, and she can still stand one there herself. Chambers elsewhere get their lamps as they open.
 - **A drop is full at 25,000 grains, or at 5,000 while the woods are down.** That goes for rain, cloudbursts and the current alike, from the moment that she fells or plants them, and as much rain falls as before. Every story starts with its woods standing.
 - **A drop that has over 5,000 grains when the woods come down keeps them,** and takes no more until it has room. It still leaves dripstone, and carries the rest out at the spring.
-- **There are at most 6,000 drops at once,** woods or no woods. Water lingers in a thin gallery, so a cloudburst over a felled hill reaches that sooner. One that was held over the old gallery for all 100,000 years lost up to 2% of the hill's water that way. Without a cloud, neither start reaches it.
+- **There are at most 14,000 drops at once.** While they're all on their way, no more rain or current sets out, and the page doesn't say so. Water lingers behind clay and in a felled hill's thin galleries. Over 100,000 years, no hill that was tried reached the limit by cracks, a felling and one wall of clay, or by a felling and a cloud. These old galleries did, with walls from the grass to the shale:
+
+  | Walls, by column | Woods | Rain lost | Current lost |
+  |-|-|-|-|
+  | 380, under a cloud that's held at 150 throughout | felled | under 1% | 1% |
+  | 200, 380 and 500 | standing | under 1% | 2% |
+  | 380 and 500 | felled | 2% | 8% |
+
+- **Groundwater that would rise in clay** rises just upstream of it. It's lost only if the clay reaches from there to the left edge.
 - **While the woods are down,** there's a stump in place of each tree, in the ice age too. The remark is about the woods, unless the hill is draining.
 - **An empty drop is blue, and one with 4,000 grains is gold.** The gold goes on deepening up to 25,000, whether or not the woods stand.
-- **Water that clay seals in is squeezed out** through the clay, as is a drop that clay is laid on. Otherwise one pocket could gather all 6,000 drops, and the rain would stop.
+- **Water that clay seals in is squeezed out** through the clay, as is a drop that clay is laid on. Otherwise one pocket could gather all the drops that there are, and the rain would stop.
 - **Only seepage leaves dripstone.** A stream down a crack doesn't, so a crack from the grass makes a waterfall and not a column.
 - **A stream keeps to any straight crack that falls at least one row in three columns,** until it meets a chamber, clay, the water level or the crack's end. A slanting one becomes a low passage, since the stream wears its roof and not its floor. The shaft that a stream sinks from a crack's end counts as a chamber, and in time swallows the end of the crack.
 - **A flatter crack may lose its stream.** Those that were tried kept it down to one row in six columns, and nearly all lost it from one in eight. The stream then soaks into the rock where the crack runs level for over 16 cells. It's seepage from there, and builds columns below until it has sunk a shaft of its own.
@@ -82,7 +90,7 @@ Types keep each cell from overflowing, the water level on the grid and each deed
 ### Only tested
 - **That the same story at the same year has the same woods and the same cave.** Whole worlds are compared with a plain replay that has no snapshots, after random deeds, journeys, undos and fresh starts.
 - That a story which an older page kept opens with all its marks. Its cave may differ a little from the one that page showed, and so may the lamps, so that a tap which took one there may stand one here. Left alone to year 100,000, either start is within 2% of that page's stone out at the spring, and 10% of its dripstone.
-- How much a felling slows the cave, that as much rain falls, the stumps, and the button and T, by a second finger too.
+- How much a felling slows the cave, that as much rain falls and as much current sets out, with a wall of clay too, the stumps, and the button and T, by a second finger too.
 - The timeline and its marks, keeping the story and reading it back, two tabs, and that no trails are left after a journey.
 - That a year which has been shown comes within five frames of hurrying, and that the number of snapshots levels off.
 - Where the water goes: that cracks become shafts, that a stream keeps to its crack, that clay sheds water, that a passage opens to the spring, round clay too, and that every drop gets out. That no drop climbs higher than it must is tested against a plain flood, in drawn tangles and mazes of clay.

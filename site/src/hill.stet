@@ -6,7 +6,8 @@ import ./grid { Index, Spot }
 import ./land
 import ./packing { PackedCells }
 
-pub const most_drops = 6000
+// Water lingers behind clay, and a felled hill with one wall of it can hold about 12,000 drops.
+pub const most_drops = 14_000
 
 // No drop of water can hold more grains than this.
 pub const saturation = 25_000

@@ -46,21 +46,21 @@ test "undo mends a slip with the water, and the story goes on as if it had never
   set_time_limit(4m)
   var player = Player(Story { start: :old_gallery })
   player.run_to(49_000)
-  expect player.replay.world.hill.dripstone == 14_244_478
+  expect player.replay.world.hill.dripstone == 14_387_667
   player.drag_water(120)
   player.run_to(52_500)
-  expect player.marks() == [49_000] and player.replay.world.hill.dripstone == 4_110_840
+  expect player.marks() == [49_000] and player.replay.world.hill.dripstone == 4_119_463
 
   expect player.arrive(:undo) <= 5
   expect (player.year(), player.pace) == (49_000, :paused) and player.marks().is_empty()
   expect player.replay.world.hill.water_level == 288
-  expect player.replay.world.hill.dripstone == 14_244_478
+  expect player.replay.world.hill.dripstone == 14_387_667
 
   player.run_to(70_000)
   expect Tally.of(player.replay.world.hill) == Tally {
-    solid: 928_201_491,
-    dissolved: 6_661_444,
-    carried_out: 582_547_716,
+    solid: 928_676_678,
+    dissolved: 6_820_288,
+    carried_out: 581_913_685,
     total: 1_517_410_651,
   }
 
@@ -242,7 +242,7 @@ test "the cave grows slowly with the woods down, and as ever if they're planted 
   set_time_limit(4m)
   var wooded = Player(Story { start: :bare })
   wooded.arrive(:go_to(21_000))
-  expect wooded.figures() == (1_599_592_306, 27_540_674, 168_583_829)
+  expect wooded.figures() == (1_599_767_027, 27_689_975, 168_259_807)
 
   var felled = felled_rock()
   expect (felled.woods(), felled.pace) == (:felled, :paused) and felled.marks() == [0]
@@ -292,7 +292,7 @@ test "a fresh start has its woods, and undoing it brings back the stumps" {
   player.obey(:start_again(:old_gallery))
   expect player.woods() == :standing
   player.arrive(:go_to(21_000))
-  expect player.figures() == (1_230_783_530, 18_106_760, 268_520_361)
+  expect player.figures() == (1_231_555_779, 18_355_319, 267_499_553)
   player.arrive(:undo)
   expect are_alike(player.replay.world, felled_rock().replay.world)
 }

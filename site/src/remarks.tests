@@ -16,7 +16,7 @@ test "solid rock that's left alone has dripstone to speak of by year 35,000" {
   set_time_limit(4m)
   var world = World(:bare)
   while world.year < 35_000 { world.step() }
-  expect world.hill.dripstone == 1_152_165 and remark_on(world) == :dripping
+  expect world.hill.dripstone == 1_094_774 and remark_on(world) == :dripping
 }
 
 test "with the woods down, the remark is about them unless the hill is draining, in the ice age too" {

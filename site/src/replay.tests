@@ -28,11 +28,11 @@ test "the old gallery is the same at years 21,000 and 70,000, whichever she has 
   first = copy replay.world
 
   expect replay.go(story, 21_000) <= 5
-  expect figures(replay.world) == (1_230_783_530, 18_106_760, 268_520_361, 1_517_410_651)
-  expect replay.world.hill.water_level == 204 and replay.world.lamps.all.size == 11
+  expect figures(replay.world) == (1_231_555_779, 18_355_319, 267_499_553, 1_517_410_651)
+  expect replay.world.hill.water_level == 204 and replay.world.lamps.all.size == 10
 
   expect replay.go(story, 70_000) <= 5
-  expect figures(replay.world) == (928_201_491, 6_661_444, 582_547_716, 1_517_410_651)
+  expect figures(replay.world) == (928_676_678, 6_820_288, 581_913_685, 1_517_410_651)
   expect replay.world.hill.water_level == 289 and are_alike(replay.world, first)
   for k in 0..20 { expect replay.go(story, k * 7919 % 10_000 * 7) <= 5 }
 }

@@ -5,7 +5,7 @@ import ./brush { Brush }
 import ./climate { Climate }
 import ./dice { Dice }
 import ./drop { Era }
-import ./grid { Index }
+import ./grid { Index, Spot }
 import ./hill { Hill, Level, PackedHill, Woods }
 import ./hillside { Start }
 import ./lamps { Lamps }
@@ -247,7 +247,13 @@ fn World.add_cloudburst(edit self, middle: F32) {
 // Rain that fell on the rest of the hill, behind this slice, joins the current as groundwater.
 fn World.add_inflow(edit self) {
   for _ in 0..inflow {
-    x = max(@dice.between(-60, 380), 0)
-    @water.add(@hill, grid.spot_at(vec2(x, river.course(x, @hill, @base_level))), :swimming)
+    // What would rise in clay rises just upstream of it.
+    var x = max(@dice.between(-60, 380), 0)
+    while x >= 1 and @hill.is_clay(@current_at(x)) { x -= 1 }
+    @water.add(@hill, @current_at(x), :swimming)
   }
+}
+
+fn World.current_at(self, x: F32) -> Spot {
+  grid.spot_at(vec2(x, river.course(x, @hill, @base_level)))
 }

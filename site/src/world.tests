@@ -83,7 +83,7 @@ test "a wall of clay sheds the drops that it buries, and then no drop gets into 
 data Crossings { rows: List<Int> = [], risen: Int = 0 }
 
 fn watch_wall(edit world: World, year: Int) -> Crossings {
-  var seen = Crossings {}, current = Map<Int, grid.Spot>()
+  var seen = Crossings {}, current = Map<Int, Spot>()
   while world.year < year {
     world.step()
     for drop in world.water.drops {
@@ -157,7 +157,7 @@ test "groundwater that's sealed in doesn't use up the drops that the rain needs"
   var world = World(:old_gallery)
   world.apply(:stroke(:clay, vec2(380, 200), vec2(380, 380)))
   world.apply(:stroke(:clay, vec2(-20, 200), vec2(380, 200)))
-  expect not flood_reaches(world.hill, grid.Spot { x: 100, y: 250 }, spot => spot.y == 0)
+  expect not flood_reaches(world.hill, Spot { x: 100, y: 250 }, spot => spot.y == 0)
   while world.year < 20_000 { world.step() }
   expect drops_in_clay(world) > 0 and world.water.drops.size < hill.most_drops
 }
@@ -173,7 +173,7 @@ test "left alone for a hundred thousand years, solid rock becomes a decorated ca
   gallery = cells_in(world.hill, 100, 225, 560, 265)
   expect gallery.count(here => here.is_open()) > gallery.size / 2
   expect gallery.count(here => here.dripstone > 1000) > 1000
-  for x in 100..560 { expect world.hill.cell(grid.Spot { x, y: 334 }).is_open() }
+  for x in 100..560 { expect world.hill.cell(Spot { x, y: 334 }).is_open() }
   expect Remark.all.filter(remark => not said.has(remark))
     == [:woods_gone, :needs_air, :bare_ice_age]
   expect counted_stone(world) == World(:bare).hill.total
@@ -322,7 +322,7 @@ test "wherever one wall of clay stands, all the current sets out, and the rain h
   }
 }
 
-fn is_near(lamp: lamps.Lamp, place: grid.Spot) -> Bool {
+fn is_near(lamp: lamps.Lamp, place: Spot) -> Bool {
   (lamp.spot.center() - place.center()).length() <= 40
 }
 
