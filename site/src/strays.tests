@@ -1,0 +1,102 @@
+// A press that isn't meant as a deed mustn't be one, since a deed drops all the later ones.
+import test_tabs { BrowserTab, becomes_true, css, wait }
+import ./pictures { arrive, drag, go_to, marks, open_undrawn }
+
+with test_tabs
+
+// The list of keys doesn't fit in this window, where a cell is this many pixels across.
+const pixels_to_a_cell = 650.0 / 400.0
+
+fn at_cell(x: Int, y: Int) -> (F64, F64) { (F64(x) * pixels_to_a_cell, F64(y) * pixels_to_a_cell) }
+
+// The page as it opens for the next tour, with two deeds still to come, and paused.
+fn open_tour() -> BrowserTab {
+  tab = open_undrawn()
+  tab.resize(1366, 650)
+  go_to(tab, 3000)
+  tab.press("t")
+  go_to(tab, 5000)
+  drag(tab, at_cell(200, 60), at_cell(200, 230))
+  wait(200ms)
+  tab.reload()
+  wait(200ms)
+  tab.press("home")
+  arrive(tab)
+  tab
+}
+
+// It presses whatever is there, as she would. The page's main element is under all of it.
+fn click_at(tab: BrowserTab, pixel: (F64, F64)) {
+  tab.point_at(css("main"), pixel.0, pixel.1)
+  tab.pointer_down()
+  wait(300ms)
+  tab.pointer_up()
+}
+
+fn middle_of(tab: BrowserTab, target: Str) -> (F64, F64) {
+  box = tab.bounding_box(target)
+  (box.x + box.width / 2.0, box.y + box.height / 2.0)
+}
+
+fn is_untouched(tab: BrowserTab) -> Bool {
+  wait(200ms)
+  marks(tab) == 2 and tab.is_disabled("Undo")
+}
+
+fn is_list_open(tab: BrowserTab) -> Bool { tab.is_visible(css("dl.shortcuts")) }
+
+fn shows_last_line(tab: BrowserTab) -> Bool {
+  (list, panel) = (tab.bounding_box(css("dl.shortcuts")), tab.bounding_box(css(".floating-panel")))
+  list.y + list.height <= panel.y + panel.height
+}
+
+test "scrolling the list of keys and closing it leave her kept story alone" {
+  set_time_limit(20m)
+  tab = open_tour()
+  tab.click("Keys")
+  expect is_untouched(tab) and not shows_last_line(tab)
+  for _ in 0..4 { tab.press("down") }
+  expect is_untouched(tab) and tab.attribute("Water level", "aria-valuenow") == "141"
+  expect becomes_true(5s, () => shows_last_line(tab))
+  for _ in 0..4 { tab.press("up") }
+  expect is_untouched(tab) and becomes_true(5s, () => not shows_last_line(tab))
+
+  click_at(tab, at_cell(100, 330))
+  expect is_untouched(tab) and not is_list_open(tab)
+  tab.reload()
+  wait(200ms)
+  expect is_untouched(tab)
+}
+
+test "a click on the page's words is no deed, and nor is a stroke that marks nothing" {
+  set_time_limit(20m)
+  tab = open_tour()
+  bar = tab.bounding_box("Timeline")
+  for tool in ["Crack", "Rain"] {
+    tab.click(tool)
+    for words in ["h1", ".story [role=status]", ".tally", ".hint"] {
+      click_at(tab, middle_of(tab, css(words)))
+    }
+
+    click_at(tab, (bar.x + 100.0, bar.y - 3.0))
+    expect is_untouched(tab)
+  }
+
+  for (tool, x, y) in [("Erase", 100, 330), ("Clay", 400, 10), ("Crack", 400, 10)] {
+    tab.click(tool)
+    click_at(tab, at_cell(x, y))
+    expect is_untouched(tab)
+  }
+
+  drag(tab, at_cell(400, 10), at_cell(500, 20))
+  for _ in 0..18 { tab.press("w") }
+  tab.press("e")
+  expect is_untouched(tab)
+
+  // A drag from the title's panel is meant.
+  drag(tab, at_cell(230, 55), at_cell(230, 100))
+  wait(200ms)
+  expect marks(tab) == 1 and tab.stored(:local, "story")?.contains("crack") == true
+  tab.click("Undo")
+  expect is_untouched(tab)
+}
