@@ -203,6 +203,31 @@ test "what's no deed drops no later one, and doesn't end a cloudburst that's bei
   expect player.replay.world.cloudburst is none
 }
 
+test "a tap or a stroke is a deed if it makes or removes a crack or clay, and otherwise does nothing" {
+  set_time_limit(4m)
+  var player = Player(Story { start: :bare }), dice = Dice(3), deeds = 0
+  player.arrive(:go_to(7))
+  player.obey(:toggle_woods)
+  player.arrive(:go_to(0))
+  for k in 0..300 {
+    // These crowd round the top of the hill and the shale, so that many go over one another.
+    from = vec2(dice.between(-20, 60), dice.between(0, 60) + F32(if k % 2 == 0 { 40 } else { 340 }))
+    to = from + dice.direction() * F32(dice.below(3) * 10)
+    act = Act.stroke(Brush.all[dice.below(3)], from, to)
+    var marked = copy player.replay.world
+    marked.apply(act)
+    does_mark = marked.hill.cells != player.replay.world.hill.cells
+
+    before = copy player.history
+    player.obey(:act(act, if dice.chance(0.5) { :key(F64(k * 1000)) } else { :pointer(:tool) }))
+    player.obey(:let_go(:tool))
+    deeds += Int(does_mark)
+    if does_mark { expect player.marks().size == deeds } else { expect player.history == before }
+  }
+
+  expect 75 < deeds < 225
+}
+
 test "undoing a long deed is quick long after year 100,000, and the timeline has grown" {
   set_time_limit(4m)
   var player = Player(Story { start: :bare })

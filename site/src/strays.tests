@@ -1,6 +1,6 @@
 // A press that isn't meant as a deed mustn't be one, since a deed drops all the later ones.
 import test_tabs { BrowserTab, becomes_true, css, wait }
-import ./pictures { arrive, drag, go_to, marks, open_undrawn }
+import ./pictures { arrive, drag, go_to, handle_y, marks, open_undrawn }
 
 with test_tabs
 
@@ -99,4 +99,52 @@ test "a click on the page's words is no deed, and nor is a stroke that marks not
   expect marks(tab) == 1 and tab.stored(:local, "story")?.contains("crack") == true
   tab.click("Undo")
   expect is_untouched(tab)
+}
+
+fn tap_at(tab: BrowserTab, pixel: (F64, F64)) {
+  tab.finger_down(css("main"), pixel.0, pixel.1)
+  wait(300ms)
+  tab.finger_up()
+}
+
+// All that a press could change, apart from the list.
+fn state_of(tab: BrowserTab) -> List<Text> {
+  wait(200ms)
+  tab.texts(css("header, .hint, .woods, [aria-pressed=true], [role=menu], .zoom :disabled"))
+    + [tab.value("Timeline"), "{handle_y(tab)}", tab.stored(:local, "story") else ""]
+}
+
+test "wherever a press closes the list of keys, by the mouse or a finger, it does nothing else" {
+  set_time_limit(20m)
+  tab = open_tour()
+  tab.resize(1920, 900)
+  tab.press("down")
+  tab.press("4")
+  before = state_of(tab)
+  places = tab.bounding_boxes(css("canvas, button, input, [role=slider]"))
+    .map(box => (box.x + box.width / 2.0, box.y + box.height / 2.0))
+  for place in places {
+    for is_finger in [false, true] {
+      tab.click("Keys")
+      if is_finger { tap_at(tab, place) } else { click_at(tab, place) }
+      expect state_of(tab) == before and not is_list_open(tab)
+    }
+  }
+}
+
+test "with any tool, a press on any corner of the page's panels is no deed" {
+  set_time_limit(20m)
+  tab = open_tour()
+
+  // Zoomed in, there's rock or cave behind each of them.
+  tab.press("+")
+  for tool in ["Crack", "Clay", "Erase", "Rain", "Lamp"] {
+    tab.click(tool)
+    for box in tab.bounding_boxes(css(".story, .tally, .hint")) {
+      click_at(tab, (box.x + 4.0, box.y + 4.0))
+      tap_at(tab, (box.x + box.width - 4.0, box.y + box.height - 4.0))
+    }
+
+    expect is_untouched(tab)
+  }
 }
