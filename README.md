@@ -21,7 +21,7 @@ A slice through a limestone hill, drawn in the browser by WebGPU. A hundred thou
 Her **story** is its start and her deeds, each at its moment. A **deed** is one whole stroke, cloudburst, lamp stood or taken, drag of the water level, felling or planting. The same story at the same year has the same woods and the same cave, however she got there.
 
 - **Key presses make one deed** if they do the same kind of thing, under a second apart, with no other deed between them. Up and Down are one kind, and so is each tool. But each felling and each planting is a deed of its own, and T makes just one however long it's held.
-- **These aren't deeds:** looking about, changing pace, a tap with the lamp that neither stands nor takes one, and pushing the water against its limit. A finger brings a cloudburst only once it has moved or stayed a quarter of a second, so that a pinch brings none.
+- **These aren't deeds:** looking about, changing pace, a tap or stroke that makes or removes no crack or clay, a tap with the lamp that neither stands nor takes one, and pushing the water against its limit. A stroke becomes a deed at its first mark, and Crack makes none in the open cave, where there's no stone. A finger brings a cloudburst only once it has moved or stayed a quarter of a second, so that a pinch brings none.
 - **She arrives paused,** at the first step that isn't before the year she chose. A step is seven years. What she did in a year has already happened when she arrives in it.
 - **A year up to 100,000 that the story has shown comes within two seconds.** The page hurries to any other, and she can do no deed on the way. Choosing a pace stops it where it is, unless it's within 1,050 years of the end. Left and Right count from the year that she's making for.
 - **A deed happens again** as time passes its mark. A new one drops all later deeds, and ends one that's being replayed. It doesn't end one that she's still doing, as when she moves the water or fells the woods under a cloud that she holds. Going to a year, Undo and Start again do.

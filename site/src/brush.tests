@@ -1,4 +1,5 @@
 import ./hillside
+import ./scenes { drawn }
 
 fn row_has(hill: Hill, y: Int, seam: Seam) -> Bool {
   hill.cells[y * grid.width..(y + 1) * grid.width].any(cell => cell.seam == seam)
@@ -25,4 +26,13 @@ test "no brush marks the sky or the shale, however far off the grid it goes" {
   brush.stroke(edit hill, vec2(-900, 20), vec2(9000, 20))
   brush.stroke(edit hill, vec2(-900, 390), vec2(9000, 390))
   expect hill.cells == hillside.make(:bare).cells
+}
+
+test "there's nothing to crack in the open cave, but clay or the mouth of a shaft can be cracked" {
+  var hollow = drawn([])
+  (cave, mouth) = (vec2(300, 150), vec2(300, land.surface(300) + 3))
+  expect not Brush.crack.would_mark(hollow, cave, cave + vec2(50, 50))
+  expect Brush.crack.would_mark(hollow, mouth, mouth) and Brush.clay.would_mark(hollow, cave, cave)
+  Brush.clay.stroke(edit hollow, cave, cave)
+  expect Brush.crack.would_mark(hollow, cave, cave)
 }

@@ -23,18 +23,26 @@ pub fn Doings.is_cut_off(self, means: Means) -> Bool {
   means is :pointer(grip) and @drags[Int(grip)] is :cut_off
 }
 
+// Whether an act is more of a deed that she's in the middle of.
+pub fn Doings.goes_on(self, act: Act, means: Means) -> Bool {
+  match means {
+    :pointer(grip) => @drags[Int(grip)] is :doing(earlier) and are_of_a_kind(earlier, act)
+    :key(time) =>
+      @last_press is some(last) and time - last.time < 1000.0 and are_of_a_kind(last.act, act)
+    :switch => false
+  }
+}
+
 // Takes note of an act, and returns whether it begins a deed.
 pub fn Doings.begins_deed(edit self, act: Act, means: Means) -> Bool {
+  goes_on = @goes_on(act, means)
   match means {
     :pointer(grip) => {
-      goes_on = @drags[Int(grip)] is :doing(earlier) and are_of_a_kind(earlier, act)
       @drags[Int(grip)] = :doing(act)
       if not goes_on { @last_press = none }
       not goes_on
     }
     :key(time) => {
-      goes_on =
-        @last_press is some(last) and time - last.time < 1000.0 and are_of_a_kind(last.act, act)
       @last_press = Press { act, time }
       not goes_on and act is not :end_cloud
     }

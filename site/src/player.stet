@@ -103,6 +103,12 @@ pub fn Player.obey(edit self, order: Order) {
       and woods != old @replay.world.hill.woods
   }
 
+  // What's in vain begins no deed, and so drops none.
+  claim if order is :act(act, _) and old @replay.world.is_in_vain(act) {
+    identical(@history.past(), past)
+      and identical(@history.story.entries[..now.entries.size], now.entries[..])
+  }
+
   // On the way, she can do no deed.
   claim if old @is_on_the_way() and order is :act(_, _) | :toggle_cloud(_, _) | :toggle_woods {
     identical(self, old self)
@@ -148,7 +154,11 @@ pub fn Player.pass_frame(edit self, steps: Int) {
 }
 
 fn Player.act(edit self, act: Act, means: Means) {
-  if @is_on_the_way() or @doings.is_cut_off(means) or @replay.world.is_in_vain(act) { return }
+  if @is_on_the_way() or @doings.is_cut_off(means) { return }
+
+  // A stroke that has made its mark stays one deed, whatever it then passes over.
+  is_mid_stroke = act is :stroke(_, _, _) and @doings.goes_on(act, means)
+  if not is_mid_stroke and @replay.world.is_in_vain(act) { return }
 
   if @doings.begins_deed(act, means) {
     @history.begin_deed(@year(), act)

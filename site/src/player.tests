@@ -228,6 +228,14 @@ test "a tap or a stroke is a deed if it makes or removes a crack or clay, and ot
   expect 75 < deeds < 225
 }
 
+test "a stroke by the keys is one deed from its first mark, however long it then marks nothing" {
+  var player = Player(Story { start: :bare })
+  for k, y in [F32(10), 100, 10, 10, 10, 120] {
+    player.obey(:act(:stroke(:crack, vec2(300, y), vec2(310, y)), :key(F64(k * 600))))
+    expect player.marks().size == min(k, 1)
+  }
+}
+
 test "undoing a long deed is quick long after year 100,000, and the timeline has grown" {
   set_time_limit(4m)
   var player = Player(Story { start: :bare })

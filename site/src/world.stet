@@ -177,10 +177,11 @@ pub fn World.apply(edit self, act: Act) {
   }
 }
 
-// A tap that neither stands nor takes a lamp is no deed, and nor is holding the water where it's
-// held.
+// A stroke that marks nothing is no deed. Nor is a tap that neither stands nor takes a lamp, or
+// holding the water where it's held.
 pub fn World.is_in_vain(self, act: Act) -> Bool {
   match act {
+    :stroke(with_brush, from, to) => not with_brush.would_mark(@hill, from, to)
     :toggle_lamp(at) => not @lamps.can_toggle(@hill, at)
     :set_level(row) => @is_level_held and row.clamp(highest_water, lowest_water) == @base_level
     else => false
