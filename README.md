@@ -22,6 +22,8 @@ Her **story** is its start and her deeds, each at its moment. A **deed** is one 
 
 - **Key presses make one deed** if they do the same kind of thing, under a second apart, with no other deed between them. Up and Down are one kind, and so is each tool. But each felling and each planting is a deed of its own, and T makes just one however long it's held.
 - **These aren't deeds:** looking about, changing pace, a tap or stroke that makes or removes no crack or clay, a tap with the lamp that neither stands nor takes one, and pushing the water against its limit. A stroke becomes a deed at its first mark, and Crack makes none in the open cave, where there's no stone. A finger brings a cloudburst only once it has moved or stayed a quarter of a second, so that a pinch brings none.
+- **A press on the title, remark, figures or hint,** or on their panels, uses no tool until it's dragged.
+- **While the list of keys is open,** Up and Down scroll it, and the pointer doesn't reach the rest of the page. A press outside it only closes it, as Escape and Tab do. The other keys work as usual.
 - **She arrives paused,** at the first step that isn't before the year she chose. A step is seven years. What she did in a year has already happened when she arrives in it.
 - **A year up to 100,000 that the story has shown comes within two seconds.** The page hurries to any other, and she can do no deed on the way. Choosing a pace stops it where it is, unless it's within 1,050 years of the end. Left and Right count from the year that she's making for.
 - **A deed happens again** as time passes its mark. A new one drops all later deeds, and ends one that's being replayed. It doesn't end one that she's still doing, as when she moves the water or fells the woods under a cloud that she holds. Going to a year, Undo and Start again do.
@@ -91,6 +93,7 @@ Types keep each cell from overflowing, the water level on the grid and each deed
 - **That the same story at the same year has the same woods and the same cave.** Whole worlds are compared with a plain replay that has no snapshots, after random deeds, journeys, undos and fresh starts.
 - That a story which an older page kept opens with all its marks. Its cave may differ a little from the one that page showed, and so may the lamps, so that a tap which took one there may stand one here. Left alone to year 100,000, either start is within 2% of that page's stone out at the spring, and 10% of its dripstone.
 - How much a felling slows the cave, that as much rain falls and as much current sets out, with a wall of clay too, the stumps, and the button and T, by a second finger too.
+- Which strokes mark nothing, and that the list of keys and a press on the page's words do no deed.
 - The timeline and its marks, keeping the story and reading it back, two tabs, and that no trails are left after a journey.
 - That a year which has been shown comes within five frames of hurrying, and that the number of snapshots levels off.
 - Where the water goes: that cracks become shafts, that a stream keeps to its crack, that clay sheds water, that a passage opens to the spring, round clay too, and that every drop gets out. That no drop climbs higher than it must is tested against a plain flood, in drawn tangles and mazes of clay.
@@ -116,4 +119,4 @@ It's all in site/src. The world runs on the CPU, and draw/ has the shaders, whic
 | The page | app, session, hand, toolbar, tools, keys, crosshair, readout, timeline, remarks, camera |
 | The picture | draw/painter, and then the rest of draw/ |
 
-The page uses Stet's look, icons, menus, tooltips and shortcuts, with extra/gestures and the zoom rules and buttons of extra/zoomable. It leaves out the `Zoomable` frame, which would enlarge the canvas's pixels and take the drags that the tools need. It has no dialog or toast, since the guide's remarks stay in one place, as does the notice that the story can't be kept, and nothing needs an answer. The timeline is the browser's own slider. It leaves out extra/undo, which would keep a whole copy of the story for each deed, and `storage.slot`, which would take in each story that another tab saves.
+The page uses Stet's look, icons, menus, floating panel, tooltips and shortcuts, with extra/gestures and the zoom rules and buttons of extra/zoomable. It leaves out the `Zoomable` frame, which would enlarge the canvas's pixels and take the drags that the tools need. The list of keys isn't a `Popover`, which would pass on the press that closes it. It has no dialog or toast, since the guide's remarks stay in one place, as does the notice that the story can't be kept, and nothing needs an answer. The timeline is the browser's own slider. It leaves out extra/undo, which would keep a whole copy of the story for each deed, and `storage.slot`, which would take in each story that another tab saves.

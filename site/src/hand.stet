@@ -1,6 +1,7 @@
 // The canvas, where the guide's pointer becomes deeds, and the handle on the water level.
 import browser
 import icons { Icon }
+import page
 import shading { Vec2 }
 import extra/gestures
 import ./crosshair
@@ -12,11 +13,23 @@ const cloud_delay = 250ms
 
 pub var is_finger_on_hill = false
 
+// The pointer goes through these panels to the hill, so that she can draw and zoom behind them.
+fn is_on_words(event: PointerEvent) -> Bool {
+  [".story", ".tally", ".hint"].any(panel => {
+    page.rect(panel) is some(box)
+      and box.x <= event.client_x < box.x + box.width
+      and box.y <= event.client_y < box.y + box.height
+  })
+}
+
 pub view Hillside() {
   var pointers = gestures.Pointers()
 
   // Where the tool last touched. It's none while the pointer is moving the view instead.
   var touched: Vec2? = none
+
+  // A press on the page's words uses no tool until it's dragged.
+  var began_on_words = false
 
   fn press(event: PointerEvent) {
     crosshair.hide()
@@ -26,6 +39,7 @@ pub view Hillside() {
     @touched = if uses_tool { session.eye.place_at(event.x, event.y) } else { none }
     session.let_go(:tool)
     session.end_cloud()
+    @began_on_words = is_on_words(event)
     gather_cloud(event.touch)
   }
 
@@ -33,7 +47,7 @@ pub view Hillside() {
     restart if running
 
     if is_finger { await sleep(cloud_delay) }
-    if @touched is some(at) { session.hold_cloud(at) }
+    if not @began_on_words and @touched is some(at) { session.hold_cloud(at) }
   }
 
   fn move(event: PointerEvent) {
@@ -47,7 +61,7 @@ pub view Hillside() {
   }
 
   fn let_go(was_tap: Bool) {
-    if was_tap and @touched is some(at) { session.tap_tool(at, :pointer(:tool)) }
+    if was_tap and not @began_on_words and @touched is some(at) { session.tap_tool(at, :pointer(:tool)) }
     (@touched, @is_finger_on_hill) = (none, false)
     session.let_go(:tool)
     session.end_cloud()

@@ -1,6 +1,6 @@
 // The keyboard's shortcuts, and the sheet that lists them.
 import icons { Icon }
-import widgets/menus
+import widgets/floating
 import widgets/shortcuts { Command }
 import ./crosshair
 import ./deeds { Means }
@@ -55,6 +55,7 @@ const commands: List<Command<Shortcut>> = Tool.all.map(tool => Command {
   ]
 
 var listener = shortcuts.Listener()
+var is_list_open = false
 
 fn shortcut_for(edit heard: shortcuts.Listener, key: KeyEvent) -> Shortcut? {
   // Many keyboards need Shift for a plus, which the listener would take for another shortcut.
@@ -62,6 +63,15 @@ fn shortcut_for(edit heard: shortcuts.Listener, key: KeyEvent) -> Shortcut? {
 }
 
 pub fn press(key: KeyEvent) {
+  if @is_list_open {
+    // The list has the focus, so the browser scrolls it.
+    if key.key is "ArrowUp" | "ArrowDown" { return }
+    if key.key is "Escape" | "Tab" {
+      key.prevent_default()
+      return close_list()
+    }
+  }
+
   shortcut = shortcut_for(edit @listener, key) else return
   means = Means.key(key.time_stamp)
   match shortcut {
@@ -80,14 +90,35 @@ pub fn press(key: KeyEvent) {
   }
 }
 
+fn close_list() {
+  @is_list_open = false
+  Window.focus("keys")
+}
+
+// A `menus.Popover` would pass on the press that closes it, to the hill or to another button.
 pub view KeysButton() {
-  <menus.Popover
+  <button
+    id="keys"
     class="ghost icon wide-only"
     aria-label="Keys"
     data-tip="Keys"
-    popup_label="Keyboard shortcuts"
+    aria-haspopup="dialog"
+    aria-expanded={@is_list_open}
+    on.click={if @is_list_open { close_list() } else { @is_list_open = true }}
   >
-    view label() { <Icon name={icons.keyboard}/> }
-    <shortcuts.Sheet commands={commands}/>
-  </menus.Popover>
+    <Icon name={icons.keyboard}/>
+  </button>
+  if @is_list_open {
+    <floating.Panel
+      id="keys-panel"
+      anchor={:element("#keys")}
+      blocks_page={true}
+      on.placed={Window.focus("key-list")}
+      on.dismiss={close_list()}
+    >
+      <div id="key-list" role="dialog" aria-label="Keyboard shortcuts" tabindex="-1">
+        <shortcuts.Sheet commands={commands}/>
+      </div>
+    </floating.Panel>
+  }
 }

@@ -125,7 +125,9 @@ test "wherever a press closes the list of keys, by the mouse or a finger, it doe
     .map(box => (box.x + box.width / 2.0, box.y + box.height / 2.0))
   for place in places {
     for is_finger in [false, true] {
+      // The page ignores a second press that follows at once in the same place.
       tab.click("Keys")
+      wait(600ms)
       if is_finger { tap_at(tab, place) } else { click_at(tab, place) }
       expect state_of(tab) == before and not is_list_open(tab)
     }
@@ -147,4 +149,20 @@ test "with any tool, a press on any corner of the page's panels is no deed" {
 
     expect is_untouched(tab)
   }
+}
+
+test "Escape and Tab close the list of keys too, and then Down lowers the water again" {
+  set_time_limit(20m)
+  tab = open_undrawn()
+  tab.resize(1366, 650)
+  for key in ["escape", "tab"] {
+    tab.press_in("Keys", "enter")
+    expect is_list_open(tab) and tab.is_focused(css("[role=dialog]"))
+    tab.press(key)
+    expect not is_list_open(tab) and tab.is_focused("Keys")
+  }
+
+  tab.press("down")
+  wait(200ms)
+  expect marks(tab) == 1
 }
