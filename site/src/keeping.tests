@@ -1,5 +1,6 @@
 import shading { vec2 }
 import test_tabs { BrowserTab, css, role, wait }
+import ./grid { Spot }
 import ./pictures { arrive, drag, figures, go_to, handle_y, marks, open_undrawn, year }
 import ./plain { cave_in }
 import ./story { Entry }
@@ -200,4 +201,48 @@ test "of two tabs, the last to change its story is kept, and neither disturbs th
   expect marks(first) == 1 and figures(first).last() == 1_517_410_651
   first.close()
   expect kept_by(second) == Story { start: :bare }
+}
+
+test "a felling under a cloud is kept if she reloads or goes to another tab just after it"
+    with test_tabs {
+  set_time_limit(20m)
+  (pause, does_reload) = each((2s, true), (2400ms, true), (2700ms, false))
+  var tab = open_undrawn()
+  for name in ["4", "e"] { tab.press(name) }
+  wait(pause)
+  tab.press("t")
+  wait(100ms)
+  if does_reload {
+    tab.reload()
+  } else {
+    tab.hide()
+    tab = open_undrawn()
+  }
+
+  wait(200ms)
+  expect marks(tab) == 2
+  felled_in = kept_by(tab).marks()[1]
+  for (chosen, label) in [(felled_in - 7, "Fell the woods"), (felled_in, "Plant the woods")] {
+    go_to(tab, chosen)
+    expect tab.is_visible(label)
+  }
+}
+
+test "a bed of clay is kept whole if she reloads without letting go" with test_tabs {
+  set_time_limit(20m)
+  tab = open_undrawn()
+  tab.click("Clay")
+  tab.point_at(css("canvas"), 250.0, 100.0)
+  tab.pointer_down()
+  for k in 1..=4 {
+    tab.point_at(css("canvas"), F64(250 + k * 25), 100.0 + F64(k) * 2.5)
+    wait(100ms)
+  }
+
+  tab.reload()
+  wait(200ms)
+  story = kept_by(tab)
+  hill = cave_in(story, story.last_year()).hill
+  expect marks(tab) == 1
+  for x in 252..348 { expect hill.is_clay(Spot { x, y: 100 + (x - 250) / 10 }) }
 }
