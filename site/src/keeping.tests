@@ -1,5 +1,5 @@
 import shading { vec2 }
-import test_tabs { BrowserTab, css, role, wait }
+import test_tabs { BrowserTab, css, open_blank_tab, role, wait }
 import ./grid { Spot }
 import ./pictures { arrive, drag, figures, go_to, handle_y, marks, open_undrawn, year }
 import ./plain { cave_in }
@@ -245,4 +245,48 @@ test "a bed of clay is kept whole if she reloads without letting go" with test_t
   hill = cave_in(story, story.last_year()).hill
   expect marks(tab) == 1
   for x in 252..348 { expect hill.is_clay(Spot { x, y: 100 + (x - 250) / 10 }) }
+}
+
+type Leaving = reload | close | hide
+
+// Each deed overlaps the ones before it, and the last of them comes after the last frame.
+test "however she leaves, all that she has done is kept, even what no frame has shown"
+    with test_tabs {
+  set_time_limit(20m)
+  (leaving, has_gpu) = each(
+    (Leaving.reload, true),
+    (Leaving.close, true),
+    (Leaving.hide, true),
+    (Leaving.reload, false),
+  )
+  (tab, witness) = (open_undrawn(), open_blank_tab())
+  witness.visit("/")
+  for name in ["4", "e"] { tab.press(name) }
+  wait(1200ms)
+  if not has_gpu {
+    tab.lose_gpu()
+    wait(300ms)
+  }
+
+  for name in ["down", "t", "2"] { tab.press(name) }
+  tab.point_at(css("canvas"), 250.0, 100.0)
+  tab.pointer_down()
+  tab.point_at(css("canvas"), 350.0, 110.0)
+  tab.press("t")
+  match leaving {
+    :reload => tab.reload()
+    :close => tab.close()
+    :hide => tab.hide()
+  }
+
+  story = kept_by(witness)
+  expect story.entries.map(entry => entry.act)[1..] == [
+    Act.set_level(208),
+    :set_woods(:felled),
+    :end_cloud,
+    :stroke(:clay, vec2(250, 100), vec2(350, 110)),
+    :set_woods(:standing),
+  ]
+
+  expect story.marks().size == 5
 }
