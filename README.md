@@ -29,7 +29,7 @@ Her **story** is its start and her deeds, each at its moment. A **deed** is one 
 - **A deed happens again** as time passes its mark. A new one drops all later deeds, and ends one that's being replayed. It doesn't end one that she's still doing, as when she moves the water or fells the woods under a cloud that she holds. Going to a year, Undo and Start again do.
 - **Undo returns her to the moment before,** paused, with the story as it was then, dropped deeds included. There's no redo.
 - **The years may come slowly in a story that's many undos back.** The page holds on to the last 200,000 years or so that her deeds and fresh starts have dropped, and always to all that the latest one dropped. An older story still comes back exactly, but the page hurries to its years as if they were new.
-- **The story is kept in her browser,** and a reload plays it from year 0, with nothing to undo. If it can't be read, the page opens as on a first visit. If it can't be kept, the page says so and plays on. Of two tabs, the last to change its story is kept, and neither disturbs the other.
+- **The story is kept in her browser,** and a reload plays it from year 0, with nothing to undo. All that she has done is kept when she reloads, closes or leaves the tab, even in mid-deed. Only a browser that crashes can lose any. If it can't be read, the page opens as on a first visit. If it can't be kept, the page says so and plays on. Of two tabs, the last to change its story is kept, and neither disturbs the other.
 
 **Left running, the page's memory levels off at about 200 MB,** from about year 125,000. It's 30 MB as it opens and 165 MB at year 100,000, nearly all of which is snapshots of the cave, one for each 1,050 years. Those that are held for Undo can take it to about 440 MB. Years in which she draws have more snapshots, and so take more. These figures are Chromium's, for the page's own values, and leave out the GPU.
 
@@ -94,7 +94,7 @@ Types keep each cell from overflowing, the water level on the grid and each deed
 - That a story which an older page kept opens with all its marks. Its cave may differ a little from the one that page showed, and so may the lamps, so that a tap which took one there may stand one here. Left alone to year 100,000, either start is within 2% of that page's stone out at the spring, and 10% of its dripstone.
 - How much a felling slows the cave, that as much rain falls and as much current sets out, with a wall of clay too, the stumps, and the button and T, by a second finger too.
 - Which strokes mark nothing, and that the list of keys and a press on the page's words do no deed.
-- The timeline and its marks, keeping the story and reading it back, two tabs, and that no trails are left after a journey.
+- The timeline and its marks, keeping the story, as she leaves too, and reading it back, two tabs, and that no trails are left after a journey.
 - That a year which has been shown comes within five frames of hurrying, and that the number of snapshots levels off.
 - Where the water goes: that cracks become shafts, that a stream keeps to its crack, that clay sheds water, that a passage opens to the spring, round clay too, and that every drop gets out. That no drop climbs higher than it must is tested against a plain flood, in drawn tangles and mazes of clay.
 - How full the rain gets, as in the table above, and the shapes of stalactites, mounds, columns and curtains.

@@ -61,7 +61,10 @@ pub view Hillside() {
   }
 
   fn let_go(was_tap: Bool) {
-    if was_tap and not @began_on_words and @touched is some(at) { session.tap_tool(at, :pointer(:tool)) }
+    if was_tap and not @began_on_words and @touched is some(at) {
+      session.tap_tool(at, :pointer(:tool))
+    }
+
     (@touched, @is_finger_on_hill) = (none, false)
     session.let_go(:tool)
     session.end_cloud()

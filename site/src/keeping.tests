@@ -1,5 +1,6 @@
 import shading { vec2 }
 import test_tabs { BrowserTab, css, open_blank_tab, role, wait }
+import ./camera { Camera }
 import ./grid { Spot }
 import ./pictures { arrive, drag, figures, go_to, handle_y, marks, open_undrawn, year }
 import ./plain { cave_in }
@@ -279,12 +280,12 @@ test "however she leaves, all that she has done is kept, even what no frame has 
     :hide => tab.hide()
   }
 
-  story = kept_by(witness)
+  (story, eye) = (kept_by(witness), Camera(grid.width, grid.height))
   expect story.entries.map(entry => entry.act)[1..] == [
     Act.set_level(208),
     :set_woods(:felled),
     :end_cloud,
-    :stroke(:clay, vec2(250, 100), vec2(350, 110)),
+    :stroke(:clay, eye.place_at(250.0, 100.0), eye.place_at(350.0, 110.0)),
     :set_woods(:standing),
   ]
 

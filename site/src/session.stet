@@ -37,8 +37,8 @@ pub var can_undo = false
 
 pub var has_failed_to_keep = false
 
-// Which edition of the story the browser was last asked to keep, and at what frame's time.
-var last_kept = (0, 0.0)
+// Which edition of the story the browser was last asked to keep.
+var edition_kept = 0
 
 var screen: HTMLCanvasElement? = none
 var gpus_found = 0
@@ -115,20 +115,41 @@ task play {
   var player = Player(keeping.recall())
   loop {
     if @has_gpu == true { await play_on_this_gpu(edit player, canvas) }
-    await sleep(100ms)
+    _ = await next_frame(edit player)
   }
+}
+
+// If she leaves, there may be no next frame, so all that she has done is kept at once.
+fn next_frame(edit player: Player) -> F64 {
+  loop {
+    frame = await race(
+      () => some(await Window.next_frame()),
+      () => {
+        await Window.wait_for(["pagehide", "visibilitychange", "blur"])
+        none
+      },
+    )
+
+    if frame is some(now) { return now }
+    pass_on_orders(edit player)
+    if has_unkept_changes(player) { keep_story(player) }
+  }
+}
+
+fn pass_on_orders(edit player: Player) {
+  for order in replace(edit @orders, []) { player.obey(order) }
 }
 
 fn play_on_this_gpu(edit player: Player, canvas: HTMLCanvasElement) {
   this_gpu = @gpus_found
   var painter = Painter(player.replay.world), jumps_seen = player.replay.jumps
   var edition_seen = -1
-  var last_frame = await Window.next_frame(), unspent = step_seconds / 4.0
+  var last_frame = await next_frame(edit player), unspent = step_seconds / 4.0, kept_at = 0.0
   loop {
-    now = await Window.next_frame()
+    now = await next_frame(edit player)
     if @has_gpu != true or @gpus_found != this_gpu { return }
 
-    for order in replace(edit @orders, []) { player.obey(order) }
+    pass_on_orders(edit player)
 
     // Steps are all the same length. A hidden tab gets no frames, so the gap is limited.
     unspent += min((now - last_frame) / 1000.0, 0.1) * player.pace.rate
@@ -143,7 +164,13 @@ fn play_on_this_gpu(edit player: Player, canvas: HTMLCanvasElement) {
     has_trails = player.has_trails
     player.pass_frame(steps)
     fit_window(canvas)
-    keep_story(player, now)
+
+    // A long story is slow to write out, so during a deed that's only done once a second.
+    if has_unkept_changes(player) and (not player.is_mid_deed() or now - kept_at >= 1000.0) {
+      keep_story(player)
+      kept_at = now
+    }
+
     report(player)
     if replace(edit edition_seen, player.edition) != player.edition {
       @marks = player.history.story.marks()
@@ -161,12 +188,12 @@ fn play_on_this_gpu(edit player: Player, canvas: HTMLCanvasElement) {
   }
 }
 
-// A long story is slow to write out, so during a deed that's only done once a second.
-fn keep_story(player: Player, now: F64) {
-  (edition, time) = @last_kept
-  if player.edition == edition or (player.is_mid_deed() and now - time < 1000.0) { return }
+// A tab that has changed nothing leaves alone what another has kept.
+fn has_unkept_changes(player: Player) -> Bool { player.edition != @edition_kept }
+
+fn keep_story(player: Player) {
   @has_failed_to_keep = not keeping.keep(player.story_so_far())
-  @last_kept = (player.edition, now)
+  @edition_kept = player.edition
 }
 
 fn report(player: Player) {
