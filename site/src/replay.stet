@@ -7,6 +7,9 @@ import ./world { Act, World, years_per_step }
 // Effort is counted in about tenths of a millisecond, as a browser would take.
 const step_effort = 20
 
+// With more drops than this, a step takes longer in proportion.
+const drops_in_a_step = 6000
+
 // There's a snapshot after this much. That's about half a second, which leaves room for a slow
 // computer within the two seconds that she's promised.
 const steps_between_snapshots = 150
@@ -54,7 +57,8 @@ pub fn Replay.step(edit self, story: Story) {
   follows_act = story.entries[..@done].last()?.year == @world.year
   @world.step()
   @album.furthest_year = max(@album.furthest_year, @world.year)
-  @spend(if follows_act { 3 * step_effort } else { step_effort })
+  moving = step_effort * max(@world.water.drops.size, drops_in_a_step) / drops_in_a_step
+  @spend(moving + (if follows_act { 2 * step_effort } else { 0 }))
   @catch_up(story)
 }
 

@@ -59,3 +59,18 @@ test "a year that's crowded with strokes has snapshots of its own, and is the sa
     expect are_alike(replay.world, cave_in(story, year))
   }
 }
+
+test "however many drops a wall holds back, a year that has been shown takes no more moves of a drop" {
+  set_time_limit(4m)
+  acts: List<Act> = [:stroke(:clay, vec2(380, 60), vec2(380, 399)), :set_woods(:felled)]
+  story = Story { start: :old_gallery, entries: acts.map(act => Entry { year: 0, act }) }
+  var replay = Replay(story)
+  _ = replay.go(story, 42_000)
+  for k in 1..=12 {
+    year = 42_000 - k * 217
+    replay.make_for(story, year)
+    drops = replay.world.water.drops.size
+    expect drops > 9000 and (year - replay.world.year) / 7 * drops < 1_000_000
+    expect replay.go(story, year) <= 5
+  }
+}
