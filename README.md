@@ -7,7 +7,7 @@ A slice through a limestone hill, drawn in the browser by WebGPU. A hundred thou
     stet prove   # proves the claims
 
 ## What you can do
-- **Scratch a crack** down from the grass, and the rain pours in. Under water, a crack that heads for the spring draws the current along it.
+- **Scratch a crack** down from the grass, and the rain pours in. Under water, a crack that touches the current and heads for the spring draws the current along it.
 - **Lay clay** to keep one part of a roof dry, and to gather its water into one great column. The eraser rubs out clay and cracks.
 - **Drag the water level** by its handle. The river cuts down by itself until you do.
 - Hold a **cloudburst** over one spot, stand **lamps** in the chambers, and **zoom in** on the bands. In the cave, the pointer is a torch.
@@ -29,9 +29,14 @@ Her **story** is its start and her deeds, each at its moment. A **deed** is one 
 - **A deed happens again** as time passes its mark. A new one drops all later deeds, and ends one that's being replayed. It doesn't end one that she's still doing, as when she moves the water or fells the woods under a cloud that she holds. Going to a year, Undo and Start again do.
 - **Undo returns her to the moment before,** paused, with the story as it was then, dropped deeds included. There's no redo.
 - **The years may come slowly in a story that's many undos back.** The page holds on to the last 200,000 years or so that her deeds and fresh starts have dropped, and always to all that the latest one dropped. An older story still comes back exactly, but the page hurries to its years as if they were new.
-- **The story is kept in her browser,** and a reload plays it from year 0, with nothing to undo. All that she has done is kept when she reloads, closes or leaves the tab, even in mid-deed. Only a browser that crashes can lose any. If it can't be read, the page opens as on a first visit. If it can't be kept, the page says so and plays on. Of two tabs, the last to change its story is kept, and neither disturbs the other.
+- **The story is kept in her browser,** and a reload plays it from year 0, with nothing to undo. All that she has done is kept when she reloads, closes or leaves the tab, even in mid-deed. A browser that crashes may lose the last of it. If it can't be read, the page opens as on a first visit. If it can't be kept, the page says so and plays on. Of two tabs, the last to change its story is kept, and neither disturbs the other.
 
-**Left running, the page's memory levels off at about 200 MB,** from about year 125,000. It's 30 MB as it opens and 165 MB at year 100,000, nearly all of which is snapshots of the cave, one for each 1,050 years. Those that are held for Undo can take it to about 440 MB. Years in which she draws have more snapshots, and so take more. These figures are Chromium's, for the page's own values, and leave out the GPU.
+**Left running, the page's memory levels off** from about year 125,000. It's 30 MB as it opens, and nearly all the rest is snapshots of the cave, one for each 1,050 years. Years in which she draws, or which have over 6,000 drops, have more snapshots, and so take more. These figures are Chromium's, for the page's own values, and leave out the GPU. For the last column, she went back to year 700, pressed T twice and ran on to 130,000, until the snapshots that are held for Undo stopped growing.
+
+| Old gallery | Year 100,000 | Year 130,000 | With Undo's snapshots |
+|-|-|-|-|
+| Left alone | 175 MB | 215 MB | 520 MB |
+| Felled, with clay from (380, 60) to (380, 399) | 340 MB | 395 MB | 860 MB |
 
 ## How it behaves
 - **Above the water level, dammed water leaves its hollow as a puddle would,** by the lowest lip that lets it out, on whichever side that is. Between ways out that are equally low, it goes toward the spring. A drop on level clay that's within 30 cells of an edge isn't dammed, and runs to the nearer one.
@@ -65,6 +70,13 @@ Her **story** is its start and her deeds, each at its moment. A **deed** is one 
   | Solid rock | 25,000 | 12,000 |
   | Old gallery | 6,000 | 4,000 |
 
+## Limits
+- A 29th lamp puts out the oldest, and none comes by itself once there are 20, counting hers. Two can share a place, so one that she takes may seem to stay.
+- A second finger doesn't work Pause or Undo, and a finger that slides before a pinch draws with her tool.
+- A crack under water draws only a current that it touches.
+- A held P repeats, flipping between Pause and Play. The letter keys need a Latin layout.
+- Memory may pass 440 MB, as the table under "Her story" shows.
+
 ## The rules
 Stone is counted in whole grains, and only site/src/hill.stet can move one. The compiler checks that nothing in the page asks it to but a drop's own step.
 
@@ -73,7 +85,7 @@ The proofs are about the world and her story. That the controls ask for the righ
 
 - **The total.** Solid stone, the stone in the drops and the stone carried out always add up to what the story began with. That holds whatever the water or the guide does, through any journey, Undo or reload. The page's four figures are those three and their total. The proof assumes that the hillside can be made, which is tested for both starts.
 - **Undo** gives back exactly the story that she had before her latest deed or Start again, and so on back, except that a cloud she was holding ends there. It pauses her and sets off for that year. Nothing else changes what Undo will give back. Where one deed ends and the next begins, and that she reaches that year, are only tested.
-- **Her deeds.** In a story that's in order of year, a new deed drops all later ones and keeps all earlier ones. Going to a year, changing pace and letting time pass don't change her deeds, unless she's holding a cloud. She can do no deed on her way to a year. That a stroke, cloud, lamp or drag of the water is recorded as she made it is only tested.
+- **Her deeds.** In a story that's in order of year, a new deed drops all later ones and keeps all earlier ones. Going to a year, changing pace and letting time pass don't change her deeds, unless she's holding a cloud. She can do no deed on her way to a year. A stroke, a tap with the lamp or a push of the water that's found to change nothing begins no deed and drops none. Finding that is only tested. That a stroke, cloud, lamp or drag of the water is recorded as she made it is only tested.
 - **A snapshot loses nothing.** The world comes back with the same woods, cells, drops, lamps, visitors, bats and rolls of the dice to come. That the right snapshot is chosen is only tested.
 - **The remarks** don't speak of dripping, bands or columns while the hill has under 100,000 grains of dripstone, and don't say that it needs air once it has that many. The remark is about the woods exactly when they're down and the hill isn't draining.
 - **The woods** stand in a new world, and as it runs only a felling or a planting changes them. Either takes effect at once and changes nothing else, so no drop loses a grain by it. Unless she's on her way to a year, each time that she asks for one is a new deed in that year, and leaves her pace alone. That it leaves her cloud alone is only tested.
@@ -102,7 +114,7 @@ Types keep each cell from overflowing, the water level on the grid and each deed
 - The color of a drop at every hundredth grain, and that the picture shows gold drips and a blue stream.
 - The rest of the lamps, the visitors, the bats, the page's text and the picture, and that the painter hears of every cell that changes.
 
-The page's pace, its memory and its journeys have only been measured by hand, in Chromium with drawing turned off. There a year that had been shown came within 0.6 s, or 0.9 s in a hill striped with 55 walls of clay, and a first journey to year 100,000 took 30 s. With the woods down there are more drops on their way, and that journey through the old gallery took about 30% longer. The tests don't look at the hint's contrast, the rain in the sky, the clouds, the fossils or the shadows. The picture has only been seen on Chromium's software GPU.
+The page's pace, its memory and its journeys have only been measured by hand, in Chromium with drawing turned off. There a year that had been shown came within 0.6 s, on the felled hill with a wall too, or 0.9 s in a hill striped with 55 walls of clay. A first journey to year 100,000 took about 40 s. With the woods down there are more drops on their way, and that journey through the old gallery took about 30% longer, or 100 s in all with the wall. The tests don't look at the hint's contrast, the rain in the sky, the clouds, the fossils or the shadows. The picture has only been seen on Chromium's software GPU.
 
 It's a toy, and not a geologist's model. Stalactites are slender and the slice is thick, so a grain of dripstone covers six times as much of the picture as a grain of limestone. Water runs past a column and isn't dammed by it, and nothing ever collapses.
 
