@@ -81,9 +81,13 @@ test "felling leaves a stump for each tree while she's paused, in the ice age to
 
 test "fresh rain pours from a crack, and is blue" {
   set_time_limit(20m)
-  tab = open_cave()
-  crack = find_crack(World(:old_gallery).hill, 130)
-  stream = [142, 146, 150, 154].flat_map(y => colors(tab, crack.x - 5, crack.x + 5, y))
+  (tab, now) = open_paused()
+  crack = find_crack(now.hill, 130)
+
+  // Only a few drops are on their way down, so this looks where the world has them.
+  stream = now.water.drops
+    .filter(drop => (drop.spot.x - crack.x).abs() <= 5 and 135 < drop.spot.y < 160)
+    .map(drop => color_near(tab, Droplet.of(drop, now.hill).at))
   expect stream.any(seen => seen.b > 190 and seen.b > seen.r + 30)
 }
 
