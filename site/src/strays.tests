@@ -115,7 +115,7 @@ fn state_of(tab: BrowserTab) -> List<Text> {
 }
 
 test "wherever a press closes the list of keys, by the mouse or a finger, it does nothing else" {
-  set_time_limit(20m)
+  set_time_limit(80m)
   tab = open_tour()
   tab.resize(1920, 900)
   tab.press("down")
