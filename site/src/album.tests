@@ -1,9 +1,10 @@
 import ./world { World }
+import ./worlds { run_to }
 
 // The album only looks at a snapshot's year, so one world does for all the years after 100,000.
 fn late_world() -> PackedWorld {
   var world = World(:bare)
-  while world.year <= 100_000 { world.step() }
+  run_to(edit world, 100_001)
   world.pack()
 }
 

@@ -42,8 +42,7 @@ test "a sloping bed of clay sheds water off its lower end" {
 
 test "water spills out of a bowl of clay" {
   var scene = Scene(:bare)
-  Brush.clay.stroke(edit scene.hill, vec2(260, 110), vec2(300, 140))
-  Brush.clay.stroke(edit scene.hill, vec2(300, 140), vec2(340, 110))
+  scene.lay_clay([(260, 110), (300, 140), (340, 110)])
   scene.water.add(scene.hill, Spot { x: 300, y: 100 }, :seeping)
   scene.wait(3000)
   expect scene.water.drops.is_empty() and scene.hill.carried_out > 0
@@ -53,8 +52,7 @@ test "water spills out of a bowl of clay" {
 fn rock_with_clay(corners: [(Int, Int)]) -> Scene {
   var scene = Scene(:bare)
   scene.hill.set_water_level(330)
-  points = corners.map(((x, y)) => vec2(F32(x), F32(y)))
-  for k in 1..points.size { Brush.clay.stroke(edit scene.hill, points[k - 1], points[k]) }
+  scene.lay_clay(corners)
   scene
 }
 
@@ -186,17 +184,8 @@ test "a drop that spills out of a clay puddle and runs back in gets away in the 
 test "water backs out from under a lid of clay, and only goes through one that seals it in" {
   var scene = Scene(:bare), has_touched_clay = false
   is_sealed = each(false, true)
-  corners = [
-    vec2(260, 110),
-    vec2(260, 160),
-    vec2(340, 160),
-    vec2(340, 110),
-    vec2(if is_sealed { 260 } else { 280 }, 110),
-  ]
-  for k in 1..corners.size {
-    Brush.clay.stroke(edit scene.hill, corners[k - 1], corners[k])
-  }
-
+  lid_ends = if is_sealed { 260 } else { 280 }
+  scene.lay_clay([(260, 110), (260, 160), (340, 160), (340, 110), (lid_ends, 110)])
   scene.water.add(scene.hill, Spot { x: 320, y: 130 }, :seeping)
   for _ in 0..3000 {
     scene.wait(1)

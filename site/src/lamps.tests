@@ -1,6 +1,7 @@
 import ./brush { Brush }
 import ./cell { Cell }
 import ./hillside
+import ./plain { are_near }
 
 test "a gallery gets a few lamps on its floor, and solid rock gets none" {
   start = each(hillside.Start.all)
@@ -57,8 +58,6 @@ test "a lamp isn't moved out of a mound toward a place where she took one" {
   expect lamps.all.map(lamp => lamp.spot.x) == [296]
 }
 
-fn distance(a: Spot, b: Spot) -> F32 { (a.center() - b.center()).length() }
-
 test "whichever lamps she stands and takes, none is stood by itself where she took one" (
   seed: u32,
 ) {
@@ -67,7 +66,7 @@ test "whichever lamps she stands and takes, none is stood by itself where she to
   for _ in 0..12 {
     before = lamps.all.size
     for _ in 0..dice.below(200) { lamps.light_somewhere(hill, edit dice) }
-    for lamp in lamps.all[before..] { expect taken.all(place => distance(lamp.spot, place) > 40) }
+    for lamp in lamps.all[before..] { expect not taken.any(place => are_near(lamp.spot, place)) }
 
     standing = lamps.all.map(lamp => lamp.spot)
     aimed_at = lamps.all.get(dice.below(8))?.flame()

@@ -1,8 +1,8 @@
-import shading { Vec2, vec2 }
+import shading { vec2 }
 import ./brush { Brush }
 import ./dice { Dice }
 import ./hill { Woods }
-import ./plain { are_alike, cave_in }
+import ./plain { are_alike, are_near, cave_in }
 import ./scenes { cells_in }
 import ./tally { Tally }
 import ./world { World }
@@ -134,22 +134,19 @@ test "four deeds make the same cave when they're played again, gone to, undone t
   expect are_alike(player.replay.world, seen[2])
 }
 
-fn Player.has_lamp_near(self, place: Vec2) -> Bool {
-  @replay.world.lamps.all.any(lamp => (lamp.flame() - place).length() <= 40)
-}
-
 test "a lamp is there until the year in which she took it, and stays away after that" {
   set_time_limit(4m)
   var player = Player(Story { start: :old_gallery })
   first = player.replay.world.lamps.all[0].flame()
   player.run_to(4200)
-  flame = player.replay.world.lamps.all[0].flame()
-  expect (flame - first).length() < 20
-  player.obey(:act(:toggle_lamp(flame), :pointer(:tool)))
+  taken = copy player.replay.world.lamps.all[0]
+  expect (taken.flame() - first).length() < 20
+  player.obey(:act(:toggle_lamp(taken.flame()), :pointer(:tool)))
 
   player.arrive(:go_to(2100))
   while player.year() <= 21_000 {
-    expect player.has_lamp_near(flame) == (player.year() < 4200)
+    is_there = player.replay.world.lamps.all.any(lamp => are_near(lamp.spot, taken.spot))
+    expect is_there == (player.year() < 4200)
     player.run_to(player.year() + 7)
   }
 }

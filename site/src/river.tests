@@ -63,8 +63,7 @@ test "water gets over a wall of clay" {
 
 test "the current goes a long way back to stay under water, and not over a dam's low top" {
   var scene = Scene(:bare)
-  Brush.clay.stroke(edit scene.hill, vec2(540, 203), vec2(540, 300))
-  Brush.clay.stroke(edit scene.hill, vec2(540, 300), vec2(100, 300))
+  scene.lay_clay([(540, 203), (540, 300), (100, 300)])
   flow(edit scene, 20)
   for _ in 0..5000 {
     scene.wait(1)

@@ -1,4 +1,6 @@
 // Small experiments on a hillside, for the other tests.
+import shading { vec2 }
+import ./brush { Brush }
 import ./cell { Cell }
 import ./dice { Dice }
 import ./drop { Era }
@@ -25,6 +27,12 @@ pub fn Scene.rain_near(edit self, x: Int, steps: Int) {
     @water.add(@hill, Spot { x: x - 20 + @dice.below(41), y: 0 }, :raining)
     @wait(1)
   }
+}
+
+// Lays a line of clay through these corners.
+pub fn Scene.lay_clay(edit self, corners: [(Int, Int)]) {
+  points = corners.map(((x, y)) => vec2(F32(x), F32(y)))
+  for k in 1..points.size { Brush.clay.stroke(edit @hill, points[k - 1], points[k]) }
 }
 
 // The picture's top left corner is the grid's. A # is clay, and all the rest is empty.

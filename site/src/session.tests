@@ -6,6 +6,7 @@ import ./land
 import ./pictures { color, color_near, open_paused, watch }
 import ./scenes { cells_in }
 import ./world { World }
+import ./worlds { run_to }
 
 with test_tabs
 
@@ -25,7 +26,7 @@ test "by the ice age, the picture has banded new dripstone, a flooded gallery, s
   set_time_limit(20m)
   (tab, at_first) = open_paused()
   var later = copy at_first
-  while later.year < 53_000 { later.step() }
+  run_to(edit later, 53_000)
   grown = new_growth(at_first, later)
   samples = List.filled_by(14, k => grown[k * grown.size / 14])
   dark = samples.map(spot => color(tab, spot.x, spot.y))

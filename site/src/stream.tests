@@ -4,11 +4,12 @@ import ./dice { Dice }
 import ./land
 import ./scenes { Scene, cells_in }
 import ./world { World }
+import ./worlds { run_to }
 
 fn gallery_in_25_000(cracks: [(Vec2, Vec2)]) -> World {
   var world = World(:old_gallery)
   for (from, to) in cracks { world.apply(:stroke(:crack, from, to)) }
-  while world.year < 25_000 { world.step() }
+  run_to(edit world, 25_000)
   world
 }
 

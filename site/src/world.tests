@@ -1,5 +1,7 @@
+import ./plain { are_near }
 import ./scenes { cells_in, flood_reaches, open_water_reaches }
 import ./remarks { Remark }
+import ./worlds { run_and_check, run_to }
 
 fn counted_stone(world: World) -> Int {
   world.hill.cells.sum(here => here.limestone + here.dripstone)
@@ -72,10 +74,7 @@ test "a wall of clay sheds the drops that it buries, and then no drop gets into 
   world.apply(:stroke(:clay, vec2(380, 60), vec2(380, 370)))
   expect drops_in_clay(world) > 0
   for _ in 0..60 { world.step() }
-  while world.year < 20_000 {
-    world.step()
-    expect drops_in_clay(world) == 0
-  }
+  run_and_check(edit world, 20_000, now => { expect drops_in_clay(now) == 0 })
 }
 
 // The rows at which drops from under water passed the middle of a wall at column 380, and how many
@@ -84,10 +83,9 @@ data Crossings { rows: List<Int> = [], risen: Int = 0 }
 
 fn watch_wall(edit world: World, year: Int) -> Crossings {
   var seen = Crossings {}, current = Map<Int, Spot>()
-  while world.year < year {
-    world.step()
-    for drop in world.water.drops {
-      (at, level) = (drop.spot, world.hill.water_level)
+  run_and_check(edit world, year, now => {
+    for drop in now.water.drops {
+      (at, level) = (drop.spot, now.hill.water_level)
       if current.swap_remove(drop.id) is some(before) {
         if at.y < level <= before.y { seen.risen += 1 }
         if at.x >= 380 { seen.rows.push(at.y) } else { current[drop.id] = at }
@@ -95,7 +93,7 @@ fn watch_wall(edit world: World, year: Int) -> Crossings {
         current[drop.id] = at
       }
     }
-  }
+  })
 
   seen
 }
@@ -118,7 +116,7 @@ test "the current hollows out a passage down a wall of clay and under its foot" 
   world.apply(:set_level(204))
   world.apply(:stroke(:clay, vec2(500, 60), vec2(500, 340)))
   seams = world.hill.cells.map(here => here.seam)
-  while world.year < 50_000 { world.step() }
+  run_to(edit world, 50_000)
 
   going_round = world.water.drops.filter(drop => drop.spot.y > 280 and 470 < drop.spot.x < 530)
   expect going_round.count(drop => world.hill.cell(drop.spot).is_bedrock()) < going_round.size / 10
@@ -138,11 +136,7 @@ test "the current crosses the top of a wall that has no way under, until a gap i
   expect over.rows.size > 500 and over.rows.all(y => F32(y) < land.surface(380))
 
   carried_out = world.hill.carried_out
-  while world.year < 20_000 {
-    world.step()
-    expect world.water.drops.size < hill.most_drops
-  }
-
+  run_and_check(edit world, 20_000, now => { expect now.water.drops.size < hill.most_drops })
   expect world.hill.carried_out > carried_out + 1_000_000
   expect world.water.drops.any(drop => drop.motion == :running_off)
 
@@ -158,17 +152,14 @@ test "groundwater that's sealed in doesn't use up the drops that the rain needs"
   world.apply(:stroke(:clay, vec2(380, 200), vec2(380, 380)))
   world.apply(:stroke(:clay, vec2(-20, 200), vec2(380, 200)))
   expect not flood_reaches(world.hill, Spot { x: 100, y: 250 }, spot => spot.y == 0)
-  while world.year < 20_000 { world.step() }
+  run_to(edit world, 20_000)
   expect drops_in_clay(world) > 0 and world.water.drops.size < hill.most_drops
 }
 
 test "left alone for a hundred thousand years, solid rock becomes a decorated cave over a river" {
   set_time_limit(4m)
   var world = World(:bare), said = Set<Remark>()
-  while world.year < 100_000 {
-    world.step()
-    said.add(remarks.remark_on(world))
-  }
+  run_and_check(edit world, 100_000, now => { said.add(remarks.remark_on(now)) })
 
   gallery = cells_in(world.hill, 100, 225, 560, 265)
   expect gallery.count(here => here.is_open()) > gallery.size / 2
@@ -184,7 +175,7 @@ test "left alone, either start wears away and grows dripstone at the pace that t
   (start, carried_out, dripstone) =
     each((Start.old_gallery, 673_767_527, 22_814_656), (Start.bare, 614_826_068, 7_451_228))
   var world = World(start)
-  while world.year < 100_002 { world.step() }
+  run_to(edit world, 100_002)
   expect (world.hill.carried_out - carried_out).abs() <= carried_out / 50
   expect (world.hill.dripstone - dripstone).abs() <= dripstone / 10
 }
@@ -209,7 +200,7 @@ test "rain through solid rock mostly fills up at first, and about half fills at 
   set_time_limit(4m)
   var world = World(:bare)
   expect median(loads_after_seeping(edit world, 10_000)) == 25_000
-  while world.year < 90_000 { world.step() }
+  run_to(edit world, 90_000)
   late = loads_after_seeping(edit world, 100_000)
   expect 10_000 < median(late) < 15_000 and late.last() == 25_000
 }
@@ -218,7 +209,7 @@ test "the old gallery's thin roof fills few drops, but feeds its dripstone to th
   set_time_limit(4m)
   var world = World(:old_gallery)
   expect 5500 < median(loads_after_seeping(edit world, 10_000)) < 8000
-  while world.year < 90_000 { world.step() }
+  run_to(edit world, 90_000)
 
   dripstone = world.hill.cells.sum(here => here.dripstone)
   late = loads_after_seeping(edit world, 100_000)
@@ -232,7 +223,7 @@ test "the old gallery's thin roof fills few drops, but feeds its dripstone to th
 test "once the woods fall, no drop of rain, cloud or current gains past 5,000, and the rain goes on" {
   set_time_limit(4m)
   var world = World(each(Start.bare, Start.old_gallery))
-  while world.year < 3500 { world.step() }
+  run_to(edit world, 3500)
   before = copy world.hill.loads
   world.apply(:set_woods(:felled))
   expect world.hill.loads == before and before.any(load => load > 20_000)
@@ -322,22 +313,17 @@ test "wherever one wall of clay stands, all the current sets out, and the rain h
   }
 }
 
-fn is_near(lamp: lamps.Lamp, place: Spot) -> Bool {
-  (lamp.spot.center() - place.center()).length() <= 40
-}
-
 test "the lamps that she takes stay away, while the lower galleries get theirs" {
   set_time_limit(4m)
   var world = World(:old_gallery)
-  while world.year < 4200 { world.step() }
+  run_to(edit world, 4200)
   taken = copy world.lamps.all
   for lamp in taken { world.apply(:toggle_lamp(lamp.flame())) }
   expect taken.size >= 3 and world.lamps.all.is_empty()
 
-  while world.year < 100_000 {
-    world.step()
-    expect not world.lamps.all.any(lamp => taken.any(gone => is_near(lamp, gone.spot)))
-  }
+  run_and_check(edit world, 100_000, now => {
+    expect not taken.any(gone => now.lamps.all.any(lamp => are_near(lamp.spot, gone.spot)))
+  })
 
   expect world.lamps.all.count(lamp => 230 < lamp.spot.y < 300) >= 3
   expect world.lamps.all.count(lamp => lamp.spot.y >= 300) >= 3
@@ -345,7 +331,7 @@ test "the lamps that she takes stay away, while the lower galleries get theirs" 
   // She can still stand one there herself.
   world.apply(:toggle_lamp(taken[0].flame()))
   for _ in 0..100 { world.step() }
-  expect world.lamps.all.count(lamp => is_near(lamp, taken[0].spot)) == 1
+  expect world.lamps.all.count(lamp => are_near(lamp.spot, taken[0].spot)) == 1
 }
 
 test "the painter is told of every cell that the water or the guide changes" {
