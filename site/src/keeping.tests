@@ -2,6 +2,7 @@ import shading { vec2 }
 import test_tabs { BrowserTab, css, open_blank_tab, role, wait }
 import ./camera { Camera }
 import ./grid { Spot }
+import ./known
 import ./pictures { arrive, drag, figures, go_to, handle_y, marks, open_undrawn, year }
 import ./plain { cave_in }
 import ./story { Entry }
@@ -52,7 +53,7 @@ test "a story that an older page kept opens with all its marks, and plays" {
     solid: 1_376_583_467,
     dissolved: 76_242_173,
     carried_out: 64_585_011,
-    total: 1_517_410_651,
+    total: known.gallery_total,
   }
 }
 
@@ -137,9 +138,8 @@ test "a reload plays her story from year 0, and it makes the same cave" with tes
   expect tab.stored(:local, key) is none
   do_four_deeds(tab)
   (last_year, last_figures) = (tab.value("Timeline").to_int() else 0, figures(tab))
-  stone = Tally.of(cave_in(kept_by(tab), last_year).hill)
   expect marks(tab) == 4
-  expect last_figures == [stone.solid, stone.dissolved, stone.carried_out, stone.total]
+  expect last_figures == Tally.of(cave_in(kept_by(tab), last_year).hill)
 
   tab.reload()
   wait(500ms)
@@ -159,7 +159,7 @@ test "a reload plays her story from year 0, and it makes the same cave" with tes
   tab.store(:local, key, "nonsense")
   tab.reload()
   wait(500ms)
-  expect marks(tab) == 0 and figures(tab).last() == 1_517_410_651
+  expect marks(tab) == 0 and figures(tab).total == known.gallery_total
 }
 
 test "the page says when it can't keep the story, plays on, and keeps it once it can"
@@ -199,7 +199,7 @@ test "of two tabs, the last to change its story is kept, and neither disturbs th
   first.press("home")
   first.press("p")
   wait(2s)
-  expect marks(first) == 1 and figures(first).last() == 1_517_410_651
+  expect marks(first) == 1 and figures(first).total == known.gallery_total
   first.close()
   expect kept_by(second) == Story { start: :bare }
 }

@@ -1,6 +1,9 @@
 import test_tabs { BrowserTab, css, wait }
 import ./grid
-import ./pictures { color, colors, drag, handle_y, open_paused, open_undrawn, shows_clay, watch }
+import ./pictures {
+  color, colors, drag, figures, handle_y, open_paused, open_undrawn, shows_clay, watch,
+}
+import ./tally { Tally }
 
 with test_tabs
 
@@ -9,7 +12,7 @@ fn press_often(tab: BrowserTab, key: Str, times: Int) {
 }
 
 // The world is the same each time, so the figures differ only if the guide does something else.
-fn figures_after(tab: BrowserTab, meddle: fn()) -> List<Text> {
+fn figures_after(tab: BrowserTab, meddle: fn()) -> Tally {
   tab.click("Pause")
   tab.click("Start again")
   tab.click("Start with solid rock")
@@ -17,7 +20,7 @@ fn figures_after(tab: BrowserTab, meddle: fn()) -> List<Text> {
   meddle()
   tab.press("p")
   wait(1s)
-  tab.texts(css(".tally dd"))
+  figures(tab)
 }
 
 test "the keys scratch the same crack as the pointer does" {

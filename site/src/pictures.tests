@@ -5,6 +5,7 @@ import ./cell { Cell }
 import ./grid { Spot }
 import ./hill { Hill }
 import ./scenes { cells_in }
+import ./tally { Tally }
 import ./world { World }
 
 // The window is the size of the grid, so a pixel is a cell.
@@ -102,8 +103,10 @@ pub fn shows_clay(tab: BrowserTab, x: Int, y: Int) -> Bool {
   seen.r > seen.b + 30
 }
 
-pub fn figures(tab: BrowserTab) -> List<Int> {
-  tab.texts(css(".tally dd")).filter_map(text => text.replace(",", "").to_int())
+pub fn figures(tab: BrowserTab) -> Tally {
+  shown = tab.texts(css(".tally dd")).filter_map(text => text.replace(",", "").to_int())
+  [solid, dissolved, carried_out, total] = shown else panic("four figures should show")
+  Tally { solid, dissolved, carried_out, total }
 }
 
 pub fn year(tab: BrowserTab) -> Int {

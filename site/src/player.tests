@@ -2,6 +2,7 @@ import shading { vec2 }
 import ./brush { Brush }
 import ./dice { Dice }
 import ./hill { Woods }
+import ./known
 import ./plain { are_alike, are_near, cave_in }
 import ./scenes { cells_in }
 import ./tally { Tally }
@@ -27,6 +28,7 @@ fn Player.run_to(edit self, year: Int, steps_a_frame: Int = 1) {
 }
 
 fn Player.marks(self) -> List<Int> { @history.story.marks() }
+fn Player.figures(self) -> Tally { Tally.of(@replay.world.hill) }
 
 fn Player.drag_water(edit self, to: Int) {
   while @replay.world.hill.water_level != to {
@@ -57,13 +59,7 @@ test "undo mends a slip with the water, and the story goes on as if it had never
   expect player.replay.world.hill.dripstone == 14_387_667
 
   player.run_to(70_000)
-  expect Tally.of(player.replay.world.hill) == Tally {
-    solid: 928_676_678,
-    dissolved: 6_820_288,
-    carried_out: 581_913_685,
-    total: 1_517_410_651,
-  }
-
+  expect player.figures() == known.gallery_in_70_000
   expect player.replay.world.hill.water_level == 289
 }
 
@@ -247,11 +243,6 @@ test "undoing a long deed is quick long after year 100,000, and the timeline has
 fn Player.woods(self) -> Woods { @replay.world.hill.woods }
 fn Player.fullest_drop(self) -> Int? { @replay.world.hill.loads.max() }
 
-fn Player.figures(self) -> (Int, Int, Int) {
-  stone = Tally.of(@replay.world.hill)
-  (stone.solid, stone.dissolved, stone.carried_out)
-}
-
 fn Player.has_carried_out_about(self, grains: Int) -> Bool {
   (@replay.world.hill.carried_out - grains).abs() <= grains / 20
 }
@@ -272,7 +263,7 @@ test "the cave grows slowly with the woods down, and as ever if they're planted 
   set_time_limit(4m)
   var wooded = Player(Story { start: :bare })
   wooded.arrive(:go_to(21_000))
-  expect wooded.figures() == (1_599_767_027, 27_689_975, 168_259_807)
+  expect wooded.figures() == known.rock_in_21_000
 
   var felled = felled_rock()
   expect (felled.woods(), felled.pace) == (:felled, :paused) and felled.marks() == [0]
@@ -322,7 +313,7 @@ test "a fresh start has its woods, and undoing it brings back the stumps" {
   player.obey(:start_again(:old_gallery))
   expect player.woods() == :standing
   player.arrive(:go_to(21_000))
-  expect player.figures() == (1_231_555_779, 18_355_319, 267_499_553)
+  expect player.figures() == known.gallery_in_21_000
   player.arrive(:undo)
   expect are_alike(player.replay.world, felled_rock().replay.world)
 }

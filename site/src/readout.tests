@@ -1,6 +1,7 @@
 import test_tabs { css, wait }
 import ./pictures { color, figures, open_cave, watch, year }
 import ./remarks { Remark }
+import ./tally { Tally }
 import ./tools { Tool }
 import ./world { World }
 
@@ -12,7 +13,7 @@ test "the figures add up to the stone that the hill began with" {
   wait(1s)
   expect tab.texts(css(".tally dt"))
     == ["Solid stone", "Dissolved", "Out at the spring", "Grains in all"]
-  [solid, dissolved, carried_out, total] = figures(tab) else panic("four figures should show")
+  Tally { solid, dissolved, carried_out, total } = figures(tab)
   expect solid > dissolved > carried_out > 0
   expect solid + dissolved + carried_out == total and total == World(:old_gallery).hill.total
   expect tab.is_visible(Remark.rain.words)
@@ -22,7 +23,7 @@ test "the figures add up to the stone that the hill began with" {
   tab.click("Start with solid rock")
   wait(200ms)
   expect year(tab) == 0
-  expect figures(tab) == [World(:bare).hill.total, 0, 0, World(:bare).hill.total]
+  expect figures(tab) == Tally { solid: World(:bare).hill.total, total: World(:bare).hill.total }
 }
 
 test "the keys set the pace, the water level and the tool" {

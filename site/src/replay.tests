@@ -1,4 +1,5 @@
 import shading { vec2 }
+import ./known
 import ./plain { are_alike, cave_in }
 import ./story { Entry }
 import ./tally { Tally }
@@ -15,11 +16,6 @@ fn Replay.go(edit self, story: Story, year: Int) -> Int {
   frames
 }
 
-fn figures(world: World) -> (Int, Int, Int, Int) {
-  stone = Tally.of(world.hill)
-  (stone.solid, stone.dissolved, stone.carried_out, stone.total)
-}
-
 test "the old gallery is the same at years 21,000 and 70,000, whichever she has seen first" {
   set_time_limit(4m)
   story = Story { start: :old_gallery }
@@ -28,11 +24,11 @@ test "the old gallery is the same at years 21,000 and 70,000, whichever she has 
   first = copy replay.world
 
   expect replay.go(story, 21_000) <= 5
-  expect figures(replay.world) == (1_231_555_779, 18_355_319, 267_499_553, 1_517_410_651)
+  expect Tally.of(replay.world.hill) == known.gallery_in_21_000
   expect replay.world.hill.water_level == 204 and replay.world.lamps.all.size == 10
 
   expect replay.go(story, 70_000) <= 5
-  expect figures(replay.world) == (928_676_678, 6_820_288, 581_913_685, 1_517_410_651)
+  expect Tally.of(replay.world.hill) == known.gallery_in_70_000
   expect replay.world.hill.water_level == 289 and are_alike(replay.world, first)
   for k in 0..20 { expect replay.go(story, k * 7919 % 10_000 * 7) <= 5 }
 }

@@ -1,4 +1,5 @@
 import test_tabs { BrowserTab, css, role, wait }
+import ./known
 import ./pictures {
   color, colors, drag, figures, go_to, handle_y, marks, open_undrawn, watch, year,
 }
@@ -26,7 +27,7 @@ test "she goes from year 70,000 to 21,000 and back in two seconds each, and sees
   tab.type("Timeline", "21000")
   watch(tab, 1800ms)
   expect is_paused(tab) and year(tab) == 21_000 and handle_y(tab) == 204
-  expect figures(tab) == [1_231_555_779, 18_355_319, 267_499_553, 1_517_410_651]
+  expect figures(tab) == known.gallery_in_21_000
   for k, seen in glance(tab) { expect (seen - first[k]).abs() <= 6 }
 
   // The second gallery is flooded, under the gold of the current, and the third is still rock.
@@ -35,7 +36,7 @@ test "she goes from year 70,000 to 21,000 and back in two seconds each, and sees
 
   tab.type("Timeline", "70000")
   wait(2s)
-  expect figures(tab) == [928_676_678, 6_820_288, 581_913_685, 1_517_410_651]
+  expect figures(tab) == known.gallery_in_70_000
   expect handle_y(tab) == 289
 }
 

@@ -1,3 +1,4 @@
+import ./known
 import ./plain { are_near }
 import ./scenes { cells_in, flood_reaches, open_water_reaches }
 import ./remarks { Remark }
@@ -125,7 +126,8 @@ test "the current hollows out a passage down a wall of clay and under its foot" 
     grid.spot_at(vec2(470, river.course(470, world.hill, 204))),
     spot => spot.x > 510 and spot.y > 340,
   )
-  expect world.hill.cells.map(here => here.seam) == seams and counted_stone(world) == 1_517_410_651
+  expect world.hill.cells.map(here => here.seam) == seams
+    and counted_stone(world) == known.gallery_total
 }
 
 test "the current crosses the top of a wall that has no way under, until a gap is rubbed in it" {
