@@ -1,5 +1,6 @@
+import ./dice { Dice }
 import ./world { World }
-import ./worlds { run_to }
+import ./worlds { random_act, run_to }
 
 // The album only looks at a snapshot's year, so one world does for all the years after 100,000.
 fn late_world() -> PackedWorld {
@@ -45,4 +46,19 @@ test "undo puts back the snapshots that a deed dropped, until the shelves are fu
     for _ in 0..300 { album.unshelve() }
     expect efforts(album.snapshots) == List.filled_by(size, k => k)
   }
+}
+
+test "a world that's packed and unpacked is the same, whatever she has done to it" {
+  var world = World(:old_gallery), dice = Dice(5)
+  world.apply(:toggle_lamp(world.lamps.all[0].flame()))
+  world.apply(:hold_cloud(300))
+  world.apply(:set_level(170))
+  world.apply(:set_woods(:felled))
+  for _ in 0..30 {
+    world.apply(random_act(edit dice))
+    world.step()
+  }
+
+  _ = world.drain_changes()
+  expect world.pack().unpack() == world
 }

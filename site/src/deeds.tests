@@ -1,4 +1,6 @@
 import shading { vec2 }
+import ./dice { Dice }
+import ./world { World }
 
 const crack = Act.stroke(:crack, vec2(1, 1), vec2(2, 2))
 const clay = Act.stroke(:clay, vec2(1, 1), vec2(2, 2))
@@ -56,4 +58,22 @@ test "a drag that's cut off stays so until it's let go, and the next is a new de
   expect doings.is_cut_off(:pointer(:tool)) and not doings.is_cut_off(:pointer(:handle))
   doings.let_go(:tool)
   expect not doings.is_cut_off(:pointer(:tool)) and doings.begins_deed(crack, :pointer(:tool))
+}
+
+test "a tap with the lamp or a move of the water is in vain just when it would change nothing" {
+  var world = World(:old_gallery), dice = Dice(7), in_vain = 0
+  for _ in 0..300 {
+    act: Act = match dice.below(8) {
+      0 => :set_level(dice.below(4) * 300 - 200)
+      1 => :toggle_lamp(world.lamps.all.last()?.flame() else vec2(0, 0))
+      else => :toggle_lamp(vec2(dice.between(0, 720), dice.between(60, 220)))
+    }
+
+    (before, is_in_vain) = (copy (world.lamps, world.base_level), world.is_in_vain(act))
+    world.apply(act)
+    expect is_in_vain == (before == (world.lamps, world.base_level))
+    in_vain += Int(is_in_vain)
+  }
+
+  expect 50 < in_vain < 250
 }

@@ -2,6 +2,8 @@ import ./brush { Brush }
 import ./cell { Cell }
 import ./hillside
 import ./plain { are_near }
+import ./world { World }
+import ./worlds { run_and_check, run_to }
 
 test "a gallery gets a few lamps on its floor, and solid rock gets none" {
   start = each(hillside.Start.all)
@@ -73,4 +75,25 @@ test "whichever lamps she stands and takes, none is stood by itself where she to
     lamps.toggle(hill, aimed_at else vec2(dice.between(60, 540), 155))
     taken.extend(standing.filter(spot => not lamps.all.any(lamp => lamp.spot == spot)))
   }
+}
+
+test "the lamps that she takes stay away, while the lower galleries get theirs" {
+  set_time_limit(4m)
+  var world = World(:old_gallery)
+  run_to(edit world, 4200)
+  taken = copy world.lamps.all
+  for lamp in taken { world.apply(:toggle_lamp(lamp.flame())) }
+  expect taken.size >= 3 and world.lamps.all.is_empty()
+
+  run_and_check(edit world, 100_000, now => {
+    expect not taken.any(gone => now.lamps.all.any(lamp => are_near(lamp.spot, gone.spot)))
+  })
+
+  expect world.lamps.all.count(lamp => 230 < lamp.spot.y < 300) >= 3
+  expect world.lamps.all.count(lamp => lamp.spot.y >= 300) >= 3
+
+  // She can still stand one there herself.
+  world.apply(:toggle_lamp(taken[0].flame()))
+  for _ in 0..100 { world.step() }
+  expect world.lamps.all.count(lamp => are_near(lamp.spot, taken[0].spot)) == 1
 }

@@ -1,0 +1,31 @@
+// What each start comes to if the guide does nothing.
+import ./grid { Spot }
+import ./hillside { Start }
+import ./remarks { Remark }
+import ./scenes { cells_in }
+import ./world { World }
+import ./worlds { counted_stone, run_and_check, run_to }
+
+test "left alone for a hundred thousand years, solid rock becomes a decorated cave over a river" {
+  set_time_limit(4m)
+  var world = World(:bare), said = Set<Remark>()
+  run_and_check(edit world, 100_000, now => { said.add(remarks.remark_on(now)) })
+
+  gallery = cells_in(world.hill, 100, 225, 560, 265)
+  expect gallery.count(here => here.is_open()) > gallery.size / 2
+  expect gallery.count(here => here.dripstone > 1000) > 1000
+  for x in 100..560 { expect world.hill.cell(Spot { x, y: 334 }).is_open() }
+  expect Remark.all.filter(remark => not said.has(remark))
+    == [:woods_gone, :needs_air, :bare_ice_age]
+  expect counted_stone(world) == World(:bare).hill.total
+}
+
+test "left alone, either start wears away and grows dripstone at the pace that the owner chose" {
+  set_time_limit(4m)
+  (start, carried_out, dripstone) =
+    each((Start.old_gallery, 673_767_527, 22_814_656), (Start.bare, 614_826_068, 7_451_228))
+  var world = World(start)
+  run_to(edit world, 100_002)
+  expect (world.hill.carried_out - carried_out).abs() <= carried_out / 50
+  expect (world.hill.dripstone - dripstone).abs() <= dripstone / 10
+}
