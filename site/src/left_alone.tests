@@ -20,7 +20,9 @@ test "left alone for a hundred thousand years, solid rock becomes a decorated ca
   expect counted_stone(world) == World(:bare).hill.total
 }
 
-test "left alone, either start wears away and grows dripstone at the pace that the owner chose" {
+// These figures are an older page's, from before streams kept to their cracks. The owner asked that
+// the cave go on growing at about that pace, so don't change them to today's.
+test "left alone, either start is within 2% of an older page's stone out, and 10% of its dripstone" {
   set_time_limit(4m)
   (start, carried_out, dripstone) =
     each((Start.old_gallery, 673_767_527, 22_814_656), (Start.bare, 614_826_068, 7_451_228))

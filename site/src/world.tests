@@ -28,19 +28,14 @@ test "however often she also fells and plants, no stone goes missing and every d
   meddle_and_drain(each(1..=4), 120, is_felling: true)
 }
 
-test "a drop that spills over clay and runs back doesn't circle for ever" {
+// Under older rules for the water, each of these seeds met a bug: a drop circled in a hollow, was
+// led off the grid, or kept running back down a slope of clay. They may not meet those places now.
+// The puddle and the tangles in descent.tests look for such drops, and a claim on `Drop` keeps each
+// one on the grid.
+test "after three more long runs of meddling, no stone is missing and every drop gets out" {
   set_time_limit(4m)
-  meddle_and_drain(20, 252)
-}
-
-test "a drop whose dam is changed while it's going round isn't led off the edge of the world" {
-  set_time_limit(4m)
-  meddle_and_drain(52, 344)
-}
-
-test "a drop that keeps running back down a long slope of clay doesn't take an age to leave it" {
-  set_time_limit(4m)
-  meddle_and_drain(160, 340)
+  (seed, acts) = each((20, 252), (52, 344), (160, 340))
+  meddle_and_drain(seed, acts)
 }
 
 test "the painter is told of every cell that the water or the guide changes" {
