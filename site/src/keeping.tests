@@ -4,10 +4,11 @@ import ./camera { Camera }
 import ./grid { Spot }
 import ./known
 import ./pictures { arrive, drag, figures, go_to, handle_y, marks, open_undrawn, year }
-import ./plain { cave_in }
+import ./plain { are_alike, cave_in }
+import ./player { Order, Player }
 import ./story { Entry }
 import ./tally { Tally }
-import ./world { Act, World }
+import ./world { Act, World, years_per_step }
 
 const kept = `
   {"start":"bare","entries":[
@@ -55,6 +56,50 @@ test "a story that an older page kept opens with all its marks, and plays" {
     carried_out: 64_585_011,
     total: known.gallery_total,
   }
+}
+
+// A deed of every kind but a lamp, just as the page writes them.
+const six_deeds = `{"start":"old_gallery","entries":[`
+  + `{"year":0,"act":{"stroke":["crack",{"x":260,"y":60},{"x":440,"y":145}]},"begins_deed":true},`
+  + `{"year":0,"act":{"stroke":["clay",{"x":500,"y":60},{"x":500,"y":340}]},"begins_deed":true},`
+  + `{"year":7000,"act":{"hold_cloud":300},"begins_deed":true},`
+  + `{"year":8400,"act":"end_cloud","begins_deed":false},`
+  + `{"year":14000,"act":{"set_level":260},"begins_deed":true},`
+  + `{"year":21000,"act":{"set_woods":"felled"},"begins_deed":true},`
+  + `{"year":28000,"act":{"stroke":["eraser",{"x":500,"y":280},{"x":500,"y":320}]},`
+  + `"begins_deed":true}]}`
+
+test "six deeds are kept as this text, which opens as the same cave to the grain" {
+  set_time_limit(4m)
+  var player = Player(Story { start: :old_gallery })
+  deeds: List<(Int, Order)> = [
+    (0, :act(:stroke(:crack, vec2(260, 60), vec2(440, 145)), :pointer(:tool))),
+    (0, :act(:stroke(:clay, vec2(500, 60), vec2(500, 340)), :pointer(:tool))),
+    (7000, :act(:hold_cloud(300), :pointer(:tool))),
+    (8400, :end_cloud),
+    (14_000, :act(:set_level(260), :pointer(:handle))),
+    (21_000, :toggle_woods),
+    (28_000, :act(:stroke(:eraser, vec2(500, 280), vec2(500, 320)), :pointer(:tool))),
+  ]
+
+  for (then, order) in deeds {
+    player.pass_frame((then - player.year()) / years_per_step)
+    player.obey(order)
+  }
+
+  player.pass_frame((35_000 - player.year()) / years_per_step)
+  expect json.encode(player.story_so_far()) == six_deeds
+
+  cave = cave_in(story_from(six_deeds) else panic("it can't be read"), 35_000)
+  expect are_alike(player.replay.world, cave)
+  expect Tally.of(cave.hill) == Tally {
+    solid: 1_085_277_429,
+    dissolved: 7_245_011,
+    carried_out: 424_888_211,
+    total: known.gallery_total,
+  }
+
+  expect cave.hill.dripstone == 10_515_506 and cave.water.drops.size == 4413
 }
 
 test "a felling and a planting are read as they're kept" {

@@ -97,3 +97,22 @@ test "the lamps that she takes stay away, while the lower galleries get theirs" 
   for _ in 0..100 { world.step() }
   expect world.lamps.all.count(lamp => are_near(lamp.spot, taken[0].spot)) == 1
 }
+
+test "her own lamps count toward the 20 that stop more from coming, and leave a later gallery dark" {
+  set_time_limit(4m)
+  var world = World(:old_gallery)
+  expect world.lamps.all.size == 5
+  for x in 70..=385 by 35 { world.apply(:toggle_lamp(vec2(F32(x), 150))) }
+  expect world.lamps.all.size == 15
+  run_to(edit world, 100_002)
+  expect world.lamps.all.size == 20 and world.lamps.all.all(lamp => lamp.spot.y < 300)
+}
+
+test "two lamps can stand in one place, and a tap takes only one of them" {
+  var world = World(:old_gallery)
+  for _ in 0..2 { world.apply(:toggle_lamp(vec2(280, 160))) }
+  place = copy world.lamps.all[5].spot
+  expect world.lamps.all.size == 7 and world.lamps.all[6].spot == place
+  world.apply(:toggle_lamp(vec2(280.5, 182.5)))
+  expect world.lamps.all.size == 6 and world.lamps.all.count(lamp => lamp.spot == place) == 1
+}

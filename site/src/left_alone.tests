@@ -1,8 +1,10 @@
 // What each start comes to if the guide does nothing.
 import ./grid { Spot }
 import ./hillside { Start }
+import ./known
 import ./remarks { Remark }
 import ./scenes { cells_in }
+import ./tally { Tally }
 import ./world { World }
 import ./worlds { counted_stone, run_and_check, run_to }
 
@@ -30,4 +32,33 @@ test "left alone, either start is within 2% of an older page's stone out, and 10
   run_to(edit world, 100_002)
   expect (world.hill.carried_out - carried_out).abs() <= carried_out / 50
   expect (world.hill.dripstone - dripstone).abs() <= dripstone / 10
+}
+
+test "left alone to year 100,002, the old gallery has just these figures, dripstone and lamps" {
+  set_time_limit(4m)
+  var world = World(:old_gallery)
+  run_to(edit world, 100_002)
+  expect Tally.of(world.hill) == Tally {
+    solid: 837_849_229,
+    dissolved: 5_631_334,
+    carried_out: 673_930_088,
+    total: known.gallery_total,
+  }
+
+  expect world.hill.dripstone == 23_169_908 and world.lamps.all.size == 15
+  expect world.lamps.all.count(lamp => lamp.spot.y >= 300) == 5
+}
+
+test "left alone to year 100,002, solid rock has just these figures, dripstone and lamps" {
+  set_time_limit(4m)
+  var world = World(:bare)
+  run_to(edit world, 100_002)
+  expect Tally.of(world.hill) == Tally {
+    solid: 1_169_852_568,
+    dissolved: 11_240_672,
+    carried_out: 614_623_569,
+    total: known.rock_total,
+  }
+
+  expect world.hill.dripstone == 7_687_873 and world.lamps.all.size == 10
 }

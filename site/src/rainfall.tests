@@ -2,9 +2,11 @@
 import shading { vec2 }
 import ./hill { Woods }
 import ./hillside { Start }
+import ./known
 import ./land
+import ./tally { Tally }
 import ./world { Act, World, years_per_step }
-import ./worlds { run_to }
+import ./worlds { run_and_check, run_to }
 
 // These are in drops for each step.
 const heaviest_rain = 9
@@ -87,4 +89,31 @@ test "wherever one wall of clay stands, all the current sets out, and the rain h
     expect world.water.drops.size + heaviest_rain + inflow <= hill.most_drops
     expect new_drops_until(edit world, world.year + years_per_step).current == inflow
   }
+}
+
+test "two walls in a felled hill hold back 14,000 drops, and never more" {
+  set_time_limit(4m)
+  var world = World(:old_gallery), most = 0
+  for act in [wall_at(380), wall_at(500), :set_woods(:felled)] { world.apply(act) }
+  run_and_check(edit world, 48_993, now => { most = max(most, now.water.drops.size) })
+  expect most == 14_000
+
+  run_to(edit world, 49_000)
+  expect world.water.drops.size <= 14_000
+  expect Tally.of(world.hill) == Tally {
+    solid: 1_309_704_030,
+    dissolved: 50_727_844,
+    carried_out: 156_978_777,
+    total: known.gallery_total,
+  }
+}
+
+test "groundwater rises upstream of clay, and is lost only if that reaches the left edge" {
+  (left_end, current) = each((F32(100), 300), (F32(-20), 0))
+  var world = World(:bare)
+  for row in 224..=264 by 5 {
+    world.apply(:stroke(:clay, vec2(left_end, F32(row)), vec2(400, F32(row))))
+  }
+
+  expect new_drops_until(edit world, 100 * years_per_step).current == current
 }

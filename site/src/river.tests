@@ -1,7 +1,11 @@
 import math
 import ./brush { Brush }
 import ./cell
+import ./known
 import ./scenes { Scene, cells_in, open_water_reaches }
+import ./tally { Tally }
+import ./world { World }
+import ./worlds { run_to }
 
 fn flow(edit scene: Scene, steps: Int) {
   for _ in 0..steps {
@@ -30,6 +34,14 @@ test "a flooded crack draws the passage along it" {
 
   flow(edit scene, 3000)
   expect cells_in(scene.hill, 590, 280, 610, 305).any(here => here.is_open()) == is_cracked
+}
+
+test "a flooded crack that doesn't touch the current changes nothing" {
+  set_time_limit(4m)
+  var world = World(:bare)
+  world.apply(:stroke(:crack, vec2(60, 300), vec2(670, 300)))
+  run_to(edit world, 21_000)
+  expect Tally.of(world.hill) == known.rock_in_21_000
 }
 
 test "whichever way clay turns the current, it opens a passage all the way to the spring" {
