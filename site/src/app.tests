@@ -3,20 +3,21 @@ import test_tabs { BrowserTab, open_tab, wait }
 import ./draw/droplets { Droplet }
 import ./draw/woods { Tree }
 import ./drop { Drop }
-import ./land
 import ./grid { Spot }
 import ./hill { Hill }
+import ./land
 import ./pictures {
-  color, color_near, colors, dry_color, find_patch, go_to, open_bare, open_cave, open_paused, watch,
+  color, color_near, dry_color, find_patch, open_paused_and_draw, open_playing_and_draw, watch,
 }
 import ./scenes { cells_in }
+import ./tabs { go_to, open_paused }
 import ./world { World }
 
 with test_tabs
 
 test "the first picture has each material where the world has it" {
   set_time_limit(20m)
-  tab = open_cave()
+  tab = open_playing_and_draw()
   hill = World(:old_gallery).hill
 
   (sky, limestone, river) = (color(tab, 300, 10), dry_color(tab, 300, 90), color(tab, 700, 230))
@@ -34,7 +35,7 @@ test "the first picture has each material where the world has it" {
 
 test "trees and turf grow on the hilltop" {
   set_time_limit(20m)
-  tab = open_cave()
+  tab = open_playing_and_draw()
   tree = woods.plant().first_where(one => not one.is_conifer and 250 < one.foot.x < 450)
     else panic("no tree")
   crown = grid.spot_at(tree.foot - vec2(0, tree.height * 0.62))
@@ -59,7 +60,7 @@ fn shows_bark(tab: BrowserTab, tree: Tree) -> Bool {
 
 test "felling leaves a stump for each tree while she's paused, in the ice age too, until she plants" {
   set_time_limit(80m)
-  tab = open_bare()
+  tab = open_paused(:bare)
   trees = woods.plant()
   watch(tab, 0s)
   expect trees.all(tree => shows_crown(tab, tree))
@@ -81,7 +82,8 @@ test "felling leaves a stump for each tree while she's paused, in the ice age to
 
 test "fresh rain pours from a crack, and is blue" {
   set_time_limit(20m)
-  (tab, now) = open_paused()
+  tab = open_paused_and_draw(:old_gallery)
+  now = World(:old_gallery)
   crack = find_crack(now.hill, 130)
 
   // Only a few drops are on their way down, so this looks where the world has them.
@@ -101,7 +103,8 @@ fn is_in_mid_air(drop: Drop, hill: Hill) -> Bool {
 
 test "at year 5,000 a drip with 4,000 grains is gold, and the rain from a crack is still blue" {
   set_time_limit(20m)
-  var (tab, now) = open_paused()
+  tab = open_paused_and_draw(:old_gallery)
+  var now = World(:old_gallery)
   tab.click("Fast")
   wait(3s)
   tab.click("Pause")
@@ -129,7 +132,7 @@ test "at year 5,000 a drip with 4,000 grains is gold, and the rain from a crack 
 
 test "each lamp shines, and lights the wall behind it" {
   set_time_limit(20m)
-  tab = open_cave()
+  tab = open_playing_and_draw()
   lamps = World(:old_gallery).lamps.all
   expect lamps.size >= 3
   for lamp in lamps {
@@ -144,7 +147,8 @@ test "each lamp shines, and lights the wall behind it" {
 
 test "the guide in her red jacket, her visitors and the bats are where the world has them" {
   set_time_limit(20m)
-  (tab, now) = open_paused()
+  tab = open_paused_and_draw(:old_gallery)
+  now = World(:old_gallery)
   walkers = now.tour.walkers()
   (guide, visitor) =
     (color_near(tab, walkers[0].foot - vec2(0, 6)), color_near(tab, walkers[1].foot - vec2(0, 6)))
@@ -165,7 +169,7 @@ test "a browser without a GPU is told what's missing" {
 
 test "zooming in fills the top of the window with rock in place of sky" {
   set_time_limit(20m)
-  tab = open_cave()
+  tab = open_playing_and_draw()
   tab.click("Zoom in")
   watch(tab, 0s)
   expect dry_color(tab, 200, 4).r > dry_color(tab, 200, 4).b

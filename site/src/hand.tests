@@ -1,14 +1,14 @@
 import test_tabs { BrowserTab, css, wait }
 import ./dice { Dice }
-import ./pictures {
-  color, colors, drag, figures, handle_y, open_cave, open_undrawn, shows_clay, watch, year,
-}
+import ./pictures { color, colors, open_playing_and_draw, shows_clay, watch }
+import ./presses { drag, drag_water, pinch }
+import ./tabs { figures, handle_y, is_chosen, open_playing, year }
 
 with test_tabs
 
 test "the guide scratches a crack, lays clay and rubs some out" {
   set_time_limit(20m)
-  tab = open_cave()
+  tab = open_playing_and_draw()
   tab.click("Pause")
   expect colors(tab, 55, 66, 290).all(seen => seen.g > 40)
   drag(tab, (60.0, 260.0), (60.0, 320.0))
@@ -25,12 +25,9 @@ test "the guide scratches a crack, lays clay and rubs some out" {
 
 test "dragging the water level down drains the valley" {
   set_time_limit(20m)
-  tab = open_cave()
+  tab = open_playing_and_draw()
   wet = color(tab, 690, 235)
-  tab.hover("Water level")
-  tab.pointer_down()
-  tab.point_at(css("canvas"), 680.0, 280.0)
-  tab.pointer_up()
+  drag_water(tab, [(680.0, 280.0)])
   watch(tab, 0s)
   expect tab.attribute("Water level", "aria-valuenow") == "65"
   expect wet.b - wet.r > color(tab, 690, 235).b - color(tab, 690, 235).r + 40
@@ -38,7 +35,7 @@ test "dragging the water level down drains the valley" {
 
 test "a cloud hangs over the hill for as long as it's held" {
   set_time_limit(20m)
-  tab = open_cave()
+  tab = open_playing_and_draw()
   clear = color(tab, 520, 44)
   tab.click("Rain")
   tab.point_at(css("canvas"), 520.0, 120.0)
@@ -50,19 +47,9 @@ test "a cloud hangs over the hill for as long as it's held" {
   expect color(tab, 520, 44).r > clear.r - 25
 }
 
-// Two fingers start 40 pixels either side of a point, and end `scale` times as far from it.
-fn pinch(tab: BrowserTab, x: F64, y: F64, scale: F64) {
-  tab.finger_down(css("canvas"), x - 40.0, y, finger: 1)
-  tab.finger_down(css("canvas"), x + 40.0, y, finger: 2)
-  tab.finger_move(css("canvas"), x - 40.0 * scale, y, finger: 1)
-  tab.finger_move(css("canvas"), x + 40.0 * scale, y, finger: 2)
-  tab.finger_up(finger: 1)
-  tab.finger_up(finger: 2)
-}
-
 test "a pinch zooms about the fingers, and no further out than the whole hill" {
   set_time_limit(20m)
-  tab = open_undrawn()
+  tab = open_playing()
   expect handle_y(tab) == 204
   pinch(tab, 300.0, 150.0, 2.0)
   expect handle_y(tab) == 150 + 54 * 2
@@ -72,7 +59,7 @@ test "a pinch zooms about the fingers, and no further out than the whole hill" {
 
 test "scrolling zooms about the pointer, and at most eight times" {
   set_time_limit(20m)
-  tab = open_undrawn()
+  tab = open_playing()
   tab.scroll_by(css("canvas"), 0.0, -300.0)
   expect handle_y(tab) > 204
   tab.scroll_by(css("canvas"), 0.0, 300.0)
@@ -83,7 +70,7 @@ test "scrolling zooms about the pointer, and at most eight times" {
 
 test "a drag moves the view only with the Look tool, and only as far as the hill's edge" {
   set_time_limit(20m)
-  tab = open_undrawn()
+  tab = open_playing()
   tab.click("Zoom in")
   drag(tab, (300.0, 150.0), (300.0, 200.0))
   expect handle_y(tab) == 208
@@ -99,12 +86,9 @@ test "a drag moves the view only with the Look tool, and only as far as the hill
 
 test "the water level follows the pointer while zoomed in, until it's let go" {
   set_time_limit(20m)
-  tab = open_undrawn()
+  tab = open_playing()
   pinch(tab, 300.0, 150.0, 2.0)
-  tab.hover("Water level")
-  tab.pointer_down()
-  tab.point_at(css("canvas"), 600.0, 310.0)
-  tab.pointer_up()
+  drag_water(tab, [(600.0, 310.0)])
   tab.point_at("Water level", 20.0, 2.0)
   wait(500ms)
 
@@ -114,7 +98,7 @@ test "the water level follows the pointer while zoomed in, until it's let go" {
 
 test "taking hold of the water's handle by its edge doesn't move the level" {
   set_time_limit(20m)
-  tab = open_undrawn()
+  tab = open_playing()
   tab.point_at("Water level", 20.0, 2.0)
   tab.pointer_down()
   tab.point_at("Water level", 21.0, 2.0)
@@ -124,7 +108,7 @@ test "taking hold of the water's handle by its edge doesn't move the level" {
 
 test "wherever the water's handle is held, it moves as far as the pointer does" {
   set_time_limit(20m)
-  tab = open_undrawn()
+  tab = open_playing()
   tab.click("Pause")
   var dice = Dice(1)
   for pixels_to_a_row in [1, 2] {
@@ -145,7 +129,7 @@ test "wherever the water's handle is held, it moves as far as the pointer does" 
 
 test "a stroke lands under the pointer after a pinch and a drag, which leave no marks" {
   set_time_limit(20m)
-  tab = open_cave()
+  tab = open_playing_and_draw()
   tab.click("Pause")
   tab.click("Clay")
   pinch(tab, 200.0, 320.0, 2.0)
@@ -171,7 +155,7 @@ fn is_handle_in_the_clear(tab: BrowserTab, height: Int) -> Bool {
 
 test "zoomed in on the roof or the floor, the water's handle waits at the nearest edge, and works" {
   set_time_limit(20m)
-  tab = open_undrawn()
+  tab = open_playing()
   tab.click("Pause")
   for (width, height) in [(720, 400), (390, 800), (900, 600)] {
     tab.resize(width, height)
@@ -185,14 +169,7 @@ test "zoomed in on the roof or the floor, the water's handle waits at the neares
       expect (handle_y(tab) > height / 2) == is_water_below
 
       before = tab.attribute("Water level", "aria-valuenow")?.to_int() else panic("no level")
-      tab.hover("Water level")
-      tab.pointer_down()
-      tab.point_at(
-        css("canvas"),
-        x,
-        F64(handle_y(tab)) + (if is_water_below { -30.0 } else { 30.0 }),
-      )
-      tab.pointer_up()
+      drag_water(tab, [(x, F64(handle_y(tab)) + (if is_water_below { -30.0 } else { 30.0 }))])
       wait(200ms)
       after = tab.attribute("Water level", "aria-valuenow")?.to_int() else panic("no level")
       expect 2 <= (if is_water_below { after - before } else { before - after }) <= 7
@@ -202,17 +179,14 @@ test "zoomed in on the roof or the floor, the water's handle waits at the neares
 
 test "Undo takes back a whole stroke, and then a whole drag of the water, and leaves her paused" {
   set_time_limit(20m)
-  tab = open_undrawn()
+  tab = open_playing()
   wait(1s)
   tab.click("Pause")
   wait(200ms)
   before = (year(tab), figures(tab))
   expect tab.is_disabled("Undo")
 
-  tab.hover("Water level")
-  tab.pointer_down()
-  for y in [180.0, 150.0, 120.0] { tab.point_at(css("canvas"), 680.0, y) }
-  tab.pointer_up()
+  drag_water(tab, [(680.0, 180.0), (680.0, 150.0), (680.0, 120.0)])
   tab.click("Play")
   tab.point_at(css("canvas"), 300.0, 100.0)
   tab.pointer_down()
@@ -227,7 +201,7 @@ test "Undo takes back a whole stroke, and then a whole drag of the water, and le
   tab.point_at(css("canvas"), 300.0, 300.0)
   tab.pointer_up()
   wait(200ms)
-  expect handle_y(tab) == 120 and tab.attribute("Pause", "aria-pressed") == "true"
+  expect handle_y(tab) == 120 and is_chosen(tab, "Pause")
 
   tab.click("Undo")
   wait(1s)
@@ -236,7 +210,7 @@ test "Undo takes back a whole stroke, and then a whole drag of the water, and le
 
 test "a pinch with the rain in hand is no deed, but a finger that stays brings a cloudburst" {
   set_time_limit(20m)
-  tab = open_undrawn()
+  tab = open_playing()
   tab.click("Rain")
   pinch(tab, 300.0, 150.0, 2.0)
   wait(500ms)

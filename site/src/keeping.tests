@@ -3,10 +3,11 @@ import test_tabs { BrowserTab, css, open_blank_tab, role, wait }
 import ./camera { Camera }
 import ./grid { Spot }
 import ./known
-import ./pictures { arrive, drag, figures, go_to, handle_y, marks, open_undrawn, year }
 import ./plain { are_alike, cave_in }
 import ./player { Order, Player }
+import ./presses { drag, drag_water }
 import ./story { Entry }
+import ./tabs { arrive, figures, go_to, handle_y, marks, open_playing, start_again, year }
 import ./tally { Tally }
 import ./world { Act, World, years_per_step }
 
@@ -145,16 +146,10 @@ fn kept_by(tab: BrowserTab) -> Story {
   story_from(tab.stored(:local, key) else "") else panic("no story is kept")
 }
 
-fn start_with(tab: BrowserTab, label: Str) {
-  tab.click("Start again")
-  tab.click("Start with {label}")
-  wait(200ms)
-}
-
 // She lays the clay and moves the cloud while time runs.
 fn do_four_deeds(tab: BrowserTab) {
   tab.click("Pause")
-  start_with(tab, "solid rock")
+  start_again(tab, :bare)
   drag(tab, (200.0, 75.0), (200.0, 230.0))
   for (tool, from, y) in [("Clay", 700, 120.3), ("Rain", 1400, 150.0)] {
     tab.click(tool)
@@ -167,10 +162,7 @@ fn do_four_deeds(tab: BrowserTab) {
   }
 
   go_to(tab, 2800)
-  tab.hover("Water level")
-  tab.pointer_down()
-  tab.point_at(css("canvas"), 680.0, 300.0)
-  tab.pointer_up()
+  drag_water(tab, [(680.0, 300.0)])
   tab.click("Fast")
   wait(1s)
   tab.click("Pause")
@@ -179,7 +171,7 @@ fn do_four_deeds(tab: BrowserTab) {
 
 test "a reload plays her story from year 0, and it makes the same cave" with test_tabs {
   set_time_limit(20m)
-  tab = open_undrawn()
+  tab = open_playing()
   expect tab.stored(:local, key) is none
   do_four_deeds(tab)
   (last_year, last_figures) = (tab.value("Timeline").to_int() else 0, figures(tab))
@@ -192,7 +184,7 @@ test "a reload plays her story from year 0, and it makes the same cave" with tes
   go_to(tab, last_year)
   expect figures(tab) == last_figures and handle_y(tab) == 300
 
-  start_with(tab, "an old gallery")
+  start_again(tab, :old_gallery)
   expect marks(tab) == 0 and kept_by(tab) == Story { start: :old_gallery }
   tab.click("Undo")
   arrive(tab)
@@ -210,7 +202,7 @@ test "a reload plays her story from year 0, and it makes the same cave" with tes
 test "the page says when it can't keep the story, plays on, and keeps it once it can"
     with test_tabs {
   set_time_limit(20m)
-  tab = open_undrawn()
+  tab = open_playing()
   tab.set_storage_full(true)
   tab.press("down")
   wait(200ms)
@@ -234,13 +226,13 @@ test "the page says when it can't keep the story, plays on, and keeps it once it
 test "of two tabs, the last to change its story is kept, and neither disturbs the other"
     with test_tabs {
   set_time_limit(20m)
-  (first, second) = (open_undrawn(), open_undrawn())
+  (first, second) = (open_playing(), open_playing())
   for tab in [first, second] { tab.press("p") }
   first.press("down")
   wait(200ms)
   expect kept_by(second).marks().size == 1 and marks(second) == 0 and handle_y(second) == 204
 
-  start_with(second, "solid rock")
+  start_again(second, :bare)
   first.press("home")
   first.press("p")
   wait(2s)
@@ -253,7 +245,7 @@ test "a felling under a cloud is kept if she reloads or goes to another tab just
     with test_tabs {
   set_time_limit(20m)
   (pause, does_reload) = each((2s, true), (2400ms, true), (2700ms, false))
-  var tab = open_undrawn()
+  var tab = open_playing()
   for name in ["4", "e"] { tab.press(name) }
   wait(pause)
   tab.press("t")
@@ -262,7 +254,7 @@ test "a felling under a cloud is kept if she reloads or goes to another tab just
     tab.reload()
   } else {
     tab.hide()
-    tab = open_undrawn()
+    tab = open_playing()
   }
 
   wait(200ms)
@@ -276,7 +268,7 @@ test "a felling under a cloud is kept if she reloads or goes to another tab just
 
 test "a bed of clay is kept whole if she reloads without letting go" with test_tabs {
   set_time_limit(20m)
-  tab = open_undrawn()
+  tab = open_playing()
   tab.click("Clay")
   tab.point_at(css("canvas"), 250.0, 100.0)
   tab.pointer_down()
@@ -305,7 +297,7 @@ test "however she leaves, all that she has done is kept, even what no frame has 
     (Leaving.hide, true),
     (Leaving.reload, false),
   )
-  (tab, witness) = (open_undrawn(), open_blank_tab())
+  (tab, witness) = (open_playing(), open_blank_tab())
   witness.visit("/")
   for name in ["4", "e"] { tab.press(name) }
   wait(1200ms)

@@ -1,9 +1,10 @@
 import test_tabs { BrowserTab, css, wait }
 import ./grid
-import ./pictures {
-  color, colors, drag, figures, handle_y, open_paused, open_undrawn, shows_clay, watch,
-}
+import ./pictures { color, colors, open_paused_and_draw, shows_clay, watch }
+import ./presses { drag }
+import ./tabs { figures, handle_y, open_playing, start_again }
 import ./tally { Tally }
+import ./world { World }
 
 with test_tabs
 
@@ -14,9 +15,7 @@ fn press_often(tab: BrowserTab, key: Str, times: Int) {
 // The world is the same each time, so the figures differ only if the guide does something else.
 fn figures_after(tab: BrowserTab, meddle: fn()) -> Tally {
   tab.click("Pause")
-  tab.click("Start again")
-  tab.click("Start with solid rock")
-  wait(200ms)
+  start_again(tab, :bare)
   meddle()
   tab.press("p")
   wait(1s)
@@ -25,7 +24,7 @@ fn figures_after(tab: BrowserTab, meddle: fn()) -> Tally {
 
 test "the keys scratch the same crack as the pointer does" {
   set_time_limit(20m)
-  tab = open_undrawn()
+  tab = open_playing()
   by_pointer = figures_after(tab, () => drag(tab, (360.0, 70.0), (360.0, 80.0)))
   by_keys = figures_after(tab, () => {
     press_often(tab, "w", 13)
@@ -59,7 +58,8 @@ fn Typist.tap(edit self, x: Int, y: Int) {
 
 test "every tool works by the keys alone" {
   set_time_limit(80m)
-  (tab, now) = open_paused()
+  tab = open_paused_and_draw(:old_gallery)
+  now = World(:old_gallery)
   var guide = Typist { tab }
   for tool in Tool.all {
     tab.press(tool.keys)
@@ -102,7 +102,7 @@ test "every tool works by the keys alone" {
 
 test "the crosshair shows once a key moves it, and pushes the view along at the window's edge" {
   set_time_limit(20m)
-  tab = open_undrawn()
+  tab = open_playing()
   tab.press("p")
   tab.press_in("Zoom in", "enter")
   expect not tab.is_visible(css(".crosshair"))
@@ -117,7 +117,7 @@ test "the crosshair shows once a key moves it, and pushes the view along at the 
 
 test "plus looks closer, and minus stands back" {
   set_time_limit(20m)
-  tab = open_undrawn()
+  tab = open_playing()
   tab.press("+")
   expect handle_y(tab) == 208
   tab.press("-")

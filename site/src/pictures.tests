@@ -1,49 +1,12 @@
-// Helpers for the tests that look at the page.
+// Helpers that draw the page's picture and read its colors.
 import shading { Vec2 }
-import test_tabs { BrowserTab, TestColor, css, open_blank_tab, role, wait }
+import test_tabs { BrowserTab, TestColor, css, wait }
 import ./cell { Cell }
 import ./grid { Spot }
 import ./hill { Hill }
+import ./hillside { Start }
 import ./scenes { cells_in }
-import ./tally { Tally }
-import ./world { World }
-
-// The window is the size of the grid, so a pixel is a cell.
-pub fn open_undrawn() -> BrowserTab {
-  tab = open_blank_tab()
-  tab.add_gpu()
-  tab.resize(grid.width, grid.height)
-  tab.set_frame_rate(10)
-  tab.set_gpu_drawing(false)
-  tab.visit("/")
-  tab
-}
-
-pub fn open_cave() -> BrowserTab {
-  tab = open_undrawn()
-  watch(tab, 200ms)
-  tab
-}
-
-// The page, stopped before its first step, and a world that's the same as the page's.
-pub fn open_paused() -> (BrowserTab, World) {
-  tab = open_cave()
-  tab.click("Pause")
-  tab.click("Start again")
-  tab.click("Start with an old gallery")
-  watch(tab, 0s)
-  (tab, World(:old_gallery))
-}
-
-// Solid rock, paused at year 0.
-pub fn open_bare() -> BrowserTab {
-  tab = open_undrawn()
-  tab.click("Pause")
-  tab.click("Start again")
-  tab.click("Start with solid rock")
-  wait(200ms)
-  tab
-}
+import ./tabs { open_playing, start_again }
 
 // Drawing in software is slow, so only the last two frames are drawn.
 pub fn watch(tab: BrowserTab, time: Duration) {
@@ -51,6 +14,23 @@ pub fn watch(tab: BrowserTab, time: Duration) {
   tab.set_gpu_drawing(true)
   wait(200ms)
   tab.set_gpu_drawing(false)
+}
+
+// As `open_playing`, but there's a picture to read.
+pub fn open_playing_and_draw() -> BrowserTab {
+  tab = open_playing()
+  watch(tab, 200ms)
+  tab
+}
+
+// As `open_paused`, but there's a picture to read, which is drawn over one of the page as it
+// played.
+pub fn open_paused_and_draw(start: Start) -> BrowserTab {
+  tab = open_playing_and_draw()
+  tab.click("Pause")
+  start_again(tab, start)
+  watch(tab, 0s)
+  tab
 }
 
 pub fn color(tab: BrowserTab, x: Int, y: Int) -> TestColor {
@@ -85,47 +65,7 @@ pub fn find_patch(hill: Hill, is_wanted: fn(Cell) -> Bool) -> Spot {
   panic("the hill has no such patch")
 }
 
-pub fn drag(tab: BrowserTab, from: (F64, F64), to: (F64, F64)) {
-  tab.point_at(css("canvas"), from.0, from.1)
-  tab.pointer_down()
-  tab.point_at(css("canvas"), to.0, to.1)
-  tab.pointer_up()
-}
-
-// How far down the window the water's handle is, which shows where the view is without a picture.
-pub fn handle_y(tab: BrowserTab) -> Int {
-  box = tab.bounding_box("Water level")
-  (box.y + box.height / 2.0).round().to_int_clamped()
-}
-
 pub fn shows_clay(tab: BrowserTab, x: Int, y: Int) -> Bool {
   seen = color(tab, x, y)
   seen.r > seen.b + 30
 }
-
-pub fn figures(tab: BrowserTab) -> Tally {
-  shown = tab.texts(css(".tally dd")).filter_map(text => text.replace(",", "").to_int())
-  [solid, dissolved, carried_out, total] = shown else panic("four figures should show")
-  Tally { solid, dissolved, carried_out, total }
-}
-
-pub fn year(tab: BrowserTab) -> Int {
-  tab.texts(role(:timer))[0].replace("Year ", "").replace(",", "").to_int()
-    else panic("no year shows")
-}
-
-// A journey is over once the year stands still.
-pub fn arrive(tab: BrowserTab) {
-  loop {
-    before = figures(tab)
-    wait(300ms)
-    if figures(tab) == before { return }
-  }
-}
-
-pub fn go_to(tab: BrowserTab, chosen: Int) {
-  tab.type("Timeline", "{chosen}")
-  arrive(tab)
-}
-
-pub fn marks(tab: BrowserTab) -> Int { tab.count(css(".timeline .mark")) }

@@ -1,6 +1,7 @@
 import test_tabs { css, wait }
-import ./pictures { color, figures, open_cave, watch, year }
+import ./pictures { color, open_playing_and_draw, watch }
 import ./remarks { Remark }
+import ./tabs { figures, is_chosen, start_again, year }
 import ./tally { Tally }
 import ./tools { Tool }
 import ./world { World }
@@ -9,7 +10,7 @@ with test_tabs
 
 test "the figures add up to the stone that the hill began with" {
   set_time_limit(20m)
-  tab = open_cave()
+  tab = open_playing_and_draw()
   wait(1s)
   expect tab.texts(css(".tally dt"))
     == ["Solid stone", "Dissolved", "Out at the spring", "Grains in all"]
@@ -19,16 +20,14 @@ test "the figures add up to the stone that the hill began with" {
   expect tab.is_visible(Remark.rain.words)
 
   tab.click("Pause")
-  tab.click("Start again")
-  tab.click("Start with solid rock")
-  wait(200ms)
+  start_again(tab, :bare)
   expect year(tab) == 0
   expect figures(tab) == Tally { solid: World(:bare).hill.total, total: World(:bare).hill.total }
 }
 
 test "the keys set the pace, the water level and the tool" {
   set_time_limit(20m)
-  tab = open_cave()
+  tab = open_playing_and_draw()
   for (key, years_a_second) in [("p", 0), ("p", 420), ("f", 1680)] {
     tab.press(key)
     before = year(tab)
@@ -42,12 +41,12 @@ test "the keys set the pace, the water level and the tool" {
   expect tab.attribute("Water level", "aria-valuenow") == "133"
   tab.press("2")
   tab.resize(720, 600)
-  expect tab.attribute("Clay", "aria-pressed") == "true" and tab.is_visible(Tool.clay.hint)
+  expect is_chosen(tab, "Clay") and tab.is_visible(Tool.clay.hint)
 }
 
 test "the cave is drawn again, no younger, after the GPU is lost" {
   set_time_limit(20m)
-  tab = open_cave()
+  tab = open_playing_and_draw()
   wait(2s)
   tab.click("Pause")
   (then, rock) = (year(tab), color(tab, 60, 300))

@@ -3,8 +3,9 @@ import test_tabs { css }
 import ./draw/figures
 import ./grid { Spot }
 import ./land
-import ./pictures { color, color_near, open_paused, watch }
+import ./pictures { color, color_near, open_paused_and_draw, watch }
 import ./scenes { cells_in }
+import ./tabs
 import ./world { World }
 import ./worlds { run_to }
 
@@ -24,7 +25,8 @@ fn new_growth(before: World, after: World) -> List<Spot> {
 // The world is the same wherever it runs, so a copy that's stepped here says where to look.
 test "by the ice age, the picture has banded new dripstone, a flooded gallery, snow and mammoths" {
   set_time_limit(20m)
-  (tab, at_first) = open_paused()
+  tab = open_paused_and_draw(:old_gallery)
+  at_first = World(:old_gallery)
   var later = copy at_first
   run_to(edit later, 53_000)
   grown = new_growth(at_first, later)
@@ -49,7 +51,8 @@ test "by the ice age, the picture has banded new dripstone, a flooded gallery, s
 
 test "the pointer is a torch, and a tap with the lamp takes one away until she starts again" {
   set_time_limit(20m)
-  (tab, now) = open_paused()
+  tab = open_paused_and_draw(:old_gallery)
+  now = World(:old_gallery)
   flame = now.lamps.all[0].flame()
   tab.click("Lamp")
   tab.point_at(css("canvas"), flame.x, flame.y)
@@ -59,8 +62,7 @@ test "the pointer is a torch, and a tap with the lamp takes one away until she s
   watch(tab, 0s)
   expect color_near(tab, flame).g < 200 and color(tab, 330, 165).g > 240
 
-  tab.click("Start again")
-  tab.click("Start with an old gallery")
+  tabs.start_again(tab, :old_gallery)
   watch(tab, 0s)
   expect now.lamps.all.all(lamp => color_near(tab, lamp.flame()).g > 240)
 }

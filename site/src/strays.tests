@@ -1,6 +1,7 @@
 // A press that isn't meant as a deed mustn't be one, since a deed drops all the later ones.
 import test_tabs { BrowserTab, becomes_true, css, wait }
-import ./pictures { arrive, drag, go_to, handle_y, marks, open_undrawn }
+import ./presses { click_at, drag, middle_of, tap_at }
+import ./tabs { arrive, go_to, handle_y, marks, open_playing }
 
 with test_tabs
 
@@ -11,7 +12,7 @@ fn at_cell(x: Int, y: Int) -> (F64, F64) { (F64(x) * pixels_to_a_cell, F64(y) * 
 
 // The page as it opens for the next tour, with two deeds still to come, and paused.
 fn open_tour() -> BrowserTab {
-  tab = open_undrawn()
+  tab = open_playing()
   tab.resize(1366, 650)
   go_to(tab, 3000)
   tab.press("t")
@@ -23,19 +24,6 @@ fn open_tour() -> BrowserTab {
   tab.press("home")
   arrive(tab)
   tab
-}
-
-// It presses whatever is there, as she would. The page's main element is under all of it.
-fn click_at(tab: BrowserTab, pixel: (F64, F64)) {
-  tab.point_at(css("main"), pixel.0, pixel.1)
-  tab.pointer_down()
-  wait(300ms)
-  tab.pointer_up()
-}
-
-fn middle_of(tab: BrowserTab, target: Str) -> (F64, F64) {
-  box = tab.bounding_box(target)
-  (box.x + box.width / 2.0, box.y + box.height / 2.0)
 }
 
 fn is_untouched(tab: BrowserTab) -> Bool {
@@ -101,12 +89,6 @@ test "a click on the page's words is no deed, and nor is a stroke that marks not
   expect is_untouched(tab)
 }
 
-fn tap_at(tab: BrowserTab, pixel: (F64, F64)) {
-  tab.finger_down(css("main"), pixel.0, pixel.1)
-  wait(300ms)
-  tab.finger_up()
-}
-
 // All that a press could change, apart from the list.
 fn state_of(tab: BrowserTab) -> List<Text> {
   wait(200ms)
@@ -153,7 +135,7 @@ test "with any tool, a press on any corner of the page's panels is no deed" {
 
 test "Escape and Tab close the list of keys too, and then Down lowers the water again" {
   set_time_limit(20m)
-  tab = open_undrawn()
+  tab = open_playing()
   tab.resize(1366, 650)
   for key in ["escape", "tab"] {
     tab.press_in("Keys", "enter")

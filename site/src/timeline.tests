@@ -1,12 +1,10 @@
 import test_tabs { BrowserTab, css, role, wait }
 import ./known
-import ./pictures {
-  color, colors, drag, figures, go_to, handle_y, marks, open_undrawn, watch, year,
-}
+import ./pictures { color, colors, watch }
+import ./presses { drag }
+import ./tabs { figures, go_to, handle_y, is_chosen, marks, open_playing, year }
 
 with test_tabs
-
-fn is_paused(tab: BrowserTab) -> Bool { tab.attribute("Pause", "aria-pressed") == "true" }
 
 // Rows through the trails of the seepage and the current, and through the third gallery.
 fn glance(tab: BrowserTab) -> List<Int> {
@@ -15,7 +13,7 @@ fn glance(tab: BrowserTab) -> List<Int> {
 
 test "she goes from year 70,000 to 21,000 and back in two seconds each, and sees no trace of it" {
   set_time_limit(20m)
-  tab = open_undrawn()
+  tab = open_playing()
   go_to(tab, 21_000)
   watch(tab, 0s)
   first = glance(tab)
@@ -26,7 +24,7 @@ test "she goes from year 70,000 to 21,000 and back in two seconds each, and sees
 
   tab.type("Timeline", "21000")
   watch(tab, 1800ms)
-  expect is_paused(tab) and year(tab) == 21_000 and handle_y(tab) == 204
+  expect is_chosen(tab, "Pause") and year(tab) == 21_000 and handle_y(tab) == 204
   expect figures(tab) == known.gallery_in_21_000
   for k, seen in glance(tab) { expect (seen - first[k]).abs() <= 6 }
 
@@ -42,17 +40,17 @@ test "she goes from year 70,000 to 21,000 and back in two seconds each, and sees
 
 test "Left, Right and Home move through the years, and leave her view and her tool alone" {
   set_time_limit(20m)
-  tab = open_undrawn()
+  tab = open_playing()
   tab.press("+")
   tab.press("2")
   go_to(tab, 21_000)
   for (key, shown) in [("left", "20,000"), ("right", "21,000"), ("home", "0"), ("left", "0")] {
     tab.press(key)
     wait(2s)
-    expect tab.texts(role(:timer)) == ["Year {shown}"] and is_paused(tab)
+    expect tab.texts(role(:timer)) == ["Year {shown}"] and is_chosen(tab, "Pause")
   }
 
-  expect handle_y(tab) == 208 and tab.attribute("Clay", "aria-pressed") == "true"
+  expect handle_y(tab) == 208 and is_chosen(tab, "Clay")
   tab.resize(1280, 800)
   tab.click("Keys")
   for label in ["Back 1,000 years", "On 1,000 years", "Go to year 0", "Undo"] {
@@ -62,7 +60,7 @@ test "Left, Right and Home move through the years, and leave her view and her to
 
 test "ten presses of Down in a second make one mark, and one Ctrl+Z takes them all back" {
   set_time_limit(20m)
-  tab = open_undrawn()
+  tab = open_playing()
   for _ in 0..10 {
     tab.press("down")
     wait(100ms)
@@ -82,7 +80,7 @@ test "ten presses of Down in a second make one mark, and one Ctrl+Z takes them a
 
 test "the page counts the years to one that it hasn't shown, and takes no deed on the way" {
   set_time_limit(20m)
-  tab = open_undrawn()
+  tab = open_playing()
   tab.type("Timeline", "90000")
   wait(500ms)
   sooner = year(tab)
@@ -100,14 +98,14 @@ test "the page counts the years to one that it hasn't shown, and takes no deed o
 
 test "on a phone, a finger drags the timeline and reaches Undo, and a mark is at its deed's year" {
   set_time_limit(20m)
-  tab = open_undrawn()
+  tab = open_playing()
   tab.resize(390, 800)
   bar = tab.bounding_box("Timeline")
   tab.finger_down("Timeline", bar.width * 0.3, 10.0)
   tab.finger_move("Timeline", bar.width * 0.055, 60.0)
   tab.finger_up()
   wait(3s)
-  expect 5400 <= year(tab) <= 5500 and is_paused(tab) and bar.height >= 24.0
+  expect 5400 <= year(tab) <= 5500 and is_chosen(tab, "Pause") and bar.height >= 24.0
 
   tab.finger_down(css("canvas"), 200.0, 400.0)
   tab.finger_up()
@@ -124,7 +122,7 @@ test "on a phone, a finger drags the timeline and reaches Undo, and a mark is at
 
 test "the keys that move about the Start again menu do no deed, and go to no other year" {
   set_time_limit(20m)
-  tab = open_undrawn()
+  tab = open_playing()
   go_to(tab, 700)
   tab.press_in("Start again", "enter")
   for key in ["down", "up", "home", "escape"] { tab.press(key) }

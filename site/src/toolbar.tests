@@ -1,10 +1,8 @@
 import test_tabs { BrowserTab, css, wait }
-import ./pictures { arrive, figures, go_to, marks, open_bare, open_undrawn, year }
 import ./remarks { Remark }
+import ./tabs { arrive, figures, go_to, is_chosen, marks, open_paused, open_playing, year }
 
 with test_tabs
-
-fn is_chosen(tab: BrowserTab, label: Str) -> Bool { tab.attribute(label, "aria-pressed") == "true" }
 
 fn shows_woods_down(tab: BrowserTab) -> Bool {
   are_down = tab.is_visible("Plant the woods")
@@ -20,7 +18,7 @@ fn click_and_see(tab: BrowserTab, label: Str) {
 
 test "the button fells and plants, reads as the woods are in her year, and its deeds are kept" {
   set_time_limit(20m)
-  tab = open_bare()
+  tab = open_paused(:bare)
   expect not shows_woods_down(tab)
   click_and_see(tab, "Fell the woods")
   expect shows_woods_down(tab) and marks(tab) == 1 and year(tab) == 0 and is_chosen(tab, "Pause")
@@ -42,7 +40,7 @@ test "the button fells and plants, reads as the woods are in her year, and its d
 
 test "T fells once however long it's held, and plants at once when it's pressed again" {
   set_time_limit(20m)
-  tab = open_bare()
+  tab = open_paused(:bare)
   tab.click("Clay")
   tab.key_down("t")
   for _ in 0..20 {
@@ -68,7 +66,7 @@ test "T fells once however long it's held, and plants at once when it's pressed 
 
 test "one finger fells the woods while another holds a cloud, which goes on" {
   set_time_limit(20m)
-  tab = open_undrawn()
+  tab = open_playing()
   tab.click("Rain")
   tab.finger_down(css("canvas"), 300.0, 150.0)
   wait(500ms)
@@ -90,7 +88,7 @@ test "one finger fells the woods while another holds a cloud, which goes on" {
 
 test "a finger reaches the button whichever way it reads, and it covers and shifts no other control" {
   set_time_limit(20m)
-  tab = open_bare()
+  tab = open_paused(:bare)
   for (width, height) in [(390, 800), (320, 600), (701, 400), (861, 600), (1101, 700)] {
     tab.resize(width, height)
     panels = tab.bounding_boxes(css(".toolbar > div"))
