@@ -1,7 +1,7 @@
 // A press that isn't meant as a deed mustn't be one, since a deed drops all the later ones.
 import test_tabs { BrowserTab, becomes_true, css, wait }
 import ./presses { click_at, drag, middle_of, tap_at }
-import ./tabs { arrive, go_to, handle_y, marks, open_playing }
+import ./tabs { arrive, go_to, handle_y, is_chosen, marks, open_paused, open_playing }
 
 with test_tabs
 
@@ -146,5 +146,29 @@ test "Escape and Tab close the list of keys too, and then Down lowers the water 
 
   tab.press("down")
   wait(200ms)
+  expect marks(tab) == 1
+}
+
+test "the other keys work while the list is open, and a held P flips the pace and is no deed" {
+  set_time_limit(20m)
+  tab = open_paused(:old_gallery)
+  tab.resize(1366, 650)
+  tab.click("Keys")
+  for key in ["t", "2"] { tab.press(key) }
+  wait(200ms)
+  expect is_list_open(tab) and tab.is_visible("Plant the woods")
+  expect marks(tab) == 1 and is_chosen(tab, "Clay")
+
+  tab.press("escape")
+  tab.key_down("p")
+  wait(200ms)
+  expect is_chosen(tab, "Play")
+  for pace in ["Pause", "Play"] {
+    tab.key_repeat("p")
+    wait(200ms)
+    expect is_chosen(tab, pace)
+  }
+
+  tab.key_up("p")
   expect marks(tab) == 1
 }
