@@ -100,7 +100,10 @@ pub fn spill(edit drop: Drop, edit hill: Hill, drainage: Drainage, edit dice: Di
   if hill.is_in_river(drop.spot) { return drop.enter(hill, drop.spot) }
 
   (ahead, is_flooded) = (drop.spot.beside(1), hill.is_flooded(drop.spot))
-  if is_flooded and drop.current is not none {
+
+  // A dammed current hollows out its way round. Unlike a swimming drop, this one follows the clay
+  // and isn't making for the present level's current, so it doesn't matter which one it joined.
+  if is_flooded and drop.has_joined_any_current() {
     erosion.widen_gallery(drop, edit hill, edit dice, 1)
   }
 

@@ -2,6 +2,7 @@
 // and every drop rolls several times in each step.
 import math { tau }
 import shading { Vec2, mix }
+import ./grid { Side }
 
 pub type Dice { state: u32 }
 
@@ -20,8 +21,7 @@ pub fn Dice.between(edit self, low: F32, high: F32) -> F32 { mix(low, high, @rol
 pub fn Dice.below(edit self, count: u16) -> Int { (@roll() * F32(count)).to_int_clamped(0, 65_535) }
 pub fn Dice.direction(edit self) -> Vec2 { shading.direction(@roll() * tau) }
 
-// Left is -1 and right is 1.
-pub fn Dice.side(edit self) -> Int {
+pub fn Dice.side(edit self) -> Side {
   if @chance(0.5) { -1 } else { 1 }
 }
 

@@ -4,7 +4,7 @@ import shading { noise, sin, vec2 }
 import ./cell { full }
 import ./dice { Dice }
 import ./drop { Drop }
-import ./grid { Spot }
+import ./grid { Side, Spot }
 import ./hill { Hill }
 
 const first_surplus = 2600
@@ -12,10 +12,14 @@ const first_surplus = 2600
 // Each is the share of a drop's surplus that's left at one place. Less is left by the time that it
 // reaches the tip of a long stalactite, so growth slows with length.
 const flank_share = 0.021
-const tip_share = 0.1
-const hem_share = 0.6
 const splash_share = 0.09
 const floor_share = 0.03
+
+// What a drop drips from, and the share that it leaves there. A hem is a curtain's lower edge.
+pub table Tip | share: F32 {
+  stalactite  | 0.1
+  hem         | 0.6
+}
 
 const splashes = 8
 const widest_flank = 7
@@ -28,6 +32,7 @@ pub fn emerge(edit drop: Drop, hill: Hill, edit dice: Dice) {
     // A thin film loses more of its acid than a round drop does.
     drop.surplus *= 1.5
     drop.begin(:creeping)
+    drop.tip = :hem
     (drop.heading, drop.range) = (downhill, dice.below(10) + dice.below(7))
   } else {
     drip_from_here(edit drop)
@@ -35,8 +40,9 @@ pub fn emerge(edit drop: Drop, hill: Hill, edit dice: Dice) {
 }
 
 // Which way the roof goes down, unless it's nearly level.
-fn roof_slope(hill: Hill, under_roof: Spot) -> Int? {
-  [-1, 1].first_where(side => {
+fn roof_slope(hill: Hill, under_roof: Spot) -> Side? {
+  sides: [Side; 2] = [-1, 1]
+  sides.first_where(side => {
     hill.cell(under_roof.offset(side * 9, 2)).is_bedrock()
       and not hill.cell(under_roof.offset(side * -7, -2)).is_bedrock()
   })
@@ -62,23 +68,18 @@ pub fn creep(edit drop: Drop, hill: Hill, edit dice: Dice) {
 // Many drops gather at this one place, so they make a stalactite and not a hem.
 fn drip_from_here(edit drop: Drop) {
   drop.begin(:clinging)
-  drop.heading = 0
+  drop.tip = :stalactite
 }
 
-// Runs down a stalactite, a curtain, a column or a mound. A drop that crept has a heading.
+// Runs down a stalactite, a curtain, a column or a mound.
 pub fn cling(edit drop: Drop, edit hill: Hill, edit dice: Dice, year: Int) {
   claim drop.goes_on_from(old drop, old hill, hill)
 
   coat_flank(edit drop, edit hill, dice.side(), year)
   if hill.is_air(drop.spot.below()) {
-    tip = if hill.cell(drop.spot).space() > 0 { drop.spot } else { drop.spot.below() }
-    give_back(
-      edit drop,
-      edit hill,
-      tip,
-      if drop.heading == 0 { tip_share } else { hem_share },
-      year,
-    )
+    end = if hill.cell(drop.spot).space() > 0 { drop.spot } else { drop.spot.below() }
+    share = drop.tip.share
+    give_back(edit drop, edit hill, end, share, year)
     drop.begin(:hanging)
     drop.move_to(hill, drop.spot.below())
   } else {

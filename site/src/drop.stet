@@ -5,8 +5,8 @@ import ./clay
 import ./descent
 import ./dice { Dice }
 import ./drainage { Drainage }
-import ./dripstone
-import ./grid { Spot }
+import ./dripstone { Tip }
+import ./grid { Side, Spot }
 import ./hill { DropId, Hill, Level, are_others_alike }
 import ./river
 
@@ -27,10 +27,12 @@ pub table Motion | speed: F32 {
 }
 
 // A drop goes from cell to cell, each time `progress` reaches 1.
-// `heading` is -1 or 1 for left or right, and `range` is how many more cells it will go that way.
-// `surplus` is how many grains it's ready to give back, if it has them.
+// `heading` is the way that it runs off over the grass, or creeps along a roof.
+// `range` is how many more cells it will run off, creep, or fan out into the river.
+// `surplus` is how many grains it's ready to give back, if it has them, and `tip` is what it will
+// drip from.
 // `crack` is where the crack that it last ran down crosses the row below it.
-// `current` is the base level whose current it last joined.
+// `last_current` is the base level whose current it last joined. Each level has its own current.
 // `dammed_at` is the column in which clay last dammed it.
 // `has_seeped` is whether it has come through rock since it last dripped or swam.
 // Other modules can move it only by `move_to`, `enter` and `ooze`.
@@ -41,11 +43,12 @@ pub type Drop {
   pub motion: Motion,
   pub speed: F32,
   pub readonly progress: F32 = 0,
-  pub heading: Int = 1,
+  pub heading: Side = 1,
   pub range: Int = 0,
   pub surplus: F32 = 0,
+  pub tip: Tip = :stalactite,
   pub crack: Spot? = none,
-  pub current: Level? = none,
+  last_current: Level? = none,
   pub readonly dammed_at: Int = 0,
   has_seeped: Bool = false,
 }
@@ -58,6 +61,14 @@ pub fn Drop.new(id: DropId, spot: Spot, motion: Motion) -> Drop {
 
 // A drop that has seeped out into the air dissolves nothing until it's back in rock or water.
 pub fn Drop.is_aired(self) -> Bool { @surplus > 0 }
+
+pub fn Drop.join_current(edit self, base_level: Level) { @last_current = base_level }
+
+// When the base level moves, so does the current, and a drop has to find it and join it again.
+pub fn Drop.has_joined_current_of(self, base_level: Level) -> Bool { @last_current == base_level }
+
+// This stays true when the base level moves.
+pub fn Drop.has_joined_any_current(self) -> Bool { @last_current is not none }
 
 pub fn Drop.position(self) -> Vec2 { @last_spot.center().mix(@spot.center(), @progress) }
 

@@ -8,6 +8,9 @@ pub const size = vec2(F32(width), F32(height))
 
 pub type Index = Int where 0 <= it < cell_count
 
+// Left is -1 and right is 1.
+pub type Side = Int where it == -1 or it == 1
+
 // A cell's column and row. A spot may be off the grid.
 pub data Spot { x: Int, y: Int }
 

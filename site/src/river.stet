@@ -32,7 +32,7 @@ pub fn swim(edit drop: Drop, edit hill: Hill, edit dice: Dice, base_level: Level
   // Each drop weaves about the current in its own way, once there's room to.
   weave = if is_free { sin(at.x * 0.03 + F32(drop.id)) * F32(drop.id % 8) } else { 0 }
   off_course = course(at.x, hill, base_level) + weave - at.y
-  if off_course.abs() < 3 { drop.current = base_level }
+  if off_course.abs() < 3 { drop.join_current(base_level) }
 
   far_ahead = drop.spot.offset(stride, off_course.round().to_int_clamped(-3, 3))
   if is_free and off_course.abs() < 8 and is_open_water(hill, far_ahead) {
@@ -57,9 +57,10 @@ fn squeeze_through(
 
   here = hill.cell(drop.spot)
 
-  // A drop that's still soaking down to the current moves too slowly to open a way. One that has
-  // joined it opens a way wherever clay turns it.
-  if drop.current == base_level or here.seam == :crack or not here.is_bedrock() {
+  // A drop that's still soaking down to the current moves too slowly to open a way. That includes
+  // one from an earlier level's current, which would otherwise rot the rock between two galleries.
+  // One that has joined this level's opens a way wherever clay turns it.
+  if drop.has_joined_current_of(base_level) or here.seam == :crack or not here.is_bedrock() {
     erosion.widen_gallery(drop, edit hill, edit dice, 1)
   }
 
