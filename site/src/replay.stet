@@ -30,7 +30,7 @@ pub type Replay {
 
 pub fn Replay.new(story: Story) -> Replay {
   var replay = Replay { world: World(story.start) }
-  replay.spend(0)
+  replay.take_snapshot()
   replay.catch_up(story)
   replay
 }
@@ -68,6 +68,10 @@ fn Replay.spend(edit self, effort: Int) {
     return
   }
 
+  @take_snapshot()
+}
+
+fn Replay.take_snapshot(edit self) {
   @album.add(Snapshot { world: @world.pack(), done: @done, effort: @effort })
 }
 
@@ -87,8 +91,9 @@ fn Replay.jump(edit self, story: Story, year: Int) {
   if @album.last_by(story.start, year) is some(snapshot) {
     (@world, @done, @effort) = (snapshot.world.unpack(), snapshot.done, snapshot.effort)
   } else {
+    // The album has none of this story, so it needs a first snapshot to come back to.
     (@world, @done, @effort) = (World(story.start), 0, 0)
-    @spend(0)
+    @take_snapshot()
   }
 
   @jumps += 1

@@ -245,11 +245,18 @@ fn World.add_cloudburst(edit self, middle: F32) {
   }
 }
 
+// Groundwater rises evenly between these columns. The hill goes on past the left edge, and what
+// rises out there comes in at column 0, so that the gallery reaches the edge. None rises near the
+// cliff, where it would be out at the spring before it had dissolved much.
+const inflow_left = -60
+const inflow_right = 380
+
 // Rain that fell on the rest of the hill, behind this slice, joins the current as groundwater.
 fn World.add_inflow(edit self) {
   for _ in 0..inflow {
+    var x = max(@dice.between(inflow_left, inflow_right), 0)
+
     // What would rise in clay rises just upstream of it.
-    var x = max(@dice.between(-60, 380), 0)
     while x >= 1 and @hill.is_clay(@current_at(x)) { x -= 1 }
     @water.add(@hill, @current_at(x), :swimming)
   }
