@@ -1,18 +1,23 @@
 import shading { vec2 }
 import ./dice { Dice }
-import ./world { World }
 
-const crack = Act.stroke(:crack, vec2(1, 1), vec2(2, 2))
-const clay = Act.stroke(:clay, vec2(1, 1), vec2(2, 2))
+const crack = Act.stroke(:crack, vec2(100, 150), vec2(110, 150))
+const clay = Act.stroke(:clay, vec2(100, 150), vec2(110, 150))
 
-fn beginnings(acts: [(Act, Means)]) -> List<Bool> {
+// The world is left as it is, so each act is judged on solid rock.
+fn verdicts(acts: [(Act, Means)]) -> List<Verdict> {
+  rock = World(:bare)
   var doings = Doings()
-  acts.map(((act, means)) => doings.begins_deed(act, means))
+  acts.map(((act, means)) => {
+    verdict = doings.judge(act, means, rock, is_on_the_way: false)
+    if verdict != :no_deed { doings.record(act, means) }
+    verdict
+  })
 }
 
 test "key presses make one deed while each is under a second after the last" {
   presses = [0.0, 999.0, 1998.0, 2998.0].map(time => (Act.set_level(200), Means.key(time)))
-  expect beginnings(presses) == [true, false, false, true]
+  expect verdicts(presses) == [:new_deed, :same_deed, :same_deed, :new_deed]
 }
 
 test "a key that does another kind of thing begins a deed, but one that ends a cloudburst doesn't" {
@@ -26,21 +31,21 @@ test "a key that does another kind of thing begins a deed, but one that ends a c
     :set_level(3),
     :end_cloud,
   ]
-  expect beginnings(acts.map(act => (act, Means.key(0.0))))
-    == [true, false, true, true, false, true, true, false]
+  expect verdicts(acts.map(act => (act, Means.key(0.0))))
+    == [:new_deed, :same_deed, :new_deed, :new_deed, :same_deed, :new_deed, :new_deed, :same_deed]
 }
 
 test "each felling and planting begins a deed, and parts the key presses on either side of it" {
-  expect beginnings([
+  expect verdicts([
     (:set_level(1), :key(0.0)),
     (:set_woods(:felled), :switch),
     (:set_woods(:standing), :switch),
     (:set_level(2), :key(1.0)),
-  ]) == [true, true, true, true]
+  ]) == [:new_deed, :new_deed, :new_deed, :new_deed]
 }
 
 test "a drag is one deed whatever else she does meanwhile, unless she changes its tool" {
-  expect beginnings([
+  expect verdicts([
     (crack, :pointer(:tool)),
     (:set_level(1), :key(0.0)),
     (:set_level(2), :pointer(:handle)),
@@ -48,16 +53,25 @@ test "a drag is one deed whatever else she does meanwhile, unless she changes it
     (crack, :pointer(:tool)),
     (:set_level(4), :pointer(:handle)),
     (clay, :pointer(:tool)),
-  ]) == [true, true, true, true, false, false, true]
+  ]) == [:new_deed, :new_deed, :new_deed, :new_deed, :same_deed, :same_deed, :new_deed]
 }
 
 test "a drag that's cut off stays so until it's let go, and the next is a new deed" {
+  rock = World(:bare)
   var doings = Doings()
-  _ = doings.begins_deed(crack, :pointer(:tool))
+  doings.record(crack, :pointer(:tool))
   doings.cut_off()
-  expect doings.is_cut_off(:pointer(:tool)) and not doings.is_cut_off(:pointer(:handle))
+  expect doings.judge(crack, :pointer(:tool), rock, is_on_the_way: false) == :no_deed
+  expect doings.judge(:set_level(1), :pointer(:handle), rock, is_on_the_way: false) == :new_deed
   doings.let_go(:tool)
-  expect not doings.is_cut_off(:pointer(:tool)) and doings.begins_deed(crack, :pointer(:tool))
+  expect doings.judge(crack, :pointer(:tool), rock, is_on_the_way: false) == :new_deed
+}
+
+test "a stroke is no deed until its first mark, and is then the same deed even in the sky" {
+  means = each(Means.key(0.0), Means.pointer(:tool))
+  in_the_sky = Act.stroke(:crack, vec2(100, 10), vec2(110, 10))
+  expect verdicts([in_the_sky, crack, in_the_sky].map(act => (act, means)))
+    == [:no_deed, :new_deed, :same_deed]
 }
 
 test "a tap with the lamp or a move of the water is in vain just when it would change nothing" {
@@ -69,10 +83,10 @@ test "a tap with the lamp or a move of the water is in vain just when it would c
       else => :toggle_lamp(vec2(dice.between(0, 720), dice.between(60, 220)))
     }
 
-    (before, is_in_vain) = (copy (world.lamps, world.base_level), world.is_in_vain(act))
+    (before, was_in_vain) = (copy (world.lamps, world.base_level), is_in_vain(act, world))
     world.apply(act)
-    expect is_in_vain == (before == (world.lamps, world.base_level))
-    in_vain += Int(is_in_vain)
+    expect was_in_vain == (before == (world.lamps, world.base_level))
+    in_vain += Int(was_in_vain)
   }
 
   expect 50 < in_vain < 250

@@ -104,7 +104,7 @@ pub fn Player.obey(edit self, order: Order) {
   }
 
   // What's in vain begins no deed, and so drops none.
-  claim if order is :act(act, _) and old @replay.world.is_in_vain(act) {
+  claim if order is :act(act, _) and deeds.is_in_vain(act, old @replay.world) {
     identical(@history.past(), past)
       and identical(@history.story.entries[..now.entries.size], now.entries[..])
   }
@@ -154,20 +154,19 @@ pub fn Player.pass_frame(edit self, steps: Int) {
 }
 
 fn Player.act(edit self, act: Act, means: Means) {
-  if @is_on_the_way() or @doings.is_cut_off(means) { return }
-
-  // A stroke that has made its mark stays one deed, whatever it then passes over.
-  is_mid_stroke = act is :stroke(_, _, _) and @doings.goes_on(act, means)
-  if not is_mid_stroke and @replay.world.is_in_vain(act) { return }
-
-  if @doings.begins_deed(act, means) {
-    @history.begin_deed(@year(), act)
-    @replay.branch(@history.story)
-  } else {
-    @history.go_on(@year(), act)
-    @replay.catch_up(@history.story)
+  match @doings.judge(act, means, @replay.world, is_on_the_way: @is_on_the_way()) {
+    :no_deed => return
+    :new_deed => {
+      @history.begin_deed(@year(), act)
+      @replay.branch(@history.story)
+    }
+    :same_deed => {
+      @history.go_on(@year(), act)
+      @replay.catch_up(@history.story)
+    }
   }
 
+  @doings.record(act, means)
   @edition += 1
 }
 

@@ -49,7 +49,7 @@ pub type World {
   pub readonly year: Int = 0,
   pub readonly base_level: Level = hillside.first_water_level,
   pub readonly cloudburst: F32? = none,
-  is_level_held: Bool = false,
+  pub readonly is_level_held: Bool = false,
   dice: Dice,
 }
   claim @water.carries_all_of(@hill.loads)
@@ -174,17 +174,6 @@ pub fn World.apply(edit self, act: Act) {
     :hold_cloud(x) => @cloudburst = x
     :end_cloud => @cloudburst = none
     :set_woods(woods) => @hill.set_woods(woods)
-  }
-}
-
-// A stroke that marks nothing is no deed. Nor is a tap that neither stands nor takes a lamp, or
-// holding the water where it's held.
-pub fn World.is_in_vain(self, act: Act) -> Bool {
-  match act {
-    :stroke(with_brush, from, to) => not with_brush.would_mark(@hill, from, to)
-    :toggle_lamp(at) => not @lamps.can_toggle(@hill, at)
-    :set_level(row) => @is_level_held and row.clamp(highest_water, lowest_water) == @base_level
-    else => false
   }
 }
 
