@@ -11,7 +11,19 @@ import ./world
 // A finger may be the first of a pinch, which mustn't become a deed, so its cloud waits this long.
 const cloud_delay = 250ms
 
-pub var is_finger_on_hill = false
+// A press on the hill. `tool_at` is where the tool last touched, and is none if the press moves
+// the view instead.
+data Press { is_finger: Bool, tool_at: Vec2?, began_on_words: Bool }
+
+// Where the tool acts if it's only tapped or held. On the page's words, it has to be dragged.
+fn Press.tap_place(self) -> Vec2? {
+  if @began_on_words { none } else { @tool_at }
+}
+
+// Each new press replaces this, and it ends when any pointer is lifted.
+var press: Press? = none
+
+pub fn is_finger_on_hill() -> Bool { @press?.is_finger == true }
 
 // The pointer goes through these panels to the hill, so that she can draw and zoom behind them.
 fn is_on_words(event: PointerEvent) -> Bool {
@@ -25,21 +37,18 @@ fn is_on_words(event: PointerEvent) -> Bool {
 pub view Hillside() {
   var pointers = gestures.Pointers()
 
-  // Where the tool last touched. It's none while the pointer is moving the view instead.
-  var touched: Vec2? = none
-
-  // A press on the page's words uses no tool until it's dragged.
-  var began_on_words = false
-
-  fn press(event: PointerEvent) {
+  fn begin_press(event: PointerEvent) {
     crosshair.hide()
     @pointers.press(event)
-    @is_finger_on_hill = event.touch
     uses_tool = @pointers.count() == 1 and event.button == 0 and session.tool != :look
-    @touched = if uses_tool { session.eye.place_at(event.x, event.y) } else { none }
+    @press = Press {
+      is_finger: event.touch,
+      tool_at: if uses_tool { session.eye.place_at(event.x, event.y) } else { none },
+      began_on_words: is_on_words(event),
+    }
+
     session.let_go(:tool)
     session.end_cloud()
-    @began_on_words = is_on_words(event)
     gather_cloud(event.touch)
   }
 
@@ -47,25 +56,23 @@ pub view Hillside() {
     restart if running
 
     if is_finger { await sleep(cloud_delay) }
-    if not @began_on_words and @touched is some(at) { session.hold_cloud(at) }
+    if @press?.tap_place() is some(at) { session.hold_cloud(at) }
   }
 
   fn move(event: PointerEvent) {
     at = session.eye.place_at(event.x, event.y)
     session.hold_torch(at)
     motion = @pointers.move(event) else return
-    from = @touched else return session.move_eye(motion)
+    from = @press?.tool_at else return session.move_eye(motion)
     session.drag_tool(from, at, :pointer(:tool))
     session.hold_cloud(at)
-    @touched = at
+    if edit @press is some(dragged) { dragged.tool_at = at }
   }
 
-  fn let_go(was_tap: Bool) {
-    if was_tap and not @began_on_words and @touched is some(at) {
-      session.tap_tool(at, :pointer(:tool))
-    }
+  fn end_press(was_tap: Bool) {
+    if was_tap and @press?.tap_place() is some(at) { session.tap_tool(at, :pointer(:tool)) }
 
-    (@touched, @is_finger_on_hill) = (none, false)
+    @press = none
     session.let_go(:tool)
     session.end_cloud()
   }
@@ -75,12 +82,12 @@ pub view Hillside() {
     aria-label="A slice through a limestone hill, with caves and stalactites"
     class.looking={session.tool == :look}
     on.mount={session.draw_on(element)}
-    on.pointerdown={press(event)}
+    on.pointerdown={begin_press(event)}
     on.pointermove={move(event)}
-    on.pointerup={let_go(@pointers.lift(event))}
+    on.pointerup={end_press(@pointers.lift(event))}
     on.pointercancel={
       @pointers.cancel(event)
-      let_go(false)
+      end_press(false)
     }
     on.pointerleave={session.hold_torch(none)}
     on.contextmenu={event.prevent_default()}

@@ -53,7 +53,7 @@ view WoodsButton() {
   <button
     class="ghost woods"
     on.click={session.toggle_woods()}
-    on.pointerdown={if event.touch and hand.is_finger_on_hill { session.toggle_woods() }}
+    on.pointerdown={if event.touch and hand.is_finger_on_hill() { session.toggle_woods() }}
   >
     <Icon name={if @are_standing { icons.axe } else { icons.sprout }}/>
     if @are_standing { "Fell the woods" } else { "Plant the woods" }
