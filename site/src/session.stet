@@ -7,17 +7,16 @@ import extra/gestures { Motion }
 import ./camera { Camera }
 import ./climate
 import ./deeds { Grip, Means }
-import ./draw/painter { Painter }
+import ./draw/easel { Easel }
 import ./hill { Woods }
 import ./hillside { Start }
 import ./keeping
+import ./pacing { Pacer }
 import ./player { Order, Player }
 import ./remarks { Remark }
 import ./tally { Tally }
 import ./tools { Pace, Tool }
 import ./world { highest_water, lowest_water }
-
-const step_seconds = 1.0 / 60.0
 
 pub var has_gpu: Bool? = none
 pub var eye = Camera(Window.size().0, Window.size().1)
@@ -34,6 +33,9 @@ pub var marks: List<Int> = []
 pub var remark = Remark.rain
 pub var stone = Tally {}
 pub var can_undo = false
+
+// Which edition of the story `marks` is from.
+var edition_marked: Int? = none
 
 pub var has_failed_to_keep = false
 
@@ -142,27 +144,17 @@ fn pass_on_orders(edit player: Player) {
 
 fn play_on_this_gpu(edit player: Player, canvas: HTMLCanvasElement) {
   this_gpu = @gpus_found
-  var painter = Painter(player.replay.world), jumps_seen = player.replay.jumps
-  var edition_seen = -1
-  var last_frame = await next_frame(edit player), unspent = step_seconds / 4.0, kept_at = 0.0
+  var easel = Easel(player.replay), kept_at = 0.0
+  var pacer = Pacer(await next_frame(edit player))
   loop {
     now = await next_frame(edit player)
     if @has_gpu != true or @gpus_found != this_gpu { return }
 
     pass_on_orders(edit player)
 
-    // Steps are all the same length. A hidden tab gets no frames, so the gap is limited.
-    unspent += min((now - last_frame) / 1000.0, 0.1) * player.pace.rate
-    last_frame = now
-    var steps = 0
-    while unspent >= step_seconds {
-      steps += 1
-      unspent -= step_seconds
-    }
-
     // This is read first, so that a jump wipes the trails even if she plays on in the same frame.
     has_trails = player.has_trails
-    player.pass_frame(steps)
+    player.pass_frame(pacer.take_steps(now, player.pace))
     fit_window(canvas)
 
     // A long story is slow to write out, so during a deed that's only done once a second.
@@ -172,19 +164,16 @@ fn play_on_this_gpu(edit player: Player, canvas: HTMLCanvasElement) {
     }
 
     report(player)
-    if replace(edit edition_seen, player.edition) != player.edition {
-      @marks = player.history.story.marks()
-    }
-
     changed = player.drain_changes()
-    world = player.replay.world
-    if replace(edit jumps_seen, player.replay.jumps) == player.replay.jumps {
-      painter.catch_up(world, changed)
-    } else {
-      painter = Painter(world)
-    }
-
-    painter.draw(canvas, world, @eye.shown(), F32(now / 1000.0), @torch, has_trails)
+    easel.catch_up(player.replay, changed)
+    easel.painter.draw(
+      canvas,
+      player.replay.world,
+      @eye.shown(),
+      F32(now / 1000.0),
+      @torch,
+      has_trails,
+    )
   }
 }
 
@@ -202,6 +191,11 @@ fn report(player: Player) {
   (@remark, @stone) = (remarks.remark_on(world), Tally.of(world.hill))
   (@pace, @can_undo) = (player.pace, player.history.can_undo())
   (@goal, @span) = (player.goal, player.span())
+
+  // A long story's marks are slow to list, so that's only done when it has changed.
+  if @edition_marked != player.edition {
+    (@marks, @edition_marked) = (player.history.story.marks(), player.edition)
+  }
 }
 
 fn fit_window(canvas: HTMLCanvasElement) {
