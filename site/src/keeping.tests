@@ -4,7 +4,7 @@ import ./camera { Camera }
 import ./grid { Spot }
 import ./known
 import ./plain { are_alike, cave_in }
-import ./player { Order, Player }
+import ./player { Order }
 import ./presses { drag, drag_water }
 import ./story { Entry }
 import ./tabs { arrive, figures, go_to, handle_y, marks, open_playing, start_again, year }
@@ -140,6 +140,17 @@ test "a kept story can't stop the page, however far off the hill its deeds are" 
   }
 
   expect world.year == 24 * 7
+}
+
+test "a changed story is due to be kept at once, but in mid-deed once a second or as she leaves" {
+  keeper = Keeper { kept_at: 5000.0 }
+  occasions: List<Occasion> = [:frame(5999.0), :frame(6000.0), :leaving]
+  var player = Player(Story { start: :bare })
+  expect occasions.map(occasion => keeper.is_due(player, occasion)) == [false, false, false]
+  player.obey(:act(:set_level(250), :pointer(:handle)))
+  expect occasions.map(occasion => keeper.is_due(player, occasion)) == [false, true, true]
+  player.obey(:let_go(:handle))
+  expect occasions.map(occasion => keeper.is_due(player, occasion)) == [true, true, true]
 }
 
 fn kept_by(tab: BrowserTab) -> Story {

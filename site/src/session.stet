@@ -10,7 +10,7 @@ import ./deeds { Grip, Means }
 import ./draw/easel { Easel }
 import ./hill { Woods }
 import ./hillside { Start }
-import ./keeping
+import ./keeping { Keeper, Occasion }
 import ./pacing { Pacer }
 import ./player { Order, Player }
 import ./remarks { Remark }
@@ -38,9 +38,6 @@ pub var can_undo = false
 var edition_marked: Int? = none
 
 pub var has_failed_to_keep = false
-
-// Which edition of the story the browser was last asked to keep.
-var edition_kept = 0
 
 var screen: HTMLCanvasElement? = none
 var gpus_found = 0
@@ -110,79 +107,90 @@ task find_gpu {
   }
 }
 
+// Which of the GPUs that were found is working, if any is.
+live working_gpu: Int? = if @has_gpu == true { @gpus_found } else { none }
+
+// What's made afresh for each GPU. No time passes while there's none.
+data Show { gpu_number: Int, easel: Easel, pacer: Pacer }
+
 // The world outlives any one GPU, so a cave is still there after the computer has slept.
 task play {
   run while @gpus_found > 0 and @screen is some(canvas)
 
-  var player = Player(keeping.recall())
+  var player = Player(keeping.recall()), keeper = Keeper(), show: Show? = none
   loop {
-    if @has_gpu == true { await play_on_this_gpu(edit player, canvas) }
-    _ = await next_frame(edit player)
+    match await next_occasion() {
+      :leaving => {
+        pass_on_orders(edit player)
+        keep_story(edit keeper, player, :leaving)
+      }
+      :frame(now) => if edit show is some(running) and running.gpu_number == @working_gpu {
+        play_frame(edit player, edit keeper, edit running, canvas, now)
+      } else {
+        show = @working_gpu.map(gpu_number => Show {
+          gpu_number,
+          easel: Easel(player.replay),
+          pacer: Pacer(now),
+        })
+      }
+    }
   }
 }
 
-// If she leaves, there may be no next frame, so all that she has done is kept at once.
-fn next_frame(edit player: Player) -> F64 {
-  loop {
-    frame = await race(
-      () => some(await Window.next_frame()),
-      () => {
-        await Window.wait_for(["pagehide", "visibilitychange", "blur"])
-        none
-      },
-    )
+fn next_occasion() -> Occasion {
+  await race(
+    () => Occasion.frame(await Window.next_frame()),
+    () => {
+      await Window.wait_for(["pagehide", "visibilitychange", "blur"])
+      Occasion.leaving
+    },
+  )
+}
 
-    if frame is some(now) { return now }
-    pass_on_orders(edit player)
-    if has_unkept_changes(player) { keep_story(player) }
-  }
+fn play_frame(
+  edit player: Player,
+  edit keeper: Keeper,
+  edit show: Show,
+  canvas: HTMLCanvasElement,
+  now: F64,
+) {
+  pass_on_orders(edit player)
+
+  // This is read first, so that a jump wipes the trails even if she plays on in the same frame.
+  has_trails = player.has_trails
+  player.pass_frame(show.pacer.take_steps(now, player.pace))
+  keep_story(edit keeper, player, :frame(now))
+  report(player)
+  draw(edit show.easel, edit player, canvas, now, has_trails)
 }
 
 fn pass_on_orders(edit player: Player) {
   for order in replace(edit @orders, []) { player.obey(order) }
 }
 
-fn play_on_this_gpu(edit player: Player, canvas: HTMLCanvasElement) {
-  this_gpu = @gpus_found
-  var easel = Easel(player.replay), kept_at = 0.0
-  var pacer = Pacer(await next_frame(edit player))
-  loop {
-    now = await next_frame(edit player)
-    if @has_gpu != true or @gpus_found != this_gpu { return }
-
-    pass_on_orders(edit player)
-
-    // This is read first, so that a jump wipes the trails even if she plays on in the same frame.
-    has_trails = player.has_trails
-    player.pass_frame(pacer.take_steps(now, player.pace))
-    fit_window(canvas)
-
-    // A long story is slow to write out, so during a deed that's only done once a second.
-    if has_unkept_changes(player) and (not player.is_mid_deed() or now - kept_at >= 1000.0) {
-      keep_story(player)
-      kept_at = now
-    }
-
-    report(player)
-    changed = player.drain_changes()
-    easel.catch_up(player.replay, changed)
-    easel.painter.draw(
-      canvas,
-      player.replay.world,
-      @eye.shown(),
-      F32(now / 1000.0),
-      @torch,
-      has_trails,
-    )
-  }
+fn keep_story(edit keeper: Keeper, player: Player, occasion: Occasion) {
+  keeper.keep_if_due(player, occasion)
+  @has_failed_to_keep = keeper.has_failed
 }
 
-// A tab that has changed nothing leaves alone what another has kept.
-fn has_unkept_changes(player: Player) -> Bool { player.edition != @edition_kept }
-
-fn keep_story(player: Player) {
-  @has_failed_to_keep = not keeping.keep(player.story_so_far())
-  @edition_kept = player.edition
+fn draw(
+  edit easel: Easel,
+  edit player: Player,
+  canvas: HTMLCanvasElement,
+  now: F64,
+  has_trails: Bool,
+) {
+  fit_window(canvas)
+  changed = player.drain_changes()
+  easel.catch_up(player.replay, changed)
+  easel.painter.draw(
+    canvas,
+    player.replay.world,
+    @eye.shown(),
+    F32(now / 1000.0),
+    @torch,
+    has_trails,
+  )
 }
 
 fn report(player: Player) {
